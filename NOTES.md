@@ -1,0 +1,41 @@
+# Notes
+
+## Open questions
+- **Who checks that the map is right?** The brief lets a planner assign any square, so a planner
+  could give a closed square to a friend, or to a second account, and have it opened. Today the app
+  only stops planners from giving land to themselves. Should an owner have to agree to lose a square?
+- **What becomes of an answer when a square changes hands?** Today it stops counting, so the square
+  is closed until its new owner answers. It counts again if the square goes back to whoever gave it.
+- **Does a disabled account's permission still count?** Today it does, until its land is given to
+  someone else.
+- **Is there public ground that needs no permission?** Today there isn't. A square with no owner is
+  closed, so a road or the municipality's forest needs an owner too.
+
+## Rules that must always hold
+
+### Who sees and does what
+- **A visitor** sees only the sign-in form. Anyone may join, and starts as a landowner with no land.
+- **A landowner** sees the terrain, their own squares and their own answers. Once they have land,
+  they also see each coming course's name, date, planner and message, and which of their own squares
+  it would cross. They aren't shown its checkpoints, or a neighbor's name, land, answers or notes.
+- **A planner** sees the whole map and every answer and course. Planners assign squares, enter
+  courses, and invite and remind landowners. A planner may own land too.
+- **An admin** is a planner who also gives out roles.
+
+### Land
+- Only a planner changes the map, and nobody gives a square to themselves.
+- A square has at most one owner, and a lake has none.
+- Only a square's owner can open or close it. Not even an admin can.
+- Only the owner who gave an answer can take it back.
+- Silence counts as closed.
+- A closure beats any permission that overlaps it, whichever came first.
+- What an owner said about a day that has passed is never changed.
+
+### Courses
+- Only a planner enters, changes or deletes a course.
+- A course is cleared only if every leg connects through squares that share a side and are open on
+  its date. That includes the checkpoints' own squares.
+- The route that's drawn for a leg is a shortest permitted one, and a leg is marked as blocked only
+  if it has none.
+- A course isn't cleared for good. It's blocked again as soon as land that it needs is closed.
+- A course can't be put on a day that has passed, and one whose day has passed isn't changed.
