@@ -1,0 +1,25 @@
+// The map's grid. Squares are numbered row by row from the top left, and named from A1 to L10.
+
+pub const columns = 12
+pub const rows = 10
+pub const square_count = columns * rows
+
+pub type Square = Int where 0 <= it < square_count, "That square isn't on the map."
+
+pub fn squares() -> List<Square> {
+  claim result.size == square_count and every i in 0..square_count { result[i] == i }
+
+  List.filled_by(square_count, i => Square(i))
+}
+
+pub fn column(square: Square) -> Int { square % columns }
+pub fn row(square: Square) -> Int { square / columns }
+
+pub fn column_name(index: Int) -> Text { "ABCDEFGHIJKL"[index..index + 1] }
+pub fn name(square: Square) -> Text { "{column_name(column(square))}{row(square) + 1}" }
+
+// The square that's so many columns to the right and rows down, or none if that's off the map.
+pub fn offset(square: Square, right: Int, down: Int) -> Square? {
+  (x, y) = (column(square) + right, row(square) + down)
+  if 0 <= x < columns and 0 <= y < rows { Square(y * columns + x) } else { none }
+}

@@ -1,0 +1,45 @@
+.map {
+  display: grid;
+  grid-template: ". letters" auto "numbers squares" auto / auto minmax(0, 1fr);
+  gap: .25rem .375rem;
+  user-select: none;
+  print-color-adjust: exact;
+}
+.letters, .numbers { display: grid; place-items: center; font-size: .75rem; color: var(--muted-foreground) }
+.letters { grid-area: letters; grid-auto-flow: column; grid-auto-columns: 1fr }
+.numbers { grid-area: numbers; grid-auto-rows: 1fr }
+
+.squares {
+  grid-area: squares;
+  position: relative;
+  display: grid;
+  grid-template-columns: repeat(12, minmax(0, 1fr));
+  border: 2px solid var(--map-ink);
+  container-type: inline-size;
+}
+
+.square {
+  --left: inset 1px 0 #0000000f;
+  --top: inset 0 1px #0000000f;
+  position: relative;
+  aspect-ratio: 1;
+  min-height: 0;
+  border-radius: 0;
+  background: var(--hatching, none), var(--terrain) center / 100%, var(--ground);
+  box-shadow: var(--left), var(--top);
+}
+.boundary-left { --left: inset 1.5px 0 var(--map-ink) }
+.boundary-top { --top: inset 0 1.5px var(--map-ink) }
+
+.estate-name {
+  position: absolute;
+  inset: 3px 0 auto 4px;
+  overflow: hidden;
+  color: var(--map-ink);
+  font-size: clamp(.5rem, 1.8cqw, .75rem);
+  font-weight: 650;
+  line-height: 1.2;
+  text-align: start;
+  text-overflow: ellipsis;
+  white-space: nowrap;
+}

@@ -1,0 +1,37 @@
+// How each square of a map looks, and what it's called.
+import ../../share/grid
+import ../../share/grid { Square }
+import ../../share/land { Terrain }
+import ../../src/estates { Estates, Owner }
+
+// A boundary is drawn wherever two squares' owners differ. `details` are read out after the
+// square's name and terrain.
+pub data Tile { terrain: Terrain, owner: Owner?, tone: Literal, details: Text }
+
+// Colors each square by its owner.
+pub fn by_owner(estates: Estates) -> List<Tile> {
+  estates.plots.map(plot => {
+    owner = estates.owners.first_where(it => it.id == plot.owner_id)
+    Tile {
+      terrain: plot.terrain,
+      owner,
+      tone: if owner is none { "unowned" } else { "owned" },
+      details: owner?.name else "no owner",
+    }
+  })
+}
+
+pub fn Tile.description(self, square: Square) -> Text {
+  "{grid.name(square)}, {@terrain.name}, {@details}"
+}
+
+// Whether the square in that direction has another owner. The map's own edge doesn't count.
+pub fn has_boundary(tiles: [Tile], square: Square, right: Int, down: Int) -> Bool {
+  grid.offset(square, right, down) is some(other) and tiles[other].owner != tiles[square].owner
+}
+
+// An estate is labeled in each of its top left corners.
+pub fn is_corner(tiles: [Tile], square: Square) -> Bool {
+  (grid.column(square) == 0 or has_boundary(tiles, square, -1, 0))
+    and (grid.row(square) == 0 or has_boundary(tiles, square, 0, -1))
+}
