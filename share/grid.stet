@@ -6,6 +6,8 @@ pub const square_count = columns * rows
 
 pub type Square = Int where 0 <= it < square_count, "That square isn't on the map."
 
+pub type Squares = List<Square> where 1 <= it.size <= square_count, "Pick some squares on the map."
+
 pub fn squares() -> List<Square> {
   claim result.size == square_count and every i in 0..square_count { result[i] == i }
 
@@ -22,4 +24,20 @@ pub fn name(square: Square) -> Text { "{column_name(column(square))}{row(square)
 pub fn offset(square: Square, right: Int, down: Int) -> Square? {
   (x, y) = (column(square) + right, row(square) + down)
   if 0 <= x < columns and 0 <= y < rows { Square(y * columns + x) } else { none }
+}
+
+pub fn rectangle(corner: Square, opposite: Square) -> List<Square> {
+  squares().filter(square => {
+    is_between(column(square), column(corner), column(opposite))
+      and is_between(row(square), row(corner), row(opposite))
+  })
+}
+
+fn is_between(value: Int, a: Int, b: Int) -> Bool { min(a, b) <= value <= max(a, b) }
+
+pub fn count(size: Int) -> Text { size.with_noun("square", "squares") }
+
+// Names a few squares, and only counts more than that.
+pub fn names(some_squares: [Square]) -> Text {
+  if some_squares.size <= 4 { some_squares.map(name).join(", ") } else { count(some_squares.size) }
 }

@@ -12,3 +12,9 @@ test "a move doesn't wrap around the map's edge" {
   expect offset(at("L1"), 1, 0) is none and offset(at("A2"), -1, 0) is none
   expect offset(at("C1"), 0, -1) is none and offset(at("C10"), 0, 1) is none
 }
+
+test "a rectangle is the same from any corner" {
+  expect names(rectangle(at("B2"), at("C3"))) == "B2, C2, B3, C3"
+  expect names(rectangle(at("B3"), at("C2"))) == "B2, C2, B3, C3"
+  expect names(rectangle(at("E1"), at("A1"))) == "5 squares"
+}

@@ -31,6 +31,8 @@
 .field { --terrain: url(/field.svg) }
 .unowned { --ground: #dddcd6 }
 .owned { --ground: oklch(89% .075 var(--hue)) }
+.open { --ground: #b9e0a5 }
+.open.field { --ground: #fbdf7e }
 .lake { --terrain: url(/lake.svg); --ground: #9fd0ec }
 
 .swatch {

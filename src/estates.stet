@@ -1,6 +1,8 @@
 // The planners' map of who owns what.
-import server/backend { Staff }
-import ../share/land { Plots }
+import calls { Seen }
+import server/backend { Staff, Tx }
+import ../share/grid { Square }
+import ../share/land { Plot, Plots, Terrain }
 import ./access
 import ./account
 import ./state { State }
@@ -10,6 +12,9 @@ pub data Owner { key id: Text, name: Text, hue: Int, square_count: Int }
 
 // `owners` has everyone who has land, by name.
 pub data Estates { plots: Plots, owners: List<Owner> }
+
+// A square, and whose it was when the planner chose to change it.
+pub data Holding { square: Square, owner_id: Text? }
 
 // Stepping by this angle keeps any number of hues well apart.
 const golden_angle = 137
@@ -29,3 +34,39 @@ pub fn all(db: State, planner: Staff) -> Estates {
 }
 
 export query map(planner: Staff, db: State) -> Estates { all(db, planner) }
+
+// Lakes are passed over, so that a planner can sweep across a shore.
+export mutation assign(
+  _: Staff,
+  edit db: State,
+  edit tx: Tx,
+  seen: Seen<List<Holding>>,
+  owner_id: Text?,
+) {
+  if owner_id is some(id) { access.check_new_owner(tx, id) }
+  dry_land = unchanged_squares(db, seen).filter(square => db.plot(square).terrain != :lake)
+  if dry_land.is_empty() {
+    fail calls.invalid("A lake has no owner. Pick some forest or field.")
+  }
+
+  for square in dry_land {
+    terrain = db.plot(square).terrain
+    db.plots.put(square, Plot { terrain, owner_id })
+  }
+}
+
+export mutation set_terrain(_: Staff, edit db: State, seen: Seen<List<Holding>>, terrain: Terrain) {
+  for square in unchanged_squares(db, seen) {
+    owner_id = if terrain is :lake { none } else { db.plot(square).owner_id }
+    db.plots.put(square, Plot { terrain, owner_id })
+  }
+}
+
+fn unchanged_squares(db: State, seen: Seen<List<Holding>>) -> List<Square> {
+  squares = seen.value.map(holding => holding.square)
+  seen.check_unchanged(
+    squares.map(square => Holding { square, owner_id: db.plot(square).owner_id }),
+    message: "Another planner has just changed who owns those squares. Look again first.",
+  )
+  squares
+}

@@ -50,7 +50,16 @@ pub State is saved_state.Stored {
     is_same_map = plots.all_changes(before.plots, (_, _, _) => false)
     kept_map = tx.keeps_rule("only a planner changes the map", is_planner or is_same_map)
     proved require kept_map
+
+    is_for_others =
+      plots.all_new_values(before.plots, plot => plot.owner_id, id => id != tx.user_id)
+    kept_for_others = tx.keeps_rule("nobody gives a square to themselves", is_for_others)
+    proved require kept_for_others
   }
 }
 
 pub fn State.plot(self, square: Square) -> Plot { @plots.get(square) else Plot {} }
+
+pub fn State.squares_of(self, owner_id: Str) -> List<Square> {
+  grid.squares().filter(square => @plot(square).owner_id == owner_id)
+}

@@ -35,3 +35,8 @@ test "only a planner changes the map" {
   expect not is_allowed("aino", db => db.plots.put(each(0, 2), Plot { owner_id: "eero" }))
   expect not is_allowed("aino", db => db.plots.remove(1))
 }
+
+test "nobody gives a square to themselves" {
+  expect not is_allowed("pia", db => db.plots.put(each(0, 2), Plot { owner_id: "pia" }))
+  expect is_allowed("admin", db => db.plots.put(0, Plot { owner_id: "pia" }))
+}

@@ -31,9 +31,14 @@
 .boundary-left { --left: inset 1.5px 0 var(--map-ink) }
 .boundary-top { --top: inset 0 1.5px var(--map-ink) }
 
+.square:focus-visible { z-index: 1; outline: 3px solid var(--map-ink); outline-offset: -1px }
+.square::after { content: ""; position: absolute; inset: 2px 1px 1px 2px; border-radius: 3px }
+.square:hover::after { background: #00000014 }
+.square[aria-pressed=true]::after, .square.swept::after { border: 2px solid #1d4ed8; background: #1d4ed81f }
+
 .estate-name {
   position: absolute;
-  inset: 3px 0 auto 4px;
+  inset: 8% 0 auto 10%;
   overflow: hidden;
   color: var(--map-ink);
   font-size: clamp(.5rem, 1.8cqw, .75rem);

@@ -3,7 +3,38 @@ import ../../share/grid
 import ../../share/grid { Square }
 import ./tiles { Tile, has_boundary, is_corner }
 
-pub view LandMap(tiles: List<Tile>) {
+// A drag that began on one square, and has reached another.
+data Sweep { from: Square, to: Square }
+
+// `on.pick` hears a click on one square, and `on.sweep` a drag across several. `selected` is none
+// on a map that has nothing to select.
+pub view LandMap(
+  tiles: List<Tile>,
+  selected: List<Square>? = none,
+  on.pick: Square,
+  on.sweep: List<Square>,
+) {
+  var sweep: Sweep? = none
+  live swept = if @sweep is some(it) and it.from != it.to {
+    grid.rectangle(it.from, it.to)
+  } else {
+    []
+  }
+
+  // The Tab key stops at just this square, and the arrows move it.
+  var current: Square = 0
+
+  fn finish_sweep() {
+    if not @swept.is_empty() { on.sweep(@swept) }
+    @sweep = none
+  }
+
+  fn move_focus(event: KeyEvent) {
+    (right, down) = direction(event.key) else return
+    event.prevent_default()
+    if grid.offset(@current, right, down) is some(next) { Window.focus("square-{next}") }
+  }
+
   <div class="map">
     <div class="letters" aria-hidden="true">
       for column in 0..grid.columns { <span>{grid.column_name(column)}</span> }
@@ -11,10 +42,41 @@ pub view LandMap(tiles: List<Tile>) {
     <div class="numbers" aria-hidden="true">
       for row in 1..=grid.rows { <span>"{row}"</span> }
     </div>
-    <div class="squares" role="group" aria-label="Squares">
-      for square in grid.squares() { <MapSquare tiles={tiles} square={square}/> }
+    <div
+      class="squares"
+      role="group"
+      aria-label="Squares"
+      on.keydown={move_focus(event)}
+      on.pointerup={finish_sweep()}
+      on.pointerleave={finish_sweep()}
+    >
+      for square in grid.squares() {
+        <MapSquare
+          tiles={tiles}
+          square={square}
+          class.swept={@swept.has(square)}
+          aria-pressed={selected?.has(square)}
+          tabindex={if square == @current { 0 } else { -1 }}
+          on.focus={@current = square}
+          on.click={on.pick(square)}
+          on.pointerdown={
+            if selected is not none and event.button == 0 {
+              @sweep = Sweep { from: square, to: square }
+            }
+          }
+          on.pointerenter={if edit @sweep is some(it) { it.to = square }}
+        />
+      }
     </div>
   </div>
+}
+
+table direction(key: Str) -> (Int, Int)? {
+  "ArrowLeft"  => (-1, 0)
+  "ArrowRight" => (1, 0)
+  "ArrowUp"    => (0, -1)
+  "ArrowDown"  => (0, 1)
+  else         => none
 }
 
 view MapSquare(tiles: List<Tile>, square: Square, ...button) {

@@ -1,0 +1,47 @@
+// The people and the map that most scenes begin with. Pia is a planner, and the rest own this land:
+//
+//         A     B     C     D     E
+//     1  Aino  Aino  Eero  Aino  Aino
+//     2  Aino  Aino  Eero  Aino  Aino
+//     3  Sari  Sari  Sari  Sari  Sari
+//
+// So the short way from A1 to E1 is through Eero's land, and the long way is through Sari's.
+import calls { Seen }
+import server/scenarios { TestClient }
+import ../share/grid
+import ../share/grid { Square, Squares, at }
+import ./estates { Holding }
+import ./people { invited }
+
+pub data Village {
+  pia: TestClient,
+  aino: TestClient,
+  eero: TestClient,
+  sari: TestClient,
+  pia_id: Text,
+  aino_id: Text,
+  eero_id: Text,
+  sari_id: Text,
+}
+
+pub fn Village.new() -> Village {
+  (pia, pia_id) = invited("Pia", :planner)
+  (aino, aino_id) = invited("Aino")
+  (eero, eero_id) = invited("Eero")
+  (sari, sari_id) = invited("Sari")
+  assign(pia, area("A1", "B2") + area("D1", "E2"), aino_id)
+  assign(pia, area("C1", "C2"), eero_id)
+  assign(pia, area("A3", "E3"), sari_id)
+  Village { pia, aino, eero, sari, pia_id, aino_id, eero_id, sari_id }
+}
+
+pub fn area(corner: Str, opposite: Str) -> Squares { grid.rectangle(at(corner), at(opposite)) }
+
+pub fn holdings(planner: TestClient, squares: [Square]) -> Seen<List<Holding>> {
+  plots = planner.send(Server.estates.map()).plots
+  Seen.of(squares.map(square => Holding { square, owner_id: plots[square].owner_id }))
+}
+
+pub fn assign(planner: TestClient, squares: [Square], owner_id: Text?) {
+  planner.send(Server.estates.assign(holdings(planner, squares), owner_id))
+}
