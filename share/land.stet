@@ -16,3 +16,17 @@ pub Plot is Json
 
 // One for each square, in order.
 pub type Plots = List<Plot> where it.size == square_count
+
+// Runners may cross a square only if it's `open`. The other cases say why they may not.
+pub table Status | label: Str {
+  open           | "open"
+  closed         | "closed"
+  unanswered     | "no answer"
+  unowned        | "no owner"
+}
+
+// One square on one day.
+pub data Patch { owner_id: Text?, status: Status }
+
+// One for each square, in order.
+pub type Land = List<Patch> where it.size == square_count

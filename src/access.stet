@@ -2,15 +2,23 @@
 // test the user themselves. A `Staff` is a planner or an admin, and only the server can make one.
 
 import calls
-import server/backend { Staff, Tx }
-import ../share/grid
-import ../share/land { Plots }
+import time { Date }
+import server/backend { Staff, Tx, User }
+import server/private_rows { Private }
+import ../share/answer { Answer }
+import ../share/grid { Square }
+import ../share/land { Plots, Status, Terrain }
+import ./permissions
 import ./state { State }
 
 // ## The map
 
 pub fn all_plots(db: State, _planner: Staff) -> Plots {
   grid.squares().map(square => db.plot(square))
+}
+
+pub fn terrain(db: State, _anyone: User) -> List<Terrain> {
+  grid.squares().map(square => db.plot(square).terrain)
 }
 
 // A planner who could take a square for themselves could then open it against its owner's will.
@@ -21,4 +29,39 @@ pub fn check_new_owner(tx: Tx, owner_id: Str) {
 
   member = tx.members.get(owner_id) else fail calls.invalid("That person has no account any more.")
   if member.disabled { fail calls.invalid("That person's account is disabled.") }
+}
+
+// ## Answers
+
+// Returns none if the answer is someone else's.
+fn read_own(user_id: Str, stored: Private<Answer>) -> Answer? {
+  claim if result is not none { stored.owner == user_id }
+
+  stored.read(private_rows.read_as(user_id))
+}
+
+// Each comes with its id.
+pub fn own_answers(db: State, user: User) -> List<(Text, Answer)> {
+  rows = db.answers.all_with_key(it => it.owner, user.id).to_list()
+  rows.filter_map(((id, stored)) => (copy id, try read_own(user.id, stored)))
+}
+
+pub fn own_answer(db: State, tx: Tx, id: Str) -> Answer {
+  if db.answers.get(id) is some(stored) and read_own(tx.user_id, stored) is some(answer) {
+    return answer
+  }
+
+  fail calls.not_found("You have no such answer. It may have been taken back already.")
+}
+
+// Has a status for each of the user's squares, and none for every other.
+pub fn own_statuses(db: State, user: User, day: Date) -> List<Status?> {
+  permissions.land_on(db, day)
+    .map(patch => if patch.owner_id == user.id { some(patch.status) } else { none })
+}
+
+pub fn check_owns_all(db: State, tx: Tx, squares: [Square]) {
+  if squares.first_where(square => db.plot(square).owner_id != tx.user_id) is some(square) {
+    fail calls.forbidden("{grid.name(square)} isn't your land, so you can't open or close it.")
+  }
 }

@@ -3,11 +3,11 @@ import server/scenarios { anonymous }
 import server/two_worlds
 import ./account { joined, signed_in }
 import ./main { play }
-import ./people { invited }
+import ./people { id_of, invited }
+import ./village { answering, area, assign }
 
-// This fails if a user can see or change what's another's, or use what's only for staff. It finds
-// each export by itself, so keep it when you replace the example. If the app is meant to share
-// something, list that here.
+// This fails if a landowner can see or change what's another's, or use what's only for planners. It
+// finds each export by itself.
 test "each route keeps users apart" with scenarios {
   set_time_limit(5m)
   access_test.run(play, set_up_users, [
@@ -16,10 +16,9 @@ test "each route keeps users apart" with scenarios {
   ])
 }
 
-// The test above lets a `:shared` route send anything. This one plays a scene twice, changing only
-// a secret, and fails if any route then sends an outsider something different. Copy it for each
-// thing that your app hides, such as a private title or a bid.
-test "only staff can tell what a member's email address is" with scenarios {
+// These play a scene twice, changing only a secret, and fail if any route then sends an outsider
+// something different.
+test "only planners can tell what a landowner's email address is" with scenarios {
   set_time_limit(5m)
   two_worlds.run(play, worlds => {
     (admin, (bo, _)) = (signed_in("admin"), invited("bo"))
@@ -45,6 +44,9 @@ fn set_up_users(name: Str) -> Customer {
   expect signed_out.post("/_calls/sign_out", "").status() == 204
   ((clerk, _), (leaver, leaver_id)) =
     (invited("clerk-{name}", :planner), invited("left-{name}", :planner))
+  estate = if name == access_test.names[0] { area("A1", "B1") } else { area("A2", "B2") }
+  assign(admin, estate, id_of(admin, name))
+  user.send(answering(:hunting, estate, 10, 12, note: "{name} is after elk"))
   Customer {
     people: [user],
     staff: [copy admin, copy clerk],  // They may see every user's data.

@@ -1,8 +1,12 @@
 // What the server saves, and the rules that it follows. Rows are held in memory, and each change is
 // synced to a log on disk before the reply is sent.
+import time { Date }
 import server/members
+import server/private_rows { Private }
 import server/saved_state
 import server/store
+import ./calendar
+import ../share/answer { Answer }
 import ../share/grid { Square }
 import ../share/land { Plot }
 import ./roles { Role }
@@ -11,11 +15,19 @@ import ./roles { Role }
 pub type UserName = Text
   where not it.is_blank() and it.char_count() <= 100, "Enter a name of up to 100 characters."
 
+pub data AnswerIndexes { owner: store.Index<Text> }
+
+pub AnswerIndexes is store.Indexes<Text, Private<Answer>> {
+  fn add_keys(edit self, _id: Text, row: Private<Answer>) { @owner.add(row.owner) }
+}
+
 pub type State {
   // By user id. Show these to others, and not email addresses.
   pub names: store.Table<Text, UserName> = store.Table(),
   // A square that has no row is forest, and has no owner.
   pub plots: store.Table<Square, Plot> = store.Table(),
+  // By id. Each row's owner is the landowner who gave it.
+  pub answers: store.Table<Text, Private<Answer>, store.InMemory, AnswerIndexes> = store.Table(),
 }
 
 pub State is store.Tables
@@ -41,7 +53,7 @@ pub State is saved_state.Stored {
   // This runs after every change, whichever mutation, job or sign-up made it. If a rule is broken,
   // nothing is saved.
   fn rules(before: State, after: State, edit tx: saved_state.Tx) {
-    State { names, plots } = after
+    State { names, plots, answers } = after
     is_planner = tx.role >= Role.planner.rank()
 
     only_own_name = names.all_changes(before.names, (member_id, _, _) => member_id == tx.user_id)
@@ -55,8 +67,36 @@ pub State is saved_state.Stored {
       plots.all_new_values(before.plots, plot => plot.owner_id, id => id != tx.user_id)
     kept_for_others = tx.keeps_rule("nobody gives a square to themselves", is_for_others)
     proved require kept_for_others
+
+    is_own_answer = answers.all_old_rows(before.answers, row => row.owner == tx.user_id)
+      and answers.all_new_values(before.answers, row => row.owner, id => id == tx.user_id)
+    kept_own_answer = tx.keeps_rule("nobody gives or takes back another's answer", is_own_answer)
+    proved require kept_own_answer
+
+    is_own_land = answers.all_new_values(
+      before.answers,
+      row => contents(row).squares,
+      squares => squares.all(square => before.plots.get(square)?.owner_id == tx.user_id),
+    )
+    kept_own_land = tx.keeps_rule("only a square's owner can open or close it", is_own_land)
+    proved require kept_own_land
+
+    yesterday = calendar.yesterday(tx.now)
+    is_same_past = answers.all_changes(before.answers, (_, old_row, new_row) => {
+      part_through(old_row, yesterday) == part_through(new_row, yesterday)
+    })
+
+    kept_past = tx.keeps_rule("an answer about a day that has passed isn't changed", is_same_past)
+    proved require kept_past
   }
 }
+
+// main.stet lists the few functions that may use this.
+pub fn contents(row: Private<Answer>) -> read Answer {
+  row.read(private_rows.read_as(row.owner)) else panic("that's its own owner")
+}
+
+fn part_through(row: Private<Answer>?, day: Date) -> Answer? { contents(try row).through(day) }
 
 pub fn State.plot(self, square: Square) -> Plot { @plots.get(square) else Plot {} }
 

@@ -1,12 +1,30 @@
 // These tests break each rule in `State.rules` on purpose. The mutations never do, so nothing else
 // would notice if a rule were weakened or removed.
 
-// Aino owns square 0, and Eero owns square 1.
+import ../share/answer { Choice }
+import ./village { march }
+
+const today = 10
+
+// Aino owns square 0, and Eero owns square 1. Aino has one answer that has begun, and one that
+// hasn't.
 fn sample_state() -> State {
   var sample = State {}
   sample.plots.put(0, Plot { owner_id: "aino" })
   sample.plots.put(1, Plot { owner_id: "eero" })
+  sample.answers.put("begun", answer_by("aino", :open, [0], 5, 15))
+  sample.answers.put("coming", answer_by("aino", :crops, [0], 20, 25))
   sample
+}
+
+fn answer_by(
+  owner_id: Str,
+  choice: Choice,
+  squares: List<Square>,
+  first: Int,
+  last: Int,
+) -> Private<Answer> {
+  Private(owner_id, Answer { choice, squares, first_day: march(first), last_day: march(last) })
 }
 
 table role_of(user_id: Str) -> Role {
@@ -19,7 +37,7 @@ table role_of(user_id: Str) -> Role {
 fn is_allowed(user_id: Str, make_edit: fn(edit State)) -> Bool {
   before = sample_state()
   var after = copy before
-  var tx = saved_state.fake_tx(user_id, Moment.epoch(), role_of(user_id).rank())
+  var tx = saved_state.fake_tx(user_id, march(today).start_of_day(), role_of(user_id).rank())
   make_edit(edit after)
   saved_state.run_rules(before, after, edit tx)
   tx.broken_rule is none
@@ -39,4 +57,25 @@ test "only a planner changes the map" {
 test "nobody gives a square to themselves" {
   expect not is_allowed("pia", db => db.plots.put(each(0, 2), Plot { owner_id: "pia" }))
   expect is_allowed("admin", db => db.plots.put(0, Plot { owner_id: "pia" }))
+}
+
+test "nobody gives or takes back another's answer" {
+  expect is_allowed("aino", db => db.answers.remove("coming"))
+  expect not is_allowed(each("eero", "pia", "admin", ""), db => db.answers.remove("coming"))
+  expect not is_allowed("eero", db => db.answers.put("new", answer_by("aino", :open, [1], 20, 20)))
+}
+
+test "only a square's owner can open or close it" {
+  expect is_allowed("eero", db => db.answers.put("new", answer_by("eero", :open, [1], 20, 20)))
+  (user_id, choice) = (each("eero", "admin"), each(Choice.open, Choice.hunting))
+  answer = answer_by(user_id, choice, [1, each(0, 2)], 20, 20)
+  expect not is_allowed(user_id, db => db.answers.put("new", answer))
+}
+
+test "an answer about a day that has passed isn't changed" {
+  expect is_allowed("aino", db => db.answers.put("new", answer_by("aino", :open, [0], today, 20)))
+  expect is_allowed("aino", db => db.answers.put("begun", answer_by("aino", :open, [0], 5, 9)))
+  expect not is_allowed("aino", db => db.answers.put("new", answer_by("aino", :open, [0], 9, 20)))
+  expect not is_allowed("aino", db => db.answers.put("begun", answer_by("aino", :open, [0], 5, 8)))
+  expect not is_allowed("aino", db => db.answers.remove("begun"))
 }

@@ -6,10 +6,13 @@
 //     3  Sari  Sari  Sari  Sari  Sari
 //
 // So the short way from A1 to E1 is through Eero's land, and the long way is through Sari's.
-import calls { Seen }
+import calls { ExportCall, Seen }
+import time { Date }
 import server/scenarios { TestClient }
 import ../share/grid
 import ../share/grid { Square, Squares, at }
+import ../share/answer { Choice }
+import ./answers
 import ./estates { Holding }
 import ./people { invited }
 
@@ -44,4 +47,17 @@ pub fn holdings(planner: TestClient, squares: [Square]) -> Seen<List<Holding>> {
 
 pub fn assign(planner: TestClient, squares: [Square], owner_id: Text?) {
   planner.send(Server.estates.assign(holdings(planner, squares), owner_id))
+}
+
+// Scenes start on Monday, March 1, 2027, at 11:00 in Finland.
+pub fn march(day: Int) -> Date { Date.of(2027, 3, day) else panic("March has no such day") }
+
+pub fn answering(
+  choice: Choice,
+  squares: Squares,
+  first: Int,
+  last: Int,
+  note: Str = "",
+) -> ExportCall<()> {
+  Server.answers.give(squares, choice, march(first), march(last), note)
 }

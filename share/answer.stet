@@ -1,0 +1,32 @@
+// What an owner says about their land: that some squares are open, or closed, for some days.
+import json { Json }
+import time { Date }
+import ./grid { Square, Squares }
+
+// Every choice but `open` is a closure.
+pub table Choice | label: Str {
+  open           | "Open"
+  crops          | "Closed for crops"
+  hunting        | "Closed for hunting"
+  closed         | "Closed"
+}
+
+pub type Note = Text where it.char_count() <= 500, "Keep this to 500 characters."
+
+pub data Answer {
+  choice: Choice,
+  squares: Squares,
+  first_day: Date,
+  last_day: Date,
+  note: Note = "",
+} where first_day <= last_day
+
+pub Answer is Json
+
+pub fn Answer.is_for(self, day: Date) -> Bool { @first_day <= day <= @last_day }
+
+// The part of the answer that's about `day` and earlier, if there is one.
+pub fn Answer.through(self, day: Date) -> Answer? {
+  if day < @first_day { return none }
+  if @last_day <= day { self } else { Answer { ..self, last_day: day } }
+}

@@ -1,0 +1,121 @@
+import tasks
+import server/scenarios { TestClient, kill, start, wait }
+import ../share/grid { at }
+import ./account { joined, signed_in }
+import ./main { play }
+import ./village { Village, answering, area, assign, march }
+
+with scenarios
+
+fn status(owner: TestClient, square: Str, day: Int) -> Status? {
+  owner.send(Server.answers.my_statuses(march(day)))[at(square)]
+}
+
+fn own_answers(owner: TestClient) -> List<OwnAnswer> {
+  owner.send(Server.answers.my_land()).answers
+}
+
+test "a permission opens just its squares, from its first day through its last" {
+  play(() => {
+    eero = Village().eero
+    eero.send(answering(:open, [at("C1")], 10, 12))
+    expect [9, 10, 12, 13].filter(day => status(eero, "C1", day) == :open) == [10, 12]
+    expect status(eero, "C2", 11) == :unanswered
+    expect status(eero, "A1", 11) is none
+  })
+}
+
+test "a closure beats a permission, whichever comes first" {
+  play(() => {
+    eero = Village().eero
+    eero.send(answering(:open, area("C1", "C2"), 1, 31))
+    eero.send(answering(each(Choice.crops, Choice.hunting, Choice.closed), [at("C1")], 10, 12))
+    eero.send(answering(:open, [at("C1")], 11, 11))
+    expect [9, 10, 11, 12, 13].filter(day => status(eero, "C1", day) == :closed) == [10, 11, 12]
+    expect status(eero, "C2", 11) == :open
+  })
+}
+
+test "nobody but its owner can open or close a square, or take back their answer" {
+  play(() => {
+    Village { pia, aino, eero, .. } = Village()
+    eero.send(answering(:hunting, [at("C1")], 10, 12))
+    id = own_answers(eero)[0].id
+    for other in [copy aino, pia, signed_in("admin"), joined("mal")] {
+      for choice in Choice.all {
+        expect other.send(answering(choice, [at("C1")], 20, 20)) fails e and e.kind is :forbidden
+      }
+
+      expect other.send(Server.answers.take_back(id)) fails e and e.kind is :not_found
+    }
+
+    expect aino.send(answering(:open, area("A1", "C1"), 20, 20)) fails e
+      and e.message == "C1 isn't your land, so you can't open or close it."
+    expect status(aino, "A1", 20) == :unanswered
+  })
+}
+
+test "an answer counts only while its giver owns the square" {
+  play(() => {
+    Village { pia, eero, sari, eero_id, sari_id, .. } = Village()
+    eero.send(answering(:open, area("C1", "C2"), 10, 10))
+    eero.send(answering(:crops, [at("C2")], 10, 10))
+    assign(pia, area("C1", "C2"), sari_id)
+    expect status(sari, "C1", 10) == :unanswered and status(sari, "C2", 10) == :unanswered
+    assign(pia, area("C1", "C2"), eero_id)
+    expect status(eero, "C1", 10) == :open and status(eero, "C2", 10) == :closed
+  })
+}
+
+test "a square that's opened just as it changes hands isn't left open" {
+  play(() => {
+    Village { pia, eero, sari, sari_id, .. } = Village()
+    simulate(only: [], () => {
+      _ = tasks.map_index(2, i => {
+        if i == 0 {
+          assign(pia, [at("C1")], sari_id)
+        } else {
+          _ = eero.post_call(answering(:open, [at("C1")], 10, 10))
+        }
+      })
+    })
+
+    expect status(sari, "C1", 10) == :unanswered
+  })
+}
+
+test "an answer can't end before it begins, or begin before today in Finland" {
+  play(() => {
+    eero = Village().eero
+    expect eero.send(answering(:open, [at("C1")], 5, 4)) fails e and e.field == "last_day"
+    wait(12h + 50m)  // It's now ten to midnight there.
+    eero.send(answering(:open, [at("C1")], 1, 1))
+    wait(20m)
+    expect eero.send(answering(:open, [at("C1")], 1, 9)) fails e and e.field == "first_day"
+  })
+}
+
+test "an answer that's taken back stops counting from today" {
+  play(() => {
+    eero = Village().eero
+    eero.send(answering(:open, [at("C1")], 1, 20))
+    eero.send(answering(:open, [at("C2")], 2, 20))
+    wait(14h)
+    for own in own_answers(eero) { eero.send(Server.answers.take_back(own.id)) }
+    expect status(eero, "C1", 1) == :open
+    expect status(eero, "C1", 2) == :unanswered and status(eero, "C2", 2) == :unanswered
+    expect own_answers(eero).is_empty()
+  })
+}
+
+test "an answer is saved once, even if it's sent again after the server is killed" {
+  play(() => {
+    eero = Village().eero
+    same_call = eero.with_header("idempotency-key", "first")
+    same_call.send(answering(:hunting, [at("C1")], 10, 12))
+    kill()
+    start([])
+    same_call.send(answering(:hunting, [at("C1")], 10, 12))
+    expect own_answers(eero).size == 1 and status(eero, "C1", 10) == :closed
+  })
+}

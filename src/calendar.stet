@@ -1,0 +1,11 @@
+// The club's days begin at midnight in Finland, wherever the server and the browser are.
+import time { Date }
+import tzdata
+
+const finland = tzdata.load("Europe/Helsinki") else panic("tzdata has every zone")
+
+pub fn today(now: Moment) -> Date { finland.to_local(now).date }
+
+pub fn yesterday(now: Moment) -> Date {
+  today(now).plus_days(-1) else panic("the clock is at the calendar's first day")
+}

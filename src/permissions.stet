@@ -1,0 +1,79 @@
+// Works out from the owners' answers which squares are open on a day. This reads everyone's
+// answers, and gives out nothing from them but a Status.
+import time { Date }
+import server/private_rows { Private }
+import ../share/answer { Answer }
+import ../share/grid { Square }
+import ../share/land { Land, Patch, Status }
+import ./state { State, contents }
+
+// An answer, and its id.
+type Row = (Text, Private<Answer>)
+
+// Whether the square's present owner has given a permission for it on that day, or else a closure.
+spec fn owner_has_said(db: State, square: Square, day: Date, is_permission: Bool) -> Bool {
+  db.plots.row(square)?.owner_id is some(owner_id) and any id: Text {
+    db.answers.row(id) is some(stored)
+      and stored.read(private_rows.read_as(owner_id)) is some(answer)
+      and answer.squares.has(square)
+      and answer.first_day <= day <= answer.last_day
+      and (answer.choice == :open) == is_permission
+  }
+}
+
+// It takes the owner's permission to open a square, and any closure of theirs beats that.
+pub spec fn is_open(db: State, square: Square, day: Date) -> Bool {
+  owner_has_said(db, square, day, true) and not owner_has_said(db, square, day, false)
+}
+
+pub fn land_on(db: State, day: Date) -> Land {
+  claim every square: Square { (result[square].status == :open) == is_open(db, square, day) }
+  claim every square: Square {
+    (result[square].status == :closed) == owner_has_said(db, square, day, false)
+  }
+
+  in_force = answers_for(db, day)
+  grid.squares().map(square => patch(db, square, day, in_force))
+}
+
+fn patch(db: State, square: Square, day: Date, in_force: [Row]) -> Patch {
+  proved require are_answers_for(db, day, in_force)
+  claim (result.status == :open) == is_open(db, square, day)
+  claim (result.status == :closed) == owner_has_said(db, square, day, false)
+
+  owner_id = db.plot(square).owner_id else return Patch { owner_id: none, status: :unowned }
+  is_closed =
+    in_force.any(((_, it)) => is_about(it, owner_id, square) and contents(it).choice != :open)
+  is_opened =
+    in_force.any(((_, it)) => is_about(it, owner_id, square) and contents(it).choice == :open)
+  prove is_closed == owner_has_said(db, square, day, false)
+  prove is_opened == owner_has_said(db, square, day, true)
+  Patch { owner_id, status: status_of(is_closed, is_opened) }
+}
+
+table status_of(is_closed: Bool, is_opened: Bool) -> Status {
+  true  | _     => :closed
+  false | true  => :open
+  false | false => :unanswered
+}
+
+spec fn are_answers_for(db: State, day: Date, found: [Row]) -> Bool {
+  (every row in found {
+    contents(row.1).is_for(day) and identical(db.answers.row(row.0), some(row.1))
+  })
+    and every id: Text {
+      if db.answers.row(id) is some(stored) and contents(stored).is_for(day) {
+        any row in found { row.0 == id }
+      }
+    }
+}
+
+fn answers_for(db: State, day: Date) -> List<Row> {
+  claim are_answers_for(db, day, result)
+
+  db.answers.all().to_list().filter(row => contents(row.1).is_for(day))
+}
+
+fn is_about(stored: Private<Answer>, owner_id: Str, square: Square) -> Bool {
+  stored.owner == owner_id and contents(stored).squares.has(square)
+}
