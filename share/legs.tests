@@ -1,0 +1,59 @@
+import ./grid { at }
+import ./land { Patch }
+
+// Reads the map's top left corner from a picture. A dot is open, a # is closed, and a letter is an
+// owner who hasn't answered. The rest of the map has no owner.
+fn sketch(rows: [Str]) -> Land {
+  grid.squares()
+    .map(square => patch_for(rows.get(grid.row(square))?.bytes.get(grid.column(square)) else ' '))
+}
+
+fn patch_for(mark: u8) -> Patch {
+  match mark {
+    ' ' => Patch { owner_id: none, status: :unowned }
+    '.' => Patch { owner_id: "willing", status: :open }
+    '#' => Patch { owner_id: "a", status: :closed }
+    else => Patch { owner_id: "{Char(mark)}", status: :unanswered }
+  }
+}
+
+test "an open detour is better than waiting for a short cut" {
+  leg = plan_leg(sketch([".a.", "..."]), at("A1"), at("C1"))
+  expect leg.verdict == :cleared and leg.steps() == 4 and leg.awaited_owners.is_empty()
+}
+
+test "a leg doesn't wait for an owner whom it can go round" {
+  leg = plan_leg(sketch([".ab.", "..b."]), at("A1"), at("D1"))
+  expect leg.verdict == :waiting and leg.awaited_owners == ["b"] and leg.steps() == 5
+}
+
+test "an owner's yes wouldn't open what they've closed" {
+  expect plan_leg(sketch([".a#."]), at("A1"), at("D1")).verdict == :blocked
+}
+
+test "a course is as bad as its worst leg" {
+  land = sketch(["..a.#."])
+  expect verdict(plan(land, ["A1", "B1", "A1"].map(at))) == :cleared
+  expect verdict(plan(land, ["A1", "B1", "D1"].map(at))) == :waiting
+  expect verdict(plan(land, ["F1", "D1", "B1", "A1"].map(at))) == :blocked
+  expect awaited_owners(plan(land, ["A1", "D1", "A1"].map(at))) == ["a"]
+}
+
+test "a waiting leg needs a yes from each of its owners, and from nobody else" (
+  marks: [u8; 120],
+  from: Square,
+  to: Square,
+) {
+  land: Land = marks.map(mark => patch_for("...#abcd"[mark % 8]))
+  leg = plan_leg(land, from, to)
+  if leg.verdict == :blocked {
+    expect shortest_route(open_if_agreed(land, ["a", "b", "c", "d"]), from, to) is none
+    return
+  }
+
+  expect shortest_route(open_if_agreed(land, leg.awaited_owners), from, to)?.size == leg.route.size
+  for owner_id in leg.awaited_owners {
+    others = leg.awaited_owners.filter(id => id != owner_id)
+    expect shortest_route(open_if_agreed(land, others), from, to) is none
+  }
+}
