@@ -8,8 +8,9 @@ import server/private_rows { Private }
 import ../share/answer { Answer }
 import ../share/grid { Square }
 import ../share/land { Plots, Status, Terrain }
+import ./calendar
 import ./permissions
-import ./state { State }
+import ./state { Course, State }
 
 // ## The map
 
@@ -64,4 +65,28 @@ pub fn check_owns_all(db: State, tx: Tx, squares: [Square]) {
   if squares.first_where(square => db.plot(square).owner_id != tx.user_id) is some(square) {
     fail calls.forbidden("{grid.name(square)} isn't your land, so you can't open or close it.")
   }
+}
+
+// ## Courses
+// Each list has the courses with their ids.
+
+pub fn coming_courses(db: State, _planner: Staff, today: Date) -> List<(Text, Course)> {
+  db.courses.all_by(it => it.date).from(today).to_list()
+}
+
+pub fn past_courses(db: State, _planner: Staff, today: Date) -> List<(Text, Course)> {
+  db.courses.all_by(it => it.date).before(today).reversed().to_list()
+}
+
+pub fn course(db: State, _planner: Staff, id: Str) -> Course {
+  db.courses.get(id) else fail calls.not_found("There's no such course. It may have been deleted.")
+}
+
+pub fn coming_course(db: State, planner: Staff, id: Str, now: Moment) -> Course {
+  saved = course(db, planner, id)
+  if saved.date <= calendar.yesterday(now) {
+    fail calls.invalid("That course's day has passed. Copy it to a new day instead.")
+  }
+
+  saved
 }

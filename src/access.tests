@@ -4,7 +4,8 @@ import server/two_worlds
 import ./account { joined, signed_in }
 import ./main { play }
 import ./people { id_of, invited }
-import ./village { answering, area, assign }
+import ./village { answering, area, assign, course_on }
+import ./courses
 
 // This fails if a landowner can see or change what's another's, or use what's only for planners. It
 // finds each export by itself.
@@ -47,10 +48,11 @@ fn set_up_users(name: Str) -> Customer {
   estate = if name == access_test.names[0] { area("A1", "B1") } else { area("A2", "B2") }
   assign(admin, estate, id_of(admin, name))
   user.send(answering(:hunting, estate, 10, 12, note: "{name} is after elk"))
+  _ = admin.send(Server.courses.add(course_on(20)))
   Customer {
     people: [user],
     staff: [copy admin, copy clerk],  // They may see every user's data.
-    staff_only: ["/_calls/people/*", "/_calls/estates/*"],
+    staff_only: ["/_calls/people/*", "/_calls/estates/*", "/_calls/courses/*"],
     refused: [(signed_out, "/_calls/account/me"), (clerk, only_for_admins)],
     leavers: [(leaver, admin.new_call(Server.people.set_disabled(leaver_id, true)))],
   }

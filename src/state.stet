@@ -6,7 +6,8 @@ import server/private_rows { Private }
 import server/saved_state
 import server/store
 import ./calendar
-import ../share/answer { Answer }
+import ../share/answer { Answer, Note }
+import ../share/course { Checkpoints, CourseName }
 import ../share/grid { Square }
 import ../share/land { Plot }
 import ./roles { Role }
@@ -21,6 +22,21 @@ pub AnswerIndexes is store.Indexes<Text, Private<Answer>> {
   fn add_keys(edit self, _id: Text, row: Private<Answer>) { @owner.add(row.owner) }
 }
 
+// `planner_id` is whoever entered it, though any planner may change it.
+pub data Course {
+  planner_id: Text,
+  name: CourseName,
+  date: Date,
+  checkpoints: Checkpoints,
+  message: Note,
+}
+
+pub data CourseIndexes { date: store.Index<Date> }
+
+pub CourseIndexes is store.Indexes<Text, Course> {
+  fn add_keys(edit self, _id: Text, course: Course) { @date.add(course.date) }
+}
+
 pub type State {
   // By user id. Show these to others, and not email addresses.
   pub names: store.Table<Text, UserName> = store.Table(),
@@ -28,6 +44,7 @@ pub type State {
   pub plots: store.Table<Square, Plot> = store.Table(),
   // By id. Each row's owner is the landowner who gave it.
   pub answers: store.Table<Text, Private<Answer>, store.InMemory, AnswerIndexes> = store.Table(),
+  pub courses: store.Table<Text, Course, store.InMemory, CourseIndexes> = store.Table(),
 }
 
 pub State is store.Tables
@@ -53,7 +70,7 @@ pub State is saved_state.Stored {
   // This runs after every change, whichever mutation, job or sign-up made it. If a rule is broken,
   // nothing is saved.
   fn rules(before: State, after: State, edit tx: saved_state.Tx) {
-    State { names, plots, answers } = after
+    State { names, plots, answers, courses } = after
     is_planner = tx.role >= Role.planner.rank()
 
     only_own_name = names.all_changes(before.names, (member_id, _, _) => member_id == tx.user_id)
@@ -88,6 +105,15 @@ pub State is saved_state.Stored {
 
     kept_past = tx.keeps_rule("an answer about a day that has passed isn't changed", is_same_past)
     proved require kept_past
+
+    are_same_courses = courses.all_changes(before.courses, (_, _, _) => false)
+    kept_courses = tx.keeps_rule("only a planner changes a course", is_planner or are_same_courses)
+    proved require kept_courses
+
+    are_coming = courses.all_old_rows(before.courses, course => course.date > yesterday)
+      and courses.all_new_values(before.courses, course => course.date, date => date > yesterday)
+    kept_coming = tx.keeps_rule("the courses of a day that has passed aren't changed", are_coming)
+    proved require kept_coming
   }
 }
 

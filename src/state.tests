@@ -14,7 +14,13 @@ fn sample_state() -> State {
   sample.plots.put(1, Plot { owner_id: "eero" })
   sample.answers.put("begun", answer_by("aino", :open, [0], 5, 15))
   sample.answers.put("coming", answer_by("aino", :crops, [0], 20, 25))
+  sample.courses.put("over", course_on(today - 1))
+  sample.courses.put("coming", course_on(today))
   sample
+}
+
+fn course_on(day: Int) -> Course {
+  Course { planner_id: "pia", name: "Sprint", date: march(day), checkpoints: [0, 1], message: "" }
 }
 
 fn answer_by(
@@ -78,4 +84,19 @@ test "an answer about a day that has passed isn't changed" {
   expect not is_allowed("aino", db => db.answers.put("new", answer_by("aino", :open, [0], 9, 20)))
   expect not is_allowed("aino", db => db.answers.put("begun", answer_by("aino", :open, [0], 5, 8)))
   expect not is_allowed("aino", db => db.answers.remove("begun"))
+}
+
+test "only a planner changes a course" {
+  expect is_allowed(
+    each("pia", "admin"),
+    db => db.courses.put(each("new", "coming"), course_on(20)),
+  )
+  expect not is_allowed("aino", db => db.courses.put(each("new", "coming"), course_on(20)))
+  expect not is_allowed("aino", db => db.courses.remove("coming"))
+}
+
+test "the courses of a day that has passed aren't changed" {
+  expect not is_allowed("pia", db => db.courses.put(each("new", "coming"), course_on(today - 1)))
+  expect not is_allowed("pia", db => db.courses.put("over", course_on(20)))
+  expect not is_allowed("pia", db => db.courses.remove("over"))
 }

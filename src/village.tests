@@ -13,6 +13,7 @@ import ../share/grid
 import ../share/grid { Square, Squares, at }
 import ../share/answer { Choice }
 import ./answers
+import ./courses { Details }
 import ./estates { Holding }
 import ./people { invited }
 
@@ -60,4 +61,13 @@ pub fn answering(
   note: Str = "",
 ) -> ExportCall<()> {
   Server.answers.give(squares, choice, march(first), march(last), note)
+}
+
+pub fn open_all(owner: TestClient, first: Int, last: Int) {
+  owner.send(answering(:open, owner.send(Server.answers.my_land()).squares, first, last))
+}
+
+// Its first leg stays on Aino's land, and its second has to cross Eero's or Sari's.
+pub fn course_on(day: Int, name: Str = "Spring sprint") -> Details {
+  Details { name, date: march(day), checkpoints: [at("A2"), at("A1"), at("E1")] }
 }

@@ -1,0 +1,107 @@
+// Planners enter, change and delete courses.
+import calls { Edit, Seen }
+import time { Date }
+import server/backend { Now, Staff, Tx }
+import ../share/answer { Note }
+import ../share/course { Checkpoints, CourseName }
+import ../share/legs { Verdict }
+import ./access
+import ./account
+import ./calendar
+import ./clearance
+import ./state { State }
+
+// `message` is for the landowners.
+pub data Details { name: CourseName, date: Date, checkpoints: Checkpoints, message: Note = "" }
+
+pub data Course { id: Text, details: Details }
+
+pub fn Details.new(saved: state.Course) -> Details {
+  Details {
+    name: saved.name,
+    date: saved.date,
+    checkpoints: saved.checkpoints,
+    message: saved.message,
+  }
+}
+
+fn Details.saved_for(self, planner_id: Str) -> state.Course {
+  state.Course {
+    planner_id,
+    name: @name,
+    date: @date,
+    checkpoints: @checkpoints,
+    message: @message,
+  }
+}
+
+pub data ComingCourse {
+  key id: Text,
+  name: Text,
+  date: Date,
+  verdict: Verdict,
+  leg_verdicts: List<Verdict>,
+  awaited_names: List<Text>,
+}
+
+pub data PastCourse { key id: Text, name: Text, date: Date }
+
+// Gives the soonest first.
+export query coming(planner: Staff, db: State, now: Now) -> List<ComingCourse> {
+  access.coming_courses(db, planner, calendar.today(now)).map(((id, course)) => {
+    judged = clearance.judge(db, course.checkpoints, course.date)
+    ComingCourse {
+      id,
+      name: course.name,
+      date: course.date,
+      verdict: judged.verdict,
+      leg_verdicts: judged.legs.map(leg => leg.verdict),
+      awaited_names: legs.awaited_owners(judged.legs)
+        .map(owner_id => account.name_of(db, owner_id)),
+    }
+  })
+}
+
+// Gives the latest first.
+export query past(planner: Staff, db: State, now: Now) -> List<PastCourse> {
+  access.past_courses(db, planner, calendar.today(now))
+    .map(((id, course)) => PastCourse { id, name: course.name, date: course.date })
+}
+
+export query one(planner: Staff, db: State, id: Text) -> Course {
+  Course { id, details: Details(access.course(db, planner, id)) }
+}
+
+export mutation add(_: Staff, edit db: State, edit tx: Tx, details: Details) -> Text {
+  check_date(details.date, tx.now)
+  id = tx.new_id()
+  db.courses.insert(id, details.saved_for(tx.user_id))
+  id
+}
+
+export mutation change(
+  planner: Staff,
+  edit db: State,
+  edit tx: Tx,
+  id: Text,
+  edited: Edit<Details>,
+) -> Details {
+  saved = access.coming_course(db, planner, id, tx.now)
+  details = edited.over(Details(saved))
+  check_date(details.date, tx.now)
+  db.courses.put(id, details.saved_for(saved.planner_id))
+  details
+}
+
+export mutation delete(planner: Staff, edit db: State, edit tx: Tx, seen: Seen<Course>) {
+  id = seen.value.id
+  saved = access.coming_course(db, planner, id, tx.now)
+  seen.check_unchanged(Course { id, details: Details(saved) })
+  db.courses.remove(id)
+}
+
+fn check_date(date: Date, now: Moment) {
+  if date <= calendar.yesterday(now) {
+    fail calls.invalid("That day has already passed.", field: "date")
+  }
+}
