@@ -25,6 +25,15 @@ pub Answer is Json
 
 pub fn Answer.is_for(self, day: Date) -> Bool { @first_day <= day <= @last_day }
 
+// Whether this is a closure that covers some of the other's squares on some of its days.
+pub fn Answer.overrules(self, other: Answer) -> Bool {
+  @choice != :open
+    and other.choice == :open
+    and @first_day <= other.last_day
+    and other.first_day <= @last_day
+    and @squares.any(square => other.squares.has(square))
+}
+
 // The part of the answer that's about `day` and earlier, if there is one.
 pub fn Answer.through(self, day: Date) -> Answer? {
   if day < @first_day { return none }

@@ -20,6 +20,9 @@
 .account { color: inherit; text-decoration: none }
 .short-form { max-width: 28rem }
 
+.tight { --gap: .5rem }
+.panel { gap: 1.5rem; overflow-wrap: anywhere }
+
 .beside-map { display: grid; grid-template-columns: minmax(0, 1fr); gap: 1.5rem 2rem; align-items: start }
 @media (min-width: 56rem) {
   .beside-map { grid-template-columns: minmax(0, 1fr) 23rem }
@@ -33,6 +36,10 @@
 .owned { --ground: oklch(89% .075 var(--hue)) }
 .open { --ground: #b9e0a5 }
 .open.field { --ground: #fbdf7e }
+.unanswered { --ground: #f7f4ea; --hatching: url(/unanswered.svg) center / 100% }
+.closed { --ground: #f8d3cd; --hatching: url(/closed.svg) center / 100% }
+.foreign { --ground: #d3d8cf }
+.foreign.field { --ground: #e2dcc6 }
 .lake { --terrain: url(/lake.svg); --ground: #9fd0ec }
 
 .swatch {
@@ -44,6 +51,17 @@
   background: var(--hatching, none), var(--terrain, none) center / 150%, var(--ground, #fff);
   print-color-adjust: exact;
 }
+
+.swatch.unanswered { --hatching: url(/unanswered.svg) 97% 95% / 280% }
+
+.map-key { display: flex; flex-wrap: wrap; gap: .375rem 1rem; margin: 0; padding: 0 0 0 1.25rem; font-size: .8125rem; color: var(--muted-foreground) }
+.map-key li { display: flex; align-items: center; gap: .3rem; margin: 0 }
+
+/* ## Forms */
+
+.day-picker { display: flex; align-items: center; gap: .75rem; padding-inline-start: 1.25rem }
+.day-picker input { width: auto }
+.pair, .choices { display: grid; grid-template-columns: repeat(2, minmax(0, 1fr)); gap: .5rem .75rem }
 
 /* ## Signing in */
 

@@ -10,7 +10,7 @@ pub type UserName = state.UserName
 
 pub fn name_of(db: State, user_id: Str) -> Text { db.names.get(user_id) else "" }
 
-pub data Me { id: Text, name: Text, is_planner: Bool, is_admin: Bool }
+pub data Me { id: Text, name: Text, is_planner: Bool, is_admin: Bool, has_land: Bool }
 
 export query me(user: User, db: State) -> Me {
   Me {
@@ -18,6 +18,7 @@ export query me(user: User, db: State) -> Me {
     name: name_of(db, user.id),
     is_planner: user.role >= Role.planner.rank(),
     is_admin: user.role >= Role.admin.rank(),
+    has_land: not db.squares_of(user.id).is_empty(),
   }
 }
 

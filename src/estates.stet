@@ -16,8 +16,9 @@ pub data Estates { plots: Plots, owners: List<Owner> }
 // A square, and whose it was when the planner chose to change it.
 pub data Holding { square: Square, owner_id: Text? }
 
-// Stepping by this angle keeps any number of hues well apart.
-const golden_angle = 137
+// Steps of the golden ratio keep any number of hues well apart. The blues from 190 to 290 are left
+// for lakes.
+fn hue_for(index: Size) -> Int { (290 + index % 260 * 99 % 260) % 360 }
 
 pub fn all(db: State, planner: Staff) -> Estates {
   plots = access.all_plots(db, planner)
@@ -25,8 +26,7 @@ pub fn all(db: State, planner: Staff) -> Estates {
   for index, id in db.names.all().keys() {
     square_count = plots.count(plot => plot.owner_id == id)
     if square_count == 0 { continue }
-    hue = index % 360 * golden_angle % 360
-    owners.push(Owner { id, name: account.name_of(db, id), hue, square_count })
+    owners.push(Owner { id, name: account.name_of(db, id), hue: hue_for(index), square_count })
   }
 
   owners.sort_by(owner => owner.name)

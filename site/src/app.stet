@@ -6,6 +6,7 @@ import site
 import ../../src/account
 import ./layout { Layout, Shell }
 import ./account_screen
+import ./land_screen
 import ./map_screen
 import ./people_screen
 import ./reset_screens
@@ -19,7 +20,7 @@ view Home() at "/" in Shell {
   live me = await Server.account.me()
 
   task go_on {
-    router.replace(if @me.is_planner { "/map" } else { "/account" })
+    router.replace(if @me.is_planner { "/map" } else { "/land" })
   }
 }
 

@@ -37,6 +37,9 @@ pub view Shell(children: view()) in Layout {
           <NavLink section="map"><Icon name={icons.map}/>"Map"</NavLink>
           <NavLink section="people"><Icon name={icons.users}/>"People"</NavLink>
         }
+        if @me.has_land or not @me.is_planner {
+          <NavLink section="land"><Icon name={icons.trees}/>"My land"</NavLink>
+        }
       </nav>
       <div class="row">
         <a class="row account" href="/account" aria-label="Your account">

@@ -1,7 +1,7 @@
 // How each square of a map looks, and what it's called.
 import ../../share/grid
 import ../../share/grid { Square }
-import ../../share/land { Terrain }
+import ../../share/land { Status, Terrain }
 import ../../src/estates { Estates, Owner }
 
 // A boundary is drawn wherever two squares' owners differ. `details` are read out after the
@@ -18,6 +18,20 @@ pub fn by_owner(estates: Estates) -> List<Tile> {
       tone: if owner is none { "unowned" } else { "owned" },
       details: owner?.name else "no owner",
     }
+  })
+}
+
+// Colors an owner's squares by their status, and fades the rest, which have none.
+pub fn own_land(terrain: [Terrain], statuses: [Status?]) -> List<Tile> {
+  owner = Owner { id: "", name: "Yours", hue: 0, square_count: 0 }
+  grid.squares().map(square => match statuses.get(square) {
+    some(some(status)) => Tile {
+      terrain: terrain[square],
+      owner,
+      tone: status.name,
+      details: status.label,
+    }
+    else => Tile { terrain: terrain[square], owner: none, tone: "foreign", details: "not yours" }
   })
 }
 

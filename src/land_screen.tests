@@ -1,0 +1,97 @@
+import test_tabs { BrowserTab, css }
+import server/scenarios { wait }
+import ../share/grid { at }
+import ./account { joined }
+import ./estates
+import ./main { play }
+import ./village { Village, answering, area, assign, holdings, open_all }
+
+with scenarios, test_tabs
+
+fn answer_by_form(tab: BrowserTab, choice: Str, first: Str, last: Str = "") {
+  tab.click(css("input[value={choice}]"))
+  tab.type("First day", first)
+  tab.type("Last day, if later", last)
+  tab.click("Save my answer")
+}
+
+test "an owner opens their land and closes their fields, and the map shows each day" {
+  play(() => {
+    Village { pia, aino, .. } = Village()
+    pia.send(Server.estates.set_terrain(holdings(pia, area("A2", "C2")), :field))
+    tab = aino.open_tab("/land")
+    expect tab.count(css(".square.unanswered")) == 8
+    tab.click("All my land")
+    answer_by_form(tab, "open", "2027-03-05", "2027-03-31")
+    tab.click("My fields")
+    answer_by_form(tab, "crops", "2027-03-10")
+    expect tab.count(css(".square.open")) == 6 and tab.is_visible("B2, field, closed")
+    expect tab.texts(css(".answers li > div")) == [
+      "Mar 5 – Mar 31, 2027 Open 8 squares A closure of yours wins where it overlaps this.",
+      "Wed, Mar 10, 2027 Closed for crops A2, B2",
+    ]
+
+    tab.type("Showing", "2027-03-11")
+    expect tab.count(css(".square.open")) == 8
+  })
+}
+
+test "taking back a closure lets the permission under it count" {
+  play(() => {
+    eero = Village().eero
+    open_all(eero, 1, 31)
+    eero.send(answering(:hunting, [at("C1")], 9, 12))
+    tab = eero.open_tab("/land?day=2027-03-10")
+    expect tab.is_visible("C1, forest, closed")
+    tab.click("Take back: Closed for hunting, Mar 9 – Mar 12, 2027")
+    tab.click("Take it back")
+    expect tab.is_visible("C1, forest, open") and tab.count(css(".answers li")) == 1
+  })
+}
+
+test "an owner's mistakes are explained" {
+  play(() => {
+    tab = Village().eero.open_tab("/land")
+    tab.click("A1, forest, not yours")
+    answer_by_form(tab, "open", "2027-03-10")
+    expect tab.is_visible("Pick some of your squares on the map first.")
+    tab.click("C1, forest, no answer")
+    answer_by_form(tab, "open", "2027-02-10")
+    expect tab.is_visible("That day has already passed.")
+    answer_by_form(tab, "open", "2027-03-10", "2027-03-09")
+    expect tab.is_visible("The last day can't be before the first.")
+    expect tab.count(css(".answers li")) == 0
+  })
+}
+
+test "an answer is saved once, whatever the network does" {
+  play(() => {
+    tab = Village().eero.open_tab("/land")
+    tab.click("All my land")
+    tab.set_network(each(:lost_request(1), :lost_reply(1), :repeat(5s)))
+    answer_by_form(tab, "open", "2027-03-10")
+    wait(45s)
+    expect tab.texts(css(".answers li > div")) == ["Wed, Mar 10, 2027 Open C1, C2"]
+  })
+}
+
+test "an owner is told if a square changed hands while their answer was on its way" {
+  play(() => {
+    Village { pia, eero, sari_id, .. } = Village()
+    open_all(eero, 20, 20)
+    tab = eero.open_tab("/land")
+    tab.click("All my land")
+    tab.set_network(:late_request(2s))
+    answer_by_form(tab, "open", "2027-03-10")
+    assign(pia, [at("C2")], sari_id)
+    wait(20s)
+    expect tab.is_visible("C2 isn't your land, so you can't open or close it.")
+    expect tab.is_visible("No longer yours: C2.")
+  })
+}
+
+test "a newcomer is told how to get land" {
+  play(() => {
+    expect joined("olli").open_tab("/").is_visible("You have no land on the map yet")
+  })
+}
