@@ -26,6 +26,7 @@
 .beside-map { display: grid; grid-template-columns: minmax(0, 1fr); gap: 1.5rem 2rem; align-items: start }
 @media (min-width: 56rem) {
   .beside-map { grid-template-columns: minmax(0, 1fr) 23rem }
+  .map-column { position: sticky; top: 4rem }
 }
 
 /* ## Ground, on the map and in its keys */
@@ -56,6 +57,19 @@
 
 .map-key { display: flex; flex-wrap: wrap; gap: .375rem 1rem; margin: 0; padding: 0 0 0 1.25rem; font-size: .8125rem; color: var(--muted-foreground) }
 .map-key li { display: flex; align-items: center; gap: .3rem; margin: 0 }
+
+/* ## A course */
+
+.summary { display: flex; align-items: center; gap: .625rem }
+.summary svg { flex: none }
+
+.legs > li { padding: 0 }
+.legs button { display: grid; flex: 1; grid-template-columns: 1fr auto; gap: 0 .5rem; margin-inline: -.5rem; padding: .5rem; border-radius: var(--radius); text-align: start }
+.legs button:hover, .legs button[aria-pressed=true] { background: var(--muted) }
+.legs small { grid-column: 1 / -1; color: var(--muted-foreground) }
+
+.given { display: grid; grid-template-columns: repeat(auto-fill, minmax(15rem, 1fr)); gap: .75rem; padding: 0; overflow-wrap: anywhere }
+.given li { margin: 0; padding: .875rem 1rem; align-content: start }
 
 /* ## Forms */
 

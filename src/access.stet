@@ -6,8 +6,8 @@ import time { Date }
 import server/backend { Staff, Tx, User }
 import server/private_rows { Private }
 import ../share/answer { Answer }
-import ../share/grid { Square }
-import ../share/land { Plots, Status, Terrain }
+import ../share/grid { Square, Squares }
+import ../share/land { Land, Plots, Status, Terrain }
 import ./calendar
 import ./permissions
 import ./state { Course, State }
@@ -54,6 +54,17 @@ pub fn own_answer(db: State, tx: Tx, id: Str) -> Answer {
 
   fail calls.not_found("You have no such answer. It may have been taken back already.")
 }
+
+// Planners may read anyone's answers. Each is given just for the squares where it counts.
+pub fn answers_of(db: State, _planner: Staff, owner_id: Str) -> List<Answer> {
+  db.answers.all_with_key(it => it.owner, owner_id).values().filter_map(stored => {
+    answer = state.contents(stored)
+    still_owned = answer.squares.filter(square => db.plot(square).owner_id == owner_id)
+    Answer { ..answer, squares: try Squares.of(still_owned) }
+  })
+}
+
+pub fn all_land(db: State, _planner: Staff, day: Date) -> Land { permissions.land_on(db, day) }
 
 // Has a status for each of the user's squares, and none for every other.
 pub fn own_statuses(db: State, user: User, day: Date) -> List<Status?> {

@@ -21,6 +21,7 @@ import ./state { database }
 // These are the only ways to look inside a saved answer.
 claim never uses private_rows.read_as except [
   access.read_own,
+  access.answers_of,
   permissions.land_on,
   state.State.rules,
 ]

@@ -7,6 +7,7 @@ import ./answers
 import ./courses
 import ./estates
 import ./people
+import ./reports
 import ./reset
 import ./state { database }
 
@@ -24,6 +25,7 @@ pub fn add(edit router: backend.Router) {
   courses.add_routes(edit router)
   estates.add_routes(edit router)
   people.add_routes(edit router)
+  reports.add_routes(edit router)
   reset.add_routes(edit router)
   backend.add_sign_out(edit router, database)
   router.background(() => account_mail.send_codes(database))

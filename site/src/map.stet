@@ -7,12 +7,13 @@ import ./tiles { Tile, has_boundary, is_corner }
 data Sweep { from: Square, to: Square }
 
 // `on.pick` hears a click on one square, and `on.sweep` a drag across several. `selected` is none
-// on a map that has nothing to select.
+// on a map that has nothing to select. `children` are drawn over the squares.
 pub view LandMap(
   tiles: List<Tile>,
   selected: List<Square>? = none,
   on.pick: Square,
   on.sweep: List<Square>,
+  children: view(),
 ) {
   var sweep: Sweep? = none
   live swept = if @sweep is some(it) and it.from != it.to {
@@ -67,6 +68,7 @@ pub view LandMap(
           on.pointerenter={if edit @sweep is some(it) { it.to = square }}
         />
       }
+      children()
     </div>
   </div>
 }

@@ -1,7 +1,7 @@
 // How each square of a map looks, and what it's called.
 import ../../share/grid
 import ../../share/grid { Square }
-import ../../share/land { Status, Terrain }
+import ../../share/land { Land, Status, Terrain }
 import ../../src/estates { Estates, Owner }
 
 // A boundary is drawn wherever two squares' owners differ. `details` are read out after the
@@ -17,6 +17,20 @@ pub fn by_owner(estates: Estates) -> List<Tile> {
       owner,
       tone: if owner is none { "unowned" } else { "owned" },
       details: owner?.name else "no owner",
+    }
+  })
+}
+
+// Colors each square by whether it's open.
+pub fn by_status(estates: Estates, land: Land) -> List<Tile> {
+  grid.squares().map(square => {
+    status = land[square].status
+    owner = estates.owners.first_where(it => it.id == land[square].owner_id)
+    Tile {
+      terrain: estates.plots[square].terrain,
+      owner,
+      tone: status.name,
+      details: if owner is some(it) { "{it.name}, {status.label}" } else { status.label },
     }
   })
 }

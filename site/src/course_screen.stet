@@ -1,0 +1,85 @@
+// One course: whether it may be run, its routes, and who has yet to answer.
+import icons { Icon }
+import ../../share/legs
+import ../../src/reports { Report }
+import ./days
+import ./layout { Shell }
+import ./leg_list { LegList, names_of }
+import ./map { LandMap }
+import ./overprint { CourseKeyItems, Overprint }
+import ./parts { StatusKey, tone_of }
+import ./replies { GivenAnswers, SilentOwners }
+import ./tiles
+
+view CourseScreen(id: Text) at "/courses/{id}" in Shell {
+  live report = await Server.reports.of_course(id)
+  live details = @report.course.details
+  var singled_out: Int? = none
+
+  <title>{@details.name}</title>
+  <header>
+    <hgroup>
+      <h1>{@details.name}</h1>
+      <p>"{days.with_weekday(@details.date)} · Planned by {@report.planner_name}"</p>
+    </hgroup>
+  </header>
+  <Summary report={@report}/>
+  <div class="beside-map">
+    <div class="stack map-column">
+      <LandMap tiles={tiles.by_status(@report.estates, @report.land)}>
+        <Overprint
+          checkpoints={@details.checkpoints}
+          legs={@report.clearance.legs}
+          singled_out={@singled_out}
+        />
+      </LandMap>
+      <StatusKey><CourseKeyItems/></StatusKey>
+    </div>
+    <div class="stack panel">
+      <div>
+        <h2>"Legs"</h2>
+        <LegList
+          legs={@report.clearance.legs}
+          land={@report.land}
+          owners={@report.estates.owners}
+          singled_out={edit @singled_out}
+        />
+      </div>
+      <SilentOwners report={@report}/>
+    </div>
+  </div>
+  <GivenAnswers replies={@report.replies}/>
+}
+
+view Summary(report: Report) {
+  live all_legs = report.clearance.legs
+  live runnable = "{@all_legs.count(leg => leg.verdict == :cleared)} of {@all_legs.size.with_noun("leg", "legs")} can be run."
+
+  if report.is_past {
+    <p class="alert">
+      "This course's day has passed. It's shown with that day's answers, on today's map."
+    </p>
+  }
+  <div class="alert summary {tone_of(report.clearance.verdict)}" role="status">
+    match report.clearance.verdict {
+      :cleared => {
+        <Icon name={icons.circle_check}/>
+        <p>
+          <strong>"Cleared."</strong>
+          " Every leg has a permitted route, {@all_legs.sum(leg => leg.steps()).with_noun("step", "steps")} in all."
+        </p>
+      }
+      :waiting => {
+        <Icon name={icons.hourglass}/>
+        <p>
+          <strong>"Not cleared yet."</strong>
+          " {@runnable} It's waiting for {names_of(legs.awaited_owners(@all_legs), report.estates.owners)}."
+        </p>
+      }
+      :blocked => {
+        <Icon name={icons.ban}/>
+        <p><strong>"Blocked."</strong>" {@runnable} Move a checkpoint, or try another day."</p>
+      }
+    }
+  </div>
+}

@@ -1,0 +1,48 @@
+// How a course stands: its routes, and what each owner has said about its day.
+import time { Date }
+import server/backend { Now, Staff }
+import ../share/answer { Answer }
+import ../share/land { Land }
+import ./access
+import ./account
+import ./calendar
+import ./clearance { Clearance }
+import ./courses { Course, Details }
+import ./estates { Estates, Owner }
+import ./state { State }
+
+// `unanswered` is how many of the owner's squares none of their `answers` covers.
+pub data Reply { owner: Owner, unanswered: Int, answers: List<Answer> }
+
+pub data Report {
+  course: Course,
+  planner_name: Text,
+  is_past: Bool,
+  estates: Estates,
+  land: Land,
+  clearance: Clearance,
+  replies: List<Reply>,
+}
+
+export query of_course(planner: Staff, db: State, now: Now, id: Text) -> Report {
+  course = access.course(db, planner, id)
+  (map, land) = (estates.all(db, planner), access.all_land(db, planner, course.date))
+  replies = map.owners.map(owner => reply_of(db, planner, owner, land, course.date))
+  Report {
+    course: Course { id, details: Details(course) },
+    planner_name: account.name_of(db, course.planner_id),
+    is_past: course.date < calendar.today(now),
+    estates: map,
+    land,
+    clearance: clearance.judge(db, course.checkpoints, course.date),
+    replies,
+  }
+}
+
+fn reply_of(db: State, planner: Staff, owner: Owner, land: Land, day: Date) -> Reply {
+  Reply {
+    owner,
+    unanswered: land.count(patch => patch.owner_id == owner.id and patch.status == :unanswered),
+    answers: access.answers_of(db, planner, owner.id).filter(answer => answer.is_for(day)),
+  }
+}
