@@ -18,11 +18,13 @@
   background: linear-gradient(to bottom right, #fff 50%, #f26b1d 50%);
 }
 .account { color: inherit; text-decoration: none }
+@media print { .screen-only { display: none } }
 .short-form { max-width: 28rem }
 
 .tight { --gap: .5rem }
 .panel { gap: 1.5rem; overflow-wrap: anywhere }
 
+form:has(> .beside-map) { max-width: none }
 .beside-map { display: grid; grid-template-columns: minmax(0, 1fr); gap: 1.5rem 2rem; align-items: start }
 @media (min-width: 56rem) {
   .beside-map { grid-template-columns: minmax(0, 1fr) 23rem }
@@ -67,6 +69,9 @@
 .legs button { display: grid; flex: 1; grid-template-columns: 1fr auto; gap: 0 .5rem; margin-inline: -.5rem; padding: .5rem; border-radius: var(--radius); text-align: start }
 .legs button:hover, .legs button[aria-pressed=true] { background: var(--muted) }
 .legs small { grid-column: 1 / -1; color: var(--muted-foreground) }
+
+.checkpoints { gap: .375rem }
+.checkpoints > li { gap: .125rem; padding: .125rem; font-size: .8125rem }
 
 .given { display: grid; grid-template-columns: repeat(auto-fill, minmax(15rem, 1fr)); gap: .75rem; padding: 0; overflow-wrap: anywhere }
 .given li { margin: 0; padding: .875rem 1rem; align-content: start }

@@ -90,5 +90,6 @@ test "a course whose day has passed says so" {
     wait(14h)
     tab = pia.open_tab("/courses/{id}")
     expect tab.has_text(css("main"), "This course's day has passed.")
+    expect tab.is_visible("Copy") and not tab.is_visible("Edit") and not tab.is_visible("Delete")
   })
 }

@@ -1,8 +1,9 @@
 // The planners' map of who owns what.
 import calls { Seen }
+import time { Date }
 import server/backend { Staff, Tx }
 import ../share/grid { Square }
-import ../share/land { Plot, Plots, Terrain }
+import ../share/land { Land, Plot, Plots, Terrain }
 import ./access
 import ./account
 import ./state { State }
@@ -34,6 +35,11 @@ pub fn all(db: State, planner: Staff) -> Estates {
 }
 
 export query map(planner: Staff, db: State) -> Estates { all(db, planner) }
+
+// A form that has no date yet passes none, and gets none.
+export query land_on(planner: Staff, db: State, day: Date?) -> Land? {
+  access.all_land(db, planner, try day)
+}
 
 // Lakes are passed over, so that a planner can sweep across a shore.
 export mutation assign(

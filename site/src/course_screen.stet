@@ -1,6 +1,10 @@
 // One course: whether it may be run, its routes, and who has yet to answer.
+import calls
 import icons { Icon }
+import router
+import widgets/dialog
 import ../../share/legs
+import ../../src/courses { Course }
 import ../../src/reports { Report }
 import ./days
 import ./layout { Shell }
@@ -22,6 +26,7 @@ view CourseScreen(id: Text) at "/courses/{id}" in Shell {
       <h1>{@details.name}</h1>
       <p>"{days.with_weekday(@details.date)} · Planned by {@report.planner_name}"</p>
     </hgroup>
+    <Actions course={@report.course} is_past={@report.is_past}/>
   </header>
   <Summary report={@report}/>
   <div class="beside-map">
@@ -49,6 +54,29 @@ view CourseScreen(id: Text) at "/courses/{id}" in Shell {
     </div>
   </div>
   <GivenAnswers replies={@report.replies}/>
+}
+
+view Actions(course: Course, is_past: Bool) {
+  live decision = calls.deciding_on(course)
+
+  fn delete() {
+    question = "Delete {course.details.name}?"
+    if await dialog.confirm(question, accept: "Delete course", is_destructive: true) {
+      await Server.courses.delete(@decision.seen)
+      router.replace("/courses")
+    }
+  }
+
+  <div class="row screen-only">
+    <button class="ghost" on.click={Window.print()}><Icon name={icons.printer}/>"Print"</button>
+    <a class="button ghost" href="/courses/{course.id}/copy">
+      <Icon name={icons.copy_plus}/>"Copy"
+    </a>
+    if not is_past {
+      <button class="ghost" on.click={await delete()}><Icon name={icons.trash}/>"Delete"</button>
+      <a class="button" href="/courses/{course.id}/edit"><Icon name={icons.pencil}/>"Edit"</a>
+    }
+  </div>
 }
 
 view Summary(report: Report) {

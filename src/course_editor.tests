@@ -1,0 +1,98 @@
+import calls { Edit }
+import test_tabs { BrowserTab, css }
+import server/scenarios { wait }
+import ../share/grid { at }
+import ./account
+import ./course_screen { open_course }
+import ./courses
+import ./main { play }
+import ./village { Village, course_on, march, open_all }
+
+with scenarios, test_tabs
+
+fn pick(tab: BrowserTab, squares: [Str]) {
+  for square in squares { tab.click(css("#square-{at(square)}")) }
+}
+
+fn leg_ends(tab: BrowserTab) -> List<Text> { tab.texts(css(".legs .muted")) }
+
+test "a planner sees each leg's fate for the chosen day while entering a course" {
+  play(() => {
+    Village { pia, aino, eero, .. } = Village()
+    open_all(aino, 10, 11)
+    open_all(eero, 11, 11)
+    tab = pia.open_tab("/courses/new")
+    tab.type("Name", "Night relay")
+    tab.type("Date", "2027-03-10")
+    pick(tab, ["A2", "B1", "E3", "E3", "E1"])
+    expect leg_ends(tab) == ["A2 to B1", "B1 to E1"]
+    expect tab.texts(css(".legs .badge")) == ["Cleared", "Waiting"]
+    tab.type("Date", "2027-03-11")
+    expect tab.texts(css(".legs .badge")) == ["Cleared", "Cleared"]
+
+    tab.set_network(:lost_reply(1))
+    tab.click("Save course")
+    wait(45s)
+    expect tab.is_visible("Cleared. Every leg has a permitted route, 5 steps in all.")
+    expect pia.send(Server.courses.coming()).map(it => it.name) == ["Night relay"]
+  })
+}
+
+test "a planner's mistakes are explained, and what they picked stays" {
+  play(() => {
+    tab = Village().pia.open_tab("/courses/new")
+    tab.type("Name", "Night relay")
+    tab.type("Date", "2027-02-10")
+    pick(tab, ["A1"])
+    tab.click("Save course")
+    expect tab.has_text(css("form"), "Pick 2 to 30 checkpoints on the map")
+    pick(tab, ["B1"])
+    tab.click("Save course")
+    expect tab.is_visible("That day has already passed.") and leg_ends(tab) == ["A1 to B1"]
+  })
+}
+
+test "checkpoints can be added, removed and put in another order" {
+  play(() => {
+    tab = open_course(Village().pia, course_on(10))
+    tab.click("Edit")
+    pick(tab, ["C3"])
+    tab.click("Remove 1, A1")
+    tab.focus("Move A2")
+    for key in ["space", "right", "space"] { tab.press(key) }
+    tab.click("Save course")
+    expect tab.is_visible("Edit") and leg_ends(tab) == ["E1 to A2", "A2 to C3"]
+  })
+}
+
+test "two planners' changes to one course are both kept" {
+  play(() => {
+    pia = Village().pia
+    id = pia.send(Server.courses.add(course_on(10)))
+    tab = pia.open_tab("/courses/{id}/edit")
+    pick(tab, ["C3"])
+    _ = account.signed_in("admin")
+      .send(Server.courses.change(id, Edit.of(course_on(10), course_on(12))))
+    wait(15s)
+    tab.click("Save course")
+    expect tab.address() == "/courses/{id}/edit"
+    tab.click("Save course")
+    saved = pia.send(Server.courses.one(id)).details
+    expect saved.date == march(12) and saved.checkpoints.size == 4
+  })
+}
+
+test "a course is copied to another day, and the copy is deleted" {
+  play(() => {
+    pia = Village().pia
+    tab = open_course(pia, course_on(10))
+    tab.click("Copy")
+    tab.type("Date", "2027-03-17")
+    tab.click("Save course")
+    expect pia.send(Server.courses.coming()).map(it => it.date) == [march(10), march(17)]
+    expect leg_ends(tab) == ["A2 to A1", "A1 to E1"]
+    tab.click("Delete")
+    tab.click("Delete course")
+    expect pia.send(Server.courses.coming()).map(it => it.date) == [march(10)]
+  })
+}
