@@ -1,5 +1,6 @@
 // Planners enter, change and delete courses.
 import calls { Edit, Seen }
+import fields
 import time { Date }
 import server/backend { Now, Staff, Tx }
 import ../share/answer { Note }
@@ -45,6 +46,9 @@ pub data ComingCourse {
 }
 
 pub data PastCourse { key id: Text, name: Text, date: Date }
+
+pub ComingCourse is fields.Fields
+pub PastCourse is fields.Fields
 
 // Gives the soonest first.
 export query coming(planner: Staff, db: State, now: Now) -> List<ComingCourse> {

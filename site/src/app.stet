@@ -8,6 +8,7 @@ import ./layout { Layout, Shell }
 import ./account_screen
 import ./course_editor
 import ./course_screen
+import ./courses_screen
 import ./land_screen
 import ./map_screen
 import ./people_screen
@@ -22,7 +23,7 @@ view Home() at "/" in Shell {
   live me = await Server.account.me()
 
   task go_on {
-    router.replace(if @me.is_planner { "/map" } else { "/land" })
+    router.replace(if @me.is_planner { "/courses" } else { "/land" })
   }
 }
 

@@ -34,6 +34,7 @@ pub view Shell(children: view()) in Layout {
       <a class="brand" href="/"><span class="flag"></span>"Course Permissions"</a>
       <nav>
         if @me.is_planner {
+          <NavLink section="courses"><Icon name={icons.route}/>"Courses"</NavLink>
           <NavLink section="map"><Icon name={icons.map}/>"Map"</NavLink>
           <NavLink section="people"><Icon name={icons.users}/>"People"</NavLink>
         }
