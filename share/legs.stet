@@ -23,6 +23,10 @@ pub data Leg {
 
 pub fn Leg.steps(self) -> Int { max(@route.size - 1, 0) }
 
+pub fn Leg.touches(self, square: Square) -> Bool {
+  square == @from or square == @to or @route.has(square)
+}
+
 pub fn open_squares(land: Land) -> Passable {
   claim every square: Square { result[square] == (land[square].status == :open) }
 

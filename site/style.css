@@ -19,6 +19,7 @@
 }
 .account { color: inherit; text-decoration: none }
 @media print { .screen-only { display: none } }
+.flow > .alert, .flow > .empty { max-width: none }
 .short-form { max-width: 28rem }
 
 .tight { --gap: .5rem }

@@ -8,7 +8,10 @@ import server/private_rows { Private }
 import ../share/answer { Answer }
 import ../share/grid { Square, Squares }
 import ../share/land { Land, Plots, Status, Terrain }
+import ../share/legs
+import ./account
 import ./calendar
+import ./clearance
 import ./permissions
 import ./state { Course, State }
 
@@ -100,4 +103,31 @@ pub fn coming_course(db: State, planner: Staff, id: Str, now: Moment) -> Course 
   }
 
   saved
+}
+
+// All that a landowner is told of a course. `crossed` has only their own squares.
+pub data Announcement {
+  name: Text,
+  date: Date,
+  planner_name: Text,
+  message: Text,
+  crossed: List<Square>,
+  needs_answer: Bool,
+}
+
+// Anyone can join, so nobody is told of a course until a planner has given them land.
+pub fn announcements(db: State, user: User, today: Date) -> List<Announcement> {
+  own_squares = db.squares_of(user.id)
+  if own_squares.is_empty() { return [] }
+  db.courses.all_by(it => it.date).from(today).values().map(saved => {
+    planned = clearance.judge(db, saved.checkpoints, saved.date).legs
+    Announcement {
+      name: saved.name,
+      date: saved.date,
+      planner_name: account.name_of(db, saved.planner_id),
+      message: saved.message,
+      crossed: own_squares.filter(square => planned.any(leg => leg.touches(square))),
+      needs_answer: legs.awaited_owners(planned).has(user.id),
+    }
+  })
 }

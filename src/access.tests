@@ -4,17 +4,25 @@ import server/two_worlds
 import ./account { joined, signed_in }
 import ./main { play }
 import ./people { id_of, invited }
-import ./village { answering, area, assign, course_on }
+import ./village { Village, answering, area, assign, course_on }
 import ./courses
 
 // This fails if a landowner can see or change what's another's, or use what's only for planners. It
 // finds each export by itself.
 test "each route keeps users apart" with scenarios {
   set_time_limit(5m)
-  access_test.run(play, set_up_users, [
+  access_test.run(play_with_a_course, set_up_users, [
     :shared("/_calls/account/join"),
     :shared("/_calls/reset/*"),
   ])
+}
+
+// A course is the club's, and every owner is told of it, so the two users share one.
+fn play_with_a_course(scene: fn()) {
+  play(() => {
+    _ = signed_in("admin").send(Server.courses.add(course_on(20)))
+    scene()
+  })
 }
 
 // These play a scene twice, changing only a secret, and fail if any route then sends an outsider
@@ -28,6 +36,36 @@ test "only planners can tell what a landowner's email address is" with scenarios
       outsiders: [bo, anonymous()],
       () => admin.post_call(Server.people.invite("Ann", "ann@example.com", :landowner)),
       () => admin.post_call(Server.people.invite("Ann", "amy@example.com", :landowner)),
+    )
+  })
+}
+
+test "an owner can't tell why a neighbor closed their land, or what they wrote" with scenarios {
+  set_time_limit(5m)
+  two_worlds.run(play, worlds => {
+    Village { pia, aino, eero, .. } = Village()
+    _ = pia.send(Server.courses.add(course_on(10)))
+    _ = worlds.secretly_either(
+      owner: eero,
+      outsiders: [aino, joined("mal"), anonymous()],
+      () => eero.post_call(answering(:hunting, area("C1", "C2"), 9, 11, note: "We're away")),
+      () => eero.post_call(answering(:crops, area("C1", "C2"), 10, 20, note: "Rye")),
+    )
+  })
+}
+
+test "an owner can't tell where a course goes beyond their own land" with scenarios {
+  set_time_limit(5m)
+  two_worlds.run(play, worlds => {
+    Village { pia, eero, .. } = Village()
+    _ = worlds.secretly_either(
+      owner: pia,
+      outsiders: [eero, joined("mal"), anonymous()],
+      () => pia.post_call(Server.courses.add(course_on(10))),
+      () => pia.post_call(Server.courses.add(courses.Details {
+        ..course_on(10),
+        checkpoints: area("B1", "D1"),
+      })),
     )
   })
 }
@@ -48,7 +86,6 @@ fn set_up_users(name: Str) -> Customer {
   estate = if name == access_test.names[0] { area("A1", "B1") } else { area("A2", "B2") }
   assign(admin, estate, id_of(admin, name))
   user.send(answering(:hunting, estate, 10, 12, note: "{name} is after elk"))
-  _ = admin.send(Server.courses.add(course_on(20)))
   Customer {
     people: [user],
     staff: [copy admin, copy clerk],  // They may see every user's data.

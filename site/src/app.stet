@@ -12,6 +12,7 @@ import ./courses_screen
 import ./land_screen
 import ./map_screen
 import ./people_screen
+import ./requests_screen
 import ./reset_screens
 import ./sign_in { SignInForm }
 
@@ -23,7 +24,7 @@ view Home() at "/" in Shell {
   live me = await Server.account.me()
 
   task go_on {
-    router.replace(if @me.is_planner { "/courses" } else { "/land" })
+    router.replace(if @me.is_planner { "/courses" } else { "/requests" })
   }
 }
 

@@ -39,6 +39,7 @@ pub view Shell(children: view()) in Layout {
           <NavLink section="people"><Icon name={icons.users}/>"People"</NavLink>
         }
         if @me.has_land or not @me.is_planner {
+          <NavLink section="requests"><Icon name={icons.inbox}/>"Requests"</NavLink>
           <NavLink section="land"><Icon name={icons.trees}/>"My land"</NavLink>
         }
       </nav>

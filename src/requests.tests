@@ -1,0 +1,76 @@
+import test_tabs { css }
+import server/scenarios { becomes_true, wait }
+import ../share/grid { at }
+import ./account { joined }
+import ./courses
+import ./main { play }
+import ./village { Village, answering, course_on, open_all }
+
+with scenarios, test_tabs
+
+test "an owner says yes to one day and no to another, with one press each" {
+  play(() => {
+    Village { pia, aino, eero, .. } = Village()
+    open_all(aino, 1, 31)
+    for day in [11, 10] { _ = pia.send(Server.courses.add(course_on(day))) }
+    tab = eero.open_tab("/")
+    expect tab.is_visible("2 days need your answer.")
+    expect tab.texts(css(".announcement"))[0]
+      == "Spring sprint, planned by Pia It would cross 1 of your squares, marked with dots. It's waiting for you."
+    expect tab.attribute(css(".request:first-child g:has(circle)"), "transform") == "translate(2 0)"
+
+    tab.click("Open my land on Wed, Mar 10, 2027")
+    tab.click("Keep my land closed on Thu, Mar 11, 2027")
+    expect tab.texts(css(".tally")) == ["2 squares open", "2 squares closed"]
+    expect tab.is_visible("You've answered for every day. Thank you!")
+    expect tab.is_visible("As things stand, it doesn't cross your land.")
+    expect pia.send(Server.courses.coming()).map(it => it.verdict) == [:cleared, :waiting]
+  })
+}
+
+test "answering for the rest leaves earlier answers as they were" {
+  play(() => {
+    Village { pia, sari, .. } = Village()
+    _ = pia.send(Server.courses.add(course_on(10)))
+    sari.send(answering(:open, [at("A3")], 10, 10))
+    sari.send(answering(:crops, [at("B3")], 10, 10))
+    tab = sari.open_tab("/requests")
+    expect tab.texts(css(".tally .badge"))
+      == ["1 square open", "1 square closed", "3 squares not answered"]
+    tab.click("Keep the rest closed on Wed, Mar 10, 2027")
+    expect tab.texts(css(".tally .badge")) == ["1 square open", "4 squares closed"]
+  })
+}
+
+test "a day's courses make one request, which comes by itself and goes when the day has passed" {
+  play(() => {
+    Village { pia, eero, .. } = Village()
+    tab = eero.open_tab("/requests")
+    expect tab.has_text(css("main"), "No courses are planned.")
+    for name in ["Short", "Long"] { _ = pia.send(Server.courses.add(course_on(1, name))) }
+    expect becomes_true(15s, () => tab.count(css(".announcement")) == 2)
+    expect tab.count(css(".request")) == 1
+    tab.close()
+    wait(14h)
+    expect eero.send(Server.requests.mine()).is_empty()
+  })
+}
+
+test "someone who has no land isn't told of any course" {
+  play(() => {
+    _ = Village().pia.send(Server.courses.add(course_on(10)))
+    expect joined("mal").send(Server.requests.mine()).is_empty()
+  })
+}
+
+test "an owner is told of a checkpoint's square even while its legs are blocked" {
+  play(() => {
+    Village { pia, eero, .. } = Village()
+    _ = pia.send(Server.courses.add(courses.Details {
+      ..course_on(10),
+      checkpoints: [at("C2"), at("L9")],
+    }))
+
+    expect eero.send(Server.requests.mine())[0].courses[0].crossed == [at("C2")]
+  })
+}
