@@ -30,6 +30,7 @@
 - Silence counts as closed.
 - A closure beats any permission that overlaps it, whichever came first.
 - What an owner said about a day that has passed is never changed.
+- Planners can ask an owner about one day at most once in 24 hours.
 
 ### Courses
 - Only a planner enters, changes or deletes a course.

@@ -31,6 +31,10 @@ pub fn check_new_owner(tx: Tx, owner_id: Str) {
     fail calls.forbidden("You can't give land to yourself. Ask another planner to.")
   }
 
+  check_has_account(tx, owner_id)
+}
+
+pub fn check_has_account(tx: Tx, owner_id: Str) {
   member = tx.members.get(owner_id) else fail calls.invalid("That person has no account any more.")
   if member.disabled { fail calls.invalid("That person's account is disabled.") }
 }

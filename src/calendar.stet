@@ -9,3 +9,6 @@ pub fn today(now: Moment) -> Date { finland.to_local(now).date }
 pub fn yesterday(now: Moment) -> Date {
   today(now).plus_days(-1) else panic("the clock is at the calendar's first day")
 }
+
+// As it's written in Finland, such as 10.3.2027.
+pub fn written(day: Date) -> Text { "{day.day}.{day.month}.{day.year}" }

@@ -12,7 +12,13 @@ import ./estates { Estates, Owner }
 import ./state { State }
 
 // `unanswered` is how many of the owner's squares none of their `answers` covers.
-pub data Reply { owner: Owner, unanswered: Int, answers: List<Answer> }
+pub data Reply {
+  owner: Owner,
+  unanswered: Int,
+  answers: List<Answer>,
+  asked_at: Moment?,
+  may_remind: Bool,
+}
 
 pub data Report {
   course: Course,
@@ -27,7 +33,7 @@ pub data Report {
 export query of_course(planner: Staff, db: State, now: Now, id: Text) -> Report {
   course = access.course(db, planner, id)
   (map, land) = (estates.all(db, planner), access.all_land(db, planner, course.date))
-  replies = map.owners.map(owner => reply_of(db, planner, owner, land, course.date))
+  replies = map.owners.map(owner => reply_of(db, planner, owner, land, course.date, now))
   Report {
     course: Course { id, details: Details(course) },
     planner_name: account.name_of(db, course.planner_id),
@@ -39,10 +45,12 @@ export query of_course(planner: Staff, db: State, now: Now, id: Text) -> Report 
   }
 }
 
-fn reply_of(db: State, planner: Staff, owner: Owner, land: Land, day: Date) -> Reply {
+fn reply_of(db: State, planner: Staff, owner: Owner, land: Land, day: Date, now: Moment) -> Reply {
   Reply {
     owner,
     unanswered: land.count(patch => patch.owner_id == owner.id and patch.status == :unanswered),
     answers: access.answers_of(db, planner, owner.id).filter(answer => answer.is_for(day)),
+    asked_at: db.reminders.get((owner.id, day)),
+    may_remind: day >= calendar.today(now) and db.may_remind(owner.id, day, now),
   }
 }

@@ -7,6 +7,7 @@ import ./answers
 import ./courses
 import ./estates
 import ./people
+import ./reminders
 import ./reports
 import ./requests
 import ./reset
@@ -26,12 +27,14 @@ pub fn add(edit router: backend.Router) {
   courses.add_routes(edit router)
   estates.add_routes(edit router)
   people.add_routes(edit router)
+  reminders.add_routes(edit router)
   reports.add_routes(edit router)
   requests.add_routes(edit router)
   reset.add_routes(edit router)
   backend.add_sign_out(edit router, database)
   router.background(() => account_mail.send_codes(database))
   router.background(() => account_mail.send_links(database))
+  router.background(() => reminders.send_queued())
 }
 
 // Says who sent each request.

@@ -45,6 +45,8 @@ pub type State {
   // By id. Each row's owner is the landowner who gave it.
   pub answers: store.Table<Text, Private<Answer>, store.InMemory, AnswerIndexes> = store.Table(),
   pub courses: store.Table<Text, Course, store.InMemory, CourseIndexes> = store.Table(),
+  // When each owner was last asked by email about each day.
+  pub reminders: store.Table<(Text, Date), Moment> = store.Table(),
 }
 
 pub State is store.Tables
@@ -70,7 +72,7 @@ pub State is saved_state.Stored {
   // This runs after every change, whichever mutation, job or sign-up made it. If a rule is broken,
   // nothing is saved.
   fn rules(before: State, after: State, edit tx: saved_state.Tx) {
-    State { names, plots, answers, courses } = after
+    State { names, plots, answers, courses, reminders } = after
     is_planner = tx.role >= Role.planner.rank()
 
     only_own_name = names.all_changes(before.names, (member_id, _, _) => member_id == tx.user_id)
@@ -114,6 +116,11 @@ pub State is saved_state.Stored {
       and courses.all_new_values(before.courses, course => course.date, date => date > yesterday)
     kept_coming = tx.keeps_rule("the courses of a day that has passed aren't changed", are_coming)
     proved require kept_coming
+
+    is_patient = reminders.all_old_rows(before.reminders, asked_at => asked_at + 24h <= tx.now)
+    kept_patient =
+      tx.keeps_rule("an owner is asked about a day at most once in 24 hours", is_patient)
+    proved require kept_patient
   }
 }
 
@@ -128,4 +135,9 @@ pub fn State.plot(self, square: Square) -> Plot { @plots.get(square) else Plot {
 
 pub fn State.squares_of(self, owner_id: Str) -> List<Square> {
   grid.squares().filter(square => @plot(square).owner_id == owner_id)
+}
+
+pub fn State.may_remind(self, owner_id: Str, day: Date, now: Moment) -> Bool {
+  asked_at = @reminders.get((owner_id, day)) else return true
+  asked_at + 24h <= now
 }

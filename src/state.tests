@@ -16,6 +16,8 @@ fn sample_state() -> State {
   sample.answers.put("coming", answer_by("aino", :crops, [0], 20, 25))
   sample.courses.put("over", course_on(today - 1))
   sample.courses.put("coming", course_on(today))
+  sample.reminders.put(("aino", march(20)), march(today).start_of_day() - 24h)
+  sample.reminders.put(("eero", march(20)), march(today).start_of_day() - 23h)
   sample
 }
 
@@ -99,4 +101,10 @@ test "the courses of a day that has passed aren't changed" {
   expect not is_allowed("pia", db => db.courses.put(each("new", "coming"), course_on(today - 1)))
   expect not is_allowed("pia", db => db.courses.put("over", course_on(20)))
   expect not is_allowed("pia", db => db.courses.remove("over"))
+}
+
+test "an owner is asked about a day at most once in 24 hours" {
+  now = march(today).start_of_day()
+  expect is_allowed("pia", db => db.reminders.put(("aino", march(20)), now))
+  expect not is_allowed("pia", db => db.reminders.put(("eero", march(20)), now))
 }

@@ -8,7 +8,7 @@
 // So the short way from A1 to E1 is through Eero's land, and the long way is through Sari's.
 import calls { ExportCall, Seen }
 import time { Date }
-import server/scenarios { TestClient }
+import server/scenarios { Checkpoint, TestClient, last_as_reply }
 import ../share/grid
 import ../share/grid { Square, Squares, at }
 import ../share/answer { Choice }
@@ -70,4 +70,9 @@ pub fn open_all(owner: TestClient, first: Int, last: Int) {
 // Its first leg stays on Aino's land, and its second has to cross Eero's or Sari's.
 pub fn course_on(day: Int, name: Str = "Spring sprint") -> Details {
   Details { name, date: march(day), checkpoints: [at("A2"), at("A1"), at("E1")] }
+}
+
+// The text of each mail that they've been sent.
+pub fn mail_to(name: Str, since: Checkpoint) -> List<Text> {
+  since.outgoing_calls("MAIL {name}@example.com").map(call => last_as_reply([call]).body)
 }

@@ -1,6 +1,9 @@
 // Who has answered for a course's day, and who hasn't.
+import icons { Icon }
+import widgets/relative_time { RelativeTime }
 import ../../share/grid
 import ../../share/legs
+import ../../src/reminders
 import ../../src/reports { Reply, Report }
 import ./parts { ChoiceBadge }
 
@@ -15,20 +18,37 @@ pub view SilentOwners(report: Report) {
     if @silent.is_empty() { <p class="muted">"No answers are missing for this day."</p> }
     <ul class="list silent">
       for reply in @silent key reply.owner.id {
-        <li>
-          <div>
-            <p class="row">
-              {reply.owner.name}
-              if @awaited.has(reply.owner.id) { <span class="badge warning">"Needed"</span> }
-            </p>
-            <small>
-              "No answer for {reply.unanswered} of {grid.count(reply.owner.square_count)}"
-            </small>
-          </div>
-        </li>
+        <SilentOwner
+          reply={reply}
+          is_needed={@awaited.has(reply.owner.id)}
+          course_id={report.course.id}
+        />
       }
     </ul>
   </div>
+}
+
+view SilentOwner(reply: Reply, is_needed: Bool, course_id: Str) {
+  <li tabindex="-1">
+    <div>
+      <p class="row">
+        {reply.owner.name} if is_needed { <span class="badge warning">"Needed"</span> }
+      </p>
+      <small>"No answer for {reply.unanswered} of {grid.count(reply.owner.square_count)}"</small>
+      if reply.asked_at is some(moment) {
+        <small>"Asked " <RelativeTime at={moment} is_past={true}/></small>
+      }
+    </div>
+    if reply.may_remind {
+      <button
+        class="small screen-only"
+        aria-label="Ask {reply.owner.name} by email"
+        on.click={await Server.reminders.send(course_id, reply.owner.id)}
+      >
+        <Icon name={icons.mail}/>"Ask"
+      </button>
+    }
+  </li>
 }
 
 pub view GivenAnswers(replies: List<Reply>) {
