@@ -12,6 +12,7 @@ import ./reports
 import ./requests
 import ./reset
 import ./state { database }
+import ./warnings
 
 // To keep one user from filling the server, add `calls_per_tenant` (`stet doc OVERLOAD`).
 pub fn config() -> http.Config {
@@ -35,6 +36,7 @@ pub fn add(edit router: backend.Router) {
   router.background(() => account_mail.send_codes(database))
   router.background(() => account_mail.send_links(database))
   router.background(() => reminders.send_queued())
+  router.background(() => warnings.send_queued())
 }
 
 // Says who sent each request.

@@ -11,6 +11,7 @@ import ../share/course { Checkpoints, CourseName }
 import ../share/grid { Square }
 import ../share/land { Plot }
 import ./roles { Role }
+import ./warnings
 
 // A form shows the message that follows each `where`.
 pub type UserName = Text
@@ -68,6 +69,10 @@ pub State is saved_state.Stored {
   keeps_members = true
   keeps_jobs = true
   staff_role = Role.planner.rank()  // The lowest rank for an export that takes `Staff`.
+
+  fn add_to_change(before: State, edit after: State, edit tx: saved_state.Tx) {
+    warnings.queue(before, after, edit tx)
+  }
 
   // This runs after every change, whichever mutation, job or sign-up made it. If a rule is broken,
   // nothing is saved.
