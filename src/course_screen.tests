@@ -1,4 +1,5 @@
 import test_tabs { BrowserTab, css }
+import time { Date }
 import server/scenarios { TestClient, becomes_true, wait }
 import ../share/grid { at }
 import ./courses { Details }
@@ -91,5 +92,29 @@ test "a course whose day has passed says so" {
     tab = pia.open_tab("/courses/{id}")
     expect tab.has_text(css("main"), "This course's day has passed.")
     expect tab.is_visible("Copy") and not tab.is_visible("Edit") and not tab.is_visible("Delete")
+  })
+}
+
+test "a planner finds a day on which a blocked course would be cleared, and moves it there" {
+  play(() => {
+    Village { pia, aino, eero, .. } = Village()
+    open_all(aino, 1, 31)
+    open_all(eero, 9, 12)
+    aino.send(answering(:hunting, [at("E1")], 10, 11))
+    tab = open_course(pia, course_on(10))
+    expect tab.texts(css(".days strong")) == List.filled_by(21, i => "{i + 3}")
+    expect tab.texts(css(".days .success strong")) == ["9", "12"]
+    expect tab.texts(css(".days .danger strong")) == ["10", "11"]
+    tab.click("Fri, Mar 12, 2027: Cleared")
+    tab.click("Save course")
+    expect tab.is_visible("Fri, Mar 12, 2027 · Planned by Pia") and tab.is_visible("Cleared.")
+  })
+}
+
+test "a course on the calendar's last day can be shown" {
+  play(() => {
+    last_day = Date.of(9999, 12, 31) else panic("that's a date")
+    tab = open_course(Village().pia, Details { ..course_on(10), date: last_day })
+    expect tab.is_visible("Not cleared yet.")
   })
 }

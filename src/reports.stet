@@ -10,6 +10,7 @@ import ./clearance { Clearance }
 import ./courses { Course, Details }
 import ./estates { Estates, Owner }
 import ./state { State }
+import ../share/legs
 
 // `unanswered` is how many of the owner's squares none of their `answers` covers.
 pub data Reply {
@@ -53,4 +54,17 @@ fn reply_of(db: State, planner: Staff, owner: Owner, land: Land, day: Date, now:
     asked_at: db.reminders.get((owner.id, day)),
     may_remind: day >= calendar.today(now) and db.may_remind(owner.id, day, now),
   }
+}
+
+pub data OtherDay { key date: Date, verdict: legs.Verdict }
+
+// Judges the course on each day of three weeks, from a week before its own day or else from today.
+export query other_days(planner: Staff, db: State, now: Now, id: Text) -> List<OtherDay> {
+  course = access.course(db, planner, id)
+  week_before = course.date.plus_days(-7) else course.date
+  first = max(week_before, calendar.today(now))
+  List.filled_by(21, offset => first.plus_days(offset)).filter_map(day => {
+    date = try day
+    OtherDay { date, verdict: clearance.judge(db, course.checkpoints, date).verdict }
+  })
 }

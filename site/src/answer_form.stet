@@ -28,6 +28,7 @@ pub view AnswerForm(
     await on.save(first_day)
   }
 
+  // allow(unchecked-edit): This only adds an answer, and its date is just a suggestion.
   <form
     class="card"
     on.submit={

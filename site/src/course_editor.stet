@@ -1,6 +1,7 @@
 // Entering a course, changing one, and copying one to another day.
 import editing { Draft }
 import router
+import time { Date }
 import ../../src/courses { Details }
 import ../../src/estates
 import ./course_fields { CourseFields }
@@ -20,7 +21,7 @@ view NewCourse() at "/courses/new" in Shell {
 view CopyCourse(id: Text) at "/courses/{id}/copy" in Shell {
   live estates = await Server.estates.map()
   live original = await Server.courses.one(id)
-  var draft = Draft.of(@original.details)
+  var draft = Draft<Details>.blank().preset((edit new) => new.set(@original.details))
 
   <title>"Copy a course"</title>
   <Heading title="Copy {@original.details.name}"/>
@@ -29,10 +30,12 @@ view CopyCourse(id: Text) at "/courses/{id}/copy" in Shell {
   </form>
 }
 
-view EditCourse(id: Text) at "/courses/{id}/edit" in Shell {
+// `date` suggests a day to move the course to.
+view EditCourse(id: Text, date: Date? = none) at "/courses/{id}/edit" in Shell {
   live estates = await Server.estates.map()
   live course = await Server.courses.one(id)
-  var draft = Draft.of(@course.details)
+  var draft =
+    Draft.of(@course.details).preset((edit new) => if date is some(day) { new.date.set(day) })
 
   <title>"Edit a course"</title>
   <Heading title="Edit {@course.details.name}"/>

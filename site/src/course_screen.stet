@@ -10,13 +10,15 @@ import ./days
 import ./layout { Shell }
 import ./leg_list { LegList, names_of }
 import ./map { LandMap }
+import ./other_days { OtherDays }
 import ./overprint { CourseKeyItems, Overprint }
-import ./parts { StatusKey, tone_of }
+import ./parts { StatusKey, VerdictIcon, tone_of }
 import ./replies { GivenAnswers, SilentOwners }
 import ./tiles
 
 view CourseScreen(id: Text) at "/courses/{id}" in Shell {
   live report = await Server.reports.of_course(id)
+  live outlook = await Server.reports.other_days(id)
   live details = @report.course.details
   var singled_out: Int? = none
 
@@ -53,6 +55,9 @@ view CourseScreen(id: Text) at "/courses/{id}" in Shell {
       <SilentOwners report={@report}/>
     </div>
   </div>
+  if not @report.is_past {
+    <OtherDays course_id={id} own_date={@details.date} outlook={@outlook}/>
+  }
   <GivenAnswers replies={@report.replies}/>
 }
 
@@ -89,23 +94,21 @@ view Summary(report: Report) {
     </p>
   }
   <div class="alert summary {tone_of(report.clearance.verdict)}" role="status">
+    <VerdictIcon verdict={report.clearance.verdict}/>
     match report.clearance.verdict {
       :cleared => {
-        <Icon name={icons.circle_check}/>
         <p>
           <strong>"Cleared."</strong>
           " Every leg has a permitted route, {@all_legs.sum(leg => leg.steps()).with_noun("step", "steps")} in all."
         </p>
       }
       :waiting => {
-        <Icon name={icons.hourglass}/>
         <p>
           <strong>"Not cleared yet."</strong>
           " {@runnable} It's waiting for {names_of(legs.awaited_owners(@all_legs), report.estates.owners)}."
         </p>
       }
       :blocked => {
-        <Icon name={icons.ban}/>
         <p><strong>"Blocked."</strong>" {@runnable} Move a checkpoint, or try another day."</p>
       }
     }

@@ -1,0 +1,31 @@
+// Whether a course would be cleared on the days around its own.
+import locale
+import time { Date }
+import ../../src/reports { OtherDay }
+import ./days
+import ./parts { VerdictIcon, tone_of }
+
+pub view OtherDays(course_id: Str, own_date: Date, outlook: List<OtherDay>) {
+  <section class="screen-only">
+    <h2>"On another day"</h2>
+    <p class="muted">
+      "How the same checkpoints would fare. Pick a day to see its routes, and to move the course there."
+    </p>
+    <div class="days">
+      for day in outlook {
+        words = "{days.with_weekday(day.date)}: {day.verdict.label}"
+        <a
+          class="badge {tone_of(day.verdict)}"
+          href="/courses/{course_id}/edit?date={day.date}"
+          aria-label={words}
+          aria-current={if day.date == own_date { "date" }}
+          data-tip={words}
+        >
+          {locale.date(day.date, :short_weekday)}
+          <strong>"{day.date.day}"</strong>
+          <VerdictIcon verdict={day.verdict}/>
+        </a>
+      }
+    </div>
+  </section>
+}
