@@ -62,12 +62,12 @@ pub fn own_answer(db: State, tx: Tx, id: Str) -> Answer {
   fail calls.not_found("You have no such answer. It may have been taken back already.")
 }
 
-// Planners may read anyone's answers. Each is given just for the squares where it counts.
-pub fn answers_of(db: State, _planner: Staff, owner_id: Str) -> List<Answer> {
-  db.answers.all_with_key(it => it.owner, owner_id).values().filter_map(stored => {
+// Planners may read anyone's answers. Each comes with its id, and just the squares where it counts.
+pub fn answers_of(db: State, _planner: Staff, owner_id: Str) -> List<(Text, Answer)> {
+  db.answers.all_with_key(it => it.owner, owner_id).to_list().filter_map(((id, stored)) => {
     answer = state.contents(stored)
     still_owned = answer.squares.filter(square => db.plot(square).owner_id == owner_id)
-    Answer { ..answer, squares: try Squares.of(still_owned) }
+    (copy id, Answer { ..answer, squares: try Squares.of(still_owned) })
   })
 }
 

@@ -1,7 +1,9 @@
-// How a course stands: its routes, and what each owner has said about its day.
+// What planners read: how a course stands, and what the owners have said.
+import fields
 import time { Date }
 import server/backend { Now, Staff }
-import ../share/answer { Answer }
+import ../share/answer { Answer, Choice }
+import ../share/grid { Square }
 import ../share/land { Land }
 import ./access
 import ./account
@@ -50,7 +52,9 @@ fn reply_of(db: State, planner: Staff, owner: Owner, land: Land, day: Date, now:
   Reply {
     owner,
     unanswered: land.count(patch => patch.owner_id == owner.id and patch.status == :unanswered),
-    answers: access.answers_of(db, planner, owner.id).filter(answer => answer.is_for(day)),
+    answers: access.answers_of(db, planner, owner.id)
+      .map(((_, answer)) => copy answer)
+      .filter(answer => answer.is_for(day)),
     asked_at: db.reminders.get((owner.id, day)),
     may_remind: day >= calendar.today(now) and db.may_remind(owner.id, day, now),
   }
@@ -66,5 +70,28 @@ export query other_days(planner: Staff, db: State, now: Now, id: Text) -> List<O
   List.filled_by(21, offset => first.plus_days(offset)).filter_map(day => {
     date = try day
     OtherDay { date, verdict: clearance.judge(db, course.checkpoints, date).verdict }
+  })
+}
+
+pub data ListedAnswer {
+  key id: Text,
+  owner_name: Text,
+  choice: Choice,
+  first_day: Date,
+  last_day: Date,
+  squares: List<Square>,
+  note: Text,
+}
+
+pub ListedAnswer is fields.Fields
+
+export query current_answers(planner: Staff, db: State, now: Now) -> List<ListedAnswer> {
+  today = calendar.today(now)
+  estates.all(db, planner).owners.flat_map(owner => {
+    access.answers_of(db, planner, owner.id).filter_map(((id, answer)) => {
+      Answer { choice, squares, first_day, last_day, note } = answer
+      if last_day < today { return none }
+      some(ListedAnswer { id, owner_name: owner.name, choice, first_day, last_day, squares, note })
+    })
   })
 }

@@ -6,6 +6,7 @@ import site
 import ../../src/account
 import ./layout { Layout, Shell }
 import ./account_screen
+import ./answers_screen
 import ./course_editor
 import ./course_screen
 import ./courses_screen

@@ -35,6 +35,7 @@ pub view Shell(children: view()) in Layout {
       <nav>
         if @me.is_planner {
           <NavLink section="courses"><Icon name={icons.route}/>"Courses"</NavLink>
+          <NavLink section="answers"><Icon name={icons.calendar_check}/>"Answers"</NavLink>
           <NavLink section="map"><Icon name={icons.map}/>"Map"</NavLink>
           <NavLink section="people"><Icon name={icons.users}/>"People"</NavLink>
         }
