@@ -20,6 +20,7 @@
 .account { color: inherit; text-decoration: none }
 @media print { .screen-only { display: none } }
 .flow > .alert, .flow > .empty { max-width: none }
+td.note { max-width: 24rem; white-space: normal; overflow-wrap: anywhere }
 .short-form { max-width: 28rem }
 
 .tight { --gap: .5rem }
@@ -84,6 +85,13 @@ form:has(> .beside-map) { max-width: none }
 .pair, .choices { display: grid; grid-template-columns: repeat(2, minmax(0, 1fr)); gap: .5rem .75rem }
 
 /* ## Signing in */
+
+.welcome { display: grid; gap: 1.5rem 4rem; place-content: center; align-items: center; min-height: 100dvh; padding: 1.5rem }
+.welcome > .stack > p { font-size: 1.0625rem; color: var(--muted-foreground) }
+.welcome img { width: 100%; border-radius: var(--radius) }
+@media (min-width: 56rem) {
+  .welcome { grid-template-columns: minmax(0, 30rem) 22rem }
+}
 
 .sign-in { width: 100%; max-width: 24rem; margin-inline: auto }
 .signed-out { visibility: hidden }

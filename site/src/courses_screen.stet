@@ -58,7 +58,7 @@ view ComingTable(courses: List<ComingCourse>) {
     data_table.column("name", "Course"),
     data_table.column("date", "Date"),
     data_table.column("verdict", "Status", filter: true),
-    data_table.column("leg_verdicts", "Legs that can be run", sortable: false, searchable: false),
+    data_table.column("leg_verdicts", "Legs cleared", sortable: false, searchable: false),
     data_table.column("awaited_names", "Waiting for", sortable: false),
   ]
   live table = data_table.table(courses, course => course.id, @columns, default_sort: "date")

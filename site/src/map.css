@@ -13,7 +13,8 @@
   grid-area: squares;
   position: relative;
   display: grid;
-  grid-template-columns: repeat(12, minmax(0, 1fr));
+  grid-template: repeat(10, minmax(0, 1fr)) / repeat(12, minmax(0, 1fr));
+  aspect-ratio: 12 / 10;
   border: 2px solid var(--map-ink);
   container-type: inline-size;
 }
@@ -22,7 +23,7 @@
   --left: inset 1px 0 #0000000f;
   --top: inset 0 1px #0000000f;
   position: relative;
-  aspect-ratio: 1;
+  height: 100%;
   min-height: 0;
   border-radius: 0;
   background: var(--hatching, none), var(--terrain) center / 100%, var(--ground);

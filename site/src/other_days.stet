@@ -6,10 +6,16 @@ import ./days
 import ./parts { VerdictIcon, tone_of }
 
 pub view OtherDays(course_id: Str, own_date: Date, outlook: List<OtherDay>) {
+  live span = if (outlook.first(), outlook.last()) is (some(first), some(last)) {
+    ", {days.span(first.date, last.date)}"
+  } else {
+    ""
+  }
+
   <section class="screen-only">
     <h2>"On another day"</h2>
     <p class="muted">
-      "How the same checkpoints would fare. Pick a day to see its routes, and to move the course there."
+      "How the same checkpoints would fare{@span}. Pick a day to see its routes, and to move the course there."
     </p>
     <div class="days">
       for day in outlook {
