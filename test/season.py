@@ -1,0 +1,117 @@
+#!/usr/bin/env python3
+"""Plays a crowded season against the built server, and checks each course's verdict.
+
+Each of 12 owners has one column of the map. There are 1,200 answers, and 60 courses that each cross
+the whole map on every one of their 29 legs.
+"""
+import datetime
+import http.cookiejar
+import json
+import os
+import pathlib
+import re
+import socket
+import subprocess
+import time
+import urllib.request
+import uuid
+
+COLUMNS, SQUARES, DAYS, COURSES = 12, 120, 100, 60
+PASSWORD = "a-long-test-password"
+FIRST_DAY = datetime.date.today() + datetime.timedelta(days=7)
+
+
+class Client:
+    def __init__(self, url):
+        self.url = url
+        cookies = urllib.request.HTTPCookieProcessor(http.cookiejar.CookieJar())
+        self.opener = urllib.request.build_opener(cookies, urllib.request.ProxyHandler({}))
+
+    def call(self, export, **arguments):
+        request = urllib.request.Request(f"{self.url}/_calls/{export}", json.dumps(arguments).encode())
+        request.add_header("content-type", "application/json")
+        request.add_header("origin", self.url)
+        request.add_header("idempotency-key", str(uuid.uuid4()))
+        with self.opener.open(request, timeout=60) as reply:
+            return json.loads(reply.read() or "null")
+
+
+def day(number):
+    return str(FIRST_DAY + datetime.timedelta(days=number))
+
+
+def wait_for(find):
+    for _ in range(1200):
+        if found := find():
+            return found
+        time.sleep(0.05)
+    raise TimeoutError("the server took over a minute")
+
+
+def is_listening(port):
+    with socket.socket() as probe:
+        return probe.connect_ex(("127.0.0.1", port)) == 0
+
+
+def invite_owner(admin, log, column):
+    email = f"owner{column}@example.com"
+    admin.call("people/invite", name=f"Owner {column}", email=email, role="landowner")
+    [code] = wait_for(lambda: re.findall(r"/reset#([\w.-]+)", log.read_text())[column:])
+    owner = Client(admin.url)
+    owner.call("reset/set_password", code=code, password=PASSWORD)
+    owner.call("account/sign_in", email=email, password=PASSWORD)
+    return owner
+
+
+def answer(owner, choice, squares, first, last):
+    days = {"first_day": day(first), "last_day": day(last)}
+    owner.call("answers/give", squares=squares, choice=choice, note="", **days)
+
+
+def answer_every_day(owner, column, squares):
+    """The owner of the middle column opens, keeps silent and closes by turns. The rest always open."""
+    for number in range(DAYS):
+        choice = ["open", None, "hunting"][number % 3] if column == 6 else "open"
+        if choice:
+            answer(owner, choice, squares, number, number)
+
+
+def play(admin, log):
+    admin.call("account/sign_in", email="admin@example.com", password=PASSWORD)
+    for column in range(COLUMNS):
+        owner = invite_owner(admin, log, column)
+        squares = list(range(column, SQUARES, COLUMNS))
+        holdings = [{"square": square} for square in squares]
+        admin.call("estates/assign", seen=holdings, owner_id=owner.call("account/me")["id"])
+        answer_every_day(owner, column, squares)
+
+    for number in range(COURSES):
+        details = {"name": f"Course {number}", "date": day(number), "checkpoints": [0, SQUARES - 1] * 15}
+        admin.call("courses/add", details=details)
+
+    started = time.monotonic()
+    verdicts = [course["verdict"] for course in admin.call("courses/coming")]
+    print(f"Judged {COURSES} courses in {time.monotonic() - started:.2f} s.")
+    assert verdicts == ["cleared", "waiting", "blocked"] * (COURSES // 3), verdicts
+    assert len(owner.call("requests/mine")) == COURSES
+
+    answer(owner, "crops", squares, 0, DAYS)
+    assert {course["verdict"] for course in admin.call("courses/coming")} == {"blocked"}
+
+
+def main():
+    log = pathlib.Path("server.log")
+    settings = {"SMTP": "log", "ADMIN_EMAIL": "admin@example.com", "ADMIN_PASSWORD": PASSWORD}
+    with log.open("w") as output:
+        server = subprocess.Popen(
+            [os.environ["PROGRAM"]], env=os.environ | settings, stdout=output, stderr=output
+        )
+    try:
+        wait_for(lambda: is_listening(int(os.environ["PORT"])))
+        play(Client(os.environ["URL"]), log)
+    finally:
+        server.terminate()
+        server.wait()
+
+
+main()
