@@ -36,6 +36,18 @@ pub fn judge(db: State, checkpoints: Checkpoints, day: Date) -> Clearance {
     }
   }
 
+  // Each leg that has a permitted route is cleared, and gets one that's no longer. No other leg is.
+  claim every i, leg in result.legs {
+    (if leg.verdict == :cleared {
+      connects(db, day, leg.route, checkpoints[i], checkpoints[i + 1])
+    })
+      and every other: List<Square> {
+        if connects(db, day, other, checkpoints[i], checkpoints[i + 1]) {
+          leg.verdict == :cleared and leg.route.size <= other.size
+        }
+      }
+  }
+
   planned = legs.plan(permissions.land_on(db, day), checkpoints)
   Clearance { verdict: legs.verdict(planned), legs: planned }
 }
