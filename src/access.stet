@@ -80,6 +80,8 @@ pub fn own_statuses(db: State, user: User, day: Date) -> List<Status?> {
 }
 
 pub fn check_owns_all(db: State, tx: Tx, squares: [Square]) {
+  claim succeeds == db.owns_all(tx.user_id, squares)
+
   if squares.first_where(square => db.plot(square).owner_id != tx.user_id) is some(square) {
     fail calls.forbidden("{grid.name(square)} isn't your land, so you can't open or close it.")
   }

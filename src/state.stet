@@ -79,6 +79,7 @@ pub State is saved_state.Stored {
   fn rules(before: State, after: State, edit tx: saved_state.Tx) {
     State { names, plots, answers, courses, reminders } = after
     is_planner = tx.role >= Role.planner.rank()
+    yesterday = calendar.yesterday(tx.now)
 
     only_own_name = names.all_changes(before.names, (member_id, _, _) => member_id == tx.user_id)
     tx.guard_rule("only a planner can set someone else's name", only_own_name or is_planner)
@@ -97,15 +98,15 @@ pub State is saved_state.Stored {
     kept_own_answer = tx.keeps_rule("nobody gives or takes back another's answer", is_own_answer)
     proved require kept_own_answer
 
-    is_own_land = answers.all_new_values(
-      before.answers,
-      row => contents(row).squares,
-      squares => squares.all(square => before.plots.get(square)?.owner_id == tx.user_id),
-    )
+    // Cutting an answer back to the past opens and closes nothing, so a former owner may do that.
+    is_own_land = answers.all_changes(before.answers, (_, _, new_row) => {
+      row = new_row else return true
+      contents(row).last_day <= yesterday or before.owns_all(tx.user_id, contents(row).squares)
+    })
+
     kept_own_land = tx.keeps_rule("only a square's owner can open or close it", is_own_land)
     proved require kept_own_land
 
-    yesterday = calendar.yesterday(tx.now)
     is_same_past = answers.all_changes(before.answers, (_, old_row, new_row) => {
       part_through(old_row, yesterday) == part_through(new_row, yesterday)
     })
@@ -135,6 +136,12 @@ pub fn contents(row: Private<Answer>) -> read Answer {
 }
 
 fn part_through(row: Private<Answer>?, day: Date) -> Answer? { contents(try row).through(day) }
+
+pub fn State.owns_all(self, user_id: Str, squares: [Square]) -> Bool {
+  claim result == every square in squares { @plots.row(square)?.owner_id == user_id }
+
+  squares.all(square => @plots.get(square)?.owner_id == user_id)
+}
 
 pub fn State.plot(self, square: Square) -> Plot { @plots.get(square) else Plot {} }
 

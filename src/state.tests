@@ -14,6 +14,7 @@ fn sample_state() -> State {
   sample.plots.put(1, Plot { owner_id: "eero" })
   sample.answers.put("begun", answer_by("aino", :open, [0], 5, 15))
   sample.answers.put("coming", answer_by("aino", :crops, [0], 20, 25))
+  sample.answers.put("sold", answer_by("eero", :crops, [0], 5, 15))  // Square 0 was once his.
   sample.courses.put("over", course_on(today - 1))
   sample.courses.put("coming", course_on(today))
   sample.reminders.put(("aino", march(20)), march(today).start_of_day() - 24h)
@@ -78,6 +79,11 @@ test "only a square's owner can open or close it" {
   (user_id, choice) = (each("eero", "admin"), each(Choice.open, Choice.hunting))
   answer = answer_by(user_id, choice, [1, each(0, 2)], 20, 20)
   expect not is_allowed(user_id, db => db.answers.put("new", answer))
+}
+
+test "a former owner may take back an answer, but not change it" {
+  expect is_allowed("eero", db => db.answers.put("sold", answer_by("eero", :crops, [0], 5, 9)))
+  expect not is_allowed("eero", db => db.answers.put("sold", answer_by("eero", :crops, [0], 5, 20)))
 }
 
 test "an answer about a day that has passed isn't changed" {
