@@ -118,3 +118,17 @@ test "a course on the calendar's last day can be shown" {
     expect tab.is_visible("Not cleared yet.")
   })
 }
+
+test "the start is a triangle, and the finish is a double circle" {
+  play(() => {
+    tab = open_course(Village().pia, course_on(10))
+    expect tab.attribute(css(".symbol:has(path)"), "transform") == "translate(5 15)"
+    expect tab.attribute(css(".symbol:has(circle + circle)"), "transform") == "translate(45 5)"
+  })
+}
+
+test "a course can still be edited on its own day" {
+  play(() => {
+    expect open_course(Village().pia, course_on(1)).is_visible("Edit")
+  })
+}

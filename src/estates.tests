@@ -115,3 +115,13 @@ test "someone who is only invited can have land, and isn't deleted while they do
     admin.send(Server.people.withdraw(olli_id))
   })
 }
+
+test "each estate is outlined and named on the map, and counted among the people" with test_tabs {
+  play(() => {
+    tab = Village().pia.open_tab("/map")
+    expect tab.texts(css(".estate-name")) == ["Aino", "Eero", "Aino", "Sari"]
+    expect tab.count(css(".boundary-left")) == 7 and tab.count(css(".boundary-top")) == 10
+    tab.click("People")
+    expect tab.texts(css("tbody td:nth-child(4)")) == ["0", "8", "2", "0", "5"]
+  })
+}

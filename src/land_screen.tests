@@ -1,7 +1,7 @@
 import test_tabs { BrowserTab, css }
 import server/scenarios { wait }
 import ../share/grid { at }
-import ./account { joined }
+import ./account { joined, signed_in }
 import ./estates
 import ./main { play }
 import ./village { Village, answering, area, assign, holdings, open_all }
@@ -23,6 +23,8 @@ test "an owner opens their land and closes their fields, and the map shows each 
     expect tab.count(css(".square.unanswered")) == 8
     tab.click("All my land")
     answer_by_form(tab, "open", "2027-03-05", "2027-03-31")
+    tab.click("My forest")
+    expect tab.is_visible("Selected: 6 squares")
     tab.click("My fields")
     answer_by_form(tab, "crops", "2027-03-10")
     expect tab.count(css(".square.open")) == 6 and tab.is_visible("B2, field, closed")
@@ -93,5 +95,14 @@ test "an owner is told if a square changed hands while their answer was on its w
 test "a newcomer is told how to get land" {
   play(() => {
     expect joined("olli").open_tab("/").is_visible("You have no land on the map yet")
+  })
+}
+
+test "a planner who is given land gets an owner's screens too" {
+  play(() => {
+    Village { pia, pia_id, .. } = Village()
+    expect not pia.open_tab("/").is_visible("My land")
+    assign(signed_in("admin"), [at("L10")], pia_id)
+    expect pia.open_tab("/").is_visible("My land")
   })
 }

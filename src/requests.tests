@@ -74,3 +74,11 @@ test "an owner is told of a checkpoint's square even while its legs are blocked"
     expect eero.send(Server.requests.mine())[0].courses[0].crossed == [at("C2")]
   })
 }
+
+test "an owner isn't told that a course is waiting for them when it's waiting for a neighbor" {
+  play(() => {
+    Village { pia, sari, .. } = Village()
+    _ = pia.send(Server.courses.add(course_on(10)))
+    expect not sari.send(Server.requests.mine())[0].courses[0].needs_answer
+  })
+}
