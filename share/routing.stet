@@ -47,6 +47,7 @@ fn distances_to(passable: Passable, goal: Square) -> Distances {
   var distances: Distances = List.filled(square_count, none), front = 0
   if passable[goal] { distances[goal] = 0 }
   while distances.has(some(front)) {
+    // Every square within `front` steps of the goal has its true distance, and no other has one.
     invariant front >= 0
       and lead_to(passable, distances, goal)
       and have_reached(passable, distances, front)
@@ -171,6 +172,5 @@ proof fn no_route_is_shorter(
 
   if index + 1 < route.size {
     no_route_is_shorter(passable, distances, route, from, goal, index + 1)
-    prove has_crossed(passable, distances, route[index], route[index + 1])
   }
 }

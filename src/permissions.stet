@@ -46,8 +46,10 @@ fn patch(db: State, square: Square, day: Date, in_force: [Row]) -> Patch {
     in_force.any(((_, it)) => is_about(it, owner_id, square) and contents(it).choice != :open)
   is_opened =
     in_force.any(((_, it)) => is_about(it, owner_id, square) and contents(it).choice == :open)
+
+  // Each search of the day's answers agrees with a search of the whole table.
   prove is_closed == owner_has_said(db, square, day, false)
-  prove is_opened == owner_has_said(db, square, day, true)
+    and is_opened == owner_has_said(db, square, day, true)
   Patch { owner_id, status: status_of(is_closed, is_opened) }
 }
 
