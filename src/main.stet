@@ -13,8 +13,8 @@ import server/http
 import server/private_rows
 import server/saved_state
 import ./access
-import ./permissions
 import ./people
+import ./permissions
 import ./routes
 import ./state { database }
 

@@ -5,6 +5,7 @@ import server/backend { Now, Staff }
 import ../share/answer { Answer, Choice }
 import ../share/grid { Square }
 import ../share/land { Land }
+import ../share/legs { Verdict }
 import ./access
 import ./account
 import ./calendar
@@ -12,7 +13,6 @@ import ./clearance { Clearance }
 import ./courses { Course, Details }
 import ./estates { Estates, Owner }
 import ./state { State }
-import ../share/legs
 
 // `unanswered` is how many of the owner's squares none of their `answers` covers.
 pub data Reply {
@@ -60,7 +60,7 @@ fn reply_of(db: State, planner: Staff, owner: Owner, land: Land, day: Date, now:
   }
 }
 
-pub data OtherDay { key date: Date, verdict: legs.Verdict }
+pub data OtherDay { key date: Date, verdict: Verdict }
 
 // Judges the course on each day of three weeks, from a week before its own day or else from today.
 export query other_days(planner: Staff, db: State, now: Now, id: Text) -> List<OtherDay> {

@@ -5,11 +5,11 @@ import server/members
 import server/private_rows { Private }
 import server/saved_state
 import server/store
-import ./calendar
 import ../share/answer { Answer, Note }
 import ../share/course { Checkpoints, CourseName }
 import ../share/grid { Square }
 import ../share/land { Plot }
+import ./calendar
 import ./roles { Role }
 import ./warnings
 
@@ -60,7 +60,7 @@ pub const store_options: saved_state.Options = saved_state.Options {
     token_transport: :cookie,
     names: :confirmed_emails,
     // So that an admin who leaves can be removed by another. Any admin can then demote or disable
-    // the rest, so say that in your README.
+    // the rest.
     top_role: Role.admin.rank(),
   },
 }

@@ -9,7 +9,6 @@
 import calls { ExportCall, Seen }
 import time { Date }
 import server/scenarios { Checkpoint, TestClient, last_as_reply }
-import ../share/grid
 import ../share/grid { Square, Squares, at }
 import ../share/answer { Choice }
 import ./answers
