@@ -17,7 +17,8 @@
 - **A visitor** sees only the sign-in form. Anyone may join, and starts as a landowner with no land.
 - **A landowner** sees the terrain, their own squares and their own answers. Once they have land,
   they also see each coming course's name, date, planner and message, and which of their own squares
-  it would cross. They aren't shown its checkpoints, or a neighbor's name, land, answers or notes.
+  it would cross. They aren't shown its checkpoints, or a neighbor's name, land, answers or notes,
+  though the way that a route crosses their own land can hint at what's open next door.
 - **A planner** sees the whole map and every answer and course. Planners assign squares, enter
   courses, and invite and remind landowners. A planner may own land too.
 - **An admin** is a planner who also gives out roles.
@@ -36,7 +37,26 @@
 - Only a planner enters, changes or deletes a course.
 - A course is cleared only if every leg connects through squares that share a side and are open on
   its date. That includes the checkpoints' own squares.
-- The route that's drawn for a leg is a shortest permitted one, and a leg is marked as blocked only
-  if it has none.
-- A course isn't cleared for good. It's blocked again as soon as land that it needs is closed.
+- A leg that has a permitted route is drawn with a shortest one. Any other is marked as waiting or
+  blocked, and can't be run.
+- A course isn't cleared for good. It stops being cleared as soon as land that it needs is closed.
 - A course can't be put on a day that has passed, and one whose day has passed isn't changed.
+
+## Other rules that people will notice
+- A day begins at midnight in Finland, and an answer covers both its first day and its last.
+- An answer is for squares and days, and not for one course. It covers every course on those days.
+- An answer can't be edited. Taking it back ends it from today, even on a course's own day.
+- To reopen closed land, its owner has to take the closure back. A newer permission isn't enough.
+- The buttons on a request answer only for the squares that have no answer yet.
+- A leg is *waiting* if a yes from owners who haven't answered would open it, and *blocked* if not
+  even that would. A course is as bad as its worst leg.
+- An owner is listed as not having answered if any of their squares has no answer for that day.
+- For each waiting leg, the app marks as needed one set of owners whose yes would open it, with none
+  to spare. Another set might do as well.
+- Forest and field cost the same to cross. Marking a square as a lake removes its owner.
+- A course has 2 to 30 checkpoints. It may come back to a square, but not twice in a row.
+- Any planner may change any course. A past one can only be copied, and is shown on today's map.
+- Owners see a course as soon as it's saved, but are emailed only when a planner presses Ask.
+- Every planner and admin is emailed when an answer or a change to the map takes a square from a
+  cleared course's routes, even if there's a way round.
+- An invitation can't be withdrawn while its invitee has land, and a disabled account gets no new land.
