@@ -1,5 +1,4 @@
 // The map, which every screen draws in the same way.
-import ../../share/grid
 import ../../share/grid { Square }
 import ./tiles { Tile, has_boundary, is_corner }
 

@@ -3,7 +3,6 @@ import calls { Seen }
 import locale
 import widgets/dialog
 import widgets/toasts
-import ../../share/grid
 import ../../share/grid { Square, Squares }
 import ../../share/land { Terrain }
 import ../../src/account

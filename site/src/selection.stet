@@ -1,5 +1,4 @@
 // Choosing several squares of the map.
-import ../../share/grid
 import ../../share/grid { Square }
 
 // Adds the squares to the selection, or takes them out if they're all in it already.

@@ -1,5 +1,4 @@
 // How each square of a map looks, and what it's called.
-import ../../share/grid
 import ../../share/grid { Square }
 import ../../share/land { Land, Status, Terrain }
 import ../../src/estates { Estates, Owner }
