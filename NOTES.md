@@ -45,6 +45,7 @@
 ## Other rules that people will notice
 - A day begins at midnight in Finland, and an answer covers both its first day and its last.
 - An answer is for squares and days, and not for one course. It covers every course on those days.
+- An answer that names a square twice is refused. One that was saved so is read without its repeats.
 - An answer can't be edited. Taking it back ends it from today, even on a course's own day.
 - To reopen closed land, its owner has to take the closure back. A newer permission isn't enough.
 - The buttons on a request answer only for the squares that have no answer yet.

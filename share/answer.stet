@@ -1,4 +1,5 @@
 // What an owner says about their land: that some squares are open, or closed, for some days.
+import bytes { Bytes }
 import json { Json }
 import time { Date }
 import ./grid { Square, Squares }
@@ -22,6 +23,32 @@ pub data Answer {
 } where first_day <= last_day
 
 pub Answer is Json
+
+pub Answer is Bytes<bytes.InStore> {
+  version = 2
+
+  fn upgrade(take saved: AnswerV1) -> Answer {
+    claim every square: Square { result.squares.has(square) == saved.squares.has(square) }
+    claim result.choice == saved.choice and result.note == saved.note
+    claim result.first_day == saved.first_day and result.last_day == saved.last_day
+
+    AnswerV1 { choice, squares, first_day, last_day, note } = saved
+    Answer { choice, squares: Set.of(squares).keys(), first_day, last_day, note }
+  }
+}
+
+// The first release saved an answer's squares as they were sent, even with repeats.
+type SquaresV1 = List<Square> where 1 <= it.size <= grid.square_count
+
+data AnswerV1 {
+  choice: Choice,
+  squares: SquaresV1,
+  first_day: Date,
+  last_day: Date,
+  note: Note = "",
+} where first_day <= last_day
+
+pub AnswerV1 is Bytes<bytes.InStore>
 
 pub fn Answer.is_for(self, day: Date) -> Bool { @first_day <= day <= @last_day }
 

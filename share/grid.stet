@@ -6,7 +6,21 @@ pub const square_count = columns * rows
 
 pub type Square = Int where 0 <= it < square_count, "That square isn't on the map."
 
-pub type Squares = List<Square> where 1 <= it.size <= square_count, "Pick some squares on the map."
+pub type Squares = List<Square>
+  where 1 <= it.size <= square_count and are_distinct(it),
+    "Pick some squares on the map, and each only once."
+
+pub fn are_distinct(some_squares: [Square]) -> Bool {
+  claim result == some_squares.all_distinct(square => square)
+
+  var is_seen = [false; square_count]
+  for square in some_squares {
+    if is_seen[square] { return false }
+    is_seen[square] = true
+  }
+
+  true
+}
 
 pub fn squares() -> List<Square> {
   claim result.size == square_count and every i in 0..square_count { result[i] == i }

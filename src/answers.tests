@@ -119,3 +119,22 @@ test "an answer is saved once, even if it's sent again after the server is kille
     expect own_answers(eero).size == 1 and status(eero, "C1", 10) == :closed
   })
 }
+
+test "an answer that names a square twice is refused" {
+  play(() => {
+    sari = Village().sari
+    (a3, b3) = (at("A3"), at("B3"))
+    expect close_by_hand(sari, List.filled(120, a3)) == 400
+    expect close_by_hand(sari, [a3, b3, a3]) == 400
+    expect own_answers(sari).is_empty()
+    expect close_by_hand(sari, [b3, a3]) == 200
+    expect own_answers(sari)[0].answer.squares == [b3, a3]
+  })
+}
+
+// Sends what the page's types wouldn't allow, and returns the reply's status.
+fn close_by_hand(owner: TestClient, squares: [Square]) -> Int {
+  numbers = squares.map(square => "{square}").join(",")
+  rest = `"choice":"crops","first_day":"2027-03-10","last_day":"2027-03-10","note":""`
+  owner.post("/_calls/answers/give", `{"squares":[` + numbers + "]," + rest + "}").status()
+}
