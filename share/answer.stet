@@ -63,6 +63,17 @@ pub fn Answer.overrules(self, other: Answer) -> Bool {
 
 // The part of the answer that's about `day` and earlier, if there is one.
 pub fn Answer.through(self, day: Date) -> Answer? {
+  // It keeps each of the answer's days up to `day`, and has no other.
+  claim every date: Date {
+    (result is some(part) and part.first_day <= date <= part.last_day)
+      == (@first_day <= date <= @last_day and date <= day)
+  }
+
+  // It says the same about those days.
+  claim if result is some(part) {
+    part.choice == @choice and part.squares == @squares and part.note == @note
+  }
+
   if day < @first_day { return none }
   if @last_day <= day { self } else { Answer { ..self, last_day: day } }
 }

@@ -5,9 +5,9 @@ import server/members
 import server/private_rows { Private }
 import server/saved_state
 import server/store
-import ../share/answer { Answer, Note }
+import ../share/answer { Answer, Choice, Note }
 import ../share/course { Checkpoints, CourseName }
-import ../share/grid { Square }
+import ../share/grid { Square, Squares }
 import ../share/land { Plot }
 import ./calendar
 import ./roles { Role }
@@ -108,7 +108,7 @@ pub State is saved_state.Stored {
     proved require kept_own_land
 
     is_same_past = answers.all_changes(before.answers, (_, old_row, new_row) => {
-      part_through(old_row, yesterday) == part_through(new_row, yesterday)
+      agree_through(old_row, new_row, yesterday)
     })
 
     kept_past = tx.keeps_rule("an answer about a day that has passed isn't changed", is_same_past)
@@ -135,7 +135,23 @@ pub fn contents(row: Private<Answer>) -> read Answer {
   row.read(private_rows.read_as(row.owner)) else panic("that's its own owner")
 }
 
+fn agree_through(old_row: Private<Answer>?, new_row: Private<Answer>?, last_day: Date) -> Bool {
+  claim if result {
+    every day: Date {
+      if day <= last_day { said_about(old_row, day) == said_about(new_row, day) }
+    }
+  }
+
+  part_through(old_row, last_day) == part_through(new_row, last_day)
+}
+
 fn part_through(row: Private<Answer>?, day: Date) -> Answer? { contents(try row).through(day) }
+
+// This doesn't use `Answer.through`, so a slip there can't change what the rule means.
+spec fn said_about(row: Private<Answer>?, day: Date) -> (Choice, Squares, Note)? {
+  Answer { choice, squares, first_day, last_day, note } = contents(try row)
+  if first_day <= day <= last_day { (choice, squares, note) } else { none }
+}
 
 pub fn State.owns_all(self, user_id: Str, squares: [Square]) -> Bool {
   claim result == every square in squares { @plots.row(square)?.owner_id == user_id }

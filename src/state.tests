@@ -1,7 +1,6 @@
 // These tests break each rule in `State.rules` on purpose. The mutations never do, so nothing else
 // would notice if a rule were weakened or removed.
 
-import ../share/answer { Choice }
 import ./village { march }
 
 const today = 10
@@ -91,6 +90,9 @@ test "an answer about a day that has passed isn't changed" {
   expect is_allowed("aino", db => db.answers.put("begun", answer_by("aino", :open, [0], 5, 9)))
   expect not is_allowed("aino", db => db.answers.put("new", answer_by("aino", :open, [0], 9, 20)))
   expect not is_allowed("aino", db => db.answers.put("begun", answer_by("aino", :open, [0], 5, 8)))
+  expect not is_allowed("aino", db => db.answers.put("begun", answer_by("aino", :open, [0], 6, 9)))
+  expect not is_allowed("aino", db => db.answers.put("begun", answer_by("aino", :crops, [0], 5, 9)))
+  expect not is_allowed("aino", db => db.answers.put("begun", answer_by("aino", :open, [1], 5, 9)))
   expect not is_allowed("aino", db => db.answers.remove("begun"))
 }
 
