@@ -8,6 +8,7 @@ import ../share/grid { Square, Squares }
 import ../share/land { Status, Terrain }
 import ./access
 import ./calendar
+import ./permissions { is_open, owner_has_said, says }
 import ./state { State }
 
 pub data OwnAnswer { key id: Text, answer: Answer }
@@ -45,6 +46,18 @@ export mutation give(
   last_day: Date,
   note: Note,
 ) {
+  // An answer is accepted just if it's for the user's own land, and for days that haven't passed.
+  claim succeeds
+    == ((every square in squares { (old db).plots.row(square)?.owner_id == tx.user_id })
+      and calendar.yesterday(tx.now) < first_day <= last_day)
+
+  // It's saved as it was entered, and counts at once.
+  claim if succeeds {
+    entered = Answer { choice, squares, first_day, last_day, note }
+    has_taken_effect(db, old db, entered)
+      and any id: Text { has_added(db, old db, id, tx.user_id, entered) }
+  }
+
   access.check_owns_all(db, tx, squares)
   if first_day <= calendar.yesterday(tx.now) {
     fail calls.invalid("That day has already passed.", field: "first_day")
@@ -55,12 +68,34 @@ export mutation give(
   }
 
   answer = Answer { choice, squares, first_day, last_day, note }
-  db.answers.insert(tx.new_id(), Private(tx.user_id, answer))
+  spec given = answer
+  id = tx.new_id()
+  db.answers.insert(id, Private(tx.user_id, answer))
+  proof takes_effect(db, old db, id, tx.user_id, given)
 }
 
 // What the answer said about the days that have passed stays on record. An answer is never edited
 // in any other way, so its id is enough to say what the owner saw.
 export mutation take_back(_: User, edit db: State, edit tx: Tx, id: Text) {
+  claim succeeds == ((old db).answers.row(id)?.owner == tx.user_id)
+  claim if succeeds { differs_only_in_answer(db, old db, id) }
+
+  // The answer covers no day from today on, whoever may come to own its squares.
+  claim if succeeds and db.answers.row(id) is some(left) {
+    state.contents(left).last_day <= calendar.yesterday(tx.now)
+  }
+
+  // So land stays open only if some other permission covers it.
+  claim if succeeds {
+    every square: Square {
+      every day: Date {
+        if day > calendar.yesterday(tx.now) and is_open(db, square, day) {
+          any other: Text { other != id and says(old db, other, square, day, true) }
+        }
+      }
+    }
+  }
+
   yesterday = calendar.yesterday(tx.now)
   past = access.own_answer(db, tx, id).through(yesterday)
   if past is some(answer) {
@@ -71,5 +106,50 @@ export mutation take_back(_: User, edit db: State, edit tx: Tx, id: Text) {
     db.answers.put(id, Private(tx.user_id, answer))
   } else {
     db.answers.remove(id)
+  }
+}
+
+// ## What the claims say
+
+spec fn differs_only_in_answer(db: State, was: State, id: Str) -> Bool {
+  db.answers.differs_only_at(was.answers, id)
+    and identical(db, State { ..was, answers: db.answers })
+}
+
+spec fn has_added(db: State, was: State, id: Str, owner_id: Str, answer: Answer) -> Bool {
+  was.answers.row(id) is none
+    and db.answers.row(id) is some(row)
+    and row.owner == owner_id
+    and identical(state.contents(row), answer)
+    and differs_only_in_answer(db, was, id)
+}
+
+// Runners stay off land that has just been closed. A permission opens whatever isn't closed.
+spec fn has_taken_effect(db: State, was: State, answer: Answer) -> Bool {
+  opaque
+
+  every square in answer.squares {
+    every day: Date {
+      if answer.first_day <= day <= answer.last_day {
+        is_open(db, square, day)
+          == (answer.choice == :open and not owner_has_said(was, square, day, false))
+      }
+    }
+  }
+}
+
+proof fn takes_effect(db: State, was: State, id: Str, owner_id: Str, answer: Answer) {
+  require has_added(db, was, id, owner_id, answer)
+  require every square in answer.squares { was.plots.row(square)?.owner_id == owner_id }
+  claim has_taken_effect(db, was, answer)
+
+  prove every square in answer.squares {
+    every day: Date {
+      if answer.is_for(day) { says(db, id, square, day, answer.choice == :open) }
+    }
+  }
+
+  prove every other: Text {
+    if other != id { identical(db.answers.row(other), was.answers.row(other)) }
   }
 }

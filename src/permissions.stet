@@ -10,15 +10,19 @@ import ./state { State, contents }
 // An answer, and its id.
 type Row = (Text, Private<Answer>)
 
-// Whether the square's present owner has given a permission for it on that day, or else a closure.
-spec fn owner_has_said(db: State, square: Square, day: Date, is_permission: Bool) -> Bool {
-  db.plots.row(square)?.owner_id is some(owner_id) and any id: Text {
-    db.answers.row(id) is some(stored)
-      and stored.read(private_rows.read_as(owner_id)) is some(answer)
-      and answer.squares.has(square)
-      and answer.first_day <= day <= answer.last_day
-      and (answer.choice == :open) == is_permission
-  }
+// Whether the answer with this id is a permission for the square on that day, or else a closure,
+// from the square's present owner.
+pub spec fn says(db: State, id: Str, square: Square, day: Date, is_permission: Bool) -> Bool {
+  db.plots.row(square)?.owner_id is some(owner_id)
+    and db.answers.row(id) is some(stored)
+    and stored.read(private_rows.read_as(owner_id)) is some(answer)
+    and answer.squares.has(square)
+    and answer.first_day <= day <= answer.last_day
+    and (answer.choice == :open) == is_permission
+}
+
+pub spec fn owner_has_said(db: State, square: Square, day: Date, is_permission: Bool) -> Bool {
+  any id: Text { says(db, id, square, day, is_permission) }
 }
 
 // It takes the owner's permission to open a square, and any closure of theirs beats that.

@@ -71,6 +71,8 @@ pub State is saved_state.Stored {
   staff_role = Role.planner.rank()  // The lowest rank for an export that takes `Staff`.
 
   fn add_to_change(before: State, edit after: State, edit tx: saved_state.Tx) {
+    claim identical(after, old after)  // What's saved is what the mutation left.
+
     warnings.queue(before, after, edit tx)
   }
 
