@@ -26,7 +26,7 @@ pub table Status | label: Str {
 }
 
 // One square on one day.
-pub data Patch { owner_id: Text?, status: Status }
+pub data Patch { owner_id: Text?, status: Status } where (status == :unowned) == (owner_id is none)
 
 // One for each square, in order.
 pub type Land = List<Patch> where it.size == square_count

@@ -30,11 +30,23 @@ pub spec fn is_open(db: State, square: Square, day: Date) -> Bool {
   owner_has_said(db, square, day, true) and not owner_has_said(db, square, day, false)
 }
 
+// The square has an owner, who has said nothing about it for that day.
+pub spec fn is_unanswered(db: State, square: Square, day: Date) -> Bool {
+  db.plots.row(square)?.owner_id is not none
+    and not owner_has_said(db, square, day, true)
+    and not owner_has_said(db, square, day, false)
+}
+
+pub spec fn is_patch_of(db: State, square: Square, day: Date, shown: Patch) -> Bool {
+  shown.owner_id == db.plots.row(square)?.owner_id
+    and (shown.status == :open) == is_open(db, square, day)
+    and (shown.status == :closed) == owner_has_said(db, square, day, false)
+    and (shown.status == :unanswered) == is_unanswered(db, square, day)
+    and (shown.status == :unowned) == (db.plots.row(square)?.owner_id is none)
+}
+
 pub fn land_on(db: State, day: Date) -> Land {
-  claim every square: Square { (result[square].status == :open) == is_open(db, square, day) }
-  claim every square: Square {
-    (result[square].status == :closed) == owner_has_said(db, square, day, false)
-  }
+  claim every square: Square { is_patch_of(db, square, day, result[square]) }
 
   in_force = answers_for(db, day)
   grid.squares().map(square => patch(db, square, day, in_force))
@@ -42,8 +54,7 @@ pub fn land_on(db: State, day: Date) -> Land {
 
 fn patch(db: State, square: Square, day: Date, in_force: [Row]) -> Patch {
   proved require are_answers_for(db, day, in_force)
-  claim (result.status == :open) == is_open(db, square, day)
-  claim (result.status == :closed) == owner_has_said(db, square, day, false)
+  claim is_patch_of(db, square, day, result)
 
   owner_id = db.plot(square).owner_id else return Patch { owner_id: none, status: :unowned }
   is_closed =
