@@ -33,6 +33,15 @@ pub fn open_squares(land: Land) -> Passable {
   land.map(patch => patch.status == :open)
 }
 
+// The squares that would be open if every owner who hasn't answered said yes.
+pub fn hopeful_squares(land: Land) -> Passable {
+  claim every square: Square {
+    result[square] == (land[square].status == :open or land[square].status == :unanswered)
+  }
+
+  land.map(patch => patch.status is :open | :unanswered)
+}
+
 // A leg is cleared just if there's an open route, and then it has a shortest one.
 pub spec fn is_right(land: Land, leg: Leg) -> Bool {
   (if leg.verdict == :cleared { is_route(open_squares(land), leg.route, leg.from, leg.to) })
@@ -43,12 +52,50 @@ pub spec fn is_right(land: Land, leg: Leg) -> Bool {
     }
 }
 
+// A leg is blocked just if no answers could open it. Any other waits for the owners who haven't
+// answered for its route, and could do without none of them.
+pub spec fn waits_rightly(land: Land, leg: Leg) -> Bool {
+  opaque
+
+  if leg.verdict == :blocked {
+    leg.route.is_empty()
+      and leg.awaited_owners.is_empty()
+      and every other: List<Square> { not is_route(hopeful_squares(land), other, leg.from, leg.to) }
+  } else {
+    is_route(hopeful_squares(land), leg.route, leg.from, leg.to)
+      and (every id: Text { leg.awaited_owners.has(id) == waits_for(land, leg.route, id) })
+      and every id: Text { not could_spare(land, leg.route, leg.from, leg.to, id) }
+  }
+}
+
+pub spec fn waits_for(land: Land, route: [Square], owner_id: Str) -> Bool {
+  any square in route {
+    land[square].status == :unanswered and land[square].owner_id == owner_id
+  }
+}
+
+// Whether some other route does without this owner's yes, and needs nobody new.
+spec fn could_spare(land: Land, route: [Square], from: Square, to: Square, owner_id: Str) -> Bool {
+  waits_for(land, route, owner_id) and any other: List<Square> {
+    is_route(hopeful_squares(land), other, from, to)
+      and needs_nobody_new(land, other, route)
+      and not waits_for(land, other, owner_id)
+  }
+}
+
+spec fn needs_nobody_new(land: Land, other: [Square], route: [Square]) -> Bool {
+  every id: Text {
+    if waits_for(land, other, id) { waits_for(land, route, id) }
+  }
+}
+
 pub fn plan(land: Land, checkpoints: [Square]) -> List<Leg> {
   claim result.size == max(checkpoints.size - 1, 0)
   claim every i in 0..result.size {
     result[i].from == checkpoints[i]
       and result[i].to == checkpoints[i + 1]
       and is_right(land, result[i])
+      and waits_rightly(land, result[i])
   }
 
   List.filled_by(
@@ -59,30 +106,88 @@ pub fn plan(land: Land, checkpoints: [Square]) -> List<Leg> {
 
 fn plan_leg(land: Land, from: Square, to: Square) -> Leg {
   claim result.from == from and result.to == to and is_right(land, result)
+  claim waits_rightly(land, result)
 
   if shortest_route(open_squares(land), from, to) is some(route) {
     return Leg { from, to, verdict: :cleared, route }
   }
 
-  (route, awaited_owners) = hoped_route(land, from, to)
-    else return Leg { from, to, verdict: :blocked }
-  Leg { from, to, verdict: :waiting, route, awaited_owners }
+  route = hoped_route(land, from, to) else return Leg { from, to, verdict: :blocked }
+  Leg { from, to, verdict: :waiting, awaited_owners: silent_owners(land, route), route }
 }
 
-// Finds a route that more answers could open, and the owners who would have to give them. It goes
-// round each owner that it can do without, so that the planner chases nobody needlessly.
-fn hoped_route(land: Land, from: Square, to: Square) -> (List<Square>, List<Text>)? {
-  var route = try shortest_route(land.map(patch => patch.status is :open | :unanswered), from, to)
-  for owner_id in silent_owners(land, route) {
-    others = silent_owners(land, route).filter(id => id != owner_id)
-    if shortest_route(open_if_agreed(land, others), from, to) is some(detour) { route = detour }
+// Finds a route that more answers could open. It goes round each owner that it can do without, so
+// that the planner chases nobody needlessly.
+fn hoped_route(land: Land, from: Square, to: Square) -> List<Square>? {
+  claim match result {
+    some(found) => is_route(hopeful_squares(land), found, from, to)
+      and every id: Text { not could_spare(land, found, from, to, id) }
+    none => every other: List<Square> { not is_route(hopeful_squares(land), other, from, to) }
   }
 
+  var route = try shortest_route(hopeful_squares(land), from, to)
   owner_ids = silent_owners(land, route)
-  (route, owner_ids)
+  for done, owner_id in owner_ids {
+    invariant is_route(hopeful_squares(land), route, from, to)
+    invariant every id: Text {
+      if waits_for(land, route, id) { owner_ids.has(id) }
+    }
+
+    // A detour needs nobody new, so an owner who couldn't be spared still can't.
+    invariant every i in 0..done { not could_spare(land, route, from, to, owner_ids[i]) }
+
+    if way_round(land, route, from, to, owner_id) is some(detour) { route = detour }
+  }
+
+  route
+}
+
+fn way_round(
+  land: Land,
+  route: [Square],
+  from: Square,
+  to: Square,
+  owner_id: Str,
+) -> List<Square>? {
+  claim match result {
+    some(detour) => is_route(hopeful_squares(land), detour, from, to)
+      and needs_nobody_new(land, detour, route)
+      and not waits_for(land, detour, owner_id)
+    none => not could_spare(land, route, from, to, owner_id)
+  }
+
+  others = silent_owners(land, route).filter(id => id != owner_id)
+  passable = open_if_agreed(land, others)
+  prove every id: Text {
+    others.has(id) == (waits_for(land, route, id) and id != owner_id)
+  }
+
+  prove every other: List<Square> {
+    if is_route(hopeful_squares(land), other, from, to)
+        and needs_nobody_new(land, other, route)
+        and not waits_for(land, other, owner_id) {
+      is_route(passable, other, from, to)
+    }
+  } by {
+    prove every square in other {
+      if land[square].status == :unanswered {
+        land[square].owner_id is some(id) and waits_for(land, other, id)
+      }
+    }
+  }
+
+  shortest_route(passable, from, to)
 }
 
 fn open_if_agreed(land: Land, owner_ids: [Text]) -> Passable {
+  claim every square: Square {
+    result[square]
+      == (land[square].status == :open
+        or (land[square].status == :unanswered
+          and land[square].owner_id is some(id)
+          and owner_ids.has(id)))
+  }
+
   land.map(patch => match patch.status {
     :open => true
     :unanswered => patch.owner_id is some(id) and owner_ids.has(id)
@@ -92,11 +197,17 @@ fn open_if_agreed(land: Land, owner_ids: [Text]) -> Passable {
 
 // The owners who haven't answered for one of these squares.
 fn silent_owners(land: Land, squares: [Square]) -> List<Text> {
+  claim every id: Text { result.has(id) == waits_for(land, squares, id) }
+
   unanswered = squares.filter(square => land[square].status == :unanswered)
   without_repeats(unanswered.filter_map(square => land[square].owner_id))
 }
 
 pub fn awaited_owners(legs: [Leg]) -> List<Text> {
+  claim every id: Text {
+    result.has(id) == any leg in legs { leg.awaited_owners.has(id) }
+  }
+
   without_repeats(legs.flat_map(leg => leg.awaited_owners))
 }
 
@@ -104,6 +215,7 @@ fn without_repeats(ids: [Text]) -> List<Text> { Set.of(ids).keys() }
 
 pub fn verdict(legs: [Leg]) -> Verdict {
   claim (result == :cleared) == every leg in legs { leg.verdict == :cleared }
+  claim (result == :blocked) == any leg in legs { leg.verdict == :blocked }
 
   if legs.any(leg => leg.verdict == :blocked) { return :blocked }
   if legs.any(leg => leg.verdict == :waiting) { :waiting } else { :cleared }
