@@ -91,11 +91,11 @@ pub fn check_owns_all(db: State, tx: Tx, squares: [Square]) {
 // Each list has the courses with their ids.
 
 pub fn coming_courses(db: State, _planner: Staff, today: Date) -> List<(Text, Course)> {
-  db.courses.all_by(it => it.date).from(today).to_list()
+  db.courses_from(today)
 }
 
 pub fn past_courses(db: State, _planner: Staff, today: Date) -> List<(Text, Course)> {
-  db.courses.all_by(it => it.date).before(today).reversed().to_list()
+  db.courses.all_by(it => it.date).before(today.day_number()).reversed().to_list()
 }
 
 pub fn course(db: State, _planner: Staff, id: Str) -> Course {
@@ -125,7 +125,7 @@ pub data Announcement {
 pub fn announcements(db: State, user: User, today: Date) -> List<Announcement> {
   own_squares = db.squares_of(user.id)
   if own_squares.is_empty() { return [] }
-  db.courses.all_by(it => it.date).from(today).values().map(saved => {
+  db.courses_from(today).map(((_, saved)) => {
     planned = clearance.judge(db, saved.checkpoints, saved.date).legs
     Announcement {
       name: saved.name,

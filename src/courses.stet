@@ -52,18 +52,43 @@ pub PastCourse is fields.Fields
 
 // Gives the soonest first.
 export query coming(planner: Staff, db: State, now: Now) -> List<ComingCourse> {
-  access.coming_courses(db, planner, calendar.today(now)).map(((id, course)) => {
-    judged = clearance.judge(db, course.checkpoints, course.date)
-    ComingCourse {
-      id,
-      name: course.name,
-      date: course.date,
-      verdict: judged.verdict,
-      leg_verdicts: judged.legs.map(leg => leg.verdict),
-      awaited_names: legs.awaited_owners(judged.legs)
-        .map(owner_id => account.name_of(db, owner_id)),
+  claim succeeds and every listed in result { is_listed_rightly(db, listed) }
+  claim succeeds and every id: Text {
+    (any listed in result { listed.id == id })
+      == (db.courses.row(id) is some(course) and course.date >= calendar.today(now))
+  }
+
+  access.coming_courses(db, planner, calendar.today(now))
+    .map(((id, course)) => listing(db, id, course))
+}
+
+fn listing(db: State, id: Str, course: state.Course) -> ComingCourse {
+  claim result.id == id
+  claim if identical(db.courses.row(id), some(course)) { is_listed_rightly(db, result) }
+
+  judged = clearance.judge(db, course.checkpoints, course.date)
+  ComingCourse {
+    id,
+    name: course.name,
+    date: course.date,
+    verdict: judged.verdict,
+    leg_verdicts: judged.legs.map(leg => leg.verdict),
+    awaited_names: legs.awaited_owners(judged.legs).map(owner_id => account.name_of(db, owner_id)),
+  }
+}
+
+// Its verdicts are those for the saved course's own checkpoints and day.
+spec fn is_listed_rightly(db: State, listed: ComingCourse) -> Bool {
+  opaque
+
+  state.Course { name, date, checkpoints, .. } = db.courses.row(listed.id) else return false
+  listed.name == name
+    and listed.date == date
+    and clearance.is_verdict(db, checkpoints, date, listed.verdict)
+    and listed.leg_verdicts.size == checkpoints.size - 1
+    and every i, verdict in listed.leg_verdicts {
+      clearance.is_leg_verdict(db, date, checkpoints[i], checkpoints[i + 1], verdict)
     }
-  })
 }
 
 // Gives the latest first.

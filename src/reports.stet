@@ -12,6 +12,7 @@ import ./calendar
 import ./clearance { Clearance }
 import ./courses { Course, Details }
 import ./estates { Estates, Owner }
+import ./permissions
 import ./state { State }
 
 // `unanswered` is how many of the owner's squares none of their `answers` covers.
@@ -34,6 +35,17 @@ pub data Report {
 }
 
 export query of_course(planner: Staff, db: State, now: Now, id: Text) -> Report {
+  claim succeeds == (db.courses.row(id) is not none)
+  claim if succeeds and db.courses.row(id) is some(saved) {
+    result.course.id == id
+      and result.course.details.date == saved.date
+      and result.course.details.checkpoints == saved.checkpoints
+      and clearance.is_clearance(db, saved.checkpoints, saved.date, result.clearance)
+      and every square: Square {
+        permissions.is_patch_of(db, square, saved.date, result.land[square])
+      }
+  }
+
   course = access.course(db, planner, id)
   (map, land) = (estates.all(db, planner), access.all_land(db, planner, course.date))
   replies = map.owners.map(owner => reply_of(db, planner, owner, land, course.date, now))
@@ -64,6 +76,13 @@ pub data OtherDay { key date: Date, verdict: Verdict }
 
 // Judges the course on each day of three weeks, from a week before its own day or else from today.
 export query other_days(planner: Staff, db: State, now: Now, id: Text) -> List<OtherDay> {
+  claim succeeds == (db.courses.row(id) is not none)
+  claim if succeeds and db.courses.row(id) is some(saved) {
+    every other in result {
+      clearance.is_verdict(db, saved.checkpoints, other.date, other.verdict)
+    }
+  }
+
   course = access.course(db, planner, id)
   week_before = course.date.plus_days(-7) else course.date
   first = max(week_before, calendar.today(now))

@@ -32,10 +32,11 @@ pub data Course {
   message: Note,
 }
 
-pub data CourseIndexes { date: store.Index<Date> }
+// By the day's number, since a proof can follow a range of those, and not a range of dates.
+pub data CourseIndexes { date: store.Index<Int> }
 
 pub CourseIndexes is store.Indexes<Text, Course> {
-  fn add_keys(edit self, _id: Text, course: Course) { @date.add(course.date) }
+  fn add_keys(edit self, _id: Text, course: Course) { @date.add(course.date.day_number()) }
 }
 
 pub type State {
@@ -165,6 +166,21 @@ pub fn State.plot(self, square: Square) -> Plot { @plots.get(square) else Plot {
 
 pub fn State.squares_of(self, owner_id: Str) -> List<Square> {
   grid.squares().filter(square => @plot(square).owner_id == owner_id)
+}
+
+// The courses of this day and later, with their ids, the soonest first.
+pub fn State.courses_from(self, day: Date) -> List<(Text, Course)> {
+  claim every row in result {
+    identical(@courses.row(row.0), some(row.1)) and row.1.date >= day
+  }
+
+  claim every id: Text {
+    if @courses.row(id) is some(saved) and saved.date >= day {
+      any row in result { row.0 == id }
+    }
+  }
+
+  @courses.all_by(it => it.date).from(day.day_number()).to_list()
 }
 
 pub fn State.may_remind(self, owner_id: Str, day: Date, now: Moment) -> Bool {

@@ -28,7 +28,7 @@ pub fn queue(before: State, after: State, edit tx: Tx) {
     and after.answers.all_changes(before.answers, (_, _, _) => false)
   if is_same_land { return }
 
-  coming = after.courses.all_by(it => it.date).from(calendar.today(tx.now)).to_list()
+  coming = after.courses_from(calendar.today(tx.now))
   course_ids =
     coming.filter(((_, course)) => has_lost_land(before, after, course)).map(((id, _)) => copy id)
   if course_ids.is_empty() { return }
