@@ -18,6 +18,8 @@ import ./state { Course, State }
 // ## The map
 
 pub fn all_plots(db: State, _planner: Staff) -> Plots {
+  claim every square: Square { result[square].owner_id == db.plots.row(square)?.owner_id }
+
   grid.squares().map(square => db.plot(square))
 }
 

@@ -22,9 +22,30 @@ pub data Holding { square: Square, owner_id: Text? }
 fn hue_for(index: Size) -> Int { (290 + index % 260 * 99 % 260) % 360 }
 
 pub fn all(db: State, planner: Staff) -> Estates {
+  claim every square: Square {
+    if db.plots.row(square)?.owner_id is some(id) {
+      any owner in result.owners { owner.id == id }
+    }
+  }
+
+  claim every owner in result.owners { owner.name == (db.names.row(owner.id) else "") }
+
   plots = access.all_plots(db, planner)
+
+  // A hue goes by a person's place among the names. An owner is listed even if they've lost theirs.
+  ids = Set.of(db.names.all().keys() + plots.filter_map(plot => plot.owner_id)).keys()
   var owners = List<Owner>()
-  for index, id in db.names.all().keys() {
+  prove every square: Square {
+    if plots[square].owner_id is some(id) { ids.has(id) }
+  }
+
+  for index, id in ids {
+    invariant every square: Square {
+      if plots[square].owner_id is some(seen) and ids[..index].has(seen) {
+        any owner in owners { owner.id == seen }
+      }
+    }
+
     square_count = plots.count(plot => plot.owner_id == id)
     if square_count == 0 { continue }
     owners.push(Owner { id, name: account.name_of(db, id), hue: hue_for(index), square_count })

@@ -37,6 +37,13 @@ pub spec fn is_unanswered(db: State, square: Square, day: Date) -> Bool {
     and not owner_has_said(db, square, day, false)
 }
 
+// Some of this owner's land has no answer for that day.
+pub spec fn has_not_answered(db: State, owner_id: Str, day: Date) -> Bool {
+  any square: Square {
+    db.plots.row(square)?.owner_id == owner_id and is_unanswered(db, square, day)
+  }
+}
+
 pub spec fn is_patch_of(db: State, square: Square, day: Date, shown: Patch) -> Bool {
   shown.owner_id == db.plots.row(square)?.owner_id
     and (shown.status == :open) == is_open(db, square, day)

@@ -41,6 +41,8 @@ Reminder is backend.Change {
 }
 
 fn is_silent(db: State, owner_id: Str, day: Date) -> Bool {
+  claim result == permissions.has_not_answered(db, owner_id, day)
+
   permissions.land_on(db, day)
     .any(patch => patch.owner_id == owner_id and patch.status == :unanswered)
 }

@@ -46,6 +46,18 @@ export query of_course(planner: Staff, db: State, now: Now, id: Text) -> Report 
       }
   }
 
+  // The page lists an owner as not having answered if their count is over 0.
+  claim if succeeds and db.courses.row(id) is some(saved) {
+    every owner_id: Text {
+      (any reply in result.replies { reply.owner.id == owner_id and reply.unanswered > 0 })
+        == permissions.has_not_answered(db, owner_id, saved.date)
+    }
+  }
+
+  claim if succeeds {
+    every reply in result.replies { reply.owner.name == (db.names.row(reply.owner.id) else "") }
+  }
+
   course = access.course(db, planner, id)
   (map, land) = (estates.all(db, planner), access.all_land(db, planner, course.date))
   replies = map.owners.map(owner => reply_of(db, planner, owner, land, course.date, now))
@@ -61,6 +73,10 @@ export query of_course(planner: Staff, db: State, now: Now, id: Text) -> Report 
 }
 
 fn reply_of(db: State, planner: Staff, owner: Owner, land: Land, day: Date, now: Moment) -> Reply {
+  proved require every square: Square { permissions.is_patch_of(db, square, day, land[square]) }
+  claim result.owner == owner
+  claim (result.unanswered > 0) == permissions.has_not_answered(db, owner.id, day)
+
   Reply {
     owner,
     unanswered: land.count(patch => patch.owner_id == owner.id and patch.status == :unanswered),
