@@ -52,8 +52,7 @@ fn read_own(user_id: Str, stored: Private<Answer>) -> Answer? {
 
 // Each comes with its id.
 pub fn own_answers(db: State, user: User) -> List<(Text, Answer)> {
-  rows = db.answers.all_with_key(it => it.owner, user.id).to_list()
-  rows.filter_map(((id, stored)) => (copy id, try read_own(user.id, stored)))
+  db.answers_by(user.id).filter_map(((id, stored)) => (copy id, try read_own(user.id, stored)))
 }
 
 pub fn own_answer(db: State, tx: Tx, id: Str) -> Answer {
@@ -66,7 +65,7 @@ pub fn own_answer(db: State, tx: Tx, id: Str) -> Answer {
 
 // Planners may read anyone's answers. Each comes with its id, and just the squares where it counts.
 pub fn answers_of(db: State, _planner: Staff, owner_id: Str) -> List<(Text, Answer)> {
-  db.answers.all_with_key(it => it.owner, owner_id).to_list().filter_map(((id, stored)) => {
+  db.answers_by(owner_id).filter_map(((id, stored)) => {
     answer = state.contents(stored)
     still_owned = answer.squares.filter(square => db.plot(square).owner_id == owner_id)
     (copy id, Answer { ..answer, squares: try Squares.of(still_owned) })

@@ -165,7 +165,30 @@ pub fn State.owns_all(self, user_id: Str, squares: [Square]) -> Bool {
 pub fn State.plot(self, square: Square) -> Plot { @plots.get(square) else Plot {} }
 
 pub fn State.squares_of(self, owner_id: Str) -> List<Square> {
+  claim every square: Square {
+    result.has(square) == (@plots.row(square)?.owner_id == owner_id)
+  }
+
+  claim result.strictly_sorted((a, b) => a < b)
+
   grid.squares().filter(square => @plot(square).owner_id == owner_id)
+}
+
+// Each comes with its id, the oldest first.
+pub fn State.answers_by(self, owner_id: Str) -> List<(Text, Private<Answer>)> {
+  claim every row in result {
+    identical(@answers.row(row.0), some(row.1)) and row.1.owner == owner_id
+  }
+
+  claim every id: Text {
+    if @answers.row(id)?.owner == owner_id {
+      any row in result { row.0 == id }
+    }
+  }
+
+  claim result.strictly_sorted((a, b) => a.0 < b.0)
+
+  @answers.all_with_key(it => it.owner, owner_id).to_list()
 }
 
 // The courses of this day and later, with their ids, the soonest first.
