@@ -10,6 +10,8 @@
   someone else.
 - **Is there public ground that needs no permission?** Today there isn't. A square with no owner is
   closed, so a road or the municipality's forest needs an owner too.
+- **May an owner learn of a checkpoint on their own land?** Today they can work it out. Its square
+  stays marked as crossed even while it's closed, where any other square would lose its mark.
 
 ## Rules that must always hold
 

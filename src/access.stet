@@ -74,8 +74,22 @@ pub fn answers_of(db: State, _planner: Staff, owner_id: Str) -> List<(Text, Answ
 
 pub fn all_land(db: State, _planner: Staff, day: Date) -> Land { permissions.land_on(db, day) }
 
-// Has a status for each of the user's squares, and none for every other.
+// There's a status for each of the user's squares, and none for every other.
+pub spec fn are_own_statuses(db: State, user_id: Str, day: Date, statuses: [Status?]) -> Bool {
+  opaque
+
+  statuses.size == grid.square_count and every square: Square {
+    match statuses[square] {
+      some(status) => db.plots.row(square)?.owner_id == user_id
+        and permissions.is_status_of(db, square, day, status)
+      none => db.plots.row(square)?.owner_id != user_id
+    }
+  }
+}
+
 pub fn own_statuses(db: State, user: User, day: Date) -> List<Status?> {
+  claim are_own_statuses(db, user.id, day, result)
+
   permissions.land_on(db, day)
     .map(patch => if patch.owner_id == user.id { some(patch.status) } else { none })
 }
@@ -124,17 +138,42 @@ pub data Announcement {
 
 // Anyone can join, so nobody is told of a course until a planner has given them land.
 pub fn announcements(db: State, user: User, today: Date) -> List<Announcement> {
-  own_squares = db.squares_of(user.id)
-  if own_squares.is_empty() { return [] }
-  db.courses_from(today).map(((_, saved)) => {
-    planned = clearance.judge(db, saved.checkpoints, saved.date).legs
-    Announcement {
-      name: saved.name,
-      date: saved.date,
-      planner_name: account.name_of(db, saved.planner_id),
-      message: saved.message,
-      crossed: own_squares.filter(square => planned.any(leg => leg.touches(square))),
-      needs_answer: legs.awaited_owners(planned).has(user.id),
-    }
-  })
+  claim result.is_empty() or any square: Square { db.plots.row(square)?.owner_id == user.id }
+
+  if db.squares_of(user.id).is_empty() { return [] }
+  db.courses_from(today).map(((_, saved)) => announcement(db, user, saved))
+}
+
+pub fn announcement(db: State, user: User, saved: Course) -> Announcement {
+  (crossed, needs_answer) = crossing(db, user, saved)
+  Announcement {
+    name: saved.name,
+    date: saved.date,
+    planner_name: account.name_of(db, saved.planner_id),
+    message: saved.message,
+    crossed,
+    needs_answer,
+  }
+}
+
+// Which of the user's squares the course would cross, and whether it's waiting for them. Nothing
+// else that they're sent depends on its checkpoints, or on a neighbor's land (privacy.stet).
+pub fn crossing(db: State, user: User, saved: Course) -> (List<Square>, Bool) {
+  // They're in the map's order, which doesn't give away the course's.
+  claim result.0.strictly_sorted((a, b) => a < b)
+  claim every square: Square {
+    result.0.has(square)
+      == (db.plots.row(square)?.owner_id == user.id
+        and any leg in clearance.judge(db, saved.checkpoints, saved.date).legs {
+          square == leg.from or square == leg.to or leg.route.has(square)
+        })
+  }
+
+  claim result.1 == any leg in clearance.judge(db, saved.checkpoints, saved.date).legs {
+    leg.awaited_owners.has(user.id)
+  }
+
+  planned = clearance.judge(db, saved.checkpoints, saved.date).legs
+  crossed = db.squares_of(user.id).filter(square => planned.any(leg => leg.touches(square)))
+  (crossed, legs.awaited_owners(planned).has(user.id))
 }

@@ -1,12 +1,15 @@
+import calls { Edit, Seen }
 import server/access_test { Customer }
 import server/request_search
-import server/scenarios { anonymous }
+import server/scenarios { TestClient, anonymous }
 import server/two_worlds
+import ../share/grid { at }
 import ./account { joined, signed_in }
 import ./main { play }
 import ./people { id_of, invited }
-import ./village { Village, answering, area, assign, course_on }
+import ./village { Village, answering, area, assign, course_on, holdings }
 import ./courses
+import ./estates
 
 // This fails if a landowner can see or change what's another's, or use what's only for planners. It
 // finds each export by itself.
@@ -40,10 +43,11 @@ test "only planners can tell what a landowner's email address is" with scenarios
     (admin, (bo, _)) = (signed_in("admin"), invited("bo"))
     _ = worlds.secretly_either(
       owner: admin,
-      outsiders: [bo, anonymous()],
+      outsiders: [copy bo, anonymous()],
       () => admin.post_call(Server.people.invite("Ann", "ann@example.com", :landowner)),
       () => admin.post_call(Server.people.invite("Ann", "amy@example.com", :landowner)),
     )
+    try_writing([bo, anonymous()])
   })
 }
 
@@ -65,16 +69,51 @@ test "an owner can't tell where a course goes beyond their own land" with scenar
   set_time_limit(5m)
   two_worlds.run(play, worlds => {
     Village { pia, eero, .. } = Village()
+    outsiders: List<TestClient> = [eero, joined("mal"), anonymous()]
     _ = worlds.secretly_either(
       owner: pia,
-      outsiders: [eero, joined("mal"), anonymous()],
+      outsiders: outsiders,
       () => pia.post_call(Server.courses.add(course_on(10))),
       () => pia.post_call(Server.courses.add(courses.Details {
         ..course_on(10),
-        checkpoints: area("B1", "D1"),
+        checkpoints: [at("B1"), at("D1")],
       })),
     )
+
+    // If a day's courses were in the order of their checkpoints, this would come between those two.
+    relay = courses.Details { ..course_on(10, "Relay"), checkpoints: area("D1", "E1") }
+    _ = pia.send(Server.courses.add(relay))
+    try_writing(outsiders)
   })
+}
+
+test "an owner can't tell whose the land next door is, or whether it's anyone's" with scenarios {
+  set_time_limit(5m)
+  two_worlds.run(play, worlds => {
+    Village { pia, aino, eero_id, .. } = Village()
+    outsiders: List<TestClient> = [aino, joined("mal"), anonymous()]
+    seen = holdings(pia, area("F1", "F2"))
+    _ = worlds.secretly(
+      owner: pia,
+      outsiders: outsiders,
+      () => pia.post_call(Server.estates.assign(seen, eero_id)),
+    )
+    try_writing(outsiders)
+  })
+}
+
+// two_worlds can't always make up these calls by itself.
+fn try_writing(outsiders: [TestClient]) {
+  for outsider in outsiders {
+    for squares in [area("C1", "C2"), area("F1", "F2")] {
+      _ = outsider.post_call(answering(:closed, squares, 20, 20))
+    }
+
+    course = courses.Course { id: "any", details: course_on(10) }
+    _ = outsider.post_call(Server.courses.add(course.details))
+    _ = outsider.post_call(Server.courses.change(course.id, Edit.of(course.details, course_on(11))))
+    _ = outsider.post_call(Server.courses.delete(Seen.of(course)))
+  }
 }
 
 // List what a lower role may use after `except`, so that a route that's added later is refused too.

@@ -44,12 +44,15 @@ pub spec fn has_not_answered(db: State, owner_id: Str, day: Date) -> Bool {
   }
 }
 
+pub spec fn is_status_of(db: State, square: Square, day: Date, status: Status) -> Bool {
+  (status == :open) == is_open(db, square, day)
+    and (status == :closed) == owner_has_said(db, square, day, false)
+    and (status == :unanswered) == is_unanswered(db, square, day)
+    and (status == :unowned) == (db.plots.row(square)?.owner_id is none)
+}
+
 pub spec fn is_patch_of(db: State, square: Square, day: Date, shown: Patch) -> Bool {
-  shown.owner_id == db.plots.row(square)?.owner_id
-    and (shown.status == :open) == is_open(db, square, day)
-    and (shown.status == :closed) == owner_has_said(db, square, day, false)
-    and (shown.status == :unanswered) == is_unanswered(db, square, day)
-    and (shown.status == :unowned) == (db.plots.row(square)?.owner_id is none)
+  shown.owner_id == db.plots.row(square)?.owner_id and is_status_of(db, square, day, shown.status)
 }
 
 pub fn land_on(db: State, day: Date) -> Land {

@@ -3,12 +3,17 @@
 // code. Add a function for each new export that takes a `User` and reads the State.
 import time { Date }
 import server/backend { Now, Tx, User }
-import ../share/answer { Answer, Choice, Note }
+import ../share/answer { Choice, Note }
 import ../share/grid { Square, Squares }
 import ./access
 import ./account
 import ./answers
-import ./state { State }
+import ./calendar
+import ./clearance
+import ./permissions { is_open, is_unanswered }
+import ./requests
+import ./state { Course, State }
+import ../share/land
 
 // The two may differ in who owns the rest of the map, and in all that anyone else has answered.
 pub spec fn have_same_own_land(a: State, b: State, user_id: Str) -> Bool {
@@ -25,6 +30,20 @@ pub spec fn have_same_own_land(a: State, b: State, user_id: Str) -> Bool {
 
 spec fn owns(db: State, user_id: Str, square: Square) -> Bool {
   db.plots.row(square)?.owner_id == user_id
+}
+
+// The two may differ in the name of anyone who hasn't planned a course, and in any checkpoints, so
+// long as each course crosses the same squares of the user's, and waits for them or doesn't.
+pub spec fn have_like_courses(a: State, b: State, user: User, today: Date) -> Bool {
+  (in_a, in_b) = (a.courses_from(today), b.courses_from(today))
+  in_a.size == in_b.size and every i in 0..in_a.size {
+    (one, other) = (in_a[i].1, in_b[i].1)
+    one.name == other.name
+      and one.date == other.date
+      and one.message == other.message
+      and a.names.row(one.planner_id) == b.names.row(other.planner_id)
+      and access.crossing(a, user, one) == access.crossing(b, user, other)
+  }
 }
 
 pub fn me_agrees(a: State, b: State, user: User) -> Bool {
@@ -50,7 +69,67 @@ pub fn my_statuses_agrees(a: State, b: State, user: User, day: Date) -> Bool {
   proved require have_same_own_land(a, b, user.id)
   claim succeeds and result
 
-  answers.my_statuses(user, a, day) == answers.my_statuses(user, b, day)
+  (in_a, in_b) = (answers.my_statuses(user, a, day), answers.my_statuses(user, b, day))
+  proof statuses_agree(a, b, user.id, day, in_a, in_b)
+  in_a == in_b
+}
+
+pub fn requests_agree(a: State, b: State, user: User, now: Now) -> Bool {
+  proved require have_same_own_land(a, b, user.id)
+    and have_like_courses(a, b, user, calendar.today(now))
+  claim succeeds and result
+
+  today = calendar.today(now)
+  (told_a, told_b) = (access.announcements(a, user, today), access.announcements(b, user, today))
+  proof same_members_sorted(a.squares_of(user.id), b.squares_of(user.id), (x, y) => x < y)
+  prove identical(told_a, told_b)
+  (in_a, in_b) = (requests.mine(user, a, now), requests.mine(user, b, now))
+  prove in_a.size == in_b.size and every i in 0..in_a.size {
+    in_a[i].date == in_b[i].date and in_a[i].courses == in_b[i].courses
+  }
+
+  prove every i in 0..in_a.size { in_a[i].statuses == in_b[i].statuses } by {
+    statuses_agree(a, b, user.id, in_a[i].date, in_a[i].statuses, in_b[i].statuses)
+  }
+
+  in_a == in_b
+}
+
+// A crossing can hint at what's open next door on the course's day. It tells nothing of a
+// neighbor's notes, of why they closed their land, or of any other day.
+pub fn crossing_agrees(a: State, b: State, user: User, course: Course) -> Bool {
+  proved require every square: Square {
+    a.plots.row(square)?.owner_id == b.plots.row(square)?.owner_id
+      and is_open(a, square, course.date) == is_open(b, square, course.date)
+      and is_unanswered(a, square, course.date) == is_unanswered(b, square, course.date)
+  }
+
+  claim result
+
+  (in_a, in_b) = (permissions.land_on(a, course.date), permissions.land_on(b, course.date))
+  prove every square: Square { in_a[square] == in_b[square] }
+  prove identical(in_a, in_b)
+  one = clearance.judge(a, course.checkpoints, course.date)
+  other = clearance.judge(b, course.checkpoints, course.date)
+  prove identical(one.legs, other.legs)
+  proof same_members_sorted(a.squares_of(user.id), b.squares_of(user.id), (x, y) => x < y)
+  access.crossing(a, user, course) == access.crossing(b, user, course)
+}
+
+proof fn statuses_agree(
+  a: State,
+  b: State,
+  user_id: Str,
+  day: Date,
+  in_a: [land.Status?],
+  in_b: [land.Status?],
+) {
+  require have_same_own_land(a, b, user_id)
+  require access.are_own_statuses(a, user_id, day, in_a)
+    and access.are_own_statuses(b, user_id, day, in_b)
+  claim in_a == in_b
+
+  prove every square: Square { in_a[square] == in_b[square] }
 }
 
 // A refusal could give a secret away too.

@@ -12,11 +12,13 @@ pub data Request { key date: Date, courses: List<Announcement>, statuses: List<S
 
 // Gives the soonest first.
 export query mine(user: User, db: State, now: Now) -> List<Request> {
-  var by_date = Map<Date, List<Announcement>>()
-  for course in access.announcements(db, user, calendar.today(now)) {
-    by_date.get_or_insert(course.date, []).push(course)
+  // An owner answers for a request's date, so that has to be its courses' and its statuses' day.
+  claim succeeds and every request in result {
+    access.are_own_statuses(db, user.id, request.date, request.statuses)
+      and every course in request.courses { course.date == request.date }
   }
 
+  by_date = access.announcements(db, user, calendar.today(now)).group_by(course => course.date)
   by_date.map((date, courses) => Request {
     date,
     courses,

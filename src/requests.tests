@@ -4,7 +4,7 @@ import ../share/grid { at }
 import ./account { joined }
 import ./courses
 import ./main { play }
-import ./village { Village, answering, course_on, open_all }
+import ./village { Village, answering, area, course_on, open_all }
 
 with scenarios, test_tabs
 
@@ -72,6 +72,23 @@ test "an owner is told of a checkpoint's square even while its legs are blocked"
     }))
 
     expect eero.send(Server.requests.mine())[0].courses[0].crossed == [at("C2")]
+  })
+}
+
+test "a checkpoint on an owner's land looks like any crossed square, until they close it" {
+  play(() => {
+    Village { pia, eero, .. } = Village()
+    _ = pia.send(Server.courses.add(course_on(10)))
+    _ = pia.send(Server.courses.add(courses.Details {
+      ..course_on(10),
+      checkpoints: area("B1", "D1"),
+    }))
+
+    told = eero.send(Server.requests.mine())[0].courses
+    expect told[0] == told[1] and told[0].crossed == [at("C1")]
+    eero.send(answering(:closed, area("C1", "C2"), 10, 10))
+    later = eero.send(Server.requests.mine())[0].courses
+    expect later[0].crossed.is_empty() and later[1].crossed == [at("C1")]
   })
 }
 

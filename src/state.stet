@@ -203,6 +203,8 @@ pub fn State.courses_from(self, day: Date) -> List<(Text, Course)> {
     }
   }
 
+  claim every i in 1..result.size { result[i - 1].1.date <= result[i].1.date }
+
   @courses.all_by(it => it.date).from(day.day_number()).to_list()
 }
 
