@@ -7,6 +7,9 @@ const finland = tzdata.load("Europe/Helsinki") else panic("tzdata has every zone
 pub fn today(now: Moment) -> Date { finland.to_local(now).date }
 
 pub fn yesterday(now: Moment) -> Date {
+  // A day has either passed, or is today or later.
+  claim every day: Date { (day <= result) == (day < today(now)) }
+
   today(now).plus_days(-1) else panic("the clock is at the calendar's first day")
 }
 

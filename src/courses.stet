@@ -102,6 +102,13 @@ export query one(planner: Staff, db: State, id: Text) -> Course {
 }
 
 export mutation add(_: Staff, edit db: State, edit tx: Tx, details: Details) -> Text {
+  claim succeeds == (details.date > calendar.yesterday(tx.now))
+  claim if succeeds {
+    (old db).courses.row(result) is none
+      and is_saved_as(db, result, details)
+      and differs_only_in_course(db, old db, result)
+  }
+
   check_date(details.date, tx.now)
   id = tx.new_id()
   db.courses.insert(id, details.saved_for(tx.user_id))
@@ -115,6 +122,15 @@ export mutation change(
   id: Text,
   edited: Edit<Details>,
 ) -> Details {
+  claim if succeeds {
+    (old db).courses.row(id) is some(was)
+      and was.date > calendar.yesterday(tx.now)
+      and result == edited.over(Details(was))
+      and result.date > calendar.yesterday(tx.now)
+      and is_saved_as(db, id, result)
+      and differs_only_in_course(db, old db, id)
+  }
+
   saved = access.coming_course(db, planner, id, tx.now)
   details = edited.over(Details(saved))
   check_date(details.date, tx.now)
@@ -133,4 +149,17 @@ fn check_date(date: Date, now: Moment) {
   if date <= calendar.yesterday(now) {
     fail calls.invalid("That day has already passed.", field: "date")
   }
+}
+
+spec fn is_saved_as(db: State, id: Str, entered: Details) -> Bool {
+  db.courses.row(id) is some(saved)
+    and saved.name == entered.name
+    and saved.date == entered.date
+    and saved.checkpoints == entered.checkpoints
+    and saved.message == entered.message
+}
+
+spec fn differs_only_in_course(db: State, was: State, id: Str) -> Bool {
+  db.courses.differs_only_at(was.courses, id)
+    and identical(db, State { ..was, courses: db.courses })
 }

@@ -85,7 +85,8 @@ pub State is saved_state.Stored {
     yesterday = calendar.yesterday(tx.now)
 
     only_own_name = names.all_changes(before.names, (member_id, _, _) => member_id == tx.user_id)
-    tx.guard_rule("only a planner can set someone else's name", only_own_name or is_planner)
+    kept = tx.keeps_rule("only a planner can set someone else's name", only_own_name or is_planner)
+    proved require kept
 
     is_same_map = plots.all_changes(before.plots, (_, _, _) => false)
     kept_map = tx.keeps_rule("only a planner changes the map", is_planner or is_same_map)
