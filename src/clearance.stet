@@ -99,7 +99,7 @@ spec fn could_have_route(db: State, day: Date, from: Square, to: Square) -> Bool
   any route: List<Square> { could_connect(db, day, route, from, to) }
 }
 
-spec fn connects(db: State, day: Date, route: [Square], from: Square, to: Square) -> Bool {
+pub spec fn connects(db: State, day: Date, route: [Square], from: Square, to: Square) -> Bool {
   leads(route, from, to) and every i in 0..route.size { is_open(db, route[i], day) }
 }
 

@@ -70,13 +70,36 @@ export mutation assign(
   seen: Seen<List<Holding>>,
   owner_id: Text?,
 ) {
+  // The chosen squares change hands, and no others do.
+  claim if succeeds {
+    every square: Square {
+      was = (old db).plot(square)
+      is_given = was.terrain != :lake and any holding in seen.value { holding.square == square }
+      db.plot(square).terrain == was.terrain
+        and db.plot(square).owner_id == if is_given { owner_id } else { was.owner_id }
+    }
+  }
+
   if owner_id is some(id) { access.check_new_owner(tx, id) }
   dry_land = unchanged_squares(db, seen).filter(square => db.plot(square).terrain != :lake)
   if dry_land.is_empty() {
     fail calls.invalid("A lake has no owner. Pick some forest or field.")
   }
 
-  for square in dry_land {
+  prove every square: Square {
+    dry_land.has(square)
+      == (db.plot(square).terrain != :lake
+        and any holding in seen.value { holding.square == square })
+  }
+
+  for done, square in dry_land {
+    invariant every other: Square {
+      was = (old db).plot(other)
+      db.plot(other).terrain == was.terrain
+        and db.plot(other).owner_id
+          == if dry_land[..done].has(other) { owner_id } else { was.owner_id }
+    }
+
     terrain = db.plot(square).terrain
     db.plots.put(square, Plot { terrain, owner_id })
   }

@@ -43,10 +43,28 @@ pub fn queue(before: State, after: State, edit tx: Tx) {
 }
 
 fn has_lost_land(before: State, after: State, course: Course) -> Bool {
+  // A course never stops being cleared without counting as having lost land.
+  claim if clearance.is_verdict(before, course.checkpoints, course.date, :cleared) and not result {
+    clearance.is_verdict(after, course.checkpoints, course.date, :cleared)
+  }
+
   earlier = clearance.judge(before, course.checkpoints, course.date)
   if earlier.verdict != :cleared { return false }
   land = permissions.land_on(after, course.date)
-  earlier.legs.any(leg => leg.route.any(square => land[square].status != :open))
+  has_lost = earlier.legs.any(leg => leg.route.any(square => land[square].status != :open))
+
+  // Otherwise the old routes still do.
+  prove has_lost or every i in 0..course.checkpoints.size - 1 {
+    clearance.connects(
+      after,
+      course.date,
+      earlier.legs[i].route,
+      course.checkpoints[i],
+      course.checkpoints[i + 1],
+    )
+  }
+
+  has_lost
 }
 
 // Runs until the server stops.
