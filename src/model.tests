@@ -1,0 +1,188 @@
+// Plays generated seasons on the server and on a plain model of the rules, and compares what a
+// planner and each owner are told after every step. The model shares no logic with the server.
+import server/scenarios { TestClient, kill, start, wait }
+import ../share/answer { Answer, Choice }
+import ../share/grid { Square, Squares }
+import ../share/land { Status }
+import ../share/legs { Verdict }
+import ./answers
+import ./courses
+import ./estates
+import ./main { play }
+import ./reports
+import ./village { Village, area, assign, course_on, holdings, march }
+
+type Person = aino | eero | sari
+type Column = Int where 0 <= it < 5
+type Row = Int where 0 <= it < 3
+type Few = Int where 0 <= it <= 3
+
+type Step =
+  | answer(who: Person, choice: Choice, column: Column?, days_ahead: Few, more_days: Few)
+  | take_back(who: Person, index: Few)
+  | hand_over(column: Column, row: Row, to: Person?)
+  | flood(column: Column, row: Row)
+  | next_day
+  | crash
+
+type Steps = List<Step> where 4 <= it.size <= 16
+
+const course_day = 3
+
+data Given { who: Person, answer: Answer }
+
+data Model {
+  owners: Map<Square, Person>,
+  lakes: List<Square> = [],
+  given: List<Given> = [],
+  today: Int = 1,
+}
+
+fn Model.land_of(self, who: Person) -> List<Square> {
+  area("A1", "E3").filter(square => @owners.get(square) == who)
+}
+
+fn Model.said_for_the_course(self, who: Person) -> List<Answer> {
+  @given
+    .filter(it => it.who == who and it.answer.first_day <= march(course_day) <= it.answer.last_day)
+    .map(it => copy it.answer)
+}
+
+fn Model.status(self, square: Square) -> Status {
+  who = @owners.get(square) else return :unowned
+  said = @said_for_the_course(who).filter(answer => answer.squares.has(square))
+  if said.is_empty() { return :unanswered }
+  if said.all(answer => answer.choice == :open) { :open } else { :closed }
+}
+
+// Every leg connects just if all the checkpoints can be reached from the start.
+fn Model.can_run_over(self, allowed: [Status]) -> Bool {
+  checkpoints = course_on(course_day).checkpoints
+  usable = area("A1", "E3").filter(square => allowed.has(@status(square)))
+  var reached = usable.filter(square => square == checkpoints[0])
+  for _ in usable {
+    reached = usable.filter(square => reached.any(other => (square - other).abs() is 0 | 1 | 12))
+  }
+
+  checkpoints.all(square => reached.has(square))
+}
+
+fn Model.verdict(self) -> Verdict {
+  if @can_run_over([:open]) { return :cleared }
+  if @can_run_over([:open, :unanswered]) { :waiting } else { :blocked }
+}
+
+// The positions in `given` of their answers that aren't over, the earliest first.
+fn Model.current(self, who: Person) -> List<Int> {
+  List
+    .filled_by(@given.size, i => Int(i))
+    .filter(i => @given[i].who == who and @given[i].answer.last_day >= march(@today))
+    .sorted_by(i => @given[i].answer.first_day)
+}
+
+// Their client and their id.
+fn account_of(people: Village, who: Person) -> (TestClient, Text) {
+  match who {
+    :aino => (people.aino, people.aino_id)
+    :eero => (people.eero, people.eero_id)
+    :sari => (people.sari, people.sari_id)
+  }
+}
+
+fn take_step(edit model: Model, people: Village, step: Step) {
+  match step {
+    :answer(who, choice, column, days_ahead, more_days) => {
+      picked = model.land_of(who).filter(square => column is none or column == square % 12)
+      squares = Squares.of(picked) else return
+      (first_day, last_day) =
+        (march(model.today + days_ahead), march(model.today + days_ahead + more_days))
+      account_of(people, who).0.send(Server.answers.give(squares, choice, first_day, last_day, ""))
+      model.given.push(Given { who, answer: Answer { choice, squares, first_day, last_day } })
+    }
+    :take_back(who, index) => {
+      position = model.current(who).get(index) else return
+      (owner, _) = account_of(people, who)
+      owner.send(Server.answers.take_back(owner.send(Server.answers.my_land()).answers[index].id))
+      if model.given[position].answer.first_day < march(model.today) {
+        model.given[position].answer.last_day = march(model.today - 1)
+      } else {
+        model.given.remove(position)
+      }
+    }
+    :hand_over(column, row, to) => {
+      square = Square(row * 12 + column)
+      if model.lakes.has(square) { return }
+      assign(people.pia, [square], to.map(who => account_of(people, who).1))
+      if to is some(who) {
+        model.owners[square] = who
+      } else {
+        _ = model.owners.swap_remove(square)
+      }
+    }
+    :flood(column, row) => {
+      square = Square(row * 12 + column)
+      people.pia.send(Server.estates.set_terrain(holdings(people.pia, [square]), :lake))
+      _ = model.owners.swap_remove(square)
+      model.lakes.push(square)
+    }
+    :next_day => {
+      wait(24h)
+      model.today += 1
+    }
+    :crash => {
+      kill()
+      start([])
+    }
+  }
+}
+
+fn compare(model: Model, people: Village, course_id: Str) {
+  report = people.pia.send(Server.reports.of_course(course_id))
+  expect report.land.map(patch => patch.status)
+    == grid.squares().map(square => model.status(square))
+  expect report.clearance.verdict == model.verdict()
+  listed = people.pia.send(Server.courses.coming()).map(course => course.verdict)
+  expect if model.today <= course_day { listed == [model.verdict()] } else { listed.is_empty() }
+
+  landed = Person.all.filter(who => not model.land_of(who).is_empty())
+  expect report.replies.map(reply => reply.owner.id) == landed.map(who => account_of(people, who).1)
+  for i, who in landed {
+    land = model.land_of(who)
+    expect report.replies[i].owner.square_count == land.size
+    expect report.replies[i].unanswered == land.count(square => model.status(square) == :unanswered)
+    expect report.replies[i].answers == model.said_for_the_course(who).filter_map(answer => {
+      Answer {
+        ..answer,
+        squares: try Squares.of(answer.squares.filter(square => land.has(square))),
+      }
+    })
+  }
+
+  for who in Person.all {
+    own = account_of(people, who).0.send(Server.answers.my_land())
+    expect own.squares == model.land_of(who)
+    expect own.answers.map(it => copy it.answer)
+      == model.current(who).map(i => copy model.given[i].answer)
+  }
+}
+
+test "the server agrees with a plain model of the rules" (steps: Steps) with scenarios {
+  set_time_limit(5m)
+  play(() => {
+    people = Village()
+    course_id = people.pia.send(Server.courses.add(course_on(course_day)))
+    var model = Model { owners: Map.of(area("A1", "E2"), square => (square, Person.aino)) }
+    for square in area("C1", "C2") { model.owners[square] = :eero }
+    for square in area("A3", "E3") { model.owners[square] = :sari }
+
+    // Random steps would seldom clear the course, so it starts out cleared.
+    for who in [Person.aino, :eero] {
+      take_step(edit model, people, :answer(who, :open, none, 0, 3))
+    }
+
+    for step in steps {
+      take_step(edit model, people, step)
+      compare(model, people, course_id)
+    }
+  })
+}
