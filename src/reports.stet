@@ -99,13 +99,34 @@ export query other_days(planner: Staff, db: State, now: Now, id: Text) -> List<O
     }
   }
 
+  // No day within a week of the course's is left out, unless it has passed.
+  claim if succeeds and db.courses.row(id) is some(saved) {
+    every day: Date {
+      if day >= calendar.today(now) and (day.day_number() - saved.date.day_number()).abs() <= 7 {
+        any other in result { other.date == day }
+      }
+    }
+  }
+
   course = access.course(db, planner, id)
-  week_before = course.date.plus_days(-7) else course.date
-  first = max(week_before, calendar.today(now))
-  List.filled_by(21, offset => first.plus_days(offset)).filter_map(day => {
-    date = try day
+  days_around(course.date, calendar.today(now)).map(date => {
     OtherDay { date, verdict: clearance.judge(db, course.checkpoints, date).verdict }
   })
+}
+
+fn days_around(date: Date, today: Date) -> List<Date> {
+  claim every day: Date {
+    if day >= today and (day.day_number() - date.day_number()).abs() <= 7 { result.has(day) }
+  }
+
+  first = max(date.plus_days(-7) else today, today)
+  days = List.filled_by(21, offset => first.plus_days(offset))
+  prove every day: Date {
+    offset = day.day_number() - first.day_number()
+    if 0 <= offset < 21 { days[offset] == day }
+  }
+
+  days.filter_map(day => day)
 }
 
 pub data ListedAnswer {
