@@ -128,7 +128,6 @@ fn hoped_route(land: Land, from: Square, to: Square) -> List<Square>? {
   var route = try shortest_route(hopeful_squares(land), from, to)
   owner_ids = silent_owners(land, route)
   for done, owner_id in owner_ids {
-    invariant is_route(hopeful_squares(land), route, from, to)
     invariant every id: Text {
       if waits_for(land, route, id) { owner_ids.has(id) }
     }
@@ -157,26 +156,11 @@ fn way_round(
   }
 
   others = silent_owners(land, route).filter(id => id != owner_id)
-  passable = open_if_agreed(land, others)
   prove every id: Text {
     others.has(id) == (waits_for(land, route, id) and id != owner_id)
   }
 
-  prove every other: List<Square> {
-    if is_route(hopeful_squares(land), other, from, to)
-        and needs_nobody_new(land, other, route)
-        and not waits_for(land, other, owner_id) {
-      is_route(passable, other, from, to)
-    }
-  } by {
-    prove every square in other {
-      if land[square].status == :unanswered {
-        land[square].owner_id is some(id) and waits_for(land, other, id)
-      }
-    }
-  }
-
-  shortest_route(passable, from, to)
+  shortest_route(open_if_agreed(land, others), from, to)
 }
 
 fn open_if_agreed(land: Land, owner_ids: [Text]) -> Passable {

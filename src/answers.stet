@@ -143,12 +143,7 @@ proof fn takes_effect(db: State, was: State, id: Str, owner_id: Str, answer: Ans
   require every square in answer.squares { was.plots.row(square)?.owner_id == owner_id }
   claim has_taken_effect(db, was, answer)
 
-  prove every square in answer.squares {
-    every day: Date {
-      if answer.is_for(day) { says(db, id, square, day, answer.choice == :open) }
-    }
-  }
-
+  // Every other answer says what it did, so the closures that count are the old ones and this.
   prove every other: Text {
     if other != id { identical(db.answers.row(other), was.answers.row(other)) }
   }

@@ -57,9 +57,9 @@ pub fn my_land_agrees(a: State, b: State, user: User, now: Now) -> Bool {
   proved require have_same_own_land(a, b, user.id)
   claim succeeds and result
 
+  // The reply is made of the user's answers, the terrain and their squares, and each agrees.
   (in_a, in_b) = (a.answers_by(user.id), b.answers_by(user.id))
   proof same_members_sorted(in_a, in_b, (x, y) => x.0 < y.0)
-  prove identical(access.own_answers(a, user), access.own_answers(b, user))
   prove identical(access.terrain(a, user), access.terrain(b, user))
   proof same_members_sorted(a.squares_of(user.id), b.squares_of(user.id), (x, y) => x < y)
   answers.my_land(user, a, now) == answers.my_land(user, b, now)
@@ -79,6 +79,7 @@ pub fn requests_agree(a: State, b: State, user: User, now: Now) -> Bool {
     and have_like_courses(a, b, user, calendar.today(now))
   claim succeeds and result
 
+  // The same announcements make the same days, and each day then has the same statuses.
   today = calendar.today(now)
   (told_a, told_b) = (access.announcements(a, user, today), access.announcements(b, user, today))
   proof same_members_sorted(a.squares_of(user.id), b.squares_of(user.id), (x, y) => x < y)
@@ -106,8 +107,8 @@ pub fn crossing_agrees(a: State, b: State, user: User, course: Course) -> Bool {
 
   claim result
 
+  // The day's Land is the same, and the legs are planned from that alone.
   (in_a, in_b) = (permissions.land_on(a, course.date), permissions.land_on(b, course.date))
-  prove every square: Square { in_a[square] == in_b[square] }
   prove identical(in_a, in_b)
   one = clearance.judge(a, course.checkpoints, course.date)
   other = clearance.judge(b, course.checkpoints, course.date)
@@ -128,8 +129,6 @@ proof fn statuses_agree(
   require access.are_own_statuses(a, user_id, day, in_a)
     and access.are_own_statuses(b, user_id, day, in_b)
   claim in_a == in_b
-
-  prove every square: Square { in_a[square] == in_b[square] }
 }
 
 // A refusal could give a secret away too.
