@@ -13,20 +13,46 @@ Sign in at http://127.0.0.1:8081, invite some landowners, give them squares on t
     stet test --thorough --scripts
 
 ## What's proved
-- A square is open on a day just if its present owner has a saved permission for it and no saved closure (src/permissions.stet).
-- A course is cleared just if each leg connects its checkpoints through open squares that share a side. A leg that has such a route gets a shortest one (src/clearance.stet, share/routing.stet).
-- No mutation breaks these rules (src/state.stet):
-  - Only a square's owner can open or close it, and only whoever gave an answer can take it back.
-  - Only a planner changes the map or a course, and nobody gives a square to themselves.
-  - The courses of a day that has passed aren't changed, and nor is what an owner said about it. Working out today's date in Finland, and which part of an answer is in the past, is only tested.
-  - The record that an owner was asked about a day can't be renewed within 24 hours. That each email has such a record is only tested.
+The proofs are about the server, and stop at what a query returns or a mutation saves. They take Stet's word for its store and its sign-in, and say nothing of a call that panics, which saves nothing.
+
+**Land** (src/permissions.stet, src/answers.stet, src/estates.stet)
+- A square is open on a day just if its present owner has a saved permission for it and no saved closure. One that isn't open is rightly called closed, unanswered or unowned.
+- An answer is accepted just if it's for the user's own squares, and for a range of days of which none has passed. It's saved as it was entered, and changes no other. After a closure, none of its squares is open on its days.
+- An owner can always take back their own answer, and it then covers no day from today on.
+- When a planner has assigned squares, all but the lakes have the new owner, and no other square has changed hands.
+
+**What a planner is sent** (src/clearance.stet, src/courses.stet, src/reports.stet)
+- A course is cleared just if each leg connects its checkpoints through open squares that share a side. It's blocked just if some leg wouldn't connect even if every silent owner said yes, and otherwise it's waiting.
+- That's the verdict on a course's page, in the list of courses and for each other day, always for the saved course's checkpoints and the day that's named. The list has just the courses of today and later, and the other days include each coming one within a week of the course's.
+- On a course's page, each square has its status for that day, and a leg that has a permitted route gets a shortest one. A waiting leg waits for just the owners who haven't answered for its route. share/legs.stet picks that route so that none of them could be spared.
+- That page counts an owner as not having answered just if some square of theirs has no answer for the day.
+- A new course is accepted just if its day hasn't passed. It's saved as it was entered, and so is an edit that's accepted.
+
+**What a landowner can find out** (src/privacy.stet, src/access.stet)
+- Their account, their land, their answers and the refusal of an answer are the same whoever owns the rest of the map, whatever anyone else has answered, and wherever the courses go.
+- Their requests depend on those things in just two ways: which of their own squares a course would cross, and whether it's waiting for them. Those can hint at a checkpoint, or at who has or hasn't opened the land next door on that day. They tell nothing of a neighbor's name, notes, reasons or other days. That the order of one day's courses gives nothing away is only tested.
+- Someone who has no land is told of no course.
+- This covers the six exports that privacy.stet calls, and not how long they take.
+
+**What no mutation can do** (src/state.stet). Each of these is also checked at every change.
+- Only a square's owner can open or close it, and only whoever gave an answer can take it back.
+- Only a planner changes the map, a course or someone else's name, and nobody gives a square to themselves.
+- The courses of a day that has passed aren't changed, and nor is what an owner said about it.
+- The record that an owner was asked about a day can't be renewed within 24 hours.
+
+## What's checked as the server runs
+A request is refused unless it fits its types, which are in share/. So an answer names each square only once, and a course has 2 to 30 checkpoints.
 
 ## What's only tested
-- That an answer, a course or a change to the map is accepted, and is saved as it was entered.
-- Who sees what. The compiler does check that only four functions look inside a saved answer. Tests compare all that a neighbor is sent when a note, a reason or a course's checkpoints differ.
-- Whether a leg that can't be run is waiting or blocked, whom it waits for, and the list of owners who haven't answered.
-- The emails, and everything that the page draws.
-- Stale screens, people acting at once, lost replies and restarts. test/season.py also plays a crowded season against the built server.
+- Today's date in Finland.
+- That the planners' queries refuse a landowner, and all that concerns accounts and email addresses. The compiler does check that only four functions look inside a saved answer.
+- That a change to the map or an edit of a course is accepted, changing the terrain, and deleting a course.
+- The lists of answers and of past courses, the order of what's listed, the names in the list of courses, and just how many squares an owner has left to answer.
+- The emails, and that each reminder has a record. It's proved that a course which stops being cleared counts as having lost land, but not that the planners are then mailed.
+- Everything that the page draws, including its picking out the owners who haven't answered.
+- Stale screens, people acting at once, lost replies, restarts and reading the first release's answers.
+
+src/model.tests plays generated seasons against a plain model of the rules, and test/season.py plays a crowded one against the built server. src/access.tests compares all that a neighbor is sent, by any route, with a secret and without it.
 
 ## Finding your way
 NOTES.md has the rules and the open questions. Start reading at src/state.stet, which has the data, and src/access.stet, which says who may see and do what. The screens are in site/src/. share/ has the route finder, which the course editor runs in the browser too.
@@ -38,6 +64,8 @@ The page uses Stet's look, data tables, sortable list, dialogs, menus, tabs, toa
 
 ## Putting it online
 Stet's pages are experimental, and `stet doc KNOWN.pages` lists their known bugs.
+
+Back up before you upgrade from the first release, since that can't read the data afterward.
 
 For a hosting service, run `stet release --verify --target x86_64-linux-gnu` and then `stet deploy docker`, which adds a Dockerfile and out/backup. Ship everything in out/, and give it these settings. `stet doc DEPLOY BACKUPS` has the rest.
 - HOST=0.0.0.0 serves other machines, and PORT is 8080 by default. HOSTS lists the names that people call it by, separated by commas, such as notes.example.com or a router's nas.lan or nas.fritz.box. The server refuses any other, apart from an address or a local name such as localhost.
