@@ -30,7 +30,7 @@ The proofs are about the server, and stop at what a query returns or a mutation 
 
 **What a landowner can find out** (src/privacy.stet, src/access.stet)
 - Their account, their land, their answers and the refusal of an answer are the same whoever owns the rest of the map, whatever anyone else has answered, and wherever the courses go.
-- Their requests depend on those things in just two ways: which of their own squares a course would cross, and whether it's waiting for them. Those can hint at a checkpoint, or at who has or hasn't opened the land next door on that day. They tell nothing of a neighbor's name, notes, reasons or other days. That the order of one day's courses gives nothing away is only tested.
+- Their requests depend on those things in just two ways: which of their own squares a course would cross, and whether it's waiting for them. Those can hint at a checkpoint, or at who has or hasn't opened the land next door on that day. They tell nothing of a neighbor's notes, reasons or other days, and a request names nobody but its courses' planners. That the order of one day's courses gives nothing away is only tested.
 - Someone who has no land is told of no course.
 - This covers the six exports that privacy.stet calls, and not how long they take.
 
