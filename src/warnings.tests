@@ -56,3 +56,19 @@ test "they don't hear of a closure that's off the route, or on another day" {
     expect mail_to("pia", since).is_empty()
   })
 }
+
+test "they hear when a permission moves a route, since the old one is no longer watched" {
+  play(() => {
+    Village { pia, aino, eero, sari, .. } = Village()
+    _ = pia.send(Server.courses.add(course_on(10)))
+    for owner in [aino, copy sari] { open_all(owner, 10, 10) }
+
+    // Pia prints the way through Sari's land. Then a shorter one opens, and hers is closed.
+    since = checkpoint()
+    open_all(eero, 10, 10)
+    sari.send(answering(:hunting, [at("C3")], 10, 10))
+    wait(20s)
+    expect mail_to("pia", since).size == 1
+    expect mail_to("pia", since)[0].contains("is still cleared, but check its routes.")
+  })
+}
