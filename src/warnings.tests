@@ -1,9 +1,12 @@
+import server/private_rows { Private }
 import server/scenarios { checkpoint, kill, start, wait }
-import ../share/grid { at }
+import ../share/answer { Answer }
+import ../share/grid { Square, at }
+import ../share/land { Plot }
 import ./answers
 import ./courses
 import ./main { play }
-import ./village { Village, answering, assign, course_on, mail_to, open_all }
+import ./village { Village, answering, area, assign, course_on, mail_to, march, open_all }
 
 with scenarios
 
@@ -71,4 +74,45 @@ test "they hear when a permission moves a route, since the old one is no longer 
     expect mail_to("pia", since).size == 1
     expect mail_to("pia", since)[0].contains("is still cleared, but check its routes.")
   })
+}
+
+// One of the nine squares from A1 to C3.
+type Spot = Int where 0 <= it < 9
+
+// The start and the finish stay open, or the course would seldom be cleared.
+type Between = Int where 1 <= it < 8
+type Flips = List<Between> where 20 <= it.size <= 40
+
+// Opens the square, or takes back its permission.
+fn flip(edit db: State, spot: Spot) {
+  (id, square) = ("{spot}", area("A1", "C3")[spot])
+  if db.answers.has(id) {
+    db.answers.remove(id)
+  } else {
+    answer = Answer { choice: :open, squares: [square], first_day: march(10), last_day: march(10) }
+    db.answers.put(id, Private("aino", answer))
+  }
+}
+
+// The planner prints the course when it's first cleared, and looks again only after a warning.
+test "printed routes never cross closed land without a warning" (flips: Flips) {
+  var db = State {}
+  for square in area("A1", "C3") { db.plots.put(square, Plot { owner_id: "aino" }) }
+  for spot in 0..9 { flip(edit db, spot) }
+  checkpoints: List<Square> = [at("A1"), at("C3")]
+  course = Course { planner_id: "pia", name: "Sprint", date: march(10), checkpoints, message: "" }
+
+  var printed = List<Square>()
+  for spot in flips {
+    shown = clearance.judge(db, course.checkpoints, course.date)
+    if printed.is_empty() and shown.verdict == :cleared {
+      printed = shown.legs.flat_map(leg => leg.route)
+    }
+
+    before = copy db
+    flip(edit db, spot)
+    if has_lost_land(before, db, course) { printed = [] }
+    land = permissions.land_on(db, course.date)
+    expect printed.all(square => land[square].status == :open)
+  }
 }
