@@ -60,6 +60,6 @@
 - A course has 2 to 30 checkpoints. It may come back to a square, but not twice in a row.
 - Any planner may change any course. A past one can only be copied, and is shown on today's map.
 - Owners see a course as soon as it's saved, but are emailed only when a planner presses Ask.
-- Every planner and admin is emailed when an answer or a change to the map takes a square from a
-  cleared course's routes, even if there's a way round.
+- Every planner and admin is emailed when an answer or a change to the map moves or blocks a cleared
+  course's routes, even if a shorter way has only opened. Nobody is emailed when a course is edited.
 - An invitation can't be withdrawn while its invitee has land, and a disabled account gets no new land.

@@ -1,6 +1,6 @@
 # Landowners' Course Permissions
 
-A web app for an orienteering club and the landowners around it. Planners say who owns each square of a 12 by 10 map, and enter courses. Owners open their land for certain days, or close it for crops or hunting. For each course, the app draws a shortest permitted route for every leg, marks the legs that can't be run, lists the owners who haven't answered, and shows which nearby days would work. Planners can ask an owner by email, and are emailed when a cleared course loses land.
+A web app for an orienteering club and the landowners around it. Planners say who owns each square of a 12 by 10 map, and enter courses. Owners open their land for certain days, or close it for crops or hunting. For each course, the app draws a shortest permitted route for every leg, marks the legs that can't be run, lists the owners who haven't answered, and shows which nearby days would work. Planners can ask an owner by email, and are emailed when an answer or the map changes a cleared course's routes.
 
 ## Starting it
 It's written in Stet. Its tests and `stet run --watch` need Node 22.15 or later, and one script needs Python 3.
@@ -48,7 +48,7 @@ A request is refused unless it fits its types, which are in share/. So an answer
 - That the planners' queries refuse a landowner, and all that concerns accounts and email addresses. The compiler does check that only four functions look inside a saved answer.
 - That a change to the map or an edit of a course is accepted, changing the terrain, and deleting a course.
 - The lists of answers and of past courses, the order of what's listed, the names in the list of courses, and just how many squares an owner has left to answer.
-- The emails, and that each reminder has a record. It's proved that a course which stops being cleared counts as having lost land, but not that the planners are then mailed.
+- The emails, and that each reminder has a record. It's proved that a course which stops being cleared counts as changed, but not that the planners are then mailed, or that a route which moves counts too.
 - Everything that the page draws, including its picking out the owners who haven't answered.
 - Stale screens, people acting at once, lost replies, restarts and reading the first release's answers.
 

@@ -1,5 +1,5 @@
-// Emails the planners when a cleared course loses land that its routes crossed. They may have
-// printed those routes, and have no reason to look again.
+// Emails the planners when an answer or a change to the map moves or blocks a cleared course's
+// routes. They may have printed those, and have no reason to look again.
 import json { Json }
 import server/jobs
 import server/saved_state { Tx }
@@ -7,7 +7,6 @@ import ./calendar
 import ./clearance
 import ./letters
 import ./mail_settings
-import ./permissions
 import ./roles { Role }
 import ./state { Course, database, State }
 
@@ -29,8 +28,9 @@ pub fn queue(before: State, after: State, edit tx: Tx) {
   if is_same_land { return }
 
   coming = after.courses_from(calendar.today(tx.now))
-  course_ids =
-    coming.filter(((_, course)) => has_lost_land(before, after, course)).map(((id, _)) => copy id)
+  course_ids = coming
+    .filter(((_, course)) => has_lost_a_route(before, after, course))
+    .map(((id, _)) => copy id)
   if course_ids.is_empty() { return }
   for member in tx.members.list().items {
     if member.role >= Role.planner.rank() {
@@ -42,29 +42,15 @@ pub fn queue(before: State, after: State, edit tx: Tx) {
   }
 }
 
-fn has_lost_land(before: State, after: State, course: Course) -> Bool {
-  // A course never stops being cleared without counting as having lost land.
+// A route that only got shorter counts too, since from then on nothing would watch the printed one.
+fn has_lost_a_route(before: State, after: State, course: Course) -> Bool {
+  // A course never stops being cleared without counting as having lost a route.
   claim if clearance.is_verdict(before, course.checkpoints, course.date, :cleared) and not result {
     clearance.is_verdict(after, course.checkpoints, course.date, :cleared)
   }
 
   earlier = clearance.judge(before, course.checkpoints, course.date)
-  if earlier.verdict != :cleared { return false }
-  land = permissions.land_on(after, course.date)
-  has_lost = earlier.legs.any(leg => leg.route.any(square => land[square].status != :open))
-
-  // Otherwise the old routes still do.
-  prove has_lost or every i in 0..course.checkpoints.size - 1 {
-    clearance.connects(
-      after,
-      course.date,
-      earlier.legs[i].route,
-      course.checkpoints[i],
-      course.checkpoints[i + 1],
-    )
-  }
-
-  has_lost
+  earlier.verdict == :cleared and clearance.judge(after, course.checkpoints, course.date) != earlier
 }
 
 // Runs until the server stops.
@@ -76,7 +62,7 @@ pub fn send_queued() {
 fn deliver(db: State, warning: Warning) {
   news = warning.course_ids.filter_map(id => describe(db, id, try db.courses.get(id)))
   if news.is_empty() { return }
-  text = "A cleared course has lost land that its routes crossed.\n\n{news.join("\n\n")}\n"
+  text = "The routes of a cleared course have changed.\n\n{news.join("\n\n")}\n"
   letters.send(warning.planner_id, "A cleared course has changed", text)
 }
 

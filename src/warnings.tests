@@ -7,6 +7,7 @@ import ./answers
 import ./courses
 import ./main { play }
 import ./village { Village, answering, area, assign, course_on, mail_to, march, open_all }
+import ./permissions
 
 with scenarios
 
@@ -111,7 +112,7 @@ test "printed routes never cross closed land without a warning" (flips: Flips) {
 
     before = copy db
     flip(edit db, spot)
-    if has_lost_land(before, db, course) { printed = [] }
+    if has_lost_a_route(before, db, course) { printed = [] }
     land = permissions.land_on(db, course.date)
     expect printed.all(square => land[square].status == :open)
   }
