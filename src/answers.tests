@@ -120,6 +120,25 @@ test "an answer is saved once, even if it's sent again after the server is kille
   })
 }
 
+test "an owner can have 1,000 answers that aren't over, and no more" {
+  set_time_limit(5m)
+  play(() => {
+    Village { aino, eero, .. } = Village()
+    eero.send(answering(:open, [at("C1")], 1, 1))
+    for _ in 1..1000 { eero.send(answering(:open, [at("C1")], 1, 31)) }
+    closing = answering(:hunting, [at("C1")], 10, 10)
+    expect eero.send(closing) fails e and e.message.contains("Take one back first.")
+    aino.send(answering(:hunting, [at("A1")], 10, 10))
+
+    // Taking one back makes room, and so does one that's over.
+    eero.send(Server.answers.take_back(own_answers(eero)[1].id))
+    eero.send(closing)
+    wait(14h)
+    eero.send(closing)
+    expect eero.send(closing) fails e and e.kind is :invalid
+  })
+}
+
 test "an answer that names a square twice is refused" {
   play(() => {
     sari = Village().sari

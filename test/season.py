@@ -2,7 +2,7 @@
 """Plays a crowded season against the built server, and checks each course's verdict.
 
 Each of 12 owners has one column of the map. There are 1,200 answers, and 60 courses that each cross
-the whole map on every one of their 29 legs.
+the whole map on every one of their 29 legs. One owner sends as many more as the server will take.
 """
 import datetime
 import http.cookiejar
@@ -13,6 +13,7 @@ import re
 import socket
 import subprocess
 import time
+import urllib.error
 import urllib.request
 import uuid
 
@@ -76,6 +77,17 @@ def answer_every_day(owner, column, squares):
             answer(owner, choice, squares, number, number)
 
 
+def flood(owner, squares):
+    """Returns how many answers were accepted before one was refused."""
+    for accepted in range(2000):
+        try:
+            answer(owner, "open", squares, 0, DAYS)
+        except urllib.error.HTTPError as refusal:
+            assert b"Take one back first." in refusal.read()
+            return accepted
+    raise AssertionError("one owner can pile up answers without end")
+
+
 def play(admin, log):
     admin.call("account/sign_in", email="admin@example.com", password=PASSWORD)
     for column in range(COLUMNS):
@@ -84,6 +96,8 @@ def play(admin, log):
         holdings = [{"square": square} for square in squares]
         admin.call("estates/assign", seen=holdings, owner_id=owner.call("account/me")["id"])
         answer_every_day(owner, column, squares)
+        if column == 0:
+            assert flood(owner, squares) == 1000 - DAYS
 
     for number in range(COURSES):
         details = {"name": f"Course {number}", "date": day(number), "checkpoints": [0, SQUARES - 1] * 15}
