@@ -17,6 +17,10 @@ import ./warnings
 pub type UserName = Text
   where not it.is_blank() and it.char_count() <= 100, "Enter a name of up to 100 characters."
 
+// How many answers that aren't over one owner may have. Every change to the land has to read them,
+// so with no limit, one owner could keep the others from closing theirs.
+pub const max_current_answers = 1000
+
 pub data AnswerIndexes { owner: store.Index<Text> }
 
 pub AnswerIndexes is store.Indexes<Text, Private<Answer>> {
@@ -117,6 +121,16 @@ pub State is saved_state.Stored {
 
     kept_past = tx.keeps_rule("an answer about a day that has passed isn't changed", is_same_past)
     proved require kept_past
+
+    // Someone who has more, from before there was a limit, can still take theirs back.
+    is_within_limit = answers.all_changes(before.answers, (_, _, new_row) => {
+      row = new_row else return true
+      contents(row).last_day <= yesterday
+        or after.answers_by(row.owner).count(((_, it)) => contents(it).last_day > yesterday)
+          <= max_current_answers
+    })
+
+    tx.guard_rule("an owner has a limited number of answers that aren't over", is_within_limit)
 
     are_same_courses = courses.all_changes(before.courses, (_, _, _) => false)
     kept_courses = tx.keeps_rule("only a planner changes a course", is_planner or are_same_courses)

@@ -96,6 +96,18 @@ test "an answer about a day that has passed isn't changed" {
   expect not is_allowed("aino", db => db.answers.remove("begun"))
 }
 
+// Aino has two already.
+fn add_answers(edit db: State, count: Int) {
+  for index in 0..count {
+    db.answers.put("{index}", answer_by("aino", :open, [0], today, today))
+  }
+}
+
+test "an owner has a limited number of answers that aren't over" {
+  expect is_allowed("aino", db => add_answers(edit db, 998))
+  expect not is_allowed("aino", db => add_answers(edit db, 999))
+}
+
 test "only a planner changes a course" {
   expect is_allowed(
     each("pia", "admin"),
