@@ -33,6 +33,7 @@
 - Silence counts as closed.
 - A closure beats any permission that overlaps it, whichever came first.
 - What an owner said about a day that has passed is never changed.
+- An owner has at most 1,000 answers that aren't over, so that nobody can stall the server.
 - Planners can ask an owner about one day at most once in 24 hours.
 
 ### Courses

@@ -17,7 +17,7 @@ The proofs are about the server, and stop at what a query returns or a mutation 
 
 **Land** (src/permissions.stet, src/answers.stet, src/estates.stet)
 - A square is open on a day just if its present owner has a saved permission for it and no saved closure. One that isn't open is rightly called closed, unanswered or unowned.
-- An answer is accepted just if it's for the user's own squares, and for a range of days of which none has passed. It's saved as it was entered, and changes no other. After a closure, none of its squares is open on its days.
+- An answer is accepted just if it's for the user's own squares, and for a range of days of which none has passed, and they're under the limit on answers. It's saved as it was entered, and changes no other. After a closure, none of its squares is open on its days.
 - An owner can always take back their own answer, and it then covers no day from today on.
 - When a planner has assigned squares, all but the lakes have the new owner, and no other square has changed hands.
 
@@ -42,6 +42,8 @@ The proofs are about the server, and stop at what a query returns or a mutation 
 
 ## What's checked as the server runs
 A request is refused unless it fits its types, which are in share/. So an answer names each square only once, and a course has 2 to 30 checkpoints.
+
+Every change is also checked against the limit of 1,000 answers that aren't over for each owner. Counting them is only tested.
 
 ## What's only tested
 - Today's date in Finland.

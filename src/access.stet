@@ -55,6 +55,13 @@ pub fn own_answers(db: State, user: User) -> List<(Text, Answer)> {
   db.answers_by(user.id).filter_map(((id, stored)) => (copy id, try read_own(user.id, stored)))
 }
 
+// Whether they're still under the limit on answers that aren't over.
+pub fn has_room(db: State, user_id: Str, yesterday: Date) -> Bool {
+  current = db.answers_by(user_id)
+    .count(((_, stored)) => read_own(user_id, stored) is some(it) and it.last_day > yesterday)
+  current < state.max_current_answers
+}
+
 pub fn own_answer(db: State, tx: Tx, id: Str) -> Answer {
   if db.answers.get(id) is some(stored) and read_own(tx.user_id, stored) is some(answer) {
     return answer

@@ -46,10 +46,12 @@ export mutation give(
   last_day: Date,
   note: Note,
 ) {
-  // An answer is accepted just if it's for the user's own land, and for days that haven't passed.
+  // An answer is accepted just if it's for the user's own land, and for days that haven't passed,
+  // and they have room for it.
   claim succeeds
     == ((every square in squares { (old db).plots.row(square)?.owner_id == tx.user_id })
-      and calendar.yesterday(tx.now) < first_day <= last_day)
+      and calendar.yesterday(tx.now) < first_day <= last_day
+      and access.has_room(old db, tx.user_id, calendar.yesterday(tx.now)))
 
   // It's saved as it was entered, and counts at once.
   claim if succeeds {
@@ -65,6 +67,10 @@ export mutation give(
 
   if last_day < first_day {
     fail calls.invalid("The last day can't be before the first.", field: "last_day")
+  }
+
+  if not access.has_room(db, tx.user_id, calendar.yesterday(tx.now)) {
+    fail calls.invalid("You have too many answers for the days ahead. Take one back first.")
   }
 
   answer = Answer { choice, squares, first_day, last_day, note }

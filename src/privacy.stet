@@ -146,6 +146,8 @@ pub fn give_agrees(
   proved require have_same_own_land(a, b, tx.user_id)
   claim result
 
+  // They have the same answers, and so the same room for another.
+  proof same_members_sorted(a.answers_by(tx.user_id), b.answers_by(tx.user_id), (x, y) => x.0 < y.0)
   first =
     refusal(() => answers.give(user, edit a, edit tx, squares, choice, first_day, last_day, note))
   second =
