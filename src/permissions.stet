@@ -98,7 +98,18 @@ spec fn are_answers_for(db: State, day: Date, found: [Row]) -> Bool {
 fn answers_for(db: State, day: Date) -> List<Row> {
   claim are_answers_for(db, day, result)
 
-  db.answers.all().to_list().filter(row => contents(row.1).is_for(day))
+  // Answers that are over are kept for ever and have no limit, so this mustn't read them.
+  not_over = db.answers.all_by(it => it.last_day).from(day.day_number()).to_list()
+
+  // The index leaves out no answer that reaches this day.
+  prove every id: Text {
+    if db.answers.row(id) is some(stored)
+        and contents(stored).last_day.day_number() >= day.day_number() {
+      any row in not_over { row.0 == id }
+    }
+  }
+
+  not_over.filter(row => contents(row.1).is_for(day))
 }
 
 fn is_about(stored: Private<Answer>, owner_id: Str, square: Square) -> Bool {

@@ -21,10 +21,15 @@ pub type UserName = Text
 // so with no limit, one owner could keep the others from closing theirs.
 pub const max_current_answers = 1000
 
-pub data AnswerIndexes { owner: store.Index<Text> }
+// `last_day` is the day's number, as in CourseIndexes.
+pub data AnswerIndexes { owner: store.Index<Text>, last_day: store.Index<Int> }
 
 pub AnswerIndexes is store.Indexes<Text, Private<Answer>> {
-  fn add_keys(edit self, _id: Text, row: Private<Answer>) { @owner.add(row.owner) }
+  fn add_keys(edit self, _id: Text, row: Private<Answer>) {
+    @owner.add(row.owner)
+    last_day = row.read_for_index(@last_day).last_day.day_number()
+    @last_day.add(last_day)
+  }
 }
 
 // `planner_id` is whoever entered it, though any planner may change it.
