@@ -96,3 +96,15 @@ test "a course is copied to another day, and the copy is deleted" {
     expect pia.send(Server.courses.coming()).map(it => it.date) == [march(10)]
   })
 }
+
+test "a course that's half entered is still there after a look at the map" {
+  play(() => {
+    tab = Village().pia.open_tab("/courses/new")
+    tab.type("Name", "Night relay")
+    tab.type("Date", "2027-03-10")
+    pick(tab, ["A2", "B1", "E1"])
+    tab.click("Map")
+    tab.back()
+    expect leg_ends(tab) == ["A2 to B1", "B1 to E1"] and tab.value("Name") == "Night relay"
+  })
+}
