@@ -108,3 +108,74 @@ test "a course that's half entered is still there after a look at the map" {
     expect leg_ends(tab) == ["A2 to B1", "B1 to E1"] and tab.value("Name") == "Night relay"
   })
 }
+
+type Editor = new | edit_course | move_course | copy_course
+type Interruption = link_and_back | link_and_link | reload | closed_tab
+
+fn address_of(editor: Editor, id: Str) -> Text {
+  match editor {
+    :new => "/courses/new"
+    :edit_course => "/courses/{id}/edit"
+    :move_course => "/courses/{id}/edit?date=2027-03-12"
+    :copy_course => "/courses/{id}/copy"
+  }
+}
+
+fn fill_in(tab: BrowserTab) {
+  tab.type("Name", "Night relay")
+  tab.type("Date", "2027-03-20")
+  tab.type("Message to the landowners", "Forty runners")
+  pick(tab, ["B3", "D3"])
+}
+
+fn all_entered(tab: BrowserTab) -> List<Text> {
+  fields: List<Str> = ["Name", "Date", "Message to the landowners"]
+  fields.map(field => tab.value(field)) + leg_ends(tab)
+}
+
+test "every course form keeps all that's entered, however the planner is interrupted" {
+  set_time_limit(5m)
+  play(() => {
+    pia = Village().pia
+    address = address_of(each(Editor.all), pia.send(Server.courses.add(course_on(10))))
+    var tab = pia.open_tab(address)
+    fill_in(tab)
+    entered = all_entered(tab)
+    match each(Interruption.all) {
+      :link_and_back => {
+        tab.click("Map")
+        tab.back()
+      }
+      :link_and_link => {
+        tab.click("Map")
+        tab.visit(address)
+      }
+      :reload => tab.reload()
+      :closed_tab => {
+        tab.close()
+        tab = pia.open_tab(address)
+      }
+    }
+
+    expect all_entered(tab) == entered
+  })
+}
+
+test "what's been saved or canceled doesn't come back in a course form" {
+  set_time_limit(5m)
+  play(() => {
+    pia = Village().pia
+    address = address_of(each(Editor.all), pia.send(Server.courses.add(course_on(10))))
+    tab = pia.open_tab(address)
+    untouched = all_entered(tab)
+    fill_in(tab)
+    (entered, button) = (all_entered(tab), each("Save course", "Cancel"))
+    tab.click(button)
+    tab.visit(address)
+    if button == "Save course" and address.contains("/edit") {
+      expect leg_ends(tab) == entered[3..]
+    } else {
+      expect all_entered(tab) == untouched
+    }
+  })
+}
