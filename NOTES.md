@@ -59,6 +59,8 @@
   to spare. Another set might do as well.
 - Forest and field cost the same to cross. Marking a square as a lake removes its owner.
 - A course has 2 to 30 checkpoints. It may come back to a square, but not twice in a row.
+- A course that's being entered stays on the planner's device, even through a sign-out, until they
+  save, cancel or discard it.
 - Any planner may change any course. A past one can only be copied, and is shown on today's map.
 - Owners see a course as soon as it's saved, but are emailed only when a planner presses Ask.
 - Every planner and admin is emailed when an answer or a change to the map moves or blocks a cleared

@@ -1,4 +1,4 @@
-import calls { Edit }
+import calls { Edit, Seen }
 import test_tabs { BrowserTab, css }
 import server/scenarios { wait }
 import ../share/grid { at }
@@ -177,5 +177,32 @@ test "what's been saved or canceled doesn't come back in a course form" {
     } else {
       expect all_entered(tab) == untouched
     }
+  })
+}
+
+test "an unsaved draft doesn't override the day that a planner picks later" {
+  play(() => {
+    tab = open_course(Village().pia, course_on(10))
+    tab.click("Edit")
+    fill_in(tab)
+    tab.back()
+    tab.click("Sat, Mar 13, 2027: Waiting")
+    expect tab.value("Date") == "2027-03-13"
+    tab.click("Cancel")
+    tab.click("Edit")
+    expect tab.value("Name") == "Night relay"
+  })
+}
+
+test "a draft can still be read after another planner has deleted its course" {
+  play(() => {
+    pia = Village().pia
+    id = pia.send(Server.courses.add(course_on(10)))
+    tab = pia.open_tab("/courses/{id}/edit")
+    fill_in(tab)
+    admin = account.signed_in("admin")
+    admin.send(Server.courses.delete(Seen.of(admin.send(Server.courses.one(id)))))
+    tab.reload()
+    expect tab.screen().contains("no such course") and tab.screen().contains("Forty runners")
   })
 }

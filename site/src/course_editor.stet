@@ -1,4 +1,6 @@
-// Entering a course, changing one, and copying one to another day.
+// Entering a course, changing one, and copying one to another day. Each form has an Autosave,
+// since the page wouldn't keep the checkpoints by itself.
+import drafts
 import editing { Draft }
 import router
 import time { Date }
@@ -14,6 +16,7 @@ view NewCourse() at "/courses/new" in Shell {
   <title>"New course"</title>
   <Heading title="New course"/>
   <form edits={edit @draft} key={"new"} on.submit={show(await Server.courses.add(form))}>
+    <drafts.Autosave name="course"/>
     <CourseFields draft={edit @draft} estates={@estates} on.cancel={router.push("/courses")}/>
   </form>
 }
@@ -26,6 +29,7 @@ view CopyCourse(id: Text) at "/courses/{id}/copy" in Shell {
   <title>"Copy a course"</title>
   <Heading title="Copy {@original.details.name}"/>
   <form edits={edit @draft} key={id} on.submit={show(await Server.courses.add(form))}>
+    <drafts.Autosave name="course"/>
     <CourseFields draft={edit @draft} estates={@estates} on.cancel={show(id)}/>
   </form>
 }
@@ -47,6 +51,7 @@ view EditCourse(id: Text, date: Date? = none) at "/courses/{id}/edit" in Shell {
       show(id)
     }
   >
+    <drafts.Autosave name="course"/>
     <CourseFields draft={edit @draft} estates={@estates} on.cancel={show(id)}/>
   </form>
 }

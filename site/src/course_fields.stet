@@ -88,7 +88,15 @@ pub view CourseFields(edit draft: Draft<Details>, estates: Estates, on.cancel) {
       </label>
       <div class="row">
         <button class="primary">"Save course"</button>
-        <button type="button" on.click={on.cancel()}>"Cancel"</button>
+        <button
+          type="button"
+          on.click={
+            form.reset()
+            on.cancel()
+          }
+        >
+          "Cancel"
+        </button>
       </div>
       if @land is some(known) and not @planned.is_empty() {
         <div>
