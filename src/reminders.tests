@@ -1,6 +1,7 @@
+import calls { Edit, Seen }
 import tasks
 import test_tabs { css }
-import server/scenarios { checkpoint, kill, start, wait }
+import server/scenarios { checkpoint, kill, set_peer, start, wait }
 import ./account { signed_in }
 import ./course_screen { open_course }
 import ./courses
@@ -52,5 +53,19 @@ test "nobody is asked by a neighbor, or once they've answered, or about a day th
       and e.message.contains("nothing left to answer")
     wait(14h)
     expect pia.send(Server.reminders.send(id, eero_id)) fails e and e.message.contains("has passed")
+  })
+}
+
+test "an owner is still asked about a day if one of its courses goes while the mail is held up" {
+  play(() => {
+    Village { pia, eero_id, .. } = Village()
+    ids = ["Short", "Long"].map(name => pia.send(Server.courses.add(course_on(10, name))))
+    set_peer("smtp", :down)
+    pia.send(Server.reminders.send(ids[0], eero_id))
+    pia.send(Server.courses.delete(Seen.of(pia.send(Server.courses.one(ids[0])))))
+    since = checkpoint()
+    set_peer("smtp", :ok)
+    wait(1m)
+    expect mail_to("eero", since).count(letter => letter.contains("Long for 10.3.2027")) == 1
   })
 }
