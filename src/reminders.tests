@@ -6,7 +6,8 @@ import ./account { signed_in }
 import ./course_screen { open_course }
 import ./courses
 import ./main { play }
-import ./village { Village, course_on, mail_to, open_all }
+import ./village { Village, course_on, mail_to, march, open_all }
+import ./reports
 
 with scenarios
 
@@ -67,5 +68,41 @@ test "an owner is still asked about a day if one of its courses goes while the m
     set_peer("smtp", :ok)
     wait(1m)
     expect mail_to("eero", since).count(letter => letter.contains("Long for 10.3.2027")) == 1
+  })
+}
+
+// A move takes a course to the other of the two days.
+type Step = ask | move | delete
+
+test "whatever planners do in an outage, one mail comes for each day that says Asked" {
+  set_time_limit(5m)
+  play(() => {
+    Village { pia, eero_id, .. } = Village()
+    ids = [10, each(10, 11)].map(day => pia.send(Server.courses.add(course_on(day))))
+    set_peer("smtp", :down)
+    pia.send(Server.reminders.send(ids[0], eero_id))
+    for _ in 0..2 {
+      course = pia.send(Server.courses.one(ids[each(0, 1)])) catch _ { continue }
+      moved =
+        Edit.of(course.details, course_on(if course.details.date.day == 10 { 11 } else { 10 }))
+      match each(Step.all) {
+        :ask => _ = pia.post_call(Server.reminders.send(course.id, eero_id))
+        :move => _ = pia.send(Server.courses.change(course.id, moved))
+        :delete => pia.send(Server.courses.delete(Seen.of(course)))
+      }
+    }
+
+    since = checkpoint()
+    set_peer("smtp", :ok)
+    wait(1m)
+    for day in [10, 11] {
+      says_asked = pia.send(Server.courses.coming()).any(course => {
+        replies = pia.send(Server.reports.of_course(course.id)).replies
+        course.date == march(day) and replies.any(reply => reply.asked_at is not none)
+      })
+
+      mails = mail_to("eero", since).count(letter => letter.contains("{day}.3.2027"))
+      expect mails == if says_asked { 1 } else { 0 }
+    }
   })
 }
