@@ -63,6 +63,7 @@
   save, cancel or discard it.
 - Any planner may change any course. A past one can only be copied, and is shown on today's map.
 - Owners see a course as soon as it's saved, but are emailed only when a planner presses Ask.
+  That mail names all the day's courses. If it's held up until there are none, it isn't sent.
 - Every planner and admin is emailed when an answer or a change to the map moves or blocks a cleared
   course's routes, even if a shorter way has only opened. Nobody is emailed when a course is edited.
 - An invitation can't be withdrawn while its invitee has land, and a disabled account gets no new land.

@@ -13,17 +13,15 @@ import ./mail_settings
 import ./permissions
 import ./state { database, State }
 
-// Checking the mail settings needs a port, so Reminder's `save` is the transaction.
-export mutation send(_: Staff, course_id: Text, owner_id: Text) -> After<Reminder, ()> {
+// Checking the mail settings needs a port, so Asking's `save` is the transaction.
+export mutation send(_: Staff, course_id: Text, owner_id: Text) -> After<Asking, ()> {
   account_mail.check_can_send()
-  After(Reminder { course_id, owner_id })
+  After(Asking { course_id, owner_id })
 }
 
-data Reminder { course_id: Text, owner_id: Text }
+data Asking { course_id: Text, owner_id: Text }
 
-Reminder is Json { is_saved = true }
-
-Reminder is backend.Change {
+Asking is backend.Change {
   fn save(self, planner: Staff, edit db: State, edit tx: Tx) {
     day = access.coming_course(db, planner, @course_id, tx.now).date
     access.check_has_account(tx, @owner_id)
@@ -36,7 +34,11 @@ Reminder is backend.Change {
     }
 
     db.reminders.put((@owner_id, day), tx.now)
-    Reminders {}.add(edit tx, @owner_id, self)
+    Reminders {}.add(edit tx, @owner_id, Reminder {
+      course_id: @course_id,
+      owner_id: @owner_id,
+      day,
+    })
   }
 }
 
@@ -47,6 +49,12 @@ fn is_silent(db: State, owner_id: Str, day: Date) -> Bool {
     .any(patch => patch.owner_id == owner_id and patch.status == :unanswered)
 }
 
+// It's about the day, even if the course is moved or deleted before it's sent. Only one that an
+// earlier release queued has no `day`, and goes by its course's.
+data Reminder { course_id: Text, owner_id: Text, day: Date? = none }
+
+Reminder is Json { is_saved = true }
+
 data Reminders {}
 
 Reminders is jobs.Queue {
@@ -56,26 +64,23 @@ Reminders is jobs.Queue {
 
 // Runs until the server stops.
 pub fn send_queued() {
-  Reminders {}.run_calls(
-    database,
-    :one_peer,
-    job => deliver(database.state(), job.value.owner_id, job.value.course_id),
-  )
+  Reminders {}.run_calls(database, :one_peer, job => deliver(database.state(), job.value))
 }
 
 // The mail may have been held up, so this checks that it's still wanted.
-fn deliver(db: State, owner_id: Str, course_id: Str) {
-  course = db.courses.get(course_id) else return
-  if course.date < calendar.today(Clock.now()) or not is_silent(db, owner_id, course.date) {
-    return
-  }
+fn deliver(db: State, reminder: Reminder) {
+  owner_id = reminder.owner_id
+  date = reminder.day else db.courses.get(reminder.course_id)?.date else return
+  courses = db.courses_from(calendar.today(Clock.now())).filter(((_, it)) => it.date == date)
+  if courses.is_empty() or not is_silent(db, owner_id, date) { return }
 
-  day = calendar.written(course.date)
+  names = courses.map(((_, it)) => Text(it.name)).join(" and ")
+  day = calendar.written(date)
   link: Href = "{mail_settings.site_url()}/requests"
   text = """
     Hello {account.name_of(db, owner_id)},
 
-    Our orienteering club is planning {course.name} for {day}. May runners cross your land that day?
+    Our orienteering club is planning {names} for {day}. May runners cross your land that day?
 
     Please open or close it here: {link}
 
