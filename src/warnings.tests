@@ -1,13 +1,15 @@
 import server/private_rows { Private }
-import server/scenarios { checkpoint, kill, start, wait }
+import server/scenarios { checkpoint, kill, set_peer, start, wait }
 import ../share/answer { Answer }
 import ../share/grid { Square, at }
 import ../share/land { Plot }
+import ./account { signed_in }
 import ./answers
 import ./courses
 import ./main { play }
 import ./village { Village, answering, area, assign, course_on, mail_to, march, open_all }
 import ./permissions
+import ./people
 
 with scenarios
 
@@ -74,6 +76,19 @@ test "they hear when a permission moves a route, since the old one is no longer 
     wait(20s)
     expect mail_to("pia", since).size == 1
     expect mail_to("pia", since)[0].contains("is still cleared, but check its routes.")
+  })
+}
+
+test "a warning that's held up doesn't go to a planner who has since been demoted" {
+  play(() => {
+    Village { eero, pia_id, .. } = village_with_a_cleared_course()
+    set_peer("smtp", :down)
+    eero.send(answering(:hunting, area("C1", "C2"), 10, 10))
+    signed_in("admin").send(Server.people.set_role(pia_id, :landowner))
+    since = checkpoint()
+    set_peer("smtp", :ok)
+    wait(1m)
+    expect mail_to("pia", since).is_empty() and mail_to("admin", since).size == 1
   })
 }
 
