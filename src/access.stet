@@ -4,6 +4,7 @@
 import calls
 import time { Date }
 import server/backend { Staff, Tx, User }
+import server/members { Member }
 import server/private_rows { Private }
 import ../share/answer { Answer }
 import ../share/grid { Square, Squares }
@@ -13,6 +14,7 @@ import ./account
 import ./calendar
 import ./clearance
 import ./permissions
+import ./roles { Role }
 import ./state { Course, State }
 
 // ## The map
@@ -132,6 +134,9 @@ pub fn coming_course(db: State, planner: Staff, id: Str, now: Moment) -> Course 
 
   saved
 }
+
+// A warning tells of a course's verdict, which only planners may see.
+pub fn may_be_warned(member: Member) -> Bool { member.role >= Role.planner.rank() }
 
 // All that a landowner is told of a course. `crossed` has only their own squares.
 pub data Announcement {

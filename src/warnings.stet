@@ -3,11 +3,11 @@
 import json { Json }
 import server/jobs
 import server/saved_state { Tx }
+import ./access
 import ./calendar
 import ./clearance
 import ./letters
 import ./mail_settings
-import ./roles { Role }
 import ./state { Course, database, State }
 
 data Warning { planner_id: Text, course_ids: List<Text> }
@@ -33,7 +33,7 @@ pub fn queue(before: State, after: State, edit tx: Tx) {
     .map(((id, _)) => copy id)
   if course_ids.is_empty() { return }
   for member in tx.members.list().items {
-    if member.role >= Role.planner.rank() {
+    if access.may_be_warned(member) {
       Warnings {}.add(edit tx, member.id, Warning {
         planner_id: member.id,
         course_ids: copy course_ids,
@@ -58,8 +58,10 @@ pub fn send_queued() {
   Warnings {}.run_calls(database, :one_peer, job => deliver(database.state(), job.value))
 }
 
-// The mail may have been held up, so it says how each course stands now.
+// The mail may have been held up, so it goes by their role and each course as those are now.
 fn deliver(db: State, warning: Warning) {
+  member = database.members().get(warning.planner_id) else return
+  if not access.may_be_warned(member) { return }
   news = warning.course_ids.filter_map(id => describe(db, id, try db.courses.get(id)))
   if news.is_empty() { return }
   text = "The routes of a cleared course have changed.\n\n{news.join("\n\n")}\n"
