@@ -59,6 +59,9 @@ pub fn own_answers(db: State, user: User) -> List<(Text, Answer)> {
 
 // Whether they're still under the limit on answers that aren't over.
 pub fn has_room(db: State, user_id: Str, yesterday: Date) -> Bool {
+  // So `give` can't keep its claim by turning everyone away.
+  claim if db.answers_by(user_id).size < 1000 { result }
+
   current = db.answers_by(user_id)
     .count(((_, stored)) => read_own(user_id, stored) is some(it) and it.last_day > yesterday)
   current < state.max_current_answers
