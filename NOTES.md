@@ -3,15 +3,23 @@
 ## Open questions
 - **Who checks that the map is right?** The brief lets a planner assign any square, so a planner
   could give a closed square to a friend, or to a second account, and have it opened. Today the app
-  only stops planners from giving land to themselves. Should an owner have to agree to lose a square?
+  only stops planners from giving land to themselves, and the owner who loses it isn't emailed.
+  Should an owner have to agree to lose a square, or should their closures stay with it?
 - **What becomes of an answer when a square changes hands?** Today it stops counting, so the square
-  is closed until its new owner answers. It counts again if the square goes back to whoever gave it.
+  is closed until its new owner answers. It counts again if the square goes back to whoever gave it,
+  so an old permission can reopen what the owner in between had closed.
 - **Does a disabled account's permission still count?** Today it does, until its land is given to
-  someone else.
+  someone else. Any planner can disable a landowner, who then can't close their land. A course can
+  also wait for a disabled owner, who can't be asked.
+- **Should a past course keep the map of its day?** Today it doesn't. Once its land changes hands, a
+  course that was run with every permission reads "Not cleared yet", and no screen shows the former
+  owner's permission, though it's still saved.
 - **Is there public ground that needs no permission?** Today there isn't. A square with no owner is
   closed, so a road or the municipality's forest needs an owner too.
 - **May an owner learn of a checkpoint on their own land?** Today they can work it out. Its square
   stays marked as crossed even while it's closed, where any other square would lose its mark.
+- **Should warnings be gathered into fewer mails?** Today each change of route is one mail to each
+  planner, so an owner who opens and closes a square 50 times sends them at least 50.
 
 ## Rules that must always hold
 
@@ -56,7 +64,7 @@
   even that would. A course is as bad as its worst leg.
 - An owner is listed as not having answered if any of their squares has no answer for that day.
 - For each waiting leg, the app marks as needed one set of owners whose yes would open it, with none
-  to spare. Another set might do as well.
+  to spare. Another set might do as well, and the course as a whole might need fewer.
 - Forest and field cost the same to cross. Marking a square as a lake removes its owner.
 - A course has 2 to 30 checkpoints. It may come back to a square, but not twice in a row.
 - A course that's being entered stays on the planner's device, even through a sign-out, until they
@@ -66,4 +74,6 @@
   That mail names all the day's courses. If it's held up until there are none, it isn't sent.
 - Every planner and admin is emailed when an answer or a change to the map moves or blocks a cleared
   course's routes, even if a shorter way has only opened. Nobody is emailed when a course is edited.
+- An invitation lasts a week. After that an invitee can still be asked, but can't sign in to answer
+  until a planner invites them again.
 - An invitation can't be withdrawn while its invitee has land, and a disabled account gets no new land.

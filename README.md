@@ -17,8 +17,8 @@ The proofs are about the server, and stop at what a query returns or a mutation 
 
 **Land** (src/permissions.stet, src/answers.stet, src/estates.stet)
 - A square is open on a day just if its present owner has a saved permission for it and no saved closure. One that isn't open is rightly called closed, unanswered or unowned.
-- An answer is accepted just if it's for the user's own squares, and for a range of days of which none has passed, and they're under the limit on answers. It's saved as it was entered, and changes no other. After a closure, none of its squares is open on its days.
-- An owner can always take back their own answer, and it then covers no day from today on.
+- An answer is accepted just if it's for the user's own squares, none of its days has passed, and they have room for it, as they always do with fewer than 1,000 answers. It's saved as it was entered, and changes no other. After a closure, none of its squares is open on its days.
+- An owner who can sign in can always take back their own answer, and it then covers no day from today on.
 - When a planner has assigned squares, all but the lakes have the new owner, and no other square has changed hands.
 
 **What a planner is sent** (src/clearance.stet, src/courses.stet, src/reports.stet)
@@ -36,8 +36,8 @@ The proofs are about the server, and stop at what a query returns or a mutation 
 
 **What no mutation can do** (src/state.stet). Each of these is also checked at every change.
 - Only a square's owner can open or close it, and only whoever gave an answer can take it back.
-- Only a planner changes the map, a course or someone else's name, and nobody gives a square to themselves.
-- The courses of a day that has passed aren't changed, and nor is what an owner said about it.
+- Only a planner changes the map, a course or someone else's name, and nobody gives a square to their own account. That doesn't stop a planner who has a second one.
+- The courses of a day that has passed aren't changed, and nor is what an owner said about it. Their verdicts can still change, since they're judged on today's map.
 - The record that an owner was asked about a day can't be renewed within 24 hours.
 
 ## What's checked as the server runs
@@ -49,10 +49,11 @@ Every change is also checked against the limit of 1,000 answers that aren't over
 - Today's date in Finland.
 - That the planners' queries refuse a landowner, and all that concerns accounts and email addresses. The compiler does check that only four functions look inside a saved answer.
 - That a change to the map or an edit of a course is accepted, changing the terrain, and deleting a course.
+- That an owner's requests leave out no coming course, and the routes and verdicts in the course editor.
 - The lists of answers and of past courses, the order of what's listed, the names in the list of courses, and just how many squares an owner has left to answer.
 - The emails, and that each reminder has a record. It's proved that a course which stops being cleared counts as changed, but not that the planners are then mailed, or that a route which moves counts too.
 - Everything that the page draws, including its picking out the owners who haven't answered.
-- Stale screens, people acting at once, lost replies, restarts and reading the first release's answers.
+- Stale screens, people acting at once, lost replies, unsaved drafts, restarts and reading the first release's answers.
 
 src/model.tests plays generated seasons against a plain model of the rules, and test/season.py plays a crowded one against the built server. src/access.tests compares all that a neighbor is sent, by any route, with a secret and without it.
 
