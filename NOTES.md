@@ -1,25 +1,7 @@
 # Notes
 
 ## Open questions
-- **Who checks that the map is right?** The brief lets a planner assign any square, so a planner
-  could give a closed square to a friend, or to a second account, and have it opened. Today the app
-  only stops planners from giving land to themselves, and the owner who loses it isn't emailed.
-  Should an owner have to agree to lose a square, or should their closures stay with it?
-- **What becomes of an answer when a square changes hands?** Today it stops counting, so the square
-  is closed until its new owner answers. It counts again if the square goes back to whoever gave it,
-  so an old permission can reopen what the owner in between had closed.
-- **Does a disabled account's permission still count?** Today it does, until its land is given to
-  someone else. Any planner can disable a landowner, who then can't close their land. A course can
-  also wait for a disabled owner, who can't be asked.
-- **Should a past course keep the map of its day?** Today it doesn't. Once its land changes hands, a
-  course that was run with every permission reads "Not cleared yet", and no screen shows the former
-  owner's permission, though it's still saved.
-- **Is there public ground that needs no permission?** Today there isn't. A square with no owner is
-  closed, so a road or the municipality's forest needs an owner too.
-- **May an owner learn of a checkpoint on their own land?** Today they can work it out. Its square
-  stays marked as crossed even while it's closed, where any other square would lose its mark.
-- **Should warnings be gathered into fewer mails?** Today each change of route is one mail to each
-  planner, so an owner who opens and closes a square 50 times sends them at least 50.
+None.
 
 ## Rules that must always hold
 
@@ -28,17 +10,25 @@
 - **A landowner** sees the terrain, their own squares and their own answers. Once they have land,
   they also see each coming course's name, date, planner and message, and which of their own squares
   it would cross. They aren't shown its checkpoints, or a neighbor's name, land, answers or notes,
-  though the way that a route crosses their own land can hint at what's open next door.
+  though the way that a route crosses their own land can hint at what's open next door, and they may
+  work out a checkpoint on their own land.
 - **A planner** sees the whole map and every answer and course. Planners assign squares, enter
   courses, and invite and remind landowners. A planner may own land too.
 - **An admin** is a planner who also gives out roles.
+- Nobody is disabled while they have land. An account that an earlier release disabled keeps its land.
 
 ### Land
 - Only a planner changes the map, and nobody gives a square to themselves.
 - A square has at most one owner, and a lake has none.
 - Only a square's owner can open or close it. Not even an admin can.
 - Only the owner who gave an answer can take it back.
-- Silence counts as closed.
+- Silence counts as closed. No ground is public, so a square with no owner is closed too.
+- A square is open only by a permission that its owner has given since they last got it. When it
+  leaves them, their permissions for it end for good, from that day on.
+- Whoever loses squares, to another owner, to nobody or to a lake, gets one mail for that change,
+  unless they haven't accepted their invitation. It never names the new owner.
+- A change to the map stops a closure that isn't over from counting only once the planner has been
+  shown its owner, squares and days, and has confirmed.
 - A closure beats any permission that overlaps it, whichever came first.
 - What an owner said about a day that has passed is never changed.
 - An owner has at most 1,000 answers that aren't over, so that nobody can stall the server.
@@ -59,6 +49,12 @@
 - An answer that names a square twice is refused. One that was saved so is read without its repeats.
 - An answer can't be edited. Taking it back ends it from today, even on a course's own day.
 - To reopen closed land, its owner has to take the closure back. A newer permission isn't enough.
+- An answer still stands for its other squares when one changes hands. If that one comes back, its
+  owner's closures count again. My land and Answers name the squares where an answer no longer counts.
+- The mail about lost land names the planner, the squares, and the owner's closures there that weren't
+  over, all as they were at the change. It's sent even to an account that's disabled.
+- Giving squares to another owner needs confirming only if a closure would stop counting. Removing an
+  owner, or marking their land as a lake, always does.
 - The buttons on a request answer only for the squares that have no answer yet.
 - A leg is *waiting* if a yes from owners who haven't answered would open it, and *blocked* if not
   even that would. A course is as bad as its worst leg.
@@ -69,11 +65,13 @@
 - A course has 2 to 30 checkpoints. It may come back to a square, but not twice in a row.
 - A course that's being entered stays on the planner's device, even through a sign-out, until they
   save, cancel or discard it.
+- An owner's requests have every coming course, however far off, the soonest first.
 - Any planner may change any course. A past one can only be copied, and is shown on today's map.
 - Owners see a course as soon as it's saved, but are emailed only when a planner presses Ask.
   That mail names all the day's courses. If it's held up until there are none, it isn't sent.
 - Every planner and admin is emailed when an answer or a change to the map moves or blocks a cleared
-  course's routes, even if a shorter way has only opened. Nobody is emailed when a course is edited.
+  course's routes, even if a shorter way has only opened. Each change of route is one warning,
+  however many come in a row. Nobody is emailed when a course is edited.
 - An invitation lasts a week. After that an invitee can still be asked, but can't sign in to answer
   until a planner invites them again.
 - An invitation can't be withdrawn while its invitee has land, and a disabled account gets no new land.
