@@ -106,3 +106,17 @@ test "a planner who is given land gets an owner's screens too" {
     expect pia.open_tab("/").is_visible("My land")
   })
 }
+
+test "a closure is for the day that's showing" {
+  play(() => {
+    (Village { pia, eero, .. }, course_id) = village.with_a_course()
+    open_all(eero, 1, 31)
+    tab = eero.open_tab("/land")
+    tab.type("Showing", "2027-03-10")
+    tab.click("All my land")
+    tab.click(css("input[value=hunting]"))
+    tab.click("Save my answer")
+    expect tab.texts(css(".answers li > div"))[1] == "Wed, Mar 10, 2027 Closed for hunting C1, C2"
+    expect pia.open_tab("/courses/{course_id}").has_text(css(".summary"), "It's waiting for Sari.")
+  })
+}

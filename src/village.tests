@@ -71,6 +71,15 @@ pub fn course_on(day: Int, name: Str = "Spring sprint") -> Details {
   Details { name, date: march(day), checkpoints: [at("A2"), at("A1"), at("E1")] }
 }
 
+// Aino has opened her land for March, and a course with this id runs from A1 to E1 on the 10th.
+pub fn with_a_course() -> (Village, Text) {
+  people = Village()
+  open_all(people.aino, 1, 31)
+  details = Details { ..course_on(10), checkpoints: [at("A1"), at("E1")] }
+  id = people.pia.send(Server.courses.add(details))
+  (people, id)
+}
+
 // The text of each mail that they've been sent.
 pub fn mail_to(name: Str, since: Checkpoint) -> List<Text> {
   since.outgoing_calls("MAIL {name}@example.com").map(call => last_as_reply([call]).body)
