@@ -5,6 +5,7 @@ import ./account { joined, signed_in }
 import ./estates
 import ./main { play }
 import ./village { Village, answering, area, assign, holdings, open_all }
+import ./answers
 
 with scenarios, test_tabs
 
@@ -118,5 +119,38 @@ test "a closure is for the day that's showing" {
     tab.click("Save my answer")
     expect tab.texts(css(".answers li > div"))[1] == "Wed, Mar 10, 2027 Closed for hunting C1, C2"
     expect pia.open_tab("/courses/{course_id}").has_text(css(".summary"), "It's waiting for Sari.")
+  })
+}
+
+// Each but `type_first_day` can change the day that's showing.
+type Move = show_day | show_answer | follow_link | type_first_day | save
+
+test "an answer is for the day that's showing, unless another was typed since the last save" {
+  set_time_limit(5m)
+  play(() => {
+    eero = Village().eero
+    eero.send(answering(:open, [at("C1")], 25, 25))
+    tab = eero.open_tab("/land?day=2027-03-05")
+    var typed: Text? = none
+    for index, move in [each(Move.all), each(Move.all), each(Move.all), :save] {
+      day: Text = "2027-03-1{index}"
+      match move {
+        :show_day => tab.type("Showing", day)
+        :show_answer => tab.click("C1")
+        :follow_link => tab.click(css("nav a", text: "My land"))
+        :type_first_day => {
+          tab.type("First day", day)
+          typed = day
+        }
+        :save => {
+          meant = typed.take() else tab.value("Showing")
+          tab.click("All my land")
+          tab.click(css("input[value=hunting]"))
+          tab.click("Save my answer")
+          newest = eero.send(Server.answers.my_land()).answers.max_by(it => it.id)
+          expect newest is some(it) and "{it.answer.first_day}" == meant
+        }
+      }
+    }
   })
 }
