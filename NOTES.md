@@ -55,6 +55,7 @@ None.
   over, all as they were at the change. It's sent even to an account that's disabled.
 - Giving squares to another owner needs confirming only if a closure would stop counting. Removing an
   owner, or marking their land as a lake, always does.
+- In My land, First day follows Showing, unless the owner has typed in it since they last saved.
 - The buttons on a request answer only for the squares that have no answer yet.
 - A leg is *waiting* if a yes from owners who haven't answered would open it, and *blocked* if not
   even that would. A course is as bad as its worst leg.

@@ -8,11 +8,12 @@ import ../../src/answers { OwnLand }
 import ./days
 import ./layout { Field }
 
-// `on.save` is given the first day of the answer that was saved.
+// First day follows `shown_day`, until the owner types in it. `on.save` is given the first day of the
+// answer that was saved.
 pub view AnswerForm(
   land: OwnLand,
   selected: List<Square>,
-  usual_day: Date,
+  shown_day: Date,
   on.select: List<Square>,
   on.save: Date,
 ) {
@@ -63,7 +64,7 @@ pub view AnswerForm(
       }
     </div>
     <div class="pair">
-      <Field label="First day" name="first_day" type="date" value="{usual_day}" required/>
+      <Field label="First day" name="first_day" type="date" value="{shown_day}" required/>
       <Field label="Last day, if later" name="last_day" type="date"/>
     </div>
     <label>

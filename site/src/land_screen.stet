@@ -57,7 +57,7 @@ view OwnEstate(land: OwnLand, first_shown: Date) {
       <AnswerForm
         land={land}
         selected={@selected}
-        usual_day={first_shown}
+        shown_day={@day}
         on.select={@picked = value}
         on.save={(@day, @picked) = (value, [])}
       />
