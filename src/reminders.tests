@@ -1,13 +1,19 @@
 import calls { Edit, Seen }
 import tasks
 import test_tabs { css }
-import server/scenarios { checkpoint, kill, set_peer, start, wait }
+import server/scenarios {
+  Checkpoint, TestClient, anonymous, checkpoint, kill, set_peer, start, wait,
+}
+import ../share/grid { at }
 import ./account { signed_in }
 import ./course_screen { open_course }
 import ./courses
 import ./main { play }
 import ./village { Village, course_on, mail_to, march, open_all }
+import ./people
 import ./reports
+import ./reset
+import ./roles { Role }
 
 with scenarios
 
@@ -104,5 +110,41 @@ test "whatever planners do in an outage, one mail comes for each day that says A
       mails = mail_to("eero", since).count(letter => letter.contains("{day}.3.2027"))
       expect mails == if says_asked { 1 } else { 0 }
     }
+  })
+}
+
+// Returns the id of someone who is invited and given L10, and doesn't accept.
+fn invite_olli(role: Role) -> Text {
+  admin = signed_in("admin")
+  admin.send(Server.people.invite("Olli", "olli@example.com", role))
+  id = people.id_of(admin, "Olli")
+  village.assign(admin, [at("L10")], id)
+  id
+}
+
+// Chooses a password by the one invitation that he has been sent since then.
+fn accept_as_olli(since: Checkpoint) -> TestClient {
+  [letter] = mail_to("olli", since).filter(it => it.contains("/reset#"))
+    else panic("Olli should get one invitation")
+  code = letter.lines()[0].cut('#').1 else panic("it begins with the link")
+  anonymous().send(Server.reset.set_password(code, "a-password"))
+  signed_in("Olli")
+}
+
+test "an owner whose invitation has expired gets a new one when they're asked" {
+  play(() => {
+    (Village { pia, .. }, course_id) = village.with_a_course()
+    asking = Server.reminders.send(course_id, invite_olli(:landowner))
+    wait(192h)
+    since = checkpoint()
+    pia.send(asking)
+    wait(23h)
+    expect pia.send(asking) fails e and e.message.contains("less than 24 hours ago")
+    wait(20s)
+    expect mail_to("olli", since).size == 2
+
+    olli = accept_as_olli(since)
+    open_all(olli, 10, 10)
+    expect pia.send(Server.reports.of_course(course_id)).land[at("L10")].status == :open
   })
 }
