@@ -148,3 +148,21 @@ test "an owner whose invitation has expired gets a new one when they're asked" {
     expect pia.send(Server.reports.of_course(course_id)).land[at("L10")].status == :open
   })
 }
+
+test "whoever is asked can then sign in and answer, with the name and the role that they had" {
+  play(() => {
+    (Village { pia, .. }, course_id) = village.with_a_course()
+    (invited_at, has_accepted) = (checkpoint(), each(false, true))
+    id = invite_olli(each(Role.all))
+    wait(20s)
+    if has_accepted { _ = accept_as_olli(invited_at) }
+    wait(each(1h, 192h))
+
+    (everyone, since) = (pia.send(Server.people.list()), checkpoint())
+    pia.send(Server.reminders.send(course_id, id))
+    wait(20s)
+    expect pia.send(Server.people.list()) == everyone
+    expect mail_to("olli", since).size == if has_accepted { 1 } else { 2 }
+    open_all(if has_accepted { signed_in("Olli") } else { accept_as_olli(since) }, 10, 10)
+  })
+}
