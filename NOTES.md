@@ -73,6 +73,6 @@ None.
 - Every planner and admin is emailed when an answer or a change to the map moves or blocks a cleared
   course's routes, even if a shorter way has only opened. Each change of route is one warning,
   however many come in a row. Nobody is emailed when a course is edited.
-- An invitation lasts a week. After that an invitee can still be asked, but can't sign in to answer
-  until a planner invites them again.
+- An invitation lasts a week. Asking someone who hasn't accepted also mails them a new one, which
+  ends the last. Their name and role stay as they are, even if that role is above the asker's.
 - An invitation can't be withdrawn while its invitee has land, and a disabled account gets no new land.

@@ -4,6 +4,7 @@ import json { Json }
 import time { Date }
 import server/backend { After, Staff, Tx }
 import server/jobs
+import server/password_reset
 import ./access
 import ./account
 import ./account_mail
@@ -39,6 +40,11 @@ Asking is backend.Change {
       owner_id: @owner_id,
       day,
     })
+
+    // Their invitation may have expired or been lost, and they can't answer without one.
+    if tx.members.get(@owner_id)?.invited == true {
+      password_reset.queue_code(edit tx, @owner_id, database)
+    }
   }
 }
 
