@@ -136,13 +136,14 @@ fn take_step(edit model: Model, people: Village, step: Step) {
   }
 }
 
-fn compare(model: Model, people: Village, course_id: Str) {
+// `model` has the map as it stood when the course's day ended, or today's if that's still to come.
+fn compare_course(model: Model, people: Village, course_id: Str) {
   report = people.pia.send(Server.reports.of_course(course_id))
   expect report.land.map(patch => patch.status)
     == grid.squares().map(square => model.status(square))
+  expect report.estates.plots.map(plot => plot.terrain == :lake)
+    == grid.squares().map(square => model.lakes.has(square))
   expect report.clearance.verdict == model.verdict()
-  listed = people.pia.send(Server.courses.coming()).map(course => course.verdict)
-  expect if model.today <= course_day { listed == [model.verdict()] } else { listed.is_empty() }
 
   landed = Person.all.filter(who => not model.land_of(who).is_empty())
   expect report.replies.map(reply => reply.owner.id) == landed.map(who => account_of(people, who).1)
@@ -157,6 +158,11 @@ fn compare(model: Model, people: Village, course_id: Str) {
       }
     })
   }
+}
+
+fn compare_today(model: Model, people: Village) {
+  listed = people.pia.send(Server.courses.coming()).map(course => course.verdict)
+  expect if model.today <= course_day { listed == [model.verdict()] } else { listed.is_empty() }
 
   for who in Person.all {
     own = account_of(people, who).0.send(Server.answers.my_land())
@@ -166,8 +172,7 @@ fn compare(model: Model, people: Village, course_id: Str) {
   }
 }
 
-test "the server agrees with a plain model of the rules" (steps: Steps) with scenarios {
-  set_time_limit(5m)
+fn play_season(steps: [Step]) {
   play(() => {
     people = Village()
     course_id = people.pia.send(Server.courses.add(course_on(course_day)))
@@ -180,9 +185,27 @@ test "the server agrees with a plain model of the rules" (steps: Steps) with sce
       take_step(edit model, people, :answer(who, :open, none, 0, 3))
     }
 
+    var on_its_day = copy model
     for step in steps {
       take_step(edit model, people, step)
-      compare(model, people, course_id)
+      if model.today <= course_day { on_its_day = model }
+      then = Model { ..model, owners: on_its_day.owners, lakes: on_its_day.lakes }
+      compare_course(then, people, course_id)
+      compare_today(model, people)
     }
   })
+}
+
+test "the server agrees with a plain model of the rules" (steps: Steps) with scenarios {
+  set_time_limit(5m)
+  play_season(steps)
+}
+
+type FewSteps = List<Step> where 2 <= it.size <= 5
+
+// Random steps would seldom get past the course's day.
+test "what's done after a course's day doesn't change it" (early: FewSteps, late: FewSteps)
+    with scenarios {
+  set_time_limit(5m)
+  play_season([Step.next_day, :next_day] + early + [Step.next_day] + late)
 }
