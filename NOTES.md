@@ -42,6 +42,7 @@ None.
   blocked, and can't be run.
 - A course isn't cleared for good. It stops being cleared as soon as land that it needs is closed.
 - A course can't be put on a day that has passed, and one whose day has passed isn't changed.
+- Nothing that's done after a course's day changes its verdict, its routes, or who had permitted what.
 
 ## Other rules that people will notice
 - A day begins at midnight in Finland, and an answer covers both its first day and its last.
@@ -67,7 +68,8 @@ None.
 - A course that's being entered stays on the planner's device, even through a sign-out, until they
   save, cancel or discard it.
 - An owner's requests have every coming course, however far off, the soonest first.
-- Any planner may change any course. A past one can only be copied, and is shown on today's map.
+- Any planner may change any course. A past one can only be copied. It's shown on the map as it stood
+  when its day ended, with people's present names. Its copy, and My land on any day, use today's map.
 - Owners see a course as soon as it's saved, but are emailed only when a planner presses Ask.
   That mail names all the day's courses. If it's held up until there are none, it isn't sent.
 - Every planner and admin is emailed when an answer or a change to the map moves or blocks a cleared

@@ -68,7 +68,9 @@ The page uses Stet's look, data tables, sortable list, dialogs, menus, tabs, toa
 ## Putting it online
 Stet's pages are experimental, and `stet doc KNOWN.pages` lists their known bugs.
 
-Back up before you upgrade from the first release, since that can't read the data afterward.
+Back up before you upgrade, since an earlier release may not read the data afterward.
+
+Earlier releases kept no past maps. So a course whose day ended before this upgrade keeps the map as the upgrade finds it, which may not be the one that it was run on.
 
 For a hosting service, run `stet release --verify --target x86_64-linux-gnu` and then `stet deploy docker`, which adds a Dockerfile and out/backup. Ship everything in out/, and give it these settings. `stet doc DEPLOY BACKUPS` has the rest.
 - HOST=0.0.0.0 serves other machines, and PORT is 8080 by default. HOSTS lists the names that people call it by, separated by commas, such as notes.example.com or a router's nas.lan or nas.fritz.box. The server refuses any other, apart from an address or a local name such as localhost.

@@ -1,10 +1,11 @@
 import test_tabs { css }
 import server/scenarios { checkpoint, kill, set_peer, start, wait }
 import ../share/grid { at }
-import ./account { signed_in }
+import ./courses
 import ./estates
 import ./main { play }
 import ./people
+import ./reports
 import ./village { Village, answering, area, assign, holdings, mail_to, open_all }
 
 with scenarios, test_tabs
@@ -32,5 +33,51 @@ test "a past course keeps the map of its day, and a copy of it gets today's" {
     expect tab.has_text(css(".summary"), "It's waiting for Sari.")
     expect tab.attribute(css(".leg.waiting .line"), "points")
       == "5,5 15,5 25,5 25,15 35,15 45,15 45,5"
+  })
+}
+
+test "each past course has the map that its own day ended with, at midnight in Finland" {
+  play(() => {
+    Village { pia, aino_id, eero_id, sari_id, .. } = Village()
+    ids = [1, 2, 3, 4].map(day => pia.send(Server.courses.add(village.course_on(day))))
+    wait(12h + 50m)  // It's now ten to midnight there.
+    assign(pia, [at("C1")], sari_id)
+    wait(20m)
+    assign(pia, [at("C1")], none)
+    assign(pia, [at("C1")], aino_id)
+    wait(48h)
+    assign(pia, [at("C1")], eero_id)
+    wait(24h)
+    expect ids.map(id => pia.send(Server.reports.of_course(id)).land[at("C1")].owner_id)
+      == [sari_id, aino_id, aino_id, eero_id].map(id => some(copy id))
+  })
+}
+
+test "a past course still names an owner whose invitation has been withdrawn" {
+  play(() => {
+    (Village { pia, .. }, id) = village.with_a_course()
+    pia.send(Server.people.invite("Olli", "olli@example.com", :landowner))
+    olli_id = people.id_of(pia, "Olli")
+    assign(pia, [at("C1")], olli_id)
+    wait(264h)
+    assign(pia, [at("C1")], none)
+    pia.send(Server.people.withdraw(olli_id))
+    expect pia.open_tab("/courses/{id}").is_visible("C1, forest, Olli, no answer")
+  })
+}
+
+test "a warning that's held up past a course's day agrees with its page" {
+  play(() => {
+    Village { pia, aino, eero, .. } = Village()
+    _ = pia.send(Server.courses.add(village.course_on(1)))
+    for owner in [aino, copy eero] { open_all(owner, 1, 1) }
+    set_peer("smtp", :down)
+    eero.send(answering(:hunting, [at("C1")], 1, 1))
+    wait(14h)
+    assign(pia, [at("E1")], none)
+    since = checkpoint()
+    set_peer("smtp", :ok)
+    wait(15m)
+    expect mail_to("pia", since).map(it => it.contains("is still cleared")) == [true]
   })
 }

@@ -37,12 +37,13 @@ pub data Report {
 export query of_course(planner: Staff, db: State, now: Now, id: Text) -> Report {
   claim succeeds == (db.courses.row(id) is not none)
   claim if succeeds and db.courses.row(id) is some(saved) {
+    then = db.as_of(saved.date, calendar.today(now))
     result.course.id == id
       and result.course.details.date == saved.date
       and result.course.details.checkpoints == saved.checkpoints
-      and clearance.is_clearance(db, saved.checkpoints, saved.date, result.clearance)
+      and clearance.is_clearance(then, saved.checkpoints, saved.date, result.clearance)
       and every square: Square {
-        permissions.is_patch_of(db, square, saved.date, result.land[square])
+        permissions.is_patch_of(then, square, saved.date, result.land[square])
       }
   }
 
@@ -50,7 +51,11 @@ export query of_course(planner: Staff, db: State, now: Now, id: Text) -> Report 
   claim if succeeds and db.courses.row(id) is some(saved) {
     every owner_id: Text {
       (any reply in result.replies { reply.owner.id == owner_id and reply.unanswered > 0 })
-        == permissions.has_not_answered(db, owner_id, saved.date)
+        == permissions.has_not_answered(
+          db.as_of(saved.date, calendar.today(now)),
+          owner_id,
+          saved.date,
+        )
     }
   }
 
@@ -59,15 +64,16 @@ export query of_course(planner: Staff, db: State, now: Now, id: Text) -> Report 
   }
 
   course = access.course(db, planner, id)
-  (map, land) = (estates.all(db, planner), access.all_land(db, planner, course.date))
-  replies = map.owners.map(owner => reply_of(db, planner, owner, land, course.date, now))
+  then = db.as_of(course.date, calendar.today(now))
+  (map, land) = (estates.all(then, planner), access.all_land(then, planner, course.date))
+  replies = map.owners.map(owner => reply_of(then, planner, owner, land, course.date, now))
   Report {
     course: Course { id, details: Details(course) },
     planner_name: account.name_of(db, course.planner_id),
     is_past: course.date < calendar.today(now),
     estates: map,
     land,
-    clearance: clearance.judge(db, course.checkpoints, course.date),
+    clearance: clearance.judge(then, course.checkpoints, course.date),
     replies,
   }
 }

@@ -8,7 +8,7 @@ import server/store
 import ../share/answer { Answer, Choice, Note }
 import ../share/course { Checkpoints, CourseName }
 import ../share/grid { Square, Squares }
-import ../share/land { Plot }
+import ../share/land { Plot, Plots }
 import ./calendar
 import ./roles { Role }
 import ./warnings
@@ -53,6 +53,9 @@ pub type State {
   pub names: store.Table<Text, UserName> = store.Table(),
   // A square that has no row is forest, and has no owner.
   pub plots: store.Table<Square, Plot> = store.Table(),
+  // The map as it stood at the end of a day, by that day's number. A day only has a row if the map
+  // was changed on the next.
+  pub past_maps: store.Table<Int, Plots> = store.Table(),
   // By id. Each row's owner is the landowner who gave it.
   pub answers: store.Table<Text, Private<Answer>, store.InMemory, AnswerIndexes> = store.Table(),
   pub courses: store.Table<Text, Course, store.InMemory, CourseIndexes> = store.Table(),
@@ -81,7 +84,12 @@ pub State is saved_state.Stored {
   staff_role = Role.planner.rank()  // The lowest rank for an export that takes `Staff`.
 
   fn add_to_change(before: State, edit after: State, edit tx: saved_state.Tx) {
-    claim identical(after, old after)  // What's saved is what the mutation left.
+    // What's saved is what the mutation left, with the history that follows from it.
+    claim identical(after, State { ..old after, past_maps: after.past_maps })
+
+    if not after.plots.all_changes(before.plots, (_, _, _) => false) {
+      after.keep_map_of(calendar.yesterday(tx.now), before)
+    }
 
     warnings.queue(before, after, edit tx)
   }
@@ -89,7 +97,7 @@ pub State is saved_state.Stored {
   // This runs after every change, whichever mutation, job or sign-up made it. If a rule is broken,
   // nothing is saved.
   fn rules(before: State, after: State, edit tx: saved_state.Tx) {
-    State { names, plots, answers, courses, reminders } = after
+    State { names, plots, past_maps: _, answers, courses, reminders } = after
     is_planner = tx.role >= Role.planner.rank()
     yesterday = calendar.yesterday(tx.now)
 
@@ -105,6 +113,10 @@ pub State is saved_state.Stored {
       plots.all_new_values(before.plots, plot => plot.owner_id, id => id != tx.user_id)
     kept_for_others = tx.keeps_rule("nobody gives a square to themselves", is_for_others)
     proved require kept_for_others
+
+    is_same_history = keeps_maps_through(before, after, yesterday)
+    kept_history = tx.keeps_rule("the map of a day that has passed isn't changed", is_same_history)
+    proved require kept_history
 
     is_own_answer = answers.all_old_rows(before.answers, row => row.owner == tx.user_id)
       and answers.all_new_values(before.answers, row => row.owner, id => id == tx.user_id)
@@ -153,6 +165,22 @@ pub State is saved_state.Stored {
   }
 }
 
+fn keeps_maps_through(before: State, after: State, last_day: Date) -> Bool {
+  claim if result {
+    every day: Date {
+      if day <= last_day { after.map_on(day) == before.map_on(day) }
+    }
+  }
+
+  only_adds_that_day = after.past_maps.all_changes(before.past_maps, (number, old_map, new_map) => {
+    number == last_day.day_number() and old_map is none and new_map == before.map_on(last_day)
+  })
+
+  only_adds_that_day
+    and (after.plots.all_changes(before.plots, (_, _, _) => false)
+      or after.past_maps.has(last_day.day_number()))
+}
+
 // main.stet lists the few functions that may use this.
 pub fn contents(row: Private<Answer>) -> read Answer {
   row.read(private_rows.read_as(row.owner)) else panic("that's its own owner")
@@ -183,6 +211,51 @@ pub fn State.owns_all(self, user_id: Str, squares: [Square]) -> Bool {
 }
 
 pub fn State.plot(self, square: Square) -> Plot { @plots.get(square) else Plot {} }
+
+// The map as it stood when the day ended, or today's if it hasn't been changed since.
+pub fn State.map_on(self, day: Date) -> Plots {
+  number = @first_kept_from(day) else return grid.squares().map(square => @plot(square))
+  @past_maps.get(number) else panic("that key was just found")
+}
+
+fn State.first_kept_from(self, day: Date) -> Int? {
+  claim if result is some(found) {
+    found >= day.day_number() and @past_maps.row(found) is not none
+  }
+
+  claim every number: Int {
+    if number >= day.day_number() and @past_maps.row(number) is not none {
+      result is some(found) and found <= number
+    }
+  }
+
+  @past_maps.all().from(day.day_number()).keys().first()
+}
+
+fn State.keep_map_of(edit self, day: Date, before: State) {
+  if not @past_maps.has(day.day_number()) { @past_maps.put(day.day_number(), before.map_on(day)) }
+}
+
+// What a course on this day is judged by. If the day has passed, it has the map of that day.
+pub fn State.as_of(self, day: Date, today: Date) -> State {
+  claim if day >= today { identical(result, self) }
+  claim if day < today {
+    identical(result, State { ..self, plots: result.plots })
+      and every square: Square { result.plot(square) == @map_on(day)[square] }
+  }
+
+  var then = copy self
+  if day < today {
+    map = @map_on(day)
+    for square in grid.squares() { then.plots.put(square, map[square]) }
+  }
+
+  then
+}
+
+pub fn State.had_land(self, user_id: Str) -> Bool {
+  @past_maps.all().values().any(map => map.any(plot => plot.owner_id == user_id))
+}
 
 pub fn State.squares_of(self, owner_id: Str) -> List<Square> {
   claim every square: Square {

@@ -11,6 +11,7 @@ fn sample_state() -> State {
   var sample = State {}
   sample.plots.put(0, Plot { owner_id: "aino" })
   sample.plots.put(1, Plot { owner_id: "eero" })
+  sample.past_maps.put(march(5).day_number(), State {}.map_on(march(5)))
   sample.answers.put("begun", answer_by("aino", :open, [0], 5, 15))
   sample.answers.put("coming", answer_by("aino", :crops, [0], 20, 25))
   sample.answers.put("sold", answer_by("eero", :crops, [0], 5, 15))  // Square 0 was once his.
@@ -65,6 +66,13 @@ test "only a planner changes the map" {
 test "nobody gives a square to themselves" {
   expect not is_allowed("pia", db => db.plots.put(each(0, 2), Plot { owner_id: "pia" }))
   expect is_allowed("admin", db => db.plots.put(0, Plot { owner_id: "pia" }))
+}
+
+test "the map of a day that has passed isn't changed" {
+  other_map: Plots = List.filled(grid.square_count, Plot { terrain: :lake })
+  number = march(each(4, 5, today - 1, today)).day_number()
+  expect not is_allowed("pia", db => db.past_maps.put(number, other_map))
+  expect not is_allowed("pia", db => db.past_maps.remove(march(5).day_number()))
 }
 
 test "nobody gives or takes back another's answer" {

@@ -69,7 +69,8 @@ fn deliver(db: State, warning: Warning) {
 }
 
 fn describe(db: State, id: Str, course: Course) -> Text {
-  is_cleared = clearance.judge(db, course.checkpoints, course.date).verdict == :cleared
+  then = db.as_of(course.date, calendar.today(Clock.now()))
+  is_cleared = clearance.judge(then, course.checkpoints, course.date).verdict == :cleared
   outcome = if is_cleared {
     "is still cleared, but check its routes"
   } else {

@@ -8,8 +8,8 @@ import ../../src/answers { OwnLand }
 import ./days
 import ./layout { Field }
 
-// First day follows `shown_day`, until the owner types in it. `on.save` is given the first day of the
-// answer that was saved.
+// First day follows `shown_day`, until the owner types in it. `on.save` is given the first day of
+// the answer that was saved.
 pub view AnswerForm(
   land: OwnLand,
   selected: List<Square>,

@@ -89,9 +89,7 @@ view Summary(report: Report) {
   live runnable = "{@all_legs.count(leg => leg.verdict == :cleared)} of {@all_legs.size.with_noun("leg", "legs")} can be run."
 
   if report.is_past {
-    <p class="alert">
-      "This course's day has passed. It's shown with that day's answers, on today's map."
-    </p>
+    <p class="alert">"This course's day has passed. It's shown with that day's map and answers."</p>
   }
   <div class="alert summary {tone_of(report.clearance.verdict)}" role="status">
     <VerdictIcon verdict={report.clearance.verdict}/>
