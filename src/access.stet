@@ -75,12 +75,13 @@ pub fn own_answer(db: State, tx: Tx, id: Str) -> Answer {
   fail calls.not_found("You have no such answer. It may have been taken back already.")
 }
 
-// Planners may read anyone's answers. Each comes with its id, and just the squares where it counts.
-pub fn answers_of(db: State, _planner: Staff, owner_id: Str) -> List<(Text, Answer)> {
+// Planners may read anyone's answers. Each comes with its id, and just the squares where it counts
+// on that day.
+pub fn answers_of(db: State, _planner: Staff, owner_id: Str, day: Date) -> List<(Text, Answer)> {
   db.answers_by(owner_id).filter_map(((id, stored)) => {
     answer = state.contents(stored)
-    still_owned = answer.squares.filter(square => db.plot(square).owner_id == owner_id)
-    (copy id, Answer { ..answer, squares: try Squares.of(still_owned) })
+    counting = permissions.counting_squares(db, id, owner_id, answer, day)
+    (copy id, Answer { ..answer, squares: try Squares.of(counting) })
   })
 }
 

@@ -76,6 +76,7 @@ export mutation give(
   answer = Answer { choice, squares, first_day, last_day, note }
   spec given = answer
   id = tx.new_id()
+  if db.endings.has(id) { panic("a new id has never been used") }
   db.answers.insert(id, Private(tx.user_id, answer))
   proof takes_effect(db, old db, id, tx.user_id, given)
 }
@@ -112,6 +113,7 @@ export mutation take_back(_: User, edit db: State, edit tx: Tx, id: Text) {
     db.answers.put(id, Private(tx.user_id, answer))
   } else {
     db.answers.remove(id)
+    db.endings.remove(id)
   }
 }
 
@@ -119,7 +121,8 @@ export mutation take_back(_: User, edit db: State, edit tx: Tx, id: Text) {
 
 spec fn differs_only_in_answer(db: State, was: State, id: Str) -> Bool {
   db.answers.differs_only_at(was.answers, id)
-    and identical(db, State { ..was, answers: db.answers })
+    and db.endings.differs_only_at(was.endings, id)
+    and identical(db, State { ..was, answers: db.answers, endings: db.endings })
 }
 
 spec fn has_added(db: State, was: State, id: Str, owner_id: Str, answer: Answer) -> Bool {
@@ -127,6 +130,7 @@ spec fn has_added(db: State, was: State, id: Str, owner_id: Str, answer: Answer)
     and db.answers.row(id) is some(row)
     and row.owner == owner_id
     and identical(state.contents(row), answer)
+    and db.endings.row(id) is none
     and differs_only_in_answer(db, was, id)
 }
 

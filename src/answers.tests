@@ -2,8 +2,9 @@ import tasks
 import server/scenarios { TestClient, kill, start, wait }
 import ../share/grid { at }
 import ./account { joined, signed_in }
+import ./estates
 import ./main { play }
-import ./village { Village, answering, area, assign, march }
+import ./village { Village, answering, area, assign, holdings, march }
 
 with scenarios
 
@@ -55,7 +56,7 @@ test "nobody but its owner can open or close a square, or take back their answer
   })
 }
 
-test "an answer counts only while its giver owns the square" {
+test "when a square comes back to its owner, their closure counts again, but not their permission" {
   play(() => {
     Village { pia, eero, sari, eero_id, sari_id, .. } = Village()
     eero.send(answering(:open, area("C1", "C2"), 10, 10))
@@ -63,7 +64,33 @@ test "an answer counts only while its giver owns the square" {
     assign(pia, area("C1", "C2"), sari_id)
     expect status(sari, "C1", 10) == :unanswered and status(sari, "C2", 10) == :unanswered
     assign(pia, area("C1", "C2"), eero_id)
-    expect status(eero, "C1", 10) == :open and status(eero, "C2", 10) == :closed
+    expect status(eero, "C1", 10) == :unanswered and status(eero, "C2", 10) == :closed
+    eero.send(answering(:open, [at("C1")], 10, 10))
+    expect status(eero, "C1", 10) == :open
+  })
+}
+
+test "a permission ends on the day that its square first leaves, however it leaves" {
+  play(() => {
+    Village { pia, eero, eero_id, sari_id, .. } = Village()
+    eero.send(answering(:open, area("C1", "C2"), 1, 31))
+    for _ in 0..2 {
+      wait(48h)
+      match each("Sari", "nobody", "lake") {
+        "Sari" => assign(pia, [at("C1")], sari_id)
+        "nobody" => assign(pia, [at("C1")], none)
+        else => for terrain in [Terrain.lake, :forest] {
+          pia.send(Server.estates.set_terrain(holdings(pia, [at("C1")]), terrain))
+        }
+      }
+
+      // C2 is his already, so it doesn't change hands.
+      assign(pia, area("C1", "C2"), eero_id)
+    }
+
+    pia.send(Server.estates.set_terrain(holdings(pia, [at("C2")]), :field))
+    expect [1, 2, 3, 4, 5, 31].filter(day => status(eero, "C1", day) == :open) == [1, 2]
+    expect status(eero, "C2", 31) == :open
   })
 }
 

@@ -13,6 +13,7 @@ import server/http
 import server/private_rows
 import server/saved_state
 import ./access
+import ./handovers
 import ./people
 import ./permissions
 import ./privacy  // so that its claims are proved
@@ -23,6 +24,7 @@ import ./state { database }
 claim never uses private_rows.read_as except [
   access.read_own,
   access.answers_of,
+  handovers.end_permissions,
   permissions.land_on,
   state.State.rules,
 ]

@@ -21,6 +21,7 @@ type Step =
   | answer(who: Person, choice: Choice, column: Column?, days_ahead: Few, more_days: Few)
   | take_back(who: Person, index: Few)
   | hand_over(column: Column, row: Row, to: Person?)
+  | lend(column: Column, row: Row, to: Person?)
   | flood(column: Column, row: Row)
   | next_day
   | crash
@@ -29,7 +30,12 @@ type Steps = List<Step> where 4 <= it.size <= 16
 
 const course_day = 3
 
-data Given { who: Person, answer: Answer }
+// `lost` has each square that has left them since they gave it, and the day that it did.
+data Given { who: Person, answer: Answer, lost: List<(Square, Int)> = [] }
+
+fn Given.has_lapsed(self, square: Square, day: Int) -> Bool {
+  @answer.choice == :open and @lost.any(((it, lost_on)) => it == square and lost_on <= day)
+}
 
 data Model {
   owners: Map<Square, Person>,
@@ -45,7 +51,20 @@ fn Model.land_of(self, who: Person) -> List<Square> {
 fn Model.said_for_the_course(self, who: Person) -> List<Answer> {
   @given
     .filter(it => it.who == who and it.answer.first_day <= march(course_day) <= it.answer.last_day)
-    .map(it => copy it.answer)
+    .filter_map(it => {
+      left = it.answer.squares.filter(
+        square => @owners.get(square) == who and not it.has_lapsed(square, course_day)
+      )
+      Answer { ..it.answer, squares: try Squares.of(left) }
+    })
+}
+
+fn Model.set_owner(edit self, square: Square, to: Person?) {
+  (from, today) = (@owners.swap_remove(square), @today)
+  if to is some(who) { @owners[square] = who }
+  for edit it in @given {
+    if it.who == from and from != to { it.lost.push((square, today)) }
+  }
 }
 
 fn Model.status(self, square: Square) -> Status {
@@ -113,16 +132,17 @@ fn take_step(edit model: Model, people: Village, step: Step) {
       square = Square(row * 12 + column)
       if model.lakes.has(square) { return }
       assign(people.pia, [square], to.map(who => account_of(people, who).1))
-      if to is some(who) {
-        model.owners[square] = who
-      } else {
-        _ = model.owners.swap_remove(square)
-      }
+      model.set_owner(square, to)
+    }
+    // Random steps would seldom give a square back.
+    :lend(column, row, to) => {
+      owner = model.owners.get(Square(row * 12 + column))
+      for next in [to, owner] { take_step(edit model, people, :hand_over(column, row, next)) }
     }
     :flood(column, row) => {
       square = Square(row * 12 + column)
       people.pia.send(Server.estates.set_terrain(holdings(people.pia, [square]), :lake))
-      _ = model.owners.swap_remove(square)
+      model.set_owner(square, none)
       model.lakes.push(square)
     }
     :next_day => {
@@ -151,12 +171,7 @@ fn compare_course(model: Model, people: Village, course_id: Str) {
     land = model.land_of(who)
     expect report.replies[i].owner.square_count == land.size
     expect report.replies[i].unanswered == land.count(square => model.status(square) == :unanswered)
-    expect report.replies[i].answers == model.said_for_the_course(who).filter_map(answer => {
-      Answer {
-        ..answer,
-        squares: try Squares.of(answer.squares.filter(square => land.has(square))),
-      }
-    })
+    expect report.replies[i].answers == model.said_for_the_course(who)
   }
 }
 

@@ -5,13 +5,13 @@ import server/private_rows { Private }
 import ../share/answer { Answer }
 import ../share/grid { Square }
 import ../share/land { Land, Patch, Status }
-import ./state { State, contents }
+import ./state { Endings, State, contents, has_ended }
 
-// An answer, and its id.
-type Row = (Text, Private<Answer>)
+// An answer's id, the answer, and where it has ended.
+type Row = (Text, Private<Answer>, Endings)
 
 // Whether the answer with this id is a permission for the square on that day, or else a closure,
-// from the square's present owner.
+// from the square's present owner. A permission doesn't count where it has ended.
 pub spec fn says(db: State, id: Str, square: Square, day: Date, is_permission: Bool) -> Bool {
   db.plots.row(square)?.owner_id is some(owner_id)
     and db.answers.row(id) is some(stored)
@@ -19,6 +19,7 @@ pub spec fn says(db: State, id: Str, square: Square, day: Date, is_permission: B
     and answer.squares.has(square)
     and answer.first_day <= day <= answer.last_day
     and (answer.choice == :open) == is_permission
+    and not (is_permission and has_ended(db.endings_of(id), square, day))
 }
 
 pub spec fn owner_has_said(db: State, square: Square, day: Date, is_permission: Bool) -> Bool {
@@ -68,9 +69,12 @@ fn patch(db: State, square: Square, day: Date, in_force: [Row]) -> Patch {
 
   owner_id = db.plot(square).owner_id else return Patch { owner_id: none, status: :unowned }
   is_closed =
-    in_force.any(((_, it)) => is_about(it, owner_id, square) and contents(it).choice != :open)
-  is_opened =
-    in_force.any(((_, it)) => is_about(it, owner_id, square) and contents(it).choice == :open)
+    in_force.any(((_, it, _)) => is_about(it, owner_id, square) and contents(it).choice != :open)
+  is_opened = in_force.any(((_, it, endings)) => {
+    is_about(it, owner_id, square)
+      and contents(it).choice == :open
+      and not has_ended(endings, square, day)
+  })
 
   // Each search of the day's answers agrees with a search of the whole table.
   prove is_closed == owner_has_said(db, square, day, false)
@@ -87,6 +91,7 @@ table status_of(is_closed: Bool, is_opened: Bool) -> Status {
 spec fn are_answers_for(db: State, day: Date, found: [Row]) -> Bool {
   (every row in found {
     contents(row.1).is_for(day) and identical(db.answers.row(row.0), some(row.1))
+      and identical(row.2, db.endings_of(row.0))
   })
     and every id: Text {
       if db.answers.row(id) is some(stored) and contents(stored).is_for(day) {
@@ -98,18 +103,18 @@ spec fn are_answers_for(db: State, day: Date, found: [Row]) -> Bool {
 fn answers_for(db: State, day: Date) -> List<Row> {
   claim are_answers_for(db, day, result)
 
-  // Answers that are over are kept for ever and have no limit, so this mustn't read them.
-  not_over = db.answers.all_by(it => it.last_day).from(day.day_number()).to_list()
+  db.answers_from(day)
+    .filter(row => contents(row.1).is_for(day))
+    .map(((id, stored)) => (copy id, copy stored, db.endings_of(id)))
+}
 
-  // The index leaves out no answer that reaches this day.
-  prove every id: Text {
-    if db.answers.row(id) is some(stored)
-        and contents(stored).last_day.day_number() >= day.day_number() {
-      any row in not_over { row.0 == id }
-    }
-  }
-
-  not_over.filter(row => contents(row.1).is_for(day))
+// The squares where this owner's answer hasn't stopped counting by that day.
+pub fn counting_squares(db: State, id: Str, owner_id: Str, answer: Answer, day: Date) -> List<Square> {
+  endings = db.endings_of(id)
+  answer.squares.filter(square => {
+    db.plot(square).owner_id == owner_id
+      and not (answer.choice == :open and has_ended(endings, square, day))
+  })
 }
 
 fn is_about(stored: Private<Answer>, owner_id: Str, square: Square) -> Bool {

@@ -86,7 +86,7 @@ fn reply_of(db: State, planner: Staff, owner: Owner, land: Land, day: Date, now:
   Reply {
     owner,
     unanswered: land.count(patch => patch.owner_id == owner.id and patch.status == :unanswered),
-    answers: access.answers_of(db, planner, owner.id)
+    answers: access.answers_of(db, planner, owner.id, day)
       .map(((_, answer)) => copy answer)
       .filter(answer => answer.is_for(day)),
     asked_at: db.reminders.get((owner.id, day)),
@@ -150,7 +150,7 @@ pub ListedAnswer is fields.Fields
 export query current_answers(planner: Staff, db: State, now: Now) -> List<ListedAnswer> {
   today = calendar.today(now)
   estates.all(db, planner).owners.flat_map(owner => {
-    access.answers_of(db, planner, owner.id).filter_map(((id, answer)) => {
+    access.answers_of(db, planner, owner.id, today).filter_map(((id, answer)) => {
       Answer { choice, squares, first_day, last_day, note } = answer
       if last_day < today { return none }
       some(ListedAnswer { id, owner_name: owner.name, choice, first_day, last_day, squares, note })

@@ -10,6 +10,7 @@ import ../share/course { Checkpoints, CourseName }
 import ../share/grid { Square, Squares }
 import ../share/land { Plot, Plots }
 import ./calendar
+import ./handovers
 import ./roles { Role }
 import ./warnings
 
@@ -30,6 +31,14 @@ pub AnswerIndexes is store.Indexes<Text, Private<Answer>> {
     last_day = row.read_for_index(@last_day).last_day.day_number()
     @last_day.add(last_day)
   }
+}
+
+// For each square of a permission's that has changed hands since it was given, the first day on
+// which it no longer counts there.
+pub type Endings = Map<Square, Date>
+
+pub fn has_ended(endings: Endings, square: Square, day: Date) -> Bool {
+  endings.get(square) is some(first_day) and first_day <= day
 }
 
 // `planner_id` is whoever entered it, though any planner may change it.
@@ -58,6 +67,8 @@ pub type State {
   pub past_maps: store.Table<Int, Plots> = store.Table(),
   // By id. Each row's owner is the landowner who gave it.
   pub answers: store.Table<Text, Private<Answer>, store.InMemory, AnswerIndexes> = store.Table(),
+  // By the permission's id. These are kept apart from it, since only its owner may edit an answer.
+  pub endings: store.Table<Text, Endings> = store.Table(),
   pub courses: store.Table<Text, Course, store.InMemory, CourseIndexes> = store.Table(),
   // When each owner was last asked by email about each day.
   pub reminders: store.Table<(Text, Date), Moment> = store.Table(),
@@ -85,10 +96,15 @@ pub State is saved_state.Stored {
 
   fn add_to_change(before: State, edit after: State, edit tx: saved_state.Tx) {
     // What's saved is what the mutation left, with the history that follows from it.
-    claim identical(after, State { ..old after, past_maps: after.past_maps })
+    claim identical(after, State {
+      ..old after,
+      past_maps: after.past_maps,
+      endings: after.endings,
+    })
 
     if not after.plots.all_changes(before.plots, (_, _, _) => false) {
       after.keep_map_of(calendar.yesterday(tx.now), before)
+      handovers.end_permissions(before, edit after, calendar.today(tx.now))
     }
 
     warnings.queue(before, after, edit tx)
@@ -97,7 +113,7 @@ pub State is saved_state.Stored {
   // This runs after every change, whichever mutation, job or sign-up made it. If a rule is broken,
   // nothing is saved.
   fn rules(before: State, after: State, edit tx: saved_state.Tx) {
-    State { names, plots, past_maps: _, answers, courses, reminders } = after
+    State { names, plots, past_maps: _, answers, endings, courses, reminders } = after
     is_planner = tx.role >= Role.planner.rank()
     yesterday = calendar.yesterday(tx.now)
 
@@ -139,6 +155,16 @@ pub State is saved_state.Stored {
     kept_past = tx.keeps_rule("an answer about a day that has passed isn't changed", is_same_past)
     proved require kept_past
 
+    // An ending only goes with its answer, which can't be removed if it covers a day that has
+    // passed.
+    today = calendar.today(tx.now)
+    stay_ended = endings.all_changes(before.endings, (id, _, _) => {
+      not answers.has(id) or only_end_today(before.endings_of(id), after.endings_of(id), today)
+    })
+
+    kept_ended = tx.keeps_rule("a permission ends from today on, and for good", stay_ended)
+    proved require kept_ended
+
     // Someone who has more, from before there was a limit, can still take theirs back.
     is_within_limit = answers.all_changes(before.answers, (_, _, new_row) => {
       row = new_row else return true
@@ -179,6 +205,23 @@ fn keeps_maps_through(before: State, after: State, last_day: Date) -> Bool {
   only_adds_that_day
     and (after.plots.all_changes(before.plots, (_, _, _) => false)
       or after.past_maps.has(last_day.day_number()))
+}
+
+fn only_end_today(was: Endings, now: Endings, today: Date) -> Bool {
+  claim if result {
+    every square: Square {
+      every day: Date {
+        if day < today or has_ended(was, square, day) {
+          has_ended(now, square, day) == has_ended(was, square, day)
+        }
+      }
+    }
+  }
+
+  grid.squares().all(square => {
+    now.get(square) == was.get(square)
+      or (now.get(square) == today and not has_ended(was, square, today))
+  })
 }
 
 // main.stet lists the few functions that may use this.
@@ -283,6 +326,26 @@ pub fn State.answers_by(self, owner_id: Str) -> List<(Text, Private<Answer>)> {
 
   @answers.all_with_key(it => it.owner, owner_id).to_list()
 }
+
+// The answers that reach this day or a later one, with their ids. Those that are over are kept for
+// ever and have no limit, so this mustn't read them.
+pub fn State.answers_from(self, day: Date) -> List<(Text, Private<Answer>)> {
+  claim every row in result {
+    identical(@answers.row(row.0), some(row.1))
+      and contents(row.1).last_day.day_number() >= day.day_number()
+  }
+
+  claim every id: Text {
+    if @answers.row(id) is some(stored)
+        and contents(stored).last_day.day_number() >= day.day_number() {
+      any row in result { row.0 == id }
+    }
+  }
+
+  @answers.all_by(it => it.last_day).from(day.day_number()).to_list()
+}
+
+pub fn State.endings_of(self, id: Str) -> Endings { @endings.get(id) else Map() }
 
 // The courses of this day and later, with their ids, the soonest first.
 pub fn State.courses_from(self, day: Date) -> List<(Text, Course)> {

@@ -15,12 +15,15 @@ fn sample_state() -> State {
   sample.answers.put("begun", answer_by("aino", :open, [0], 5, 15))
   sample.answers.put("coming", answer_by("aino", :crops, [0], 20, 25))
   sample.answers.put("sold", answer_by("eero", :crops, [0], 5, 15))  // Square 0 was once his.
+  sample.endings.put("begun", ending_on(7))
   sample.courses.put("over", course_on(today - 1))
   sample.courses.put("coming", course_on(today))
   sample.reminders.put(("aino", march(20)), march(today).start_of_day() - 24h)
   sample.reminders.put(("eero", march(20)), march(today).start_of_day() - 23h)
   sample
 }
+
+fn ending_on(day: Int) -> Endings { Map.of([Square(0)], square => (square, march(day))) }
 
 fn course_on(day: Int) -> Course {
   Course { planner_id: "pia", name: "Sprint", date: march(day), checkpoints: [0, 1], message: "" }
@@ -102,6 +105,13 @@ test "an answer about a day that has passed isn't changed" {
   expect not is_allowed("aino", db => db.answers.put("begun", answer_by("aino", :crops, [0], 5, 9)))
   expect not is_allowed("aino", db => db.answers.put("begun", answer_by("aino", :open, [1], 5, 9)))
   expect not is_allowed("aino", db => db.answers.remove("begun"))
+}
+
+test "a permission ends from today on, and for good" {
+  expect is_allowed("pia", db => db.endings.put("coming", ending_on(today)))
+  expect not is_allowed("pia", db => db.endings.put("coming", ending_on(today - 1)))
+  expect not is_allowed("pia", db => db.endings.put("begun", ending_on(each(6, 8, today, 20))))
+  expect not is_allowed(each("aino", "pia"), db => db.endings.remove("begun"))
 }
 
 // Aino has two already.
