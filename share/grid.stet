@@ -51,7 +51,9 @@ fn is_between(value: Int, a: Int, b: Int) -> Bool { min(a, b) <= value <= max(a,
 
 pub fn count(size: Int) -> Text { size.with_noun("square", "squares") }
 
+pub fn all_names(some_squares: [Square]) -> Text { some_squares.map(name).join(", ") }
+
 // Names a few squares, and only counts more than that.
 pub fn names(some_squares: [Square]) -> Text {
-  if some_squares.size <= 4 { some_squares.map(name).join(", ") } else { count(some_squares.size) }
+  if some_squares.size <= 4 { all_names(some_squares) } else { count(some_squares.size) }
 }

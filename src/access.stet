@@ -57,6 +57,13 @@ pub fn own_answers(db: State, user: User) -> List<(Text, Answer)> {
   db.answers_by(user.id).filter_map(((id, stored)) => (copy id, try read_own(user.id, stored)))
 }
 
+// An ending on land that isn't theirs could tell them that a neighbor's has changed hands.
+pub fn own_ended_squares(db: State, user: User, id: Str, answer: Answer, today: Date) -> List<Square> {
+  endings = db.endings_of(id)
+  answer.squares
+    .filter(square => db.plot(square).owner_id == user.id and state.has_ended(endings, square, today))
+}
+
 // Whether they're still under the limit on answers that aren't over.
 pub fn has_room(db: State, user_id: Str, yesterday: Date) -> Bool {
   // So `give` can't keep its claim by turning everyone away.
@@ -75,13 +82,19 @@ pub fn own_answer(db: State, tx: Tx, id: Str) -> Answer {
   fail calls.not_found("You have no such answer. It may have been taken back already.")
 }
 
-// Planners may read anyone's answers. Each comes with its id, and just the squares where it counts
-// on that day.
-pub fn answers_of(db: State, _planner: Staff, owner_id: Str, day: Date) -> List<(Text, Answer)> {
-  db.answers_by(owner_id).filter_map(((id, stored)) => {
-    answer = state.contents(stored)
-    counting = permissions.counting_squares(db, id, owner_id, answer, day)
-    (copy id, Answer { ..answer, squares: try Squares.of(counting) })
+// `counting` has the squares where the answer still counts, as of some day.
+pub data Standing { id: Text, owner_id: Text, answer: Answer, counting: List<Square> }
+
+// Planners may read anyone's answers. These are all that reach this day, the oldest first.
+pub fn answers_from(db: State, _planner: Staff, day: Date) -> List<Standing> {
+  db.answers_from(day).sorted_by(((id, _)) => copy id).map(((id, stored)) => {
+    (answer, endings) = (state.contents(stored), db.endings_of(id))
+    counting = answer.squares.filter(square => {
+      db.plot(square).owner_id == stored.owner
+        and not (answer.choice == :open and state.has_ended(endings, square, day))
+    })
+
+    Standing { id, owner_id: stored.owner, answer, counting }
   })
 }
 

@@ -11,7 +11,8 @@ import ./calendar
 import ./permissions { is_open, owner_has_said, says }
 import ./state { State }
 
-pub data OwnAnswer { key id: Text, answer: Answer }
+// `ended` has the squares that have come back to them since they gave this permission.
+pub data OwnAnswer { key id: Text, answer: Answer, ended: List<Square> }
 
 // `answers` has those that aren't over yet, the earliest first.
 pub data OwnLand {
@@ -23,7 +24,10 @@ pub data OwnLand {
 
 export query my_land(user: User, db: State, now: Now) -> OwnLand {
   today = calendar.today(now)
-  answers = access.own_answers(db, user).map(((id, answer)) => OwnAnswer { id, answer })
+  answers = access.own_answers(db, user).map(((id, answer)) => {
+    OwnAnswer { id, answer, ended: access.own_ended_squares(db, user, id, answer, today) }
+  })
+
   OwnLand {
     today,
     terrain: access.terrain(db, user),

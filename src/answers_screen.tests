@@ -3,7 +3,7 @@ import server/scenarios { wait }
 import ../share/grid { at }
 import ./main { play }
 import ./reports
-import ./village { Village, answering, open_all }
+import ./village { Village, answering, area, assign, open_all }
 
 with scenarios, test_tabs
 
@@ -19,5 +19,21 @@ test "planners, and only they, see every answer that isn't over" {
       "Eero Closed for hunting Mar 10 – Mar 12, 2027 C2 Elk hunt",
     ]
     expect aino.send(Server.reports.current_answers()) fails e and e.kind is :forbidden
+  })
+}
+
+test "planners see where an answer no longer counts, even if that's everywhere" {
+  play(() => {
+    Village { pia, eero, sari, eero_id, .. } = Village()
+    open_all(eero, 1, 31)
+    eero.send(answering(:crops, area("C1", "C2"), 1, 1))
+    open_all(sari, 2, 3)
+    wait(14h)
+    assign(pia, area("A3", "E3") + [at("C1")], none)
+    assign(pia, [at("C1")], eero_id)
+    expect pia.open_tab("/answers").texts(css("tbody tr")) == [
+      "Eero Open Mar 1 – Mar 31, 2027 C2 No longer counts for C1.",
+      "Sari Open Mar 2 – Mar 3, 2027 No longer counts for A3, B3, C3, D3, E3.",
+    ]
   })
 }

@@ -93,6 +93,22 @@ test "an owner is told if a square changed hands while their answer was on its w
   })
 }
 
+test "an owner is told that their permission no longer counts for a square that has come back" {
+  play(() => {
+    (Village { pia, eero, eero_id, sari_id, .. }, course_id) = village.with_a_course()
+    open_all(eero, 1, 31)
+    for owner_id in [sari_id, eero_id] { assign(pia, [at("C1")], owner_id) }
+    tab = eero.open_tab("/land")
+    expect tab.is_visible("C1, forest, no answer") and tab.is_visible("C2, forest, open")
+    expect tab.texts(css(".answers .warning"))
+      == ["This permission no longer counts for C1, since that land has changed hands."]
+
+    course = pia.open_tab("/courses/{course_id}")
+    expect course.is_visible("Cleared. Every leg has a permitted route, 6 steps in all.")
+    expect course.texts(css(".given li")) == ["Aino Open 8 squares", "Eero Open C2"]
+  })
+}
+
 test "a newcomer is told how to get land" {
   play(() => {
     expect joined("olli").open_tab("/").is_visible("You have no land on the map yet")

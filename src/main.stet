@@ -23,7 +23,7 @@ import ./state { database }
 // These are the only ways to look inside a saved answer.
 claim never uses private_rows.read_as except [
   access.read_own,
-  access.answers_of,
+  access.answers_from,
   handovers.end_permissions,
   permissions.land_on,
   state.State.rules,

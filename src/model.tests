@@ -184,6 +184,11 @@ fn compare_today(model: Model, people: Village) {
     expect own.squares == model.land_of(who)
     expect own.answers.map(it => copy it.answer)
       == model.current(who).map(i => copy model.given[i].answer)
+    expect own.answers.map(it => copy it.ended) == model.current(who).map(i => {
+      model.given[i].answer.squares.filter(
+        square => own.squares.has(square) and model.given[i].has_lapsed(square, model.today)
+      )
+    })
   }
 }
 

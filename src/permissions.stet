@@ -108,15 +108,6 @@ fn answers_for(db: State, day: Date) -> List<Row> {
     .map(((id, stored)) => (copy id, copy stored, db.endings_of(id)))
 }
 
-// The squares where this owner's answer hasn't stopped counting by that day.
-pub fn counting_squares(db: State, id: Str, owner_id: Str, answer: Answer, day: Date) -> List<Square> {
-  endings = db.endings_of(id)
-  answer.squares.filter(square => {
-    db.plot(square).owner_id == owner_id
-      and not (answer.choice == :open and has_ended(endings, square, day))
-  })
-}
-
 fn is_about(stored: Private<Answer>, owner_id: Str, square: Square) -> Bool {
   stored.owner == owner_id and contents(stored).squares.has(square)
 }

@@ -3,10 +3,10 @@ import fields
 import time { Date }
 import server/backend { Now, Staff }
 import ../share/answer { Answer, Choice }
-import ../share/grid { Square }
+import ../share/grid { Square, Squares }
 import ../share/land { Land }
 import ../share/legs { Verdict }
-import ./access
+import ./access { Standing }
 import ./account
 import ./calendar
 import ./clearance { Clearance }
@@ -66,7 +66,8 @@ export query of_course(planner: Staff, db: State, now: Now, id: Text) -> Report 
   course = access.course(db, planner, id)
   then = db.as_of(course.date, calendar.today(now))
   (map, land) = (estates.all(then, planner), access.all_land(then, planner, course.date))
-  replies = map.owners.map(owner => reply_of(then, planner, owner, land, course.date, now))
+  said = access.answers_from(then, planner, course.date).filter(it => it.answer.is_for(course.date))
+  replies = map.owners.map(owner => reply_of(then, said, owner, land, course.date, now))
   Report {
     course: Course { id, details: Details(course) },
     planner_name: account.name_of(db, course.planner_id),
@@ -78,7 +79,7 @@ export query of_course(planner: Staff, db: State, now: Now, id: Text) -> Report 
   }
 }
 
-fn reply_of(db: State, planner: Staff, owner: Owner, land: Land, day: Date, now: Moment) -> Reply {
+fn reply_of(db: State, said: [Standing], owner: Owner, land: Land, day: Date, now: Moment) -> Reply {
   proved require every square: Square { permissions.is_patch_of(db, square, day, land[square]) }
   claim result.owner == owner
   claim (result.unanswered > 0) == permissions.has_not_answered(db, owner.id, day)
@@ -86,9 +87,9 @@ fn reply_of(db: State, planner: Staff, owner: Owner, land: Land, day: Date, now:
   Reply {
     owner,
     unanswered: land.count(patch => patch.owner_id == owner.id and patch.status == :unanswered),
-    answers: access.answers_of(db, planner, owner.id, day)
-      .map(((_, answer)) => copy answer)
-      .filter(answer => answer.is_for(day)),
+    answers: said
+      .filter(it => it.owner_id == owner.id)
+      .filter_map(it => Answer { ..it.answer, squares: try Squares.of(it.counting) }),
     asked_at: db.reminders.get((owner.id, day)),
     may_remind: day >= calendar.today(now) and db.may_remind(owner.id, day, now),
   }
@@ -135,6 +136,7 @@ fn days_around(date: Date, today: Date) -> List<Date> {
   days.filter_map(day => day)
 }
 
+// It counts for its `squares`, and no longer for the `lapsed` ones.
 pub data ListedAnswer {
   key id: Text,
   owner_name: Text,
@@ -142,18 +144,23 @@ pub data ListedAnswer {
   first_day: Date,
   last_day: Date,
   squares: List<Square>,
+  lapsed: List<Square>,
   note: Text,
 }
 
 pub ListedAnswer is fields.Fields
 
 export query current_answers(planner: Staff, db: State, now: Now) -> List<ListedAnswer> {
-  today = calendar.today(now)
-  estates.all(db, planner).owners.flat_map(owner => {
-    access.answers_of(db, planner, owner.id, today).filter_map(((id, answer)) => {
-      Answer { choice, squares, first_day, last_day, note } = answer
-      if last_day < today { return none }
-      some(ListedAnswer { id, owner_name: owner.name, choice, first_day, last_day, squares, note })
+  access.answers_from(db, planner, calendar.today(now))
+    .map(it => ListedAnswer {
+      id: it.id,
+      owner_name: account.name_of(db, it.owner_id),
+      choice: it.answer.choice,
+      first_day: it.answer.first_day,
+      last_day: it.answer.last_day,
+      squares: it.counting,
+      lapsed: it.answer.squares.filter(square => not it.counting.has(square)),
+      note: it.answer.note,
     })
-  })
+    .sorted_by(listed => listed.owner_name)
 }

@@ -70,6 +70,7 @@ test "an answer that was saved with repeats is read without them" with scenarios
         first_day: march(9),
         last_day: march(11),
         squares: [at("B3"), at("A3")],
+        lapsed: [],
         note: "Rye",
       },
     ]

@@ -2,7 +2,7 @@
 import extra/data_table { DataTable, FilterOption }
 import ../../share/answer { Choice }
 import ../../share/grid
-import ../../src/reports
+import ../../src/reports { ListedAnswer }
 import ./days
 import ./layout { Shell }
 import ./parts { ChoiceBadge }
@@ -14,7 +14,7 @@ view AnswersScreen() at "/answers" in Shell {
     data_table.column("owner_name", "Owner", filter: true),
     data_table.column("choice", "Answer", filter: true, options: @choices),
     data_table.column("first_day", "Days"),
-    data_table.column("squares", "Squares", sortable: false, searchable: false),
+    data_table.column("squares", "Squares", sortable: false, cell_class: "note", searchable: false),
     data_table.column("note", "Note", sortable: false, cell_class: "note"),
   ]
   live table = data_table.table(@answers, answer => answer.id, @columns, default_sort: "first_day")
@@ -31,11 +31,20 @@ view AnswersScreen() at "/answers" in Shell {
       match field {
         "choice" => <ChoiceBadge choice={answer.choice}/>
         "first_day" => "{days.span(answer.first_day, answer.last_day)}"
-        "squares" => <span tabindex="0" data-tip={answer.squares.map(grid.name).join(" ")}>
-          {grid.names(answer.squares)}
-        </span>
+        "squares" => <SquaresCell answer={answer}/>
         else => "{@table.cell_text(answer, field)}"
       }
     }
   </DataTable>
+}
+
+view SquaresCell(answer: ListedAnswer) {
+  if not answer.squares.is_empty() {
+    <span tabindex="0" data-tip={answer.squares.map(grid.name).join(" ")}>
+      {grid.names(answer.squares)}
+    </span>
+  }
+  if not answer.lapsed.is_empty() {
+    <p><small class="warning">"No longer counts for {grid.all_names(answer.lapsed)}."</small></p>
+  }
 }

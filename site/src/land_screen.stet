@@ -117,7 +117,12 @@ view AnswerRow(own: OwnAnswer, land: OwnLand, on.show) {
         <small class="warning">"A closure of yours wins where it overlaps this."</small>
       }
       if not @lost.is_empty() {
-        <small class="warning">"No longer yours: {grid.names(@lost)}."</small>
+        <small class="warning">"No longer yours: {grid.all_names(@lost)}."</small>
+      }
+      if not own.ended.is_empty() {
+        <small class="warning">
+          "This permission no longer counts for {grid.all_names(own.ended)}, since that land has changed hands."
+        </small>
       }
     </div>
     <button
