@@ -72,6 +72,8 @@ Back up before you upgrade, since an earlier release may not read the data after
 
 Earlier releases kept no past maps. So a course whose day ended before this upgrade keeps the map as the upgrade finds it, which may not be the one that it was run on.
 
+An account that has land can no longer be disabled, but one that already is keeps its land. Its permissions still count, and its owner can't close anything. So after the upgrade, planners should look in People for anyone who is marked Disabled and has squares. Either enable them, or on the Map give those squares to someone else or remove their owner.
+
 For a hosting service, run `stet release --verify --target x86_64-linux-gnu` and then `stet deploy docker`, which adds a Dockerfile and out/backup. Ship everything in out/, and give it these settings. `stet doc DEPLOY BACKUPS` has the rest.
 - HOST=0.0.0.0 serves other machines, and PORT is 8080 by default. HOSTS lists the names that people call it by, separated by commas, such as notes.example.com or a router's nas.lan or nas.fritz.box. The server refuses any other, apart from an address or a local name such as localhost.
 - STET_BEHIND_PROXY=https says that a proxy in front of it handles TLS. With no proxy, as on a local network, set it to `none`. Passwords and cookies then travel unencrypted.

@@ -80,6 +80,8 @@ export mutation assign(
     }
   }
 
+  claim if succeeds and owner_id is some(id) { (old tx).members.get(id)?.disabled == false }
+
   if owner_id is some(id) { access.check_new_owner(tx, id) }
   dry_land = unchanged_squares(db, seen).filter(square => db.plot(square).terrain != :lake)
   if dry_land.is_empty() {

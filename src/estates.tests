@@ -1,3 +1,4 @@
+import tasks
 import test_tabs { css }
 import server/scenarios { anonymous }
 import ../share/grid { at }
@@ -96,10 +97,40 @@ test "a landowner can't change the map" {
 test "land doesn't go to the planner themselves, or to someone who can't sign in" {
   play(() => {
     Village { pia, pia_id, sari_id, .. } = Village()
+    village.assign(pia, area("A3", "E3"), none)
     pia.send(Server.people.set_disabled(sari_id, true))
     expect village.assign(pia, [at("C1")], pia_id) fails e and e.message.contains("to yourself")
     expect village.assign(pia, [at("C1")], sari_id) fails e and e.message.contains("disabled")
     expect village.assign(pia, [at("C1")], "nobody") fails e and e.message.contains("no account")
+  })
+}
+
+test "an owner can't be disabled until their land is taken away" with test_tabs {
+  play(() => {
+    Village { pia, aino, aino_id, .. } = Village()
+    tab = pia.open_tab("/people")
+    tab.click("Change aino@example.com")
+    tab.click("Disable")
+    expect tab.is_visible("They still have land on the map. Take that away first.")
+    expect aino.send(Server.account.me()).has_land
+
+    village.assign(pia, area("A1", "B2") + area("D1", "E2"), none)
+    pia.send(Server.people.set_disabled(aino_id, true))
+    expect aino.send(Server.account.me()) fails e and e.kind is :signed_out
+  })
+}
+
+test "of giving someone land and disabling them at once, only one is let through" {
+  play(() => {
+    (admin, (_, id)) = (signed_in("admin"), people.invited("Olli"))
+    requests = [
+      admin.new_call(Server.estates.assign(holdings(admin, [at("A1")]), id)),
+      admin.new_call(Server.people.set_disabled(id, true)),
+    ]
+
+    replies = simulate(only: [], () => tasks.map_index(2, i => requests[i].send()))
+    expect replies.count(reply => reply.status() == 200) == 1
+    expect admin.send(Server.people.list()).all(it => not it.is_disabled or it.square_count == 0)
   })
 }
 

@@ -20,6 +20,11 @@ test "held-up mail tells someone only what they may still see" with scenarios {
     eero.send(answering(:hunting, area("C1", "C2"), 10, 10))
 
     losses = Loss.all.filter(_ => each(false, true))
+    if losses.has(:account) and not losses.has(:land) {
+      expect admin.send(Server.people.set_disabled(pia_id, true)) fails e and e.kind is :invalid
+      return
+    }
+
     for loss in losses {
       match loss {
         :role => admin.send(Server.people.set_role(pia_id, :landowner))

@@ -9,6 +9,7 @@ import fields
 import server/backend { After, Staff, Tx }
 import server/members
 import server/password_reset
+import ../share/grid { Square }
 import ./account
 import ./account { UserName }
 import ./account_mail
@@ -92,14 +93,23 @@ export mutation set_role(staff: Staff, edit _db: State, edit tx: Tx, id: Text, r
 // For someone who has left. They're signed out and can't sign in, and their rows stay.
 export mutation set_disabled(
   staff: Staff,
-  edit _db: State,
+  edit db: State,
   edit tx: Tx,
   id: Text,
   is_disabled: Bool,
 ) {
-  if is_disabled {
-    members.disable(edit tx, id, members.as_staff(staff), database)
-  } else {
-    members.enable(edit tx, id, members.as_staff(staff), database)
+  // Their permissions would count while they couldn't close anything.
+  claim if succeeds and is_disabled {
+    every square: Square { db.plots.row(square)?.owner_id != id }
+  }
+
+  if not is_disabled {
+    return members.enable(edit tx, id, members.as_staff(staff), database)
+  }
+
+  // This comes first, so that nobody is told to take land from someone whom they can't disable.
+  members.disable(edit tx, id, members.as_staff(staff), database)
+  if not db.squares_of(id).is_empty() {
+    fail calls.invalid("They still have land on the map. Take that away first.")
   }
 }
