@@ -8,8 +8,14 @@ import ./state { database }
 
 // Call this from a job, which is tried again if it fails. Nothing is sent to someone who has left.
 pub fn send(member_id: Str, subject: Str, text: Str) {
+  if database.members().get(member_id)?.disabled == false {
+    send_even_if_disabled(member_id, subject, text)
+  }
+}
+
+// If each try sends the same text, pass the job's `key`, by which a mailbox can hide a repeat.
+pub fn send_even_if_disabled(member_id: Str, subject: Str, text: Str, key: Str = "") {
   member = database.members().get(member_id) else return
-  if member.disabled { return }
   address =
     smtp.Address.parse_international(member.name) else fail jobs.give_up(error.other("bad address"))
   mailer = mail_settings.mailer()
@@ -20,5 +26,5 @@ pub fn send(member_id: Str, subject: Str, text: Str) {
     text,
   }
 
-  with mail.Transport = mailer.relay { jobs.require_sent(mail.try_send("", message)) }
+  with mail.Transport = mailer.relay { jobs.require_sent(mail.try_send(key, message)) }
 }

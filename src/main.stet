@@ -15,6 +15,7 @@ import server/private_rows
 import server/saved_state
 import ./access
 import ./handovers
+import ./losses
 import ./people
 import ./permissions
 import ./privacy  // so that its claims are proved
@@ -26,6 +27,7 @@ claim never uses private_rows.read_as except [
   access.read_own,
   access.answers_from,
   handovers.end_permissions,
+  losses.queue,
   permissions.land_on,
   state.State.rules,
 ]

@@ -6,6 +6,7 @@ import ./account_mail
 import ./answers
 import ./courses
 import ./estates
+import ./losses
 import ./people
 import ./reminders
 import ./reports
@@ -34,6 +35,7 @@ pub fn add(edit router: backend.Router) {
   backend.add_sign_out(edit router, database)
   router.background(() => account_mail.send_codes(database))
   router.background(() => account_mail.send_links(database))
+  router.background(() => losses.send_queued())
   router.background(() => reminders.send_queued())
   router.background(() => warnings.send_queued())
 }

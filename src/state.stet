@@ -11,6 +11,7 @@ import ../share/grid { Square, Squares }
 import ../share/land { Plot, Plots }
 import ./calendar
 import ./handovers
+import ./losses
 import ./roles { Role }
 import ./warnings
 
@@ -105,6 +106,7 @@ pub State is saved_state.Stored {
     if not after.plots.all_changes(before.plots, (_, _, _) => false) {
       after.keep_map_of(calendar.yesterday(tx.now), before)
       handovers.end_permissions(before, edit after, calendar.today(tx.now))
+      losses.queue(before, after, edit tx)
     }
 
     warnings.queue(before, after, edit tx)

@@ -1,0 +1,76 @@
+import server/scenarios { checkpoint, kill, set_peer, start, wait }
+import ../share/grid { at }
+import ./courses
+import ./estates
+import ./main { play }
+import ./people
+import ./village { Village, answering, area, assign, holdings, mail_to, open_all }
+
+with scenarios
+
+type Taker = neighbor | nobody | lake
+
+test "each owner who loses squares gets one mail, about their own land and closures" {
+  play(() => {
+    Village { pia, aino, eero, sari_id, .. } = Village()
+    open_all(eero, 1, 31)
+    eero.send(answering(:crops, area("C1", "C2"), 20, 25))
+    eero.send(answering(:hunting, [at("C2")], 2, 2))
+    eero.send(answering(:closed, [at("C2")], 1, 1))   // This will be over.
+    eero.send(answering(:closed, [at("C1")], 1, 31))  // He'll keep that square.
+    aino.send(answering(:open, [at("D2")], 10, 10))
+    wait(24h)
+
+    (taken, since) = (area("C2", "E2"), checkpoint())
+    match each(Taker.all) {
+      :neighbor => assign(pia, taken + [at("A3")], sari_id)
+      :nobody => assign(pia, taken, none)
+      :lake => pia.send(Server.estates.set_terrain(holdings(pia, taken), :lake))
+    }
+
+    wait(1m)
+    expect mail_to("eero", since).map(it => it.words().list().join(" ")) == [
+      "Hello Eero, On 2.3.2027, Pia took this land from you on our orienteering club's map: C2. "
+        + "These closures of yours stopped counting there: - Closed for hunting on 2.3.2027: C2 "
+        + "- Closed for crops from 20.3.2027 to 25.3.2027: C2 "
+        + "If that was a mistake, please tell Pia.",
+    ]
+
+    [to_aino] = mail_to("aino", since) else panic("Aino should get one mail")
+    expect to_aino.contains("map: D2, E2.") and not to_aino.contains("closures")
+    expect mail_to("sari", since).is_empty()
+  })
+}
+
+test "nobody is mailed about a change of terrain, or before they've accepted their invitation" {
+  play(() => {
+    Village { pia, .. } = Village()
+    pia.send(Server.people.invite("Olli", "olli@example.com", :landowner))
+    assign(pia, [at("L10")], people.id_of(pia, "Olli"))
+    wait(1m)
+    since = checkpoint()
+    assign(pia, [at("L10")], none)
+    pia.send(Server.estates.set_terrain(holdings(pia, area("A1", "E3")), :field))
+    wait(1m)
+    expect since.outgoing_calls("MAIL").is_empty()
+  })
+}
+
+test "an owner hears of lost land after a long outage, even if they've been disabled" {
+  play(() => {
+    (Village { pia, aino_id, .. }, _) = village.with_a_course()
+    set_peer("smtp", :down)
+    assign(pia, area("A1", "B2") + area("D1", "E2"), none)
+    pia.send(Server.people.set_disabled(aino_id, true))
+    expect pia.send(Server.courses.coming()).map(it => it.verdict) == [:blocked]
+    kill()
+    start([])
+    wait(each(1m, 96h))
+
+    since = checkpoint()
+    set_peer("smtp", :ok)
+    wait(30m)
+    [letter] = mail_to("aino", since) else panic("Aino should get one mail")
+    expect letter.contains("A1, B1, D1, E1, A2, B2, D2, E2.")
+  })
+}
