@@ -21,6 +21,8 @@
 @media print { .screen-only { display: none } }
 .flow > .alert, .flow > .empty { max-width: none }
 td.note { max-width: 24rem; white-space: normal; overflow-wrap: anywhere }
+/* A question about the map has a line for each closure. */
+dialog p { white-space: pre-line }
 .short-form { max-width: 28rem }
 
 .tight { --gap: .5rem }

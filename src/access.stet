@@ -13,6 +13,7 @@ import ../share/legs
 import ./account
 import ./calendar
 import ./clearance
+import ./handovers { Closure }
 import ./permissions
 import ./roles { Role }
 import ./state { Course, State }
@@ -58,10 +59,17 @@ pub fn own_answers(db: State, user: User) -> List<(Text, Answer)> {
 }
 
 // An ending on land that isn't theirs could tell them that a neighbor's has changed hands.
-pub fn own_ended_squares(db: State, user: User, id: Str, answer: Answer, today: Date) -> List<Square> {
+pub fn own_ended_squares(
+  db: State,
+  user: User,
+  id: Str,
+  answer: Answer,
+  today: Date,
+) -> List<Square> {
   endings = db.endings_of(id)
-  answer.squares
-    .filter(square => db.plot(square).owner_id == user.id and state.has_ended(endings, square, today))
+  answer.squares.filter(
+    square => db.plot(square).owner_id == user.id and state.has_ended(endings, square, today)
+  )
 }
 
 // Whether they're still under the limit on answers that aren't over.
@@ -96,6 +104,17 @@ pub fn answers_from(db: State, _planner: Staff, day: Date) -> List<Standing> {
 
     Standing { id, owner_id: stored.owner, answer, counting }
   })
+}
+
+// The closures that would stop counting if these squares went to this owner, or to nobody.
+pub fn closures_at_stake(
+  db: State,
+  _planner: Staff,
+  squares: [Square],
+  owner_id: Text?,
+  today: Date,
+) -> List<Closure> {
+  handovers.closures_on(db, squares.filter(square => db.plot(square).owner_id != owner_id), today)
 }
 
 pub fn all_land(db: State, _planner: Staff, day: Date) -> Land { permissions.land_on(db, day) }

@@ -1,11 +1,13 @@
 // The planners' map of who owns what.
 import calls { Seen }
 import time { Date }
-import server/backend { Staff, Tx }
-import ../share/grid { Square }
+import server/backend { Now, Staff, Tx }
+import ../share/grid { Square, Squares }
 import ../share/land { Land, Plot, Plots, Terrain }
 import ./access
 import ./account
+import ./calendar
+import ./handovers { Closure }
 import ./state { State }
 
 // `hue` is the owner's color on the map, in degrees.
@@ -62,13 +64,26 @@ export query land_on(planner: Staff, db: State, day: Date?) -> Land? {
   access.all_land(db, planner, try day)
 }
 
+// What a planner has to confirm before giving these squares to this owner, or else to nobody or a
+// lake. An answer is never edited, so a mutation only needs their ids to know what was shown.
+export query closures_at_stake(
+  planner: Staff,
+  db: State,
+  now: Now,
+  squares: Squares,
+  owner_id: Text?,
+) -> List<Closure> {
+  access.closures_at_stake(db, planner, squares, owner_id, calendar.today(now))
+}
+
 // Lakes are passed over, so that a planner can sweep across a shore.
 export mutation assign(
-  _: Staff,
+  planner: Staff,
   edit db: State,
   edit tx: Tx,
   seen: Seen<List<Holding>>,
   owner_id: Text?,
+  confirmed_ids: List<Text> = [],
 ) {
   // The chosen squares change hands, and no others do.
   claim if succeeds {
@@ -87,6 +102,9 @@ export mutation assign(
   if dry_land.is_empty() {
     fail calls.invalid("A lake has no owner. Pick some forest or field.")
   }
+
+  at_stake = access.closures_at_stake(db, planner, dry_land, owner_id, calendar.today(tx.now))
+  check_confirmed(at_stake, confirmed_ids)
 
   prove every square: Square {
     dry_land.has(square)
@@ -107,8 +125,21 @@ export mutation assign(
   }
 }
 
-export mutation set_terrain(_: Staff, edit db: State, seen: Seen<List<Holding>>, terrain: Terrain) {
-  for square in unchanged_squares(db, seen) {
+export mutation set_terrain(
+  planner: Staff,
+  edit db: State,
+  edit tx: Tx,
+  seen: Seen<List<Holding>>,
+  terrain: Terrain,
+  confirmed_ids: List<Text> = [],
+) {
+  squares = unchanged_squares(db, seen)
+  if terrain is :lake {
+    at_stake = access.closures_at_stake(db, planner, squares, none, calendar.today(tx.now))
+    check_confirmed(at_stake, confirmed_ids)
+  }
+
+  for square in squares {
     owner_id = if terrain is :lake { none } else { db.plot(square).owner_id }
     db.plots.put(square, Plot { terrain, owner_id })
   }
@@ -121,4 +152,11 @@ fn unchanged_squares(db: State, seen: Seen<List<Holding>>) -> List<Square> {
     message: "Another planner has just changed who owns those squares. Look again first.",
   )
   squares
+}
+
+fn check_confirmed(at_stake: [Closure], confirmed_ids: [Text]) {
+  confirmed = Set.of(confirmed_ids)
+  if not at_stake.all(closure => confirmed.has(closure.id)) {
+    fail calls.invalid("That land has a closure that you haven't been shown. Try again to see it.")
+  }
 }

@@ -39,7 +39,8 @@ pub data Closure {
 
 // The closures that would stop counting if these squares changed hands, the earliest first.
 pub fn closures_on(db: State, squares: [Square], today: Date) -> List<Closure> {
-  owners = grid.squares().map(square => if squares.has(square) { db.plot(square).owner_id } else { none })
+  owners =
+    grid.squares().map(square => if squares.has(square) { db.plot(square).owner_id } else { none })
   db.answers_from(today)
     .filter_map(((id, stored)) => {
       Answer { choice, first_day, last_day, .. } = contents(stored)

@@ -25,7 +25,7 @@ test "each owner who loses squares gets one mail, about their own land and closu
     match each(Taker.all) {
       :neighbor => assign(pia, taken + [at("A3")], sari_id)
       :nobody => assign(pia, taken, none)
-      :lake => pia.send(Server.estates.set_terrain(holdings(pia, taken), :lake))
+      :lake => village.flood(pia, taken)
     }
 
     wait(1m)

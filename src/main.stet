@@ -26,6 +26,7 @@ import ./state { database }
 claim never uses private_rows.read_as except [
   access.read_own,
   access.answers_from,
+  access.closures_at_stake,
   handovers.end_permissions,
   losses.queue,
   permissions.land_on,

@@ -7,10 +7,9 @@ import ../share/land { Status }
 import ../share/legs { Verdict }
 import ./answers
 import ./courses
-import ./estates
 import ./main { play }
 import ./reports
-import ./village { Village, area, assign, course_on, holdings, march }
+import ./village { Village, area, assign, course_on, march }
 
 type Person = aino | eero | sari
 type Column = Int where 0 <= it < 5
@@ -141,7 +140,7 @@ fn take_step(edit model: Model, people: Village, step: Step) {
     }
     :flood(column, row) => {
       square = Square(row * 12 + column)
-      people.pia.send(Server.estates.set_terrain(holdings(people.pia, [square]), :lake))
+      village.flood(people.pia, [square])
       model.set_owner(square, none)
       model.lakes.push(square)
     }

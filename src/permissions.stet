@@ -90,7 +90,8 @@ table status_of(is_closed: Bool, is_opened: Bool) -> Status {
 
 spec fn are_answers_for(db: State, day: Date, found: [Row]) -> Bool {
   (every row in found {
-    contents(row.1).is_for(day) and identical(db.answers.row(row.0), some(row.1))
+    contents(row.1).is_for(day)
+      and identical(db.answers.row(row.0), some(row.1))
       and identical(row.2, db.endings_of(row.0))
   })
     and every id: Text {

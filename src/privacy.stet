@@ -23,12 +23,11 @@ pub spec fn have_same_own_land(a: State, b: State, user_id: Str) -> Bool {
   })
     and every id: Text {
       if a.answers.row(id)?.owner == user_id or b.answers.row(id)?.owner == user_id {
-        identical(a.answers.row(id), b.answers.row(id))
-          and every square: Square {
-            if owns(a, user_id, square) {
-              a.endings_of(id).get(square) == b.endings_of(id).get(square)
-            }
+        identical(a.answers.row(id), b.answers.row(id)) and every square: Square {
+          if owns(a, user_id, square) {
+            a.endings_of(id).get(square) == b.endings_of(id).get(square)
           }
+        }
       }
     }
 }

@@ -79,7 +79,14 @@ export query of_course(planner: Staff, db: State, now: Now, id: Text) -> Report 
   }
 }
 
-fn reply_of(db: State, said: [Standing], owner: Owner, land: Land, day: Date, now: Moment) -> Reply {
+fn reply_of(
+  db: State,
+  said: [Standing],
+  owner: Owner,
+  land: Land,
+  day: Date,
+  now: Moment,
+) -> Reply {
   proved require every square: Square { permissions.is_patch_of(db, square, day, land[square]) }
   claim result.owner == owner
   claim (result.unanswered > 0) == permissions.has_not_answered(db, owner.id, day)

@@ -45,8 +45,19 @@ pub fn holdings(planner: TestClient, squares: [Square]) -> Seen<List<Holding>> {
   Seen.of(squares.map(square => Holding { square, owner_id: plots[square].owner_id }))
 }
 
-pub fn assign(planner: TestClient, squares: [Square], owner_id: Text?) {
-  planner.send(Server.estates.assign(holdings(planner, squares), owner_id))
+// This and `flood` confirm any closures that are at stake.
+pub fn assign(planner: TestClient, squares: Squares, owner_id: Text?) {
+  confirmed_ids = closure_ids(planner, squares, owner_id)
+  planner.send(Server.estates.assign(holdings(planner, squares), owner_id, confirmed_ids))
+}
+
+pub fn flood(planner: TestClient, squares: Squares) {
+  confirmed_ids = closure_ids(planner, squares, none)
+  planner.send(Server.estates.set_terrain(holdings(planner, squares), :lake, confirmed_ids))
+}
+
+pub fn closure_ids(planner: TestClient, squares: Squares, owner_id: Text?) -> List<Text> {
+  planner.send(Server.estates.closures_at_stake(squares, owner_id)).map(it => copy it.id)
 }
 
 // Scenes start on Monday, March 1, 2027, at 11:00 in Finland.

@@ -7,8 +7,11 @@ import ../../share/grid { Square, Squares }
 import ../../share/land { Terrain }
 import ../../src/account
 import ../../src/estates { Estates, Holding, Owner }
+import ../../src/handovers { Closure }
 import ../../src/people { Person }
+import ./days
 import ./layout { Shell }
+import ./leg_list { names_of }
 import ./map { LandMap }
 import ./selection
 import ./tiles
@@ -57,14 +60,14 @@ view MapScreen() at "/map" in Shell {
 }
 
 view SelectionCard(estates: Estates, squares: Squares, candidates: List<Person>, on.done) {
-  // The holdings are read before the question is asked, so the server refuses if they change while
-  // it's on the screen.
+  // The holdings and the closures are read before the question is asked, so the server refuses if
+  // they change while it's on the screen.
   fn assign(owner_id: Text?) {
     (holdings, names) = (holdings_in(estates, squares), grid.names(squares))
-    if not await confirm_losses(estates, holdings, owner_id) { return }
+    confirmed_ids = await confirm_losses(estates, squares, owner_id) else return
 
-    // allow(unchecked-edit): They have just been asked about each owner in these holdings.
-    await Server.estates.assign(Seen.of(holdings), owner_id)
+    // allow(unchecked-edit): The server checks the holdings that they saw, and the closures.
+    await Server.estates.assign(Seen.of(holdings), owner_id, confirmed_ids)
     new_owner = candidates.first_where(it => it.id == owner_id)?.name else "nobody"
     toasts.show("Assigned {names} to {new_owner}.", kind: :success)
     await on.done()
@@ -72,10 +75,13 @@ view SelectionCard(estates: Estates, squares: Squares, candidates: List<Person>,
 
   fn set_terrain(terrain: Terrain) {
     holdings = holdings_in(estates, squares)
-    if terrain is :lake and not await confirm_losses(estates, holdings, none) { return }
+    var confirmed_ids = List<Text>()
+    if terrain is :lake {
+      confirmed_ids = await confirm_losses(estates, squares, none) else return
+    }
 
-    // allow(unchecked-edit): They have just been asked about each owner in these holdings.
-    await Server.estates.set_terrain(Seen.of(holdings), terrain)
+    // allow(unchecked-edit): The server checks the holdings that they saw, and the closures.
+    await Server.estates.set_terrain(Seen.of(holdings), terrain, confirmed_ids)
     await on.done()
   }
 
@@ -117,19 +123,37 @@ fn holdings_in(estates: Estates, squares: [Square]) -> List<Holding> {
   squares.map(square => Holding { square, owner_id: estates.plots[square].owner_id })
 }
 
-// Asks before any land is taken from its owner.
-fn confirm_losses(estates: Estates, holdings: List<Holding>, new_owner_id: Text?) -> Bool {
+// Asks before a closure stops counting, or land is left with no owner. Returns the ids of the
+// closures that were shown, or none if the planner says no.
+fn confirm_losses(estates: Estates, squares: Squares, new_owner_id: Text?) -> List<Text>? {
   losers = estates.owners.filter(owner => {
-    owner.id != new_owner_id and holdings.any(holding => holding.owner_id == owner.id)
+    owner.id != new_owner_id and squares.any(square => estates.plots[square].owner_id == owner.id)
   })
 
-  if losers.is_empty() { return true }
-  await dialog.confirm(
+  if losers.is_empty() { return some([]) }
+  closures = await Server.estates.closures_at_stake(squares, new_owner_id)
+  if closures.is_empty() and new_owner_id is not none { return some([]) }
+
+  var detail: Text = "Their answers for these squares will stop counting, which can block a course."
+  if not closures.is_empty() {
+    detail.add(" These closures will no longer keep runners out:\n")
+  }
+
+  for closure in closures { detail.add("\n{describe(closure, estates.owners)}") }
+  is_confirmed = await dialog.confirm(
     "Take land from {locale.list(losers.map(owner => owner.name))}?",
-    detail: "Their answers for these squares will stop counting, which can block a course.",
+    detail: detail,
     accept: "Change the map",
     is_destructive: true,
   )
+
+  if is_confirmed { some(closures.map(closure => copy closure.id)) } else { none }
+}
+
+fn describe(closure: Closure, owners: [Owner]) -> Text {
+  (owner, span) =
+    (names_of([copy closure.owner_id], owners), days.span(closure.first_day, closure.last_day))
+  "{owner}: {grid.all_names(closure.squares)} · {closure.choice.label} · {span}"
 }
 
 view OwnerRow(owner: Owner) {
