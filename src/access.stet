@@ -188,6 +188,13 @@ pub data Announcement {
 pub fn announcements(db: State, user: User, today: Date) -> List<Announcement> {
   claim result.is_empty() or any square: Square { db.plots.row(square)?.owner_id == user.id }
 
+  // Anyone who has land is told of each coming course, once.
+  claim if any square: Square { db.plots.row(square)?.owner_id == user.id } {
+    coming = db.courses_from(today)
+    result.size == coming.size
+      and every i, told in result { told.name == coming[i].1.name and told.date == coming[i].1.date }
+  }
+
   if db.squares_of(user.id).is_empty() { return [] }
   db.courses_from(today).map(((_, saved)) => announcement(db, user, saved))
 }

@@ -22,7 +22,28 @@ export query mine(user: User, db: State, now: Now) -> List<Request> {
       and every course in request.courses { course.date == request.date }
   }
 
-  by_date = access.announcements(db, user, calendar.today(now)).group_by(course => course.date)
+  // An owner's requests leave out no coming course, however far off it is.
+  claim succeeds and every id: Text {
+    if db.courses.row(id) is some(saved)
+        and saved.date >= calendar.today(now)
+        and any square: grid.Square { db.plots.row(square)?.owner_id == user.id } {
+      any request in result {
+        request.date == saved.date and any course in request.courses { course.name == saved.name }
+      }
+    }
+  }
+
+  told = access.announcements(db, user, calendar.today(now))
+  prove every id: Text {
+    if db.courses.row(id) is some(saved)
+        and saved.date >= calendar.today(now)
+        and any square: grid.Square { db.plots.row(square)?.owner_id == user.id } {
+      any course in told { course.date == saved.date and course.name == saved.name }
+    }
+  }
+
+  by_date = told.group_by(course => course.date)
+  prove every course in told { by_date.get(course.date) is some(group) and group.has(course) }
   by_date.map((date, courses) => Request {
     date,
     courses,

@@ -56,6 +56,17 @@ test "a day's courses make one request, which comes by itself and goes when the 
   })
 }
 
+test "an owner's requests have a course that's a year away, after the sooner one" {
+  play(() => {
+    (Village { pia, eero, .. }, id) = village.with_a_course()
+    editor = pia.open_tab("/courses/{id}/copy")
+    editor.type("Date", "2028-03-10")
+    editor.click("Save course")
+    expect eero.open_tab("/requests").texts(css(".request h2"))
+      == ["Wed, Mar 10, 2027", "Fri, Mar 10, 2028"]
+  })
+}
+
 test "someone who has no land isn't told of any course" {
   play(() => {
     _ = Village().pia.send(Server.courses.add(course_on(10)))
