@@ -104,9 +104,9 @@ spec fn are_answers_for(db: State, day: Date, found: [Row]) -> Bool {
 fn answers_for(db: State, day: Date) -> List<Row> {
   claim are_answers_for(db, day, result)
 
-  db.answers_from(day)
-    .filter(row => contents(row.1).is_for(day))
-    .map(((id, stored)) => (copy id, copy stored, db.endings_of(id)))
+  db.answers_from(day).filter_map(((id, stored)) => {
+    if contents(stored).is_for(day) { some((copy id, copy stored, db.endings_of(id))) } else { none }
+  })
 }
 
 fn is_about(stored: Private<Answer>, owner_id: Str, square: Square) -> Bool {
