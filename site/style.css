@@ -22,7 +22,8 @@
 .flow > .alert, .flow > .empty { max-width: none }
 td.note { max-width: 24rem; white-space: normal; overflow-wrap: anywhere }
 /* A question about the map has a line for each closure. */
-dialog p { white-space: pre-line }
+dialog p { max-height: 50dvh; overflow-y: auto; white-space: pre-line }
+.answers small.warning { white-space: normal }
 .short-form { max-width: 28rem }
 
 .tight { --gap: .5rem }
