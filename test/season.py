@@ -2,7 +2,8 @@
 """Plays a crowded season against the built server, and checks each course's verdict.
 
 Each of 12 owners has one column of the map. There are 1,200 answers, and 60 courses that each cross
-the whole map on every one of their 29 legs. One owner sends as many more as the server will take.
+the whole map on every one of their 29 legs. One owner sends as many more as the server will take,
+and later loses their land and gets it back.
 """
 import datetime
 import http.cookiejar
@@ -88,6 +89,17 @@ def flood(owner, squares):
     raise AssertionError("one owner can pile up answers without end")
 
 
+def hand_over(admin, squares, from_id, to_id):
+    closures = admin.call("estates/closures_at_stake", squares=squares, owner_id=to_id)
+    holdings = [{"square": square, "owner_id": from_id} for square in squares]
+    confirmed_ids = [closure["id"] for closure in closures]
+    admin.call("estates/assign", seen=holdings, owner_id=to_id, confirmed_ids=confirmed_ids)
+
+
+def verdicts_of(admin):
+    return [course["verdict"] for course in admin.call("courses/coming")]
+
+
 def play(admin, log):
     admin.call("account/sign_in", email="admin@example.com", password=PASSWORD)
     for column in range(COLUMNS):
@@ -104,13 +116,24 @@ def play(admin, log):
         admin.call("courses/add", details=details)
 
     started = time.monotonic()
-    verdicts = [course["verdict"] for course in admin.call("courses/coming")]
+    verdicts = verdicts_of(admin)
     print(f"Judged {COURSES} courses in {time.monotonic() - started:.2f} s.")
     assert verdicts == ["cleared", "waiting", "blocked"] * (COURSES // 3), verdicts
     assert len(owner.call("requests/mine")) == COURSES
 
+    # None of the first owner's 1,000 permissions comes back with their land.
+    first_id, last_id = admin.call("estates/map")["plots"][0]["owner_id"], owner.call("account/me")["id"]
+    first_column = list(range(0, SQUARES, COLUMNS))
+    hand_over(admin, first_column, first_id, last_id)
+    hand_over(admin, first_column, last_id, first_id)
+    assert verdicts_of(admin) == ["waiting", "waiting", "blocked"] * (COURSES // 3)
+
     answer(owner, "crops", squares, 0, DAYS)
-    assert {course["verdict"] for course in admin.call("courses/coming")} == {"blocked"}
+    assert set(verdicts_of(admin)) == {"blocked"}
+
+    hand_over(admin, squares, last_id, first_id)
+    assert verdicts_of(admin) == ["waiting", "waiting", "blocked"] * (COURSES // 3)
+    wait_for(lambda: "Closed for crops" in log.read_text())
 
 
 def main():
