@@ -23,7 +23,7 @@ import ./state { Course, State }
 pub fn all_plots(db: State, _planner: Staff) -> Plots {
   claim every square: Square { result[square].owner_id == db.plots.row(square)?.owner_id }
 
-  grid.squares().map(square => db.plot(square))
+  db.map()
 }
 
 pub fn terrain(db: State, _anyone: User) -> List<Terrain> {
@@ -59,17 +59,16 @@ pub fn own_answers(db: State, user: User) -> List<(Text, Answer)> {
 }
 
 // An ending on land that isn't theirs could tell them that a neighbor's has changed hands.
-pub fn own_ended_squares(
-  db: State,
-  user: User,
-  id: Str,
-  answer: Answer,
-  today: Date,
-) -> List<Square> {
-  endings = db.endings_of(id)
-  answer.squares.filter(
-    square => db.plot(square).owner_id == user.id and state.has_ended(endings, square, today)
-  )
+pub fn own_ended_squares(db: State, user: User, id: Str, today: Date) -> List<Square> {
+  claim result.strictly_sorted((a, b) => a < b)
+  claim every square: Square {
+    result.has(square)
+      == (db.plots.row(square)?.owner_id == user.id
+        and state.has_ended(db.endings_of(id), square, today))
+  }
+
+  endings = db.endings.get(id) else return []
+  db.squares_of(user.id).filter(square => state.has_ended(endings, square, today))
 }
 
 // Whether they're still under the limit on answers that aren't over.
@@ -191,8 +190,9 @@ pub fn announcements(db: State, user: User, today: Date) -> List<Announcement> {
   // Anyone who has land is told of each coming course, once.
   claim if any square: Square { db.plots.row(square)?.owner_id == user.id } {
     coming = db.courses_from(today)
-    result.size == coming.size
-      and every i, told in result { told.name == coming[i].1.name and told.date == coming[i].1.date }
+    result.size == coming.size and every i, told in result {
+      told.name == coming[i].1.name and told.date == coming[i].1.date
+    }
   }
 
   if db.squares_of(user.id).is_empty() { return [] }

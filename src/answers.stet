@@ -25,7 +25,7 @@ pub data OwnLand {
 export query my_land(user: User, db: State, now: Now) -> OwnLand {
   today = calendar.today(now)
   answers = access.own_answers(db, user).map(((id, answer)) => {
-    OwnAnswer { id, answer, ended: access.own_ended_squares(db, user, id, answer, today) }
+    OwnAnswer { id, answer, ended: access.own_ended_squares(db, user, id, today) }
   })
 
   OwnLand {

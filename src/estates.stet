@@ -8,6 +8,7 @@ import ./access
 import ./account
 import ./calendar
 import ./handovers { Closure }
+import ./permissions { says }
 import ./state { State }
 
 // `hue` is the owner's color on the map, in degrees.
@@ -95,6 +96,10 @@ export mutation assign(
     }
   }
 
+  claim if succeeds {
+    stops_only(confirmed_ids, old db, db, calendar.today(tx.now))
+  }
+
   claim if succeeds and owner_id is some(id) { (old tx).members.get(id)?.disabled == false }
 
   if owner_id is some(id) { access.check_new_owner(tx, id) }
@@ -133,6 +138,10 @@ export mutation set_terrain(
   terrain: Terrain,
   confirmed_ids: List<Text> = [],
 ) {
+  claim if succeeds {
+    stops_only(confirmed_ids, old db, db, calendar.today(tx.now))
+  }
+
   squares = unchanged_squares(db, seen)
   if terrain is :lake {
     at_stake = access.closures_at_stake(db, planner, squares, none, calendar.today(tx.now))
@@ -158,5 +167,18 @@ fn check_confirmed(at_stake: [Closure], confirmed_ids: [Text]) {
   confirmed = Set.of(confirmed_ids)
   if not at_stake.all(closure => confirmed.has(closure.id)) {
     fail calls.invalid("That land has a closure that you haven't been shown. Try again to see it.")
+  }
+}
+
+// Every other closure that counted for today or a later day still does.
+spec fn stops_only(closure_ids: [Text], was: State, db: State, today: Date) -> Bool {
+  every square: Square {
+    every id: Text {
+      every day: Date {
+        if day >= today and says(was, id, square, day, false) and not closure_ids.has(id) {
+          says(db, id, square, day, false)
+        }
+      }
+    }
   }
 }

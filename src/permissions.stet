@@ -105,7 +105,11 @@ fn answers_for(db: State, day: Date) -> List<Row> {
   claim are_answers_for(db, day, result)
 
   db.answers_from(day).filter_map(((id, stored)) => {
-    if contents(stored).is_for(day) { some((copy id, copy stored, db.endings_of(id))) } else { none }
+    if contents(stored).is_for(day) {
+      some((copy id, copy stored, db.endings_of(id)))
+    } else {
+      none
+    }
   })
 }
 

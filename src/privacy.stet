@@ -66,7 +66,34 @@ pub fn my_land_agrees(a: State, b: State, user: User, now: Now) -> Bool {
   proof same_members_sorted(in_a, in_b, (x, y) => x.0 < y.0)
   prove identical(access.terrain(a, user), access.terrain(b, user))
   proof same_members_sorted(a.squares_of(user.id), b.squares_of(user.id), (x, y) => x < y)
+  today = calendar.today(now)
+  prove every row in in_a {
+    identical(
+      access.own_ended_squares(a, user, row.0, today),
+      access.own_ended_squares(b, user, row.0, today),
+    )
+  } by {
+    ended_squares_agree(a, b, user, row.0, today)
+  }
+
   answers.my_land(user, a, now) == answers.my_land(user, b, now)
+}
+
+proof fn ended_squares_agree(a: State, b: State, user: User, id: Str, today: Date) {
+  require have_same_own_land(a, b, user.id) and a.answers.row(id)?.owner == user.id
+  claim identical(
+    access.own_ended_squares(a, user, id, today),
+    access.own_ended_squares(b, user, id, today),
+  )
+
+  in_a = access.own_ended_squares(a, user, id, today)
+  in_b = access.own_ended_squares(b, user, id, today)
+  prove every square: Square {
+    if owns(a, user.id, square) { a.endings_of(id).get(square) == b.endings_of(id).get(square) }
+  }
+
+  prove every square: Square { in_a.has(square) == in_b.has(square) }
+  same_members_sorted(in_a, in_b, (x, y) => x < y)
 }
 
 pub fn my_statuses_agrees(a: State, b: State, user: User, day: Date) -> Bool {

@@ -43,7 +43,10 @@ export query mine(user: User, db: State, now: Now) -> List<Request> {
   }
 
   by_date = told.group_by(course => course.date)
-  prove every course in told { by_date.get(course.date) is some(group) and group.has(course) }
+  prove every course in told {
+    by_date.get(course.date) is some(group) and group.has(course)
+  }
+
   by_date.map((date, courses) => Request {
     date,
     courses,

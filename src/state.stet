@@ -12,6 +12,7 @@ import ../share/land { Plot, Plots }
 import ./calendar
 import ./handovers
 import ./losses
+import ./permissions
 import ./roles { Role }
 import ./warnings
 
@@ -96,14 +97,29 @@ pub State is saved_state.Stored {
   staff_role = Role.planner.rank()  // The lowest rank for an export that takes `Staff`.
 
   fn add_to_change(before: State, edit after: State, edit tx: saved_state.Tx) {
-    // What's saved is what the mutation left, with the history that follows from it.
+    // What's saved is what the mutation left, and any history that a change to the map calls for.
+    claim if after.map() == before.map() { identical(after, old after) }
     claim identical(after, State {
       ..old after,
       past_maps: after.past_maps,
       endings: after.endings,
     })
 
-    if not after.plots.all_changes(before.plots, (_, _, _) => false) {
+    // A square that has changed hands stays closed until its new owner gives a new permission.
+    claim every square: Square {
+      every day: Date {
+        if handovers.has_changed_hands(before, after, square) and day >= calendar.today(tx.now) {
+          not permissions.owner_has_said(after, square, day, true)
+        }
+      }
+    }
+
+    // Each day that has passed keeps its map. A rule stops the mutation from editing one itself.
+    claim if identical((old after).past_maps, before.past_maps) {
+      have_same_maps_through(before, after, calendar.yesterday(tx.now))
+    }
+
+    if after.map() != before.map() {
       after.keep_map_of(calendar.yesterday(tx.now), before)
       handovers.end_permissions(before, edit after, calendar.today(tx.now))
       losses.queue(before, after, edit tx)
@@ -115,7 +131,7 @@ pub State is saved_state.Stored {
   // This runs after every change, whichever mutation, job or sign-up made it. If a rule is broken,
   // nothing is saved.
   fn rules(before: State, after: State, edit tx: saved_state.Tx) {
-    State { names, plots, past_maps: _, answers, endings, courses, reminders } = after
+    State { names, plots, past_maps, answers, endings, courses, reminders } = after
     is_planner = tx.role >= Role.planner.rank()
     yesterday = calendar.yesterday(tx.now)
 
@@ -132,7 +148,11 @@ pub State is saved_state.Stored {
     kept_for_others = tx.keeps_rule("nobody gives a square to themselves", is_for_others)
     proved require kept_for_others
 
-    is_same_history = keeps_maps_through(before, after, yesterday)
+    is_same_history = after.map_on(yesterday) == before.map_on(yesterday)
+      and past_maps.all_changes(before.past_maps, (number, old_map, _) => {
+        number == yesterday.day_number() and old_map is none
+      })
+
     kept_history = tx.keeps_rule("the map of a day that has passed isn't changed", is_same_history)
     proved require kept_history
 
@@ -193,20 +213,12 @@ pub State is saved_state.Stored {
   }
 }
 
-fn keeps_maps_through(before: State, after: State, last_day: Date) -> Bool {
-  claim if result {
-    every day: Date {
-      if day <= last_day { after.map_on(day) == before.map_on(day) }
+spec fn have_same_maps_through(before: State, after: State, last_day: Date) -> Bool {
+  every day: Date {
+    if day <= last_day and before.map_on(day) returns was and after.map_on(day) returns now {
+      now == was
     }
   }
-
-  only_adds_that_day = after.past_maps.all_changes(before.past_maps, (number, old_map, new_map) => {
-    number == last_day.day_number() and old_map is none and new_map == before.map_on(last_day)
-  })
-
-  only_adds_that_day
-    and (after.plots.all_changes(before.plots, (_, _, _) => false)
-      or after.past_maps.has(last_day.day_number()))
 }
 
 fn only_end_today(was: Endings, now: Endings, today: Date) -> Bool {
@@ -257,9 +269,15 @@ pub fn State.owns_all(self, user_id: Str, squares: [Square]) -> Bool {
 
 pub fn State.plot(self, square: Square) -> Plot { @plots.get(square) else Plot {} }
 
+pub fn State.map(self) -> Plots {
+  claim every square: Square { result[square] == @plot(square) }
+
+  grid.squares().map(square => @plot(square))
+}
+
 // The map as it stood when the day ended, or today's if it hasn't been changed since.
 pub fn State.map_on(self, day: Date) -> Plots {
-  number = @first_kept_from(day) else return grid.squares().map(square => @plot(square))
+  number = @first_kept_from(day) else return @map()
   @past_maps.get(number) else panic("that key was just found")
 }
 
@@ -274,11 +292,48 @@ fn State.first_kept_from(self, day: Date) -> Int? {
     }
   }
 
-  @past_maps.all().from(day.day_number()).keys().first()
+  for row in @past_maps.all().from(day.day_number()) { return row.key() }
+  none
 }
 
 fn State.keep_map_of(edit self, day: Date, before: State) {
+  claim if identical(old @past_maps, before.past_maps) { have_same_maps_through(before, self, day) }
+
   if not @past_maps.has(day.day_number()) { @past_maps.put(day.day_number(), before.map_on(day)) }
+  prove every earlier: Date {
+    if earlier <= day and identical(old @past_maps, before.past_maps) {
+      @map_on(earlier) == before.map_on(earlier)
+    }
+  } by {
+    keeps_earlier_map(before, self, day, earlier)
+  }
+}
+
+// An earlier day finds the row that it did, or else it shared this day's map, and finds that.
+proof fn keeps_earlier_map(before: State, after: State, day: Date, earlier: Date) {
+  require earlier <= day
+  require after.past_maps.differs_only_at(before.past_maps, day.day_number())
+  require after.past_maps.row(day.day_number()) == before.map_on(day)
+  claim after.map_on(earlier) == before.map_on(earlier)
+
+  (was, now) = (before.first_kept_from(earlier), after.first_kept_from(earlier))
+  prove now is not none
+  found = now else return
+  if found < day.day_number() {
+    prove identical(before.past_maps.row(found), after.past_maps.row(found))
+    prove was is not none
+    number = was else return
+    prove identical(before.past_maps.row(number), after.past_maps.row(number))
+    prove number == found
+  } else {
+    prove found == day.day_number()
+    if was is some(number) {
+      prove number >= found
+      prove before.first_kept_from(day) == number
+    } else {
+      prove before.first_kept_from(day) is none
+    }
+  }
 }
 
 // What a course on this day is judged by. If the day has passed, it has the map of that day.
@@ -298,6 +353,7 @@ pub fn State.as_of(self, day: Date, today: Date) -> State {
   then
 }
 
+// Whether they're on any of the past maps that have been kept.
 pub fn State.had_land(self, user_id: Str) -> Bool {
   @past_maps.all().values().any(map => map.any(plot => plot.owner_id == user_id))
 }
@@ -332,11 +388,7 @@ pub fn State.answers_by(self, owner_id: Str) -> List<(Text, Private<Answer>)> {
 // The answers that reach this day or a later one, with their ids. Those that are over are kept for
 // ever and have no limit, so this mustn't read them.
 pub fn State.answers_from(self, day: Date) -> List<(Text, Private<Answer>)> {
-  claim every row in result {
-    identical(@answers.row(row.0), some(row.1))
-      and contents(row.1).last_day.day_number() >= day.day_number()
-  }
-
+  claim every row in result { identical(@answers.row(row.0), some(row.1)) }
   claim every id: Text {
     if @answers.row(id) is some(stored)
         and contents(stored).last_day.day_number() >= day.day_number() {
