@@ -1,7 +1,11 @@
 # Notes
 
 ## Open questions
-None.
+- **Should giving away land always ask first?** It used to. The ticket's case 5 has "nothing to
+  confirm", so today it only asks if a closure is at stake, or the land is left with no owner. A slip
+  ends the owner's permissions for good, and mails them.
+- **Should Ask renew an invitation to be a planner or an admin?** Today it does, whoever asks, though
+  a planner can't invite such a person from People. The link only goes to the invitee's own address.
 
 ## Rules that must always hold
 
@@ -24,7 +28,8 @@ None.
 - Only the owner who gave an answer can take it back.
 - Silence counts as closed. No ground is public, so a square with no owner is closed too.
 - A square is open only by a permission that its owner has given since they last got it. When it
-  leaves them, their permissions for it end for good, from that day on.
+  leaves them, their permissions for it end for good, from that day on. One that an earlier release
+  had let count again still does, since nothing was saved that would tell it apart.
 - Whoever loses squares, to another owner, to nobody or to a lake, gets one mail for that change,
   unless they haven't accepted their invitation. It never names the new owner.
 - A change to the map stops a closure that isn't over from counting only once the planner has been
@@ -52,8 +57,11 @@ None.
 - To reopen closed land, its owner has to take the closure back. A newer permission isn't enough.
 - An answer still stands for its other squares when one changes hands. If that one comes back, its
   owner's closures count again. My land and Answers name the squares where an answer no longer counts.
+- A permission that has ended everywhere is still listed, and counts toward the 1,000, until it's over
+  or taken back.
 - The mail about lost land names the planner, the squares, and the owner's closures there that weren't
-  over, all as they were at the change. It's sent even to an account that's disabled.
+  over, all as they were at the change. It's sent even to an account that's disabled, and is tried
+  until it goes. Whether they had accepted their invitation goes by the time of the change.
 - Giving squares to another owner needs confirming only if a closure would stop counting. Removing an
   owner, or marking their land as a lake, always does.
 - In My land, First day follows Showing, unless the owner has typed in it since they last saved.

@@ -1,6 +1,6 @@
 # Landowners' Course Permissions
 
-A web app for an orienteering club and the landowners around it. Planners say who owns each square of a 12 by 10 map, and enter courses. Owners open their land for certain days, or close it for crops or hunting. For each course, the app draws a shortest permitted route for every leg, marks the legs that can't be run, lists the owners who haven't answered, and shows which nearby days would work. Planners can ask an owner by email, and are emailed when an answer or the map changes a cleared course's routes.
+A web app for an orienteering club and the landowners around it. Planners say who owns each square of a 12 by 10 map, and enter courses. Owners open their land for certain days, or close it for crops or hunting. For each course, the app draws a shortest permitted route for every leg, marks the legs that can't be run, lists the owners who haven't answered, and shows which nearby days would work. Planners can ask an owner by email, and are emailed when an answer or the map changes a cleared course's routes. An owner is emailed when they lose land, and a past course keeps the map of its day.
 
 ## Starting it
 It's written in Stet. Its tests and `stet run --watch` need Node 22.15 or later, and one script needs Python 3.
@@ -15,43 +15,48 @@ Sign in at http://127.0.0.1:8081, invite some landowners, give them squares on t
 ## What's proved
 The proofs are about the server, and stop at what a query returns or a mutation saves. They take Stet's word for its store and its sign-in, and say nothing of a call that panics, which saves nothing.
 
-**Land** (src/permissions.stet, src/answers.stet, src/estates.stet)
-- A square is open on a day just if its present owner has a saved permission for it and no saved closure. One that isn't open is rightly called closed, unanswered or unowned.
+**Land** (src/permissions.stet, src/answers.stet, src/estates.stet, src/handovers.stet, src/people.stet)
+- A square is open on a day just if its present owner has a saved permission for it that hasn't ended there, and no saved closure. One that isn't open is rightly called closed, unanswered or unowned.
 - An answer is accepted just if it's for the user's own squares, none of its days has passed, and they have room for it, as they always do with fewer than 1,000 answers. It's saved as it was entered, and changes no other. After a closure, none of its squares is open on its days.
 - An owner who can sign in can always take back their own answer, and it then covers no day from today on.
 - When a planner has assigned squares, all but the lakes have the new owner, and no other square has changed hands.
+- When a square changes hands, by any mutation, all its permissions end, so it isn't open on any day from today on. No permission ends on any other square.
+- A change of owner or terrain stops no closure from counting, today or later, unless the call named that closure as confirmed.
+- Nobody who has land is disabled, and no land is assigned to someone who is. That says nothing of an account that an earlier release disabled.
 
 **What a planner is sent** (src/clearance.stet, src/courses.stet, src/reports.stet)
 - A course is cleared just if each leg connects its checkpoints through open squares that share a side. It's blocked just if some leg wouldn't connect even if every silent owner said yes, and otherwise it's waiting.
-- That's the verdict on a course's page, in the list of courses and for each other day, always for the saved course's checkpoints and the day that's named. The list has just the courses of today and later, and the other days include each coming one within a week of the course's.
+- That's the verdict on a course's page, in the list of courses and for each other day, always for the saved course's checkpoints and the day that's named. A past course's page goes by the map that's kept for its day. The list has just the courses of today and later, and the other days include each coming one within a week of the course's.
 - On a course's page, each square has its status for that day, and a leg that has a permitted route gets a shortest one. A waiting leg waits for just the owners who haven't answered for its route. share/legs.stet picks that route so that none of them could be spared.
 - That page counts an owner as not having answered just if some square of theirs has no answer for the day.
 - A new course is accepted just if its day hasn't passed. It's saved as it was entered, and so is an edit that's accepted.
 
 **What a landowner can find out** (src/privacy.stet, src/access.stet)
-- Their account, their land, their answers and the refusal of an answer are the same whoever owns the rest of the map, whatever anyone else has answered, and wherever the courses go.
+- Their account, their land, their answers and the refusal of an answer are the same, given where their own permissions have ended, whoever owns the rest of the map, whatever anyone else has answered, and wherever the courses go.
 - Their requests depend on those things in just two ways: which of their own squares a course would cross, and whether it's waiting for them. Those can hint at a checkpoint, or at who has or hasn't opened the land next door on that day. They tell nothing of a neighbor's notes, reasons or other days, and a request names nobody but its courses' planners. That the order of one day's courses gives nothing away is only tested.
-- Someone who has no land is told of no course.
+- Someone who has land gets a request for each coming course's day, which names that course. Someone who has none is told of no course.
 - This covers the six exports that privacy.stet calls, and not how long they take.
 
 **What no mutation can do** (src/state.stet). Each of these is also checked at every change.
 - Only a square's owner can open or close it, and only whoever gave an answer can take it back.
 - Only a planner changes the map, a course or someone else's name, and nobody gives a square to their own account. That doesn't stop a planner who has a second one.
-- The courses of a day that has passed aren't changed, and nor is what an owner said about it. Their verdicts can still change, since they're judged on today's map.
+- The courses of a day that has passed aren't changed, and nor is its map, what an owner said about it, or where a permission had ended by then. That these add up to an unchanged verdict and routes is only tested.
+- A permission that has ended on a square stays ended there.
 - The record that an owner was asked about a day can't be renewed within 24 hours.
 
 ## What's checked as the server runs
 A request is refused unless it fits its types, which are in share/. So an answer names each square only once, and a course has 2 to 30 checkpoints.
 
-Every change is also checked against the limit of 1,000 answers that aren't over for each owner. Counting them is only tested.
+Every change is also checked against the limit of 1,000 answers that aren't over for each owner. Counting them is only tested. That a new answer's id has no endings saved under it is checked on every call.
 
 ## What's only tested
 - Today's date in Finland.
-- That the planners' queries refuse a landowner, and all that concerns accounts and email addresses. The compiler does check that only four functions look inside a saved answer.
+- That the planners' queries refuse a landowner, and all else that concerns accounts, invitations and email addresses. The compiler does check that only seven functions look inside a saved answer.
 - That a change to the map or an edit of a course is accepted, changing the terrain, and deleting a course.
-- That an owner's requests leave out no coming course, and the routes and verdicts in the course editor.
-- The lists of answers and of past courses, the order of what's listed, the names in the list of courses, and just how many squares an owner has left to answer.
-- The emails, and that each reminder has a record. It's proved that a course which stops being cleared counts as changed, but not that the planners are then mailed, or that a route which moves counts too.
+- That the closures which a planner confirms are the ones that they were shown, and that they're shown no others.
+- The routes and verdicts in the course editor.
+- The lists of answers and of past courses, where an answer is shown as no longer counting, the order of what's listed, the names in the list of courses, and just how many squares an owner has left to answer.
+- The emails, including who is told of lost land and what it says, and that each reminder has a record. It's proved that a course which stops being cleared counts as changed, but not that the planners are then mailed, or that a route which moves counts too.
 - Everything that the page draws, including its picking out the owners who haven't answered.
 - Stale screens, people acting at once, lost replies, unsaved drafts, restarts and reading the first release's answers.
 
@@ -70,7 +75,7 @@ Stet's pages are experimental, and `stet doc KNOWN.pages` lists their known bugs
 
 Back up before you upgrade, since an earlier release may not read the data afterward.
 
-Earlier releases kept no past maps. So a course whose day ended before this upgrade keeps the map as the upgrade finds it, which may not be the one that it was run on.
+Earlier releases kept no past maps. So a course whose day ended before this upgrade keeps the map as the upgrade finds it, which may not be the one that it was run on. Every course opens with the verdict that it had, so a permission still counts if its square went away and came back before the upgrade.
 
 An account that has land can no longer be disabled, but one that already is keeps its land. Its permissions still count, and its owner can't close anything. So after the upgrade, planners should look in People for anyone who is marked Disabled and has squares. Either enable them, or on the Map give those squares to someone else or remove their owner.
 
