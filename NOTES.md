@@ -1,11 +1,9 @@
 # Notes
 
 ## Open questions
-- **Should giving away land always ask first?** It used to. The ticket's case 5 has "nothing to
-  confirm", so today it only asks if a closure is at stake, or the land is left with no owner. A slip
-  ends the owner's permissions for good, and mails them.
-- **Should Ask renew an invitation to be a planner or an admin?** Today it does, whoever asks, though
-  a planner can't invite such a person from People. The link only goes to the invitee's own address.
+- **Should the app ask again later if it passes someone over at 9:00?** Today it doesn't. An owner who
+  was asked at 20:00 the evening before gets no mail on the answer-by day, even after 20:00. Nor does
+  one who only becomes Needed later that day.
 
 ## Rules that must always hold
 
@@ -15,9 +13,10 @@
   they also see each coming course's name, date, planner and message, and which of their own squares
   it would cross. They aren't shown its checkpoints, or a neighbor's name, land, answers or notes,
   though the way that a route crosses their own land can hint at what's open next door, and they may
-  work out a checkpoint on their own land.
+  work out a checkpoint on their own land. Of an event they see just its name and answer-by day,
+  under its day, and not which courses are in it.
 - **A planner** sees the whole map and every answer and course. Planners assign squares, enter
-  courses, and invite and remind landowners. A planner may own land too.
+  courses and events, and invite and remind landowners. A planner may own land too.
 - **An admin** is a planner who also gives out roles.
 - Nobody is disabled while they have land. An account that an earlier release disabled keeps its land.
 
@@ -37,7 +36,7 @@
 - A closure beats any permission that overlaps it, whichever came first.
 - What an owner said about a day that has passed is never changed.
 - An owner has at most 1,000 answers that aren't over, so that nobody can stall the server.
-- Planners can ask an owner about one day at most once in 24 hours.
+- An owner is asked about one day at most once in 24 hours, whether by a planner or by the app.
 
 ### Courses
 - Only a planner enters, changes or deletes a course.
@@ -48,6 +47,15 @@
 - A course isn't cleared for good. It stops being cleared as soon as land that it needs is closed.
 - A course can't be put on a day that has passed, and one whose day has passed isn't changed.
 - Nothing that's done after a course's day changes its verdict, its routes, or who had permitted what.
+
+### Events
+- Only a planner makes, changes or deletes an event, and one whose day has passed isn't changed. It
+  shows what it did when that day ended.
+- An event has 1 to 20 courses, and all of them are on its day, always. A course is in one at most.
+- An event is as bad as its worst course, so it's cleared only if every one of them is.
+- A yes from all who are Needed opens every waiting leg of the event, and none of them can be spared.
+- An answer-by day is before its event's day. The app asks once on it, and tells the planners once on
+  the next, through restarts too. It does neither for a day that was changed or dropped.
 
 ## Other rules that people will notice
 - A day begins at midnight in Finland, and an answer covers both its first day and its last.
@@ -62,8 +70,8 @@
 - The mail about lost land names the planner, the squares, and the owner's closures there that weren't
   over, all as they were at the change. It's sent even to an account that's disabled, and is tried
   until it goes. Whether they had accepted their invitation goes by the time of the change.
-- Giving squares to another owner needs confirming only if a closure would stop counting. Removing an
-  owner, or marking their land as a lake, always does.
+- Taking squares from an owner always needs confirming, whether they go to another, to nobody or to a
+  lake.
 - In My land, First day follows Showing, unless the owner has typed in it since they last saved.
 - The buttons on a request answer only for the squares that have no answer yet.
 - A leg is *waiting* if a yes from owners who haven't answered would open it, and *blocked* if not
@@ -71,6 +79,10 @@
 - An owner is listed as not having answered if any of their squares has no answer for that day.
 - For each waiting leg, the app marks as needed one set of owners whose yes would open it, with none
   to spare. Another set might do as well, and the course as a whole might need fewer.
+- An event's Needed are picked from those owners, for all its waiting legs together, including those of
+  a blocked course. So a course's page and an owner's request may wait for someone who isn't Needed.
+- A map names an owner in each top left corner of their land. If a checkpoint is there, the name moves
+  to the nearest square of that piece of land that has none, if there is one.
 - Forest and field cost the same to cross. Marking a square as a lake removes its owner.
 - A course has 2 to 30 checkpoints. It may come back to a square, but not twice in a row.
 - A course that's being entered stays on the planner's device, even through a sign-out, until they
@@ -78,11 +90,23 @@
 - An owner's requests have every coming course, however far off, the soonest first.
 - Any planner may change any course. A past one can only be copied. It's shown on the map as it stood
   when its day ended, with people's present names. Its copy, and My land on any day, use today's map.
-- Owners see a course as soon as it's saved, but are emailed only when a planner presses Ask.
-  That mail names all the day's courses. If it's held up until there are none, it isn't sent.
+- Owners see a course as soon as it's saved, but are emailed only when a planner or the app asks them.
+  That mail names all the day's courses and events, as they are when it goes. If it's held up until
+  there are no courses, it isn't sent.
 - Every planner and admin is emailed when an answer or a change to the map moves or blocks a cleared
   course's routes, even if a shorter way has only opened. Each change of route is one warning,
   however many come in a row. Nobody is emailed when a course is edited.
 - An invitation lasts a week. Asking someone who hasn't accepted also mails them a new one, which
   ends the last. Their name and role stay as they are, even if that role is above the asker's.
 - An invitation can't be withdrawn while its invitee has land, and a disabled account gets no new land.
+- An event goes when its last course is deleted or taken out. A copy of a course is in no event.
+- A course that's in an event can be edited, but its date can't, even if it's the only one.
+- Moving an event mails nobody, and answers stay with their days. Its answer-by day shifts by as many
+  days, and is dropped if that's today or earlier. Moving it to its own day changes nothing.
+- A new answer-by day has to be after today. One that has come stays through a renaming, and owners
+  still see it. If a move shifts it past today, the app asks and tells again for the new day.
+- The app asks whoever is Needed at 9:00 in Finland on the answer-by day. At 9:00 the next day it mails
+  each planner and admin, unless the event is cleared. If the server is down then, or has no mail
+  settings, each happens once it's back, unless its day has ended.
+- The planners' mail tells how the event stands when it goes. If it's held up until the event is
+  cleared, deleted or past, or has another answer-by day or none, it isn't sent.
