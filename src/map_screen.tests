@@ -40,6 +40,7 @@ test "closed land is given away only once that's confirmed, and opens only by a 
     expect pia.send(report).clearance.verdict == :cleared
 
     give(tab, ["C1", "C2"], eero_id)
+    tab.click("Change the map")
     expect area("C1", "C2").all(square => pia.send(report).land[square].status == :closed)
     give(tab, ["C1", "C2"], aino_id)
     tab.click("Change the map")
@@ -50,7 +51,7 @@ test "closed land is given away only once that's confirmed, and opens only by a 
   })
 }
 
-test "giving a square to another owner needs no confirming if no closure is at stake" {
+test "giving a square to another owner needs confirming even if no closure is at stake" {
   play(() => {
     Village { pia, eero, eero_id, sari_id, .. } = Village()
     open_all(eero, 1, 31)
@@ -59,9 +60,20 @@ test "giving a square to another owner needs no confirming if no closure is at s
     wait(14h)
     tab = pia.open_tab("/map")
     give(tab, ["C1"], sari_id)
+    expect tab.is_visible("Take land from Eero?") and not tab.has_text(css("dialog"), "closures")
+    tab.click("Cancel")
+    expect tab.is_visible("C1, forest, Eero")
+    tab.click("Assign")
+    tab.click("Change the map")
     expect tab.is_visible("C1, forest, Sari")
     give(tab, ["C1", "C2"], eero_id)
+    expect tab.is_visible("Take land from Sari?")
+    tab.click("Change the map")
     expect tab.is_visible("C1, forest, Eero")
+
+    // Nobody loses these.
+    give(tab, ["C1", "F1"], eero_id)
+    expect tab.is_visible("F1, forest, Eero")
   })
 }
 

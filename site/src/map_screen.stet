@@ -123,7 +123,7 @@ fn holdings_in(estates: Estates, squares: [Square]) -> List<Holding> {
   squares.map(square => Holding { square, owner_id: estates.plots[square].owner_id })
 }
 
-// Asks before a closure stops counting, or land is left with no owner. Returns the ids of the
+// Asks before anyone loses land, since that ends their permissions for good. Returns the ids of the
 // closures that were shown, or none if the planner says no.
 fn confirm_losses(estates: Estates, squares: Squares, new_owner_id: Text?) -> List<Text>? {
   losers = estates.owners.filter(owner => {
@@ -132,7 +132,6 @@ fn confirm_losses(estates: Estates, squares: Squares, new_owner_id: Text?) -> Li
 
   if losers.is_empty() { return some([]) }
   closures = await Server.estates.closures_at_stake(squares, new_owner_id)
-  if closures.is_empty() and new_owner_id is not none { return some([]) }
 
   var detail: Text = "Their answers for these squares will stop counting, which can block a course."
   if not closures.is_empty() {
