@@ -50,8 +50,7 @@ test "every owner who hasn't answered is listed, and those who are needed come f
     open_all(sari, 11, 11)
     tab = open_course(pia, course_on(10))
     expect tab.is_visible("Not cleared yet. 1 of 2 legs can be run. It's waiting for Sari.")
-    expect tab.is_visible("Blocked for now. A yes from Sari would open it.")
-      and tab.count(css(".leg.waiting")) == 1
+    expect tab.is_visible("A yes from Sari would open it.") and tab.count(css(".leg.waiting")) == 1
     expect tab.texts(css(".silent li > div"))
       == ["Sari Needed No answer for 5 of 5 squares", "Aino No answer for 2 of 8 squares"]
     expect tab.texts(css(".given li"))

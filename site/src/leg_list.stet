@@ -32,7 +32,7 @@ pub view LegList(legs: List<Leg>, land: Land, owners: List<Owner>, edit singled_
 fn explain(leg: Leg, land: Land, owners: [Owner]) -> Text {
   match leg.verdict {
     :cleared => "{leg.steps().with_noun("step", "steps")}: {leg.route.map(grid.name).join(" ")}"
-    :waiting => "Blocked for now. A yes from {names_of(leg.awaited_owners, owners)} would open it."
+    :waiting => "A yes from {names_of(leg.awaited_owners, owners)} would open it."
     :blocked => why_blocked(leg, land)
   }
 }
