@@ -131,3 +131,23 @@ test "a course can still be edited on its own day" {
     expect open_course(Village().pia, course_on(1)).is_visible("Edit")
   })
 }
+
+fn labeled(tab: BrowserTab) -> List<Text> {
+  area("A1", "E3").map(grid.name).filter(name => {
+    tab.count(css(".square[aria-label^='{name},'] .estate-name")) == 1
+  })
+}
+
+test "an owner's name moves out from under a checkpoint, if their land has room" {
+  play(() => {
+    checkpoints = ["A1", "B1", "C1", "A3"].map(at)
+    tab = open_course(Village().pia, Details { ..course_on(10), checkpoints })
+    expect labeled(tab) == ["D1", "A2", "C2", "B3"]
+    expect tab.texts(css(".estate-name")) == ["Aino", "Aino", "Eero", "Sari"]
+
+    tab.click("Edit")
+    expect labeled(tab) == ["D1", "A2", "C2", "B3"]
+    tab.click("C2, forest, Eero, no answer")
+    expect labeled(tab) == ["C1", "D1", "A2", "B3"]
+  })
+}

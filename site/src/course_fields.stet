@@ -58,6 +58,7 @@ pub view CourseFields(edit draft: Draft<Details>, estates: Estates, on.cancel) {
             tiles.by_owner(estates)
           }
         }
+        checkpoints={@checkpoints}
         on.pick={pick(value)}
       >
         <Overprint checkpoints={@checkpoints} legs={@planned} singled_out={@singled_out}/>

@@ -33,7 +33,7 @@ view CourseScreen(id: Text) at "/courses/{id}" in Shell {
   <Summary report={@report}/>
   <div class="beside-map">
     <div class="stack map-column">
-      <LandMap tiles={tiles.by_status(@report.estates, @report.land)}>
+      <LandMap tiles={tiles.by_status(@report.estates, @report.land)} checkpoints={@details.checkpoints}>
         <Overprint
           checkpoints={@details.checkpoints}
           legs={@report.clearance.legs}

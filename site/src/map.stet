@@ -1,19 +1,22 @@
 // The map, which every screen draws in the same way.
 import ../../share/grid { Square }
-import ./tiles { Tile, has_boundary, is_corner }
+import ./tiles { Tile, has_boundary, labeled_squares }
 
 // A drag that began on one square, and has reached another.
 data Sweep { from: Square, to: Square }
 
 // `on.pick` hears a click on one square, and `on.sweep` a drag across several. `selected` is none
-// on a map that has nothing to select. `children` are drawn over the squares.
+// on a map that has nothing to select. `children` are drawn over the squares, and the owners' names
+// keep clear of the `checkpoints` there.
 pub view LandMap(
   tiles: List<Tile>,
   selected: List<Square>? = none,
+  checkpoints: List<Square> = [],
   on.pick: Square,
   on.sweep: List<Square>,
   children: view(),
 ) {
+  live labeled = labeled_squares(tiles, checkpoints)
   var sweep: Sweep? = none
   live swept = if @sweep is some(it) and it.from != it.to {
     grid.rectangle(it.from, it.to)
@@ -54,6 +57,7 @@ pub view LandMap(
         <MapSquare
           tiles={tiles}
           square={square}
+          is_labeled={@labeled.has(square)}
           class.swept={@swept.has(square)}
           aria-pressed={selected?.has(square)}
           tabindex={if square == @current { 0 } else { -1 }}
@@ -80,7 +84,7 @@ table direction(key: Str) -> (Int, Int)? {
   else         => none
 }
 
-view MapSquare(tiles: List<Tile>, square: Square, ...button) {
+view MapSquare(tiles: List<Tile>, square: Square, is_labeled: Bool, ...button) {
   live tile = tiles[square]
 
   <button
@@ -94,7 +98,7 @@ view MapSquare(tiles: List<Tile>, square: Square, ...button) {
     data-tip={@tile.description(square)}
     ...
   >
-    if @tile.owner is some(owner) and is_corner(tiles, square) {
+    if @tile.owner is some(owner) and is_labeled {
       <span class="estate-name">{owner.name.trim().cut(' ').0}</span>
     }
   </button>

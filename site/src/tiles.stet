@@ -57,8 +57,33 @@ pub fn has_boundary(tiles: [Tile], square: Square, right: Int, down: Int) -> Boo
   grid.offset(square, right, down) is some(other) and tiles[other].owner != tiles[square].owner
 }
 
-// An estate is labeled in each of its top left corners.
-pub fn is_corner(tiles: [Tile], square: Square) -> Bool {
+// An estate is labeled in each of its top left corners, or as near as the checkpoints allow.
+pub fn labeled_squares(tiles: [Tile], checkpoints: [Square]) -> List<Square> {
+  grid.squares()
+    .filter(square => tiles[square].owner is not none and is_corner(tiles, square))
+    .map(corner => nearest_free(tiles, corner, checkpoints) else corner)
+}
+
+// The nearest square that has no checkpoint, without crossing a boundary.
+fn nearest_free(tiles: [Tile], start: Square, checkpoints: [Square]) -> Square? {
+  var reached: List<Square> = [start], next = 0
+  while next < reached.size {
+    square = reached[next]
+    if not checkpoints.has(square) { return square }
+    for (right, down) in [(1, 0), (0, 1), (-1, 0), (0, -1)] {
+      neighbor = grid.offset(square, right, down) else continue
+      if tiles[neighbor].owner == tiles[start].owner and not reached.has(neighbor) {
+        reached.push(neighbor)
+      }
+    }
+
+    next += 1
+  }
+
+  none
+}
+
+fn is_corner(tiles: [Tile], square: Square) -> Bool {
   (grid.column(square) == 0 or has_boundary(tiles, square, -1, 0))
     and (grid.row(square) == 0 or has_boundary(tiles, square, 0, -1))
 }
