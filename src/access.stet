@@ -16,7 +16,7 @@ import ./clearance
 import ./handovers { Closure }
 import ./permissions
 import ./roles { Role }
-import ./state { Course, State }
+import ./state { Course, Event, State }
 
 // ## The map
 
@@ -231,4 +231,19 @@ pub fn crossing(db: State, user: User, saved: Course) -> (List<Square>, Bool) {
   planned = clearance.judge(db, saved.checkpoints, saved.date).legs
   crossed = db.squares_of(user.id).filter(square => planned.any(leg => leg.touches(square)))
   (crossed, legs.awaited_owners(planned).has(user.id))
+}
+
+// ## Events
+
+pub fn event(db: State, _planner: Staff, id: Str) -> Event {
+  db.events.get(id) else fail calls.not_found("There's no such event. It may have been deleted.")
+}
+
+pub fn coming_event(db: State, planner: Staff, id: Str, now: Moment) -> Event {
+  saved = event(db, planner, id)
+  if saved.date <= calendar.yesterday(now) {
+    fail calls.invalid("That event's day has passed, so it stays as it was.")
+  }
+
+  saved
 }

@@ -26,13 +26,14 @@ pub fn Details.new(saved: state.Course) -> Details {
   }
 }
 
-fn Details.saved_for(self, planner_id: Str) -> state.Course {
+fn Details.saved_for(self, planner_id: Str, event_id: Text?) -> state.Course {
   state.Course {
     planner_id,
     name: @name,
     date: @date,
     checkpoints: @checkpoints,
     message: @message,
+    event_id,
   }
 }
 
@@ -111,7 +112,7 @@ export mutation add(_: Staff, edit db: State, edit tx: Tx, details: Details) -> 
 
   check_date(details.date, tx.now)
   id = tx.new_id()
-  db.courses.insert(id, details.saved_for(tx.user_id))
+  db.courses.insert(id, details.saved_for(tx.user_id, none))
   id
 }
 
@@ -134,7 +135,15 @@ export mutation change(
   saved = access.coming_course(db, planner, id, tx.now)
   details = edited.over(Details(saved))
   check_date(details.date, tx.now)
-  db.courses.put(id, details.saved_for(saved.planner_id))
+  if details.date != saved.date and saved.event_id is some(event_id) {
+    event = access.event(db, planner, event_id)
+    fail calls.invalid(
+      "This course is in {event.name}. Move the whole event, or take the course out of it first.",
+      field: "date",
+    )
+  }
+
+  db.courses.put(id, details.saved_for(saved.planner_id, saved.event_id))
   details
 }
 
@@ -143,6 +152,7 @@ export mutation delete(planner: Staff, edit db: State, edit tx: Tx, seen: Seen<C
   saved = access.coming_course(db, planner, id, tx.now)
   seen.check_unchanged(Course { id, details: Details(saved) })
   db.courses.remove(id)
+  if saved.event_id is some(event_id) { db.remove_event_if_empty(event_id) }
 }
 
 fn check_date(date: Date, now: Moment) {

@@ -7,6 +7,7 @@ import server/saved_state
 import server/store
 import ../share/answer { Answer, Choice, Note }
 import ../share/course { Checkpoints, CourseName }
+import ../share/event { EventName, max_courses }
 import ../share/grid { Square, Squares }
 import ../share/land { Plot, Plots }
 import ./calendar
@@ -50,13 +51,26 @@ pub data Course {
   date: Date,
   checkpoints: Checkpoints,
   message: Note,
+  event_id: Text? = none,
 }
 
-// By the day's number, since a proof can follow a range of those, and not a range of dates.
-pub data CourseIndexes { date: store.Index<Int> }
+// `date` is the day's number, since a proof can follow a range of those, and not a range of dates.
+pub data CourseIndexes { date: store.Index<Int>, event: store.Index<Text> }
 
 pub CourseIndexes is store.Indexes<Text, Course> {
-  fn add_keys(edit self, _id: Text, course: Course) { @date.add(course.date.day_number()) }
+  fn add_keys(edit self, _id: Text, course: Course) {
+    @date.add(course.date.day_number())
+    if course.event_id is some(event_id) { @event.add(event_id) }
+  }
+}
+
+// Its courses are those that have its id.
+pub data Event { name: EventName, date: Date }
+
+pub data EventIndexes { date: store.Index<Int> }
+
+pub EventIndexes is store.Indexes<Text, Event> {
+  fn add_keys(edit self, _id: Text, event: Event) { @date.add(event.date.day_number()) }
 }
 
 pub type State {
@@ -72,6 +86,7 @@ pub type State {
   // By the permission's id. These are kept apart from it, since only its owner may edit an answer.
   pub endings: store.Table<Text, Endings> = store.Table(),
   pub courses: store.Table<Text, Course, store.InMemory, CourseIndexes> = store.Table(),
+  pub events: store.Table<Text, Event, store.InMemory, EventIndexes> = store.Table(),
   // When each owner was last asked by email about each day.
   pub reminders: store.Table<(Text, Date), Moment> = store.Table(),
 }
@@ -131,7 +146,7 @@ pub State is saved_state.Stored {
   // This runs after every change, whichever mutation, job or sign-up made it. If a rule is broken,
   // nothing is saved.
   fn rules(before: State, after: State, edit tx: saved_state.Tx) {
-    State { names, plots, past_maps, answers, endings, courses, reminders } = after
+    State { names, plots, past_maps, answers, endings, courses, events, reminders } = after
     is_planner = tx.role >= Role.planner.rank()
     yesterday = calendar.yesterday(tx.now)
 
@@ -206,10 +221,43 @@ pub State is saved_state.Stored {
     kept_coming = tx.keeps_rule("the courses of a day that has passed aren't changed", are_coming)
     proved require kept_coming
 
+    are_same_events = events.all_changes(before.events, (_, _, _) => false)
+    kept_events = tx.keeps_rule("only a planner changes an event", is_planner or are_same_events)
+    proved require kept_events
+
+    are_coming_events = events.all_old_rows(before.events, event => event.date > yesterday)
+      and events.all_new_values(before.events, event => event.date, date => date > yesterday)
+    kept_past_events =
+      tx.keeps_rule("the events of a day that has passed aren't changed", are_coming_events)
+    proved require kept_past_events
+
     is_patient = reminders.all_old_rows(before.reminders, asked_at => asked_at + 24h <= tx.now)
     kept_patient =
       tx.keeps_rule("an owner is asked about a day at most once in 24 hours", is_patient)
     proved require kept_patient
+  }
+
+  // These are true of all the rows, and a new release also tests them as it starts.
+  fn invariants(before: State, after: State, edit checks: saved_state.Checks) {
+    State { courses, events, .. } = after
+
+    // Either a course or its event could be moved alone.
+    are_on_its_day = courses.all_changes(before.courses, (_, _, new_row) => {
+      course = new_row else return true
+      events.get(course.event_id else return true)?.date == course.date
+    })
+      and events.all_changes(before.events, (id, _, event) => {
+        after.courses_in(id).all(((_, course)) => event?.date == course.date)
+      })
+
+    checks.guard_rule("all of an event's courses are on its day", are_on_its_day)
+
+    are_right_sizes = events.all_changes(before.events, (id, _, _) => after.has_right_size(id))
+      and courses.all_changes(before.courses, (_, old_row, new_row) => {
+        after.has_right_size(old_row?.event_id) and after.has_right_size(new_row?.event_id)
+      })
+
+    checks.guard_rule("an event has 1 to 20 courses", are_right_sizes)
   }
 }
 
@@ -416,6 +464,25 @@ pub fn State.courses_from(self, day: Date) -> List<(Text, Course)> {
   claim every i in 1..result.size { result[i - 1].1.date <= result[i].1.date }
 
   @courses.all_by(it => it.date).from(day.day_number()).to_list()
+}
+
+// The event's courses with their ids, in the order that they were entered.
+pub fn State.courses_in(self, event_id: Str) -> List<(Text, Course)> {
+  @courses.all_with_key(it => it.event, event_id).to_list()
+}
+
+pub fn State.course_count(self, event_id: Str) -> Int {
+  @courses.count_by(it => it.event, event_id)
+}
+
+fn State.has_right_size(self, event_id: Text?) -> Bool {
+  id = event_id else return true
+  not @events.has(id) or 1 <= @course_count(id) <= max_courses
+}
+
+// An event goes when its last course does.
+pub fn State.remove_event_if_empty(edit self, event_id: Str) {
+  if @course_count(event_id) == 0 { @events.remove(event_id) }
 }
 
 pub fn State.may_remind(self, owner_id: Str, day: Date, now: Moment) -> Bool {

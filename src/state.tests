@@ -18,6 +18,7 @@ fn sample_state() -> State {
   sample.endings.put("begun", ending_on(7))
   sample.courses.put("over", course_on(today - 1))
   sample.courses.put("coming", course_on(today))
+  for (id, day) in [("held", today - 1), ("meet", 20)] { add_event(edit sample, id, day, 2) }
   sample.reminders.put(("aino", march(20)), march(today).start_of_day() - 24h)
   sample.reminders.put(("eero", march(20)), march(today).start_of_day() - 23h)
   sample
@@ -27,6 +28,14 @@ fn ending_on(day: Int) -> Endings { Map.of([Square(0)], square => (square, march
 
 fn course_on(day: Int) -> Course {
   Course { planner_id: "pia", name: "Sprint", date: march(day), checkpoints: [0, 1], message: "" }
+}
+
+// Its courses' ids are its own with a number, such as "meet 0".
+fn add_event(edit db: State, id: Str, day: Int, course_count: Int) {
+  db.events.put(id, Event { name: "Meet", date: march(day) })
+  for index in 0..course_count {
+    db.courses.put("{id} {index}", Course { ..course_on(day), event_id: id })
+  }
 }
 
 fn answer_by(
@@ -139,6 +148,36 @@ test "the courses of a day that has passed aren't changed" {
   expect not is_allowed("pia", db => db.courses.put(each("new", "coming"), course_on(today - 1)))
   expect not is_allowed("pia", db => db.courses.put("over", course_on(20)))
   expect not is_allowed("pia", db => db.courses.remove("over"))
+}
+
+test "only a planner changes an event" {
+  renamed = Event { name: "Relay", date: march(20) }
+  expect is_allowed(each("pia", "admin"), db => db.events.put("meet", renamed))
+  expect not is_allowed(each("aino", ""), db => db.events.put("meet", renamed))
+}
+
+test "the events of a day that has passed aren't changed" {
+  renamed = Event { name: "Relay", date: march(today - 1) }
+  expect not is_allowed("pia", db => db.events.put("held", renamed))
+}
+
+test "all of an event's courses are on its day" {
+  expect is_allowed("pia", db => add_event(edit db, "meet", 21, 2))
+  expect not is_allowed("pia", db => add_event(edit db, "meet", 21, each(0, 1)))
+  expect not is_allowed("pia", db => db.events.remove("meet"))
+  stray = Course { ..course_on(21), event_id: each("meet", "no such event") }
+  expect not is_allowed("pia", db => db.courses.put(each("new", "meet 0"), stray))
+}
+
+test "an event has 1 to 20 courses" {
+  id = each("meet", "new")
+  expect is_allowed("pia", db => add_event(edit db, id, 20, each(1, 20)))
+  expect not is_allowed("pia", db => add_event(edit db, id, 20, 21))
+  expect not is_allowed("pia", db => add_event(edit db, "new", 20, 0))
+  expect not is_allowed("pia", db => {
+    db.courses.remove("meet 0")
+    db.courses.put("meet 1", course_on(20))
+  })
 }
 
 test "an owner is asked about a day at most once in 24 hours" {

@@ -14,6 +14,7 @@ import ../share/answer { Choice }
 import ./answers
 import ./courses { Details }
 import ./estates { Holding }
+import ./events
 import ./people { invited }
 
 pub data Village {
@@ -89,6 +90,28 @@ pub fn with_a_course() -> (Village, Text) {
   details = Details { ..course_on(10), checkpoints: [at("A1"), at("E1")] }
   id = people.pia.send(Server.courses.add(details))
   (people, id)
+}
+
+pub fn add_course(planner: TestClient, name: Str, day: Int, squares: [Str]) -> Text {
+  planner.send(Server.courses.add(Details { name, date: march(day), checkpoints: squares.map(at) }))
+}
+
+// The ids of an event and of its two courses.
+pub data Meet { id: Text, short: Text, long: Text }
+
+// Aino has opened her land for March. Spring meet is on the 10th, with Short from A1 to E1, and
+// Long from A1 by A3 to E1.
+pub fn with_an_event() -> (Village, Meet) {
+  people = Village()
+  open_all(people.aino, 1, 31)
+  short = add_course(people.pia, "Short", 10, ["A1", "E1"])
+  long = add_course(people.pia, "Long", 10, ["A1", "A3", "E1"])
+  id = people.pia.send(Server.events.add("Spring meet", [copy short, copy long]))
+  (people, Meet { id, short, long })
+}
+
+pub fn seen_event(planner: TestClient, id: Str) -> Seen<events.Event> {
+  Seen.of(planner.send(Server.events.one(id)))
 }
 
 // The text of each mail that they've been sent.

@@ -1,0 +1,130 @@
+import tasks
+import server/scenarios { TestClient, wait }
+import ./account { signed_in }
+import ./courses
+import ./main { play }
+import ./village { Village, add_course, march, seen_event, with_an_event }
+
+with scenarios
+
+fn course_ids(planner: TestClient, id: Str) -> List<Text> {
+  planner.send(Server.events.one(id)).course_ids
+}
+
+fn dates(planner: TestClient) -> List<Date> {
+  planner.send(Server.courses.coming()).map(course => course.date)
+}
+
+test "an event takes only courses of its day that aren't in another" {
+  play(() => {
+    (Village { pia, .. }, meet) = with_an_event()
+    (kids, later) =
+      (add_course(pia, "Kids", 10, ["A1", "C1"]), add_course(pia, "Night", 11, ["A1", "C1"]))
+    expect pia.send(Server.events.add_course(meet.id, later)) fails e
+      and e.message.contains("Night is on another day")
+    expect pia.send(Server.events.add("Other", [copy kids, later])) fails e
+      and e.message.contains("Night is on another day")
+    expect pia.send(Server.events.add("Other", [copy kids, copy meet.short])) fails e
+      and e.message == "Short is already in Spring meet."
+
+    pia.send(Server.events.add_course(meet.id, kids))
+    expect course_ids(pia, meet.id) == [meet.short, meet.long, kids]
+  })
+}
+
+test "an event has at most 20 courses" {
+  play(() => {
+    admin = signed_in("admin")
+    ids = List.filled_by(21, i => add_course(admin, "Course {i}", 1, ["A1", "B1"]))
+    expect CourseIds.of(ids) is none and CourseIds.of([]) is none
+    id = admin.send(Server.events.add("Big", ids[..20]))
+    expect admin.send(Server.events.add_course(id, ids[20])) fails e
+      and e.message == "An event can have up to 20 courses."
+  })
+}
+
+test "a course stays in its event when it's edited, and can't be moved alone" {
+  play(() => {
+    (Village { pia, .. }, meet) = with_an_event()
+    was = pia.send(Server.courses.one(meet.long)).details
+    moved = Edit.of(was, courses.Details { ..was, date: march(17) })
+    expect pia.send(Server.courses.change(meet.long, moved)) fails e
+      and e.message.contains("Move the whole event, or take the course out of it first.")
+    renamed = Edit.of(was, courses.Details { ..was, name: "Longer" })
+    _ = pia.send(Server.courses.change(meet.long, renamed))
+    _ = pia.send(Server.courses.add(was))
+    expect course_ids(pia, meet.id) == [meet.short, meet.long]
+  })
+}
+
+test "an event goes with its last course, and one that's deleted leaves its courses" {
+  play(() => {
+    (Village { pia, .. }, meet) = with_an_event()
+    pia.send(Server.events.take_out(seen_event(pia, meet.id), meet.long))
+    expect pia.send(Server.events.take_out(seen_event(pia, meet.id), meet.long)) fails e
+      and e.message == "Long isn't in this event."
+    (seen, short) = (seen_event(pia, meet.id), Seen.of(pia.send(Server.courses.one(meet.short))))
+    (ending, left) = each(
+      (Server.courses.delete(short), 1),
+      (Server.events.take_out(seen, meet.short), 2),
+      (Server.events.delete(seen), 2),
+    )
+
+    pia.send(ending)
+    expect pia.send(Server.events.one(meet.id)) fails e and e.kind is :not_found
+    expect dates(pia) == List.filled(left, march(10))
+    _ = pia.send(Server.events.add("Again", pia.send(Server.courses.coming()).map(it => it.id)))
+  })
+}
+
+test "an event isn't changed or deleted from a screen that's out of date" {
+  play(() => {
+    (Village { pia, .. }, meet) = with_an_event()
+    (seen, admin) = (seen_event(pia, meet.id), signed_in("admin"))
+    renamed = Edit.of(seen.value.details, Details { name: "Relay" })
+    expect admin.send(Server.events.change(meet.id, renamed)).name == "Relay"
+    too_late = Edit.of(seen.value.details, Details { name: "Sprint" })
+    expect pia.send(Server.events.change(meet.id, too_late)) fails e
+      and e.code == "changed_elsewhere"
+    for change in [Server.events.delete(seen), Server.events.take_out(seen, meet.long)] {
+      expect pia.send(change) fails e and e.code == "changed_elsewhere"
+    }
+  })
+}
+
+test "of two planners who put a course in two events at once, only one is let through" {
+  play(() => {
+    (Village { pia, .. }, meet) = with_an_event()
+    kids = add_course(pia, "Kids", 10, ["A1", "C1"])
+    requests = [
+      pia.new_call(Server.events.add_course(meet.id, kids)),
+      signed_in("admin").new_call(Server.events.add("Other", [kids])),
+    ]
+
+    replies = simulate(only: [], () => tasks.map_index(2, i => requests[i].send()))
+    expect replies.count(reply => reply.status() == 200) == 1
+  })
+}
+
+test "an event can be changed on its own day, and not after it" {
+  play(() => {
+    (Village { pia, .. }, meet) = with_an_event()
+    wait(228h + 50m)  // It's now ten to midnight on the 10th.
+    pia.send(Server.events.add_course(meet.id, add_course(pia, "Kids", 10, ["A1", "C1"])))
+    spare = add_course(pia, "Spare", 10, ["A1", "C1"])
+    wait(20m)
+    seen = seen_event(pia, meet.id)
+    renamed = Edit.of(seen.value.details, Details { name: "Relay" })
+    expect pia.send(Server.events.change(meet.id, renamed)) fails e
+      and e.message.contains("has passed")
+    expect pia.send(Server.events.add("Late", [copy spare])) fails e
+      and e.message.contains("has passed")
+    for change in [
+      Server.events.add_course(meet.id, spare),
+      Server.events.take_out(seen, meet.long),
+      Server.events.delete(seen),
+    ] {
+      expect pia.send(change) fails e and e.message.contains("has passed")
+    }
+  })
+}
