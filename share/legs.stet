@@ -204,3 +204,22 @@ pub fn verdict(legs: [Leg]) -> Verdict {
   if legs.any(leg => leg.verdict == :blocked) { return :blocked }
   if legs.any(leg => leg.verdict == :waiting) { :waiting } else { :cleared }
 }
+
+// The verdict that `plan` leads to, without the work of finding whom each leg waits for.
+pub fn verdict_on(land: Land, checkpoints: [Square]) -> Verdict {
+  if connects_all(open_squares(land), checkpoints) { return :cleared }
+  if connects_all(hopeful_squares(land), checkpoints) { :waiting } else { :blocked }
+}
+
+fn connects_all(passable: Passable, checkpoints: [Square]) -> Bool {
+  for i in 0..checkpoints.size - 1 {
+    if shortest_route(passable, checkpoints[i], checkpoints[i + 1]) is none { return false }
+  }
+
+  true
+}
+
+pub fn worst(verdicts: [Verdict]) -> Verdict {
+  if verdicts.has(:blocked) { return :blocked }
+  if verdicts.has(:waiting) { :waiting } else { :cleared }
+}

@@ -39,6 +39,11 @@ test "a course is as bad as its worst leg" {
   expect awaited_owners(plan(land, ["A1", "D1", "A1"].map(at))) == ["a"]
 }
 
+test "the quick verdict is the one that the legs lead to" (marks: [u8; 120], squares: [Square; 3]) {
+  land: Land = marks.map(mark => patch_for("......#a"[mark % 8]))
+  expect verdict_on(land, squares) == verdict(plan(land, squares))
+}
+
 test "a waiting leg needs a yes from each of its owners, and from nobody else" (
   marks: [u8; 120],
   from: Square,

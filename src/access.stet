@@ -235,6 +235,14 @@ pub fn crossing(db: State, user: User, saved: Course) -> (List<Square>, Bool) {
 
 // ## Events
 
+pub fn coming_events(db: State, _planner: Staff, today: Date) -> List<(Text, Event)> {
+  db.events.all_by(it => it.date).from(today.day_number()).to_list()
+}
+
+pub fn past_events(db: State, _planner: Staff, today: Date) -> List<(Text, Event)> {
+  db.events.all_by(it => it.date).before(today.day_number()).reversed().to_list()
+}
+
 pub fn event(db: State, _planner: Staff, id: Str) -> Event {
   db.events.get(id) else fail calls.not_found("There's no such event. It may have been deleted.")
 }

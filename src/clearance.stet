@@ -1,4 +1,5 @@
-// Whether a course may be run. This is never saved, so it can't fall behind the map or the answers.
+// Whether a course or an event may be run. This is never saved, so it can't fall behind the map or
+// the answers.
 import time { Date }
 import ../share/course { Checkpoints }
 import ../share/grid { Square }
@@ -30,6 +31,24 @@ pub fn judge(db: State, checkpoints: Checkpoints, day: Date) -> Clearance {
   }
 
   Clearance { verdict: legs.verdict(planned), legs: planned }
+}
+
+pub data JudgedCourse { key id: Text, name: Text, clearance: Clearance }
+
+pub data EventClearance { verdict: Verdict, courses: List<JudgedCourse> }
+
+pub fn judge_event(db: State, event_id: Str, day: Date) -> EventClearance {
+  courses = db.courses_in(event_id).map(((id, course)) => {
+    JudgedCourse { id, name: course.name, clearance: judge(db, course.checkpoints, day) }
+  })
+
+  EventClearance { verdict: legs.worst(courses.map(course => course.clearance.verdict)), courses }
+}
+
+// Just the verdict, which is much quicker to find.
+pub fn event_verdict(db: State, event_id: Str, day: Date) -> Verdict {
+  land = permissions.land_on(db, day)
+  legs.worst(db.courses_in(event_id).map(((_, course)) => legs.verdict_on(land, course.checkpoints)))
 }
 
 // ## What a planner should be told, in terms of the saved map and answers

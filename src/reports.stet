@@ -24,8 +24,11 @@ pub data Reply {
   may_remind: Bool,
 }
 
+pub data EventLink { id: Text, name: Text }
+
 pub data Report {
   course: Course,
+  event: EventLink?,
   planner_name: Text,
   is_past: Bool,
   estates: Estates,
@@ -70,6 +73,7 @@ export query of_course(planner: Staff, db: State, now: Now, id: Text) -> Report 
   replies = map.owners.map(owner => reply_of(then, said, owner, land, course.date, now))
   Report {
     course: Course { id, details: Details(course) },
+    event: link_to_event(db, course),
     planner_name: account.name_of(db, course.planner_id),
     is_past: course.date < calendar.today(now),
     estates: map,
@@ -77,6 +81,11 @@ export query of_course(planner: Staff, db: State, now: Now, id: Text) -> Report 
     clearance: clearance.judge(then, course.checkpoints, course.date),
     replies,
   }
+}
+
+fn link_to_event(db: State, course: state.Course) -> EventLink? {
+  id = try course.event_id
+  EventLink { id, name: try db.events.get(id)?.name }
 }
 
 fn reply_of(

@@ -6,6 +6,7 @@ import ./account_mail
 import ./answers
 import ./courses
 import ./estates
+import ./event_reports
 import ./events
 import ./losses
 import ./people
@@ -28,6 +29,7 @@ pub fn add(edit router: backend.Router) {
   answers.add_routes(edit router)
   courses.add_routes(edit router)
   estates.add_routes(edit router)
+  event_reports.add_routes(edit router)
   events.add_routes(edit router)
   people.add_routes(edit router)
   reminders.add_routes(edit router)

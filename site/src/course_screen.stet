@@ -27,6 +27,7 @@ view CourseScreen(id: Text) at "/courses/{id}" in Shell {
     <hgroup>
       <h1>{@details.name}</h1>
       <p>"{days.with_weekday(@details.date)} · Planned by {@report.planner_name}"</p>
+      if @report.event is some(link) { <p>"Part of " <a href="/events/{link.id}">{link.name}</a></p> }
     </hgroup>
     <Actions course={@report.course} is_past={@report.is_past}/>
   </header>

@@ -1,9 +1,10 @@
-// The planners' first screen, which has every course and how it stands.
+// The planners' first screen, which has every event and course, and how it stands.
 import icons { Icon }
 import extra/data_table { DataTable }
 import widgets/tabs
 import ../../share/legs { Verdict }
 import ../../src/courses { ComingCourse, PastCourse }
+import ../../src/event_reports { ListedEvent }
 import ./days
 import ./layout { Shell }
 import ./parts { VerdictBadge }
@@ -16,6 +17,7 @@ table Period | label: Str {
 view CoursesScreen(edit period: Period = :coming) at "/courses" in Shell {
   live coming = await Server.courses.coming()
   live past = await Server.courses.past()
+  live coming_events = await Server.event_reports.coming()
 
   <title>"Courses"</title>
   <header>
@@ -46,11 +48,55 @@ view CoursesScreen(edit period: Period = :coming) at "/courses" in Shell {
     </tabs.Tabs>
     <tabs.Panel id="period">
       match @period {
-        :coming => <ComingTable courses={@coming}/>
-        :past => <PastTable courses={@past}/>
+        :coming => {
+          <EventsAbove events={@coming_events} label="Coming events">
+            <ComingTable courses={@coming}/>
+          </EventsAbove>
+        }
+        :past => <Past courses={@past}/>
       }
     </tabs.Panel>
   }
+}
+
+// Past events pile up, and each has to be judged, so they're only fetched for this tab.
+view Past(courses: List<PastCourse>) {
+  live events = Server.event_reports.past()
+
+  <EventsAbove events={@events else []} label="Past events"><PastTable courses={courses}/></EventsAbove>
+}
+
+// `children` has the table of courses.
+view EventsAbove(events: List<ListedEvent>, label: Str, children: view()) {
+  <div class="stack">
+    if not events.is_empty() {
+      <h2>"Events"</h2>
+      <div class="events"><EventTable events={events} label={label}/></div>
+      <h2>"Courses"</h2>
+    }
+    children()
+  </div>
+}
+
+view EventTable(events: List<ListedEvent>, label: Str) {
+  live columns = [
+    data_table.column("name", "Event"),
+    data_table.column("date", "Date"),
+    data_table.column("verdict", "Status", filter: true),
+    data_table.column("course_count", "Courses", numeric: true),
+  ]
+  live table = data_table.table(events, listed => listed.id, @columns)
+
+  <DataTable table={@table} label={label}>
+    view cell(listed, field) {
+      match field {
+        "name" => <a class="row-link" href="/events/{listed.id}">{listed.name}</a>
+        "date" => "{days.with_weekday(listed.date)}"
+        "verdict" => <VerdictBadge verdict={listed.verdict}/>
+        else => "{listed.course_count}"
+      }
+    }
+  </DataTable>
 }
 
 view ComingTable(courses: List<ComingCourse>) {

@@ -68,7 +68,10 @@ pub view Shell(children: view()) in Layout {
 }
 
 view NavLink(section: Str, children: view()) {
-  <a href="/{section}" aria-current={if router.segments().first() == section { "page" }}>
+  // Events are listed under Courses.
+  live current = router.segments().first().map(it => if it == "events" { "courses" } else { it })
+
+  <a href="/{section}" aria-current={if @current == section { "page" }}>
     children()
   </a>
 }

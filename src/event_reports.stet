@@ -1,0 +1,50 @@
+// What planners read about events.
+import fields
+import time { Date }
+import server/backend { Now, Staff }
+import ../share/legs { Verdict }
+import ./access
+import ./calendar
+import ./clearance { JudgedCourse }
+import ./events { Event }
+import ./state { State }
+
+pub data EventReport { event: Event, is_past: Bool, verdict: Verdict, courses: List<JudgedCourse> }
+
+export query of_event(planner: Staff, db: State, now: Now, id: Text) -> EventReport {
+  saved = access.event(db, planner, id)
+  then = db.as_of(saved.date, calendar.today(now))
+  judged = clearance.judge_event(then, id, saved.date)
+  EventReport {
+    event: Event(db, id, saved),
+    is_past: saved.date < calendar.today(now),
+    verdict: judged.verdict,
+    courses: judged.courses,
+  }
+}
+
+pub data ListedEvent { key id: Text, name: Text, date: Date, verdict: Verdict, course_count: Int }
+
+pub ListedEvent is fields.Fields
+
+// Gives the soonest first.
+export query coming(planner: Staff, db: State, now: Now) -> List<ListedEvent> {
+  today = calendar.today(now)
+  access.coming_events(db, planner, today).map(((id, saved)) => listing(db, id, saved, today))
+}
+
+// Gives the latest first.
+export query past(planner: Staff, db: State, now: Now) -> List<ListedEvent> {
+  today = calendar.today(now)
+  access.past_events(db, planner, today).map(((id, saved)) => listing(db, id, saved, today))
+}
+
+fn listing(db: State, id: Str, saved: state.Event, today: Date) -> ListedEvent {
+  ListedEvent {
+    id,
+    name: saved.name,
+    date: saved.date,
+    verdict: clearance.event_verdict(db.as_of(saved.date, today), id, saved.date),
+    course_count: db.course_count(id),
+  }
+}
