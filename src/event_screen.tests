@@ -1,8 +1,9 @@
 import test_tabs { BrowserTab, css }
 import server/scenarios { becomes_true, wait }
+import ./courses
 import ./events
 import ./main { play }
-import ./village { Village, add_course, answering, area, open_all, with_an_event }
+import ./village { Village, add_course, answering, area, march, open_all, with_an_event }
 
 with scenarios, test_tabs
 
@@ -44,5 +45,54 @@ test "coming events are listed the soonest first, and past ones the latest first
     tab.click("Past")
     expect tab.texts(css(".events tbody tr"))
       == ["Meet 2 Tue, Mar 2, 2027 Cleared 1", "Meet 1 Mon, Mar 1, 2027 Waiting 1"]
+  })
+}
+
+test "a planner makes an event from one day's courses, renames it, adds to it and deletes it" {
+  play(() => {
+    (Village { pia, .. }, _) = with_an_event()
+    ids = [("Kids", 10), ("Open", 10), ("Night", 11), ("Trail", 10)].map(
+      ((name, day)) => add_course(pia, name, day, ["A1", "B1"])
+    )
+    tab = pia.open_tab("/courses")
+    tab.click("New event")
+    tab.type("Name", "Family day")
+    tab.click("Save event")
+    expect tab.screen().contains("Pick 1 to 20 courses that share a day.")
+    tab.type("Its courses", "Kids")
+    tab.click(css("[role=option]"))
+    tab.type("Its courses", "2027")
+    expect tab.texts(css("[role=option]"))
+      == ["Open · Wed, Mar 10, 2027", "Trail · Wed, Mar 10, 2027"]
+    tab.click(css("[role=option]", text: "Open · Wed, Mar 10, 2027"))
+    tab.click("Save event")
+    expect courses_on(tab) == ["Kids 1 step Cleared", "Open 1 step Cleared"]
+
+    expect tab.texts(css("option")) == ["Choose…", "Trail"]
+    tab.type("Another course of this day", ids[3])
+    tab.click("Add to the event")
+    expect courses_on(tab).size == 3 and not tab.is_visible("Add to the event")
+
+    tab.click("Edit")
+    tab.type("Name", "Juniors' day")
+    tab.click("Save event")
+    expect tab.texts(css("h1")) == ["Juniors' day"]
+
+    tab.click("Delete")
+    tab.click("Delete event")
+    expect tab.texts(css(".events tbody a")) == ["Spring meet"]
+    expect pia.send(Server.events.free_courses()).size == 4
+  })
+}
+
+test "a planner is asked before taking out an event's last course" {
+  play(() => {
+    (Village { pia, .. }, meet) = with_an_event()
+    tab = pia.open_tab("/events/{meet.id}")
+    for name in ["Long", "Short"] { tab.click("Take out {name}") }
+    expect tab.has_text(css("dialog"), "the event will go too")
+    tab.click("Take it out")
+    expect tab.address() == "/courses" and tab.count(css(".events")) == 0
+    expect pia.send(Server.courses.coming()).map(it => it.date) == [march(10), march(10)]
   })
 }

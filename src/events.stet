@@ -4,6 +4,7 @@ import time { Date }
 import server/backend { Now, Staff, Tx }
 import ../share/event { CourseIds, EventName, max_courses }
 import ./access
+import ./calendar
 import ./state { State }
 
 pub data Details { name: EventName }
@@ -23,6 +24,15 @@ fn Details.new(saved: state.Event) -> Details { Details { name: saved.name } }
 
 export query one(planner: Staff, db: State, id: Text) -> Event {
   Event(db, id, access.event(db, planner, id))
+}
+
+pub data FreeCourse { key id: Text, name: Text, date: Date }
+
+// The coming courses that are in no event, the soonest first.
+export query free_courses(planner: Staff, db: State, now: Now) -> List<FreeCourse> {
+  access.coming_courses(db, planner, calendar.today(now))
+    .filter(((_, course)) => course.event_id is none)
+    .map(((id, course)) => FreeCourse { id, name: course.name, date: course.date })
 }
 
 export mutation add(

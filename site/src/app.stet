@@ -10,6 +10,7 @@ import ./answers_screen
 import ./course_editor
 import ./course_screen
 import ./courses_screen
+import ./event_forms
 import ./event_screen
 import ./land_screen
 import ./map_screen

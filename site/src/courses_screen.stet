@@ -25,7 +25,12 @@ view CoursesScreen(edit period: Period = :coming) at "/courses" in Shell {
       <h1>"Courses"</h1>
       <p>"A course is cleared once every leg has a route over land that's open on its day."</p>
     </hgroup>
-    <a class="button primary" href="/courses/new"><Icon name={icons.plus}/>"New course"</a>
+    <div class="row">
+      if not @coming.is_empty() {
+        <a class="button" href="/events/new"><Icon name={icons.calendar_plus}/>"New event"</a>
+      }
+      <a class="button primary" href="/courses/new"><Icon name={icons.plus}/>"New course"</a>
+    </div>
   </header>
   if @coming.is_empty() and @past.is_empty() {
     <FirstSteps/>

@@ -1,9 +1,14 @@
 // One event: whether it may be run, and how each of its courses stands.
+import calls
 import icons { Icon }
+import router
+import widgets/dialog
 import ../../share/legs
 import ../../src/clearance { JudgedCourse }
 import ../../src/event_reports { EventReport }
+import ../../src/events { Event }
 import ./days
+import ./event_forms { AddCourse, EditDialog }
 import ./layout { Shell }
 import ./parts { VerdictBadge, VerdictIcon, tone_of }
 
@@ -17,16 +22,37 @@ view EventScreen(id: Text) at "/events/{id}" in Shell {
       <h1>{@shown.details.name}</h1>
       <p>{days.with_weekday(@shown.date)}</p>
     </hgroup>
+    if not @report.is_past { <Actions shown={@shown}/> }
   </header>
   <Summary report={@report}/>
   <div class="beside-map">
-    <div class="panel">
-      <h2>"Courses"</h2>
-      <ul class="list event-courses">
-        for course in @report.courses { <CourseRow course={course}/> }
-      </ul>
-    </div>
+    <CourseList report={@report}/>
   </div>
+}
+
+view Actions(shown: Event) {
+  live decision = calls.deciding_on(shown)
+  var is_editing = false
+
+  fn delete() {
+    is_confirmed = await dialog.confirm(
+      "Delete {shown.details.name}?",
+      detail: "Its courses will stay, each on its own.",
+      accept: "Delete event",
+      is_destructive: true,
+    )
+
+    if is_confirmed {
+      await Server.events.delete(@decision.seen)
+      router.replace("/courses")
+    }
+  }
+
+  <div class="row screen-only">
+    <button class="ghost" on.click={await delete()}><Icon name={icons.trash}/>"Delete"</button>
+    <button on.click={@is_editing = true}><Icon name={icons.pencil}/>"Edit"</button>
+  </div>
+  if @is_editing { <EditDialog shown={shown} on.close={@is_editing = false}/> }
 }
 
 view Summary(report: EventReport) {
@@ -48,10 +74,56 @@ view Summary(report: EventReport) {
   </div>
 }
 
-view CourseRow(course: JudgedCourse) {
+view CourseList(report: EventReport) {
+  live decision = calls.deciding_on(report.event)
+
+  fn take_out(course: JudgedCourse) {
+    if report.courses.size > 1 {
+      await Server.events.take_out(@decision.seen, course.id)
+      return
+    }
+
+    is_confirmed = await dialog.confirm(
+      "Take out {course.name}?",
+      detail: "It's the last course, so the event will go too.",
+      accept: "Take it out",
+      is_destructive: true,
+    )
+
+    if is_confirmed {
+      await Server.events.take_out(@decision.seen, course.id)
+      router.replace("/courses")
+    }
+  }
+
+  <div class="stack panel">
+    <div>
+      <h2>"Courses"</h2>
+      <ul class="list event-courses">
+        for course in report.courses {
+          <CourseRow course={course}>
+            if not report.is_past {
+              <button
+                class="ghost icon small screen-only"
+                aria-label="Take out {course.name}"
+                data-tip="Take out of the event"
+                on.click={await take_out(course)}
+              >
+                <Icon name={icons.x}/>
+              </button>
+            }
+          </CourseRow>
+        }
+      </ul>
+    </div>
+    if not report.is_past { <AddCourse shown={report.event}/> }
+  </div>
+}
+
+view CourseRow(course: JudgedCourse, children: view()) {
   live all_legs = course.clearance.legs
 
-  <li>
+  <li tabindex="-1">
     <div>
       <a href="/courses/{course.id}">{course.name}</a>
       <small>
@@ -63,5 +135,6 @@ view CourseRow(course: JudgedCourse) {
       </small>
     </div>
     <VerdictBadge verdict={course.clearance.verdict}/>
+    children()
   </li>
 }

@@ -1,0 +1,91 @@
+// Making an event, and changing one.
+import editing { Draft }
+import router
+import text_search
+import widgets/combobox { Option }
+import widgets/dialog
+import ../../src/events { Event }
+import ./days
+import ./layout { Field, Shell }
+
+view NewEvent() at "/events/new" in Shell {
+  live free = await Server.events.free_courses()
+  var chosen: List<Option> = []
+  var search = ""
+
+  // The first course that's picked settles the day.
+  live day = @free.first_where(course => course.id == @chosen.first()?.value)?.date
+  live options = @free
+    .filter(course => @day is none or course.date == @day)
+    .map(it => Option { value: it.id, label: "{it.name} · {days.with_weekday(it.date)}" })
+    .filter(option => text_search.contains(option.label, @search))
+
+  <title>"New event"</title>
+  <header>
+    <hgroup>
+      <h1>"New event"</h1>
+      <p>"Gather courses that share a day, to check, move and ask for them together."</p>
+    </hgroup>
+  </header>
+  <form class="short-form" on.submit={router.push("/events/{await Server.events.add(form)}")}>
+    <Field label="Name" name="name" required autocomplete="off"/>
+    <div class="stack tight">
+      <label for="event-courses">"Its courses"</label>
+      <combobox.MultiSelect
+        id="event-courses"
+        name="course_ids"
+        chosen={@chosen}
+        options={@options}
+        no_options="No other coming course fits."
+        on.search={@search = value}
+        on.change={@chosen = value}
+      />
+      <small class="muted">"A course can be in only one event."</small>
+    </div>
+    <div class="row">
+      <button class="primary">"Save event"</button>
+      <button type="button" on.click={router.push("/courses")}>"Cancel"</button>
+    </div>
+  </form>
+}
+
+pub view EditDialog(shown: Event, on.close) {
+  var draft = Draft.of(shown.details)
+
+  <dialog.Dialog aria-label="Edit the event" on.close={on.close()}>
+    <form
+      edits={edit @draft}
+      key={shown.id}
+      on.submit={
+        await Server.events.change(shown.id, form)
+        await on.close()
+      }
+    >
+      <h2>"Edit the event"</h2>
+      <Field label="Name" value={edit @draft.name} required autocomplete="off"/>
+      <footer>
+        <button type="button" on.click={on.close()}>"Cancel"</button>
+        <button class="primary">"Save event"</button>
+      </footer>
+    </form>
+  </dialog.Dialog>
+}
+
+// It's only drawn if the event's day has a course that's in no event.
+pub view AddCourse(shown: Event) {
+  live free = Server.events.free_courses()
+  live candidates = @free?.filter(course => course.date == shown.date) else []
+
+  if not @candidates.is_empty() {
+    <form class="short-form screen-only" on.submit={await Server.events.add_course(shown.id, form)}>
+      <label>
+        "Another course of this day"
+        <select name="course_id" required data-never-store="">
+          <option value="">"Choose…"</option>
+          for course in @candidates { <option value={course.id}>{course.name}</option> }
+        </select>
+      </label>
+      <div class="row"><button>"Add to the event"</button></div>
+    </form>
+  }
+}
