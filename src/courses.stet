@@ -155,7 +155,7 @@ export mutation delete(planner: Staff, edit db: State, edit tx: Tx, seen: Seen<C
   if saved.event_id is some(event_id) { db.remove_event_if_empty(event_id) }
 }
 
-fn check_date(date: Date, now: Moment) {
+pub fn check_date(date: Date, now: Moment) {
   if date <= calendar.yesterday(now) {
     fail calls.invalid("That day has already passed.", field: "date")
   }

@@ -7,6 +7,7 @@ import ./access
 import ./calendar
 import ./clearance { JudgedCourse }
 import ./events { Event }
+import ./reports { OtherDay }
 import ./state { State }
 
 pub data EventReport { event: Event, is_past: Bool, verdict: Verdict, courses: List<JudgedCourse> }
@@ -21,6 +22,12 @@ export query of_event(planner: Staff, db: State, now: Now, id: Text) -> EventRep
     verdict: judged.verdict,
     courses: judged.courses,
   }
+}
+
+// Judges the event over the same three weeks as each of its courses.
+export query other_days(planner: Staff, db: State, now: Now, id: Text) -> List<OtherDay> {
+  reports.days_around(access.event(db, planner, id).date, calendar.today(now))
+    .map(date => OtherDay { date, verdict: clearance.event_verdict(db, id, date) })
 }
 
 pub data ListedEvent { key id: Text, name: Text, date: Date, verdict: Verdict, course_count: Int }

@@ -1,8 +1,10 @@
+import calls { Edit }
 import test_tabs { BrowserTab, css }
-import server/scenarios { becomes_true, wait }
+import server/scenarios { becomes_true, checkpoint, kill, start, wait }
 import ./courses
 import ./events
 import ./main { play }
+import ./requests
 import ./village { Village, add_course, answering, area, march, open_all, with_an_event }
 
 with scenarios, test_tabs
@@ -94,5 +96,88 @@ test "a planner is asked before taking out an event's last course" {
     tab.click("Take it out")
     expect tab.address() == "/courses" and tab.count(css(".events")) == 0
     expect pia.send(Server.courses.coming()).map(it => it.date) == [march(10), march(10)]
+  })
+}
+
+test "a blocked event is moved as a whole to a day on which it's cleared, and nobody is mailed" {
+  set_time_limit(5m)
+  play(() => {
+    (Village { pia, eero, sari, .. }, meet) = with_an_event()
+    open_all(eero, 1, 31)
+    sari.send(answering(:hunting, area("A3", "E3"), 10, 10))
+    open_all(sari, 17, 17)
+    wait(1m)
+    (tab, since) = (pia.open_tab("/events/{meet.id}"), checkpoint())
+    expect tab.is_visible("Blocked.") and courses_on(tab)[0] == "Short 4 steps Cleared"
+    expect tab.texts(css(".days strong")) == List.filled_by(21, i => "{i + 3}")
+    expect tab.texts(css(".days .success strong")) == ["17"]
+    expect tab.texts(css(".days .danger strong")) == ["10"]
+    expect tab.is_visible("Thu, Mar 11, 2027: Waiting")
+
+    editor = pia.open_tab("/courses/{meet.long}/edit")
+    editor.type("Date", "2027-03-17")
+    editor.click("Save course")
+    expect editor.screen().contains("This course is in Spring meet. Move the whole event")
+
+    tab.click("Wed, Mar 17, 2027: Cleared")
+    tab.click("Move event")
+    expect tab.count(css("dialog")) == 0 and tab.address() == "/events/{meet.id}"
+    if each(false, true) {
+      kill()
+      start([])
+      tab.reload()
+    }
+
+    wait(1m)
+    expect tab.is_visible("Wed, Mar 17, 2027") and tab.is_visible("Cleared.")
+    expect pia.send(Server.courses.coming()).map(it => it.date) == [march(17), march(17)]
+    expect eero.send(Server.requests.mine()).map(it => it.date) == [march(17)]
+    expect since.outgoing_calls("MAIL").is_empty()
+  })
+}
+
+test "an event can be moved to today, but not to a day that has passed" {
+  play(() => {
+    (Village { pia, .. }, meet) = with_an_event()
+    tab = pia.open_tab("/events/{meet.id}")
+    tab.click("Move")
+    tab.type("New date", "2027-02-28")
+    tab.click("Move event")
+    expect tab.has_text(css("dialog"), "That day has already passed.")
+    tab.type("New date", "2027-03-01")
+    tab.click("Move event")
+    expect pia.send(Server.courses.coming()).map(it => it.date) == [march(1), march(1)]
+  })
+}
+
+test "a past event is still cleared after its land is given away, and can't be changed" {
+  play(() => {
+    (Village { pia, sari, eero_id, .. }, meet) = with_an_event()
+    open_all(sari, 10, 10)
+    wait(264h)
+    tab = pia.open_tab("/map")
+    tab.click("A3, forest, Sari")
+    tab.type("Owner", eero_id)
+    tab.click("Assign")
+    expect tab.is_visible("Take land from Sari?")
+    tab.click("Change the map")
+    expect tab.is_visible("A3, forest, Eero")
+
+    tab.visit("/courses")
+    tab.click("Past")
+    expect tab.texts(css(".events tbody tr")) == ["Spring meet Wed, Mar 10, 2027 Cleared 2"]
+    tab.click("Spring meet")
+    expect courses_on(tab) == ["Short 8 steps Cleared", "Long 8 steps Cleared"]
+    expect tab.is_visible("Cleared.") and tab.count(css("main button, .days")) == 0
+
+    seen = village.seen_event(pia, meet.id)
+    expect pia.send(Server.events.move(seen, march(20))) fails e
+      and e.message.contains("has passed")
+    renamed = Edit.of(seen.value.details, events.Details { name: "Relay" })
+    expect pia.send(Server.events.change(meet.id, renamed)) fails e
+      and e.message.contains("has passed")
+    for change in [Server.events.take_out(seen, meet.long), Server.events.delete(seen)] {
+      expect pia.send(change) fails e and e.message.contains("has passed")
+    }
   })
 }

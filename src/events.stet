@@ -5,6 +5,7 @@ import server/backend { Now, Staff, Tx }
 import ../share/event { CourseIds, EventName, max_courses }
 import ./access
 import ./calendar
+import ./courses
 import ./state { State }
 
 pub data Details { name: EventName }
@@ -82,6 +83,17 @@ export mutation change(
   details = edited.over(Details(saved))
   db.events.put(id, state.Event { ..saved, name: details.name })
   details
+}
+
+// Answers stay with their days, so the courses are judged afresh.
+export mutation move(planner: Staff, edit db: State, edit tx: Tx, seen: Seen<Event>, date: Date) {
+  saved = unchanged_event(db, planner, seen, tx.now)
+  courses.check_date(date, tx.now)
+  for (course_id, course) in db.courses_in(seen.value.id) {
+    db.courses.put(course_id, state.Course { ..course, date })
+  }
+
+  db.events.put(seen.value.id, state.Event { ..saved, date })
 }
 
 export mutation take_out(

@@ -86,6 +86,7 @@ test "an event isn't changed or deleted from a screen that's out of date" {
     too_late = Edit.of(seen.value.details, Details { name: "Sprint" })
     expect pia.send(Server.events.change(meet.id, too_late)) fails e
       and e.code == "changed_elsewhere"
+    expect pia.send(Server.events.move(seen, march(17))) fails e and e.code == "changed_elsewhere"
     for change in [Server.events.delete(seen), Server.events.take_out(seen, meet.long)] {
       expect pia.send(change) fails e and e.code == "changed_elsewhere"
     }
@@ -103,6 +104,21 @@ test "of two planners who put a course in two events at once, only one is let th
 
     replies = simulate(only: [], () => tasks.map_index(2, i => requests[i].send()))
     expect replies.count(reply => reply.status() == 200) == 1
+  })
+}
+
+test "a course that's added while its event is moved never ends up on another day" {
+  play(() => {
+    (Village { pia, .. }, meet) = with_an_event()
+    requests = [
+      pia.new_call(Server.events.add_course(meet.id, add_course(pia, "Kids", 10, ["A1", "C1"]))),
+      signed_in("admin").new_call(Server.events.move(seen_event(pia, meet.id), march(17))),
+    ]
+
+    replies = simulate(only: [], () => tasks.map_index(2, i => requests[i].send()))
+    is_added = replies[0].status() == 200
+    expect is_added != (replies[1].status() == 200)
+    expect dates(pia) == (if is_added { [10, 10, 10] } else { [10, 17, 17] }).map(march)
   })
 }
 

@@ -137,7 +137,7 @@ export query other_days(planner: Staff, db: State, now: Now, id: Text) -> List<O
   })
 }
 
-fn days_around(date: Date, today: Date) -> List<Date> {
+pub fn days_around(date: Date, today: Date) -> List<Date> {
   claim every day: Date {
     if day >= today and (day.day_number() - date.day_number()).abs() <= 7 { result.has(day) }
   }

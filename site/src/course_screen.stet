@@ -57,7 +57,13 @@ view CourseScreen(id: Text) at "/courses/{id}" in Shell {
     </div>
   </div>
   if not @report.is_past {
-    <OtherDays course_id={id} own_date={@details.date} outlook={@outlook}/>
+    hint = if @report.event is none {
+      "Pick a day to see its routes, and to move the course there."
+    } else {
+      "Pick a day to see its routes. This course only moves with its event."
+    }
+
+    <OtherDays link="/courses/{id}/edit" hint={hint} own_date={@details.date} outlook={@outlook}/>
   }
   <GivenAnswers replies={@report.replies}/>
 }

@@ -1,7 +1,9 @@
 // Making an event, and changing one.
+import calls
 import editing { Draft }
 import router
 import text_search
+import time { Date }
 import widgets/combobox { Option }
 import widgets/dialog
 import ../../src/events { Event }
@@ -66,6 +68,29 @@ pub view EditDialog(shown: Event, on.close) {
       <footer>
         <button type="button" on.click={on.close()}>"Cancel"</button>
         <button class="primary">"Save event"</button>
+      </footer>
+    </form>
+  </dialog.Dialog>
+}
+
+pub view MoveDialog(shown: Event, suggested: Date, on.close) {
+  live decision = calls.deciding_on(shown)
+
+  fn move(date: Date) {
+    await Server.events.move(@decision.seen, date)
+    await on.close()
+  }
+
+  <dialog.Dialog aria-label="Move the event" on.close={on.close()}>
+    <form data-never-store="" on.submit={await move(form)}>
+      <h2>"Move {shown.details.name}"</h2>
+      <p class="muted">
+        "All its courses move with it. Answers stay with their days, and nobody is emailed."
+      </p>
+      <Field label="New date" name="date" type="date" value="{suggested}" required/>
+      <footer>
+        <button type="button" on.click={on.close()}>"Cancel"</button>
+        <button class="primary">"Move event"</button>
       </footer>
     </form>
   </dialog.Dialog>

@@ -2,18 +2,22 @@
 import calls
 import icons { Icon }
 import router
+import time { Date }
 import widgets/dialog
 import ../../share/legs
 import ../../src/clearance { JudgedCourse }
 import ../../src/event_reports { EventReport }
 import ../../src/events { Event }
 import ./days
-import ./event_forms { AddCourse, EditDialog }
+import ./event_forms { AddCourse, EditDialog, MoveDialog }
 import ./layout { Shell }
+import ./other_days { OtherDays }
 import ./parts { VerdictBadge, VerdictIcon, tone_of }
 
-view EventScreen(id: Text) at "/events/{id}" in Shell {
+// `date` suggests a day to move the event to.
+view EventScreen(id: Text, edit date: Date? = none) at "/events/{id}" in Shell {
   live report = await Server.event_reports.of_event(id)
+  live outlook = await Server.event_reports.other_days(id)
   live shown = @report.event
 
   <title>{@shown.details.name}</title>
@@ -22,15 +26,24 @@ view EventScreen(id: Text) at "/events/{id}" in Shell {
       <h1>{@shown.details.name}</h1>
       <p>{days.with_weekday(@shown.date)}</p>
     </hgroup>
-    if not @report.is_past { <Actions shown={@shown}/> }
+    if not @report.is_past { <Actions shown={@shown} on.move={@date = @shown.date}/> }
   </header>
   <Summary report={@report}/>
   <div class="beside-map">
     <CourseList report={@report}/>
   </div>
+  if not @report.is_past {
+    <OtherDays
+      link="/events/{id}"
+      hint="Pick a day to move the event there."
+      own_date={@shown.date}
+      outlook={@outlook}
+    />
+    if @date is some(day) { <MoveDialog shown={@shown} suggested={day} on.close={@date = none}/> }
+  }
 }
 
-view Actions(shown: Event) {
+view Actions(shown: Event, on.move) {
   live decision = calls.deciding_on(shown)
   var is_editing = false
 
@@ -50,6 +63,7 @@ view Actions(shown: Event) {
 
   <div class="row screen-only">
     <button class="ghost" on.click={await delete()}><Icon name={icons.trash}/>"Delete"</button>
+    <button on.click={on.move()}><Icon name={icons.calendar_days}/>"Move"</button>
     <button on.click={@is_editing = true}><Icon name={icons.pencil}/>"Edit"</button>
   </div>
   if @is_editing { <EditDialog shown={shown} on.close={@is_editing = false}/> }

@@ -1,11 +1,12 @@
-// Whether a course would be cleared on the days around its own.
+// Whether a course or an event would be cleared on the days around its own.
 import locale
 import time { Date }
 import ../../src/reports { OtherDay }
 import ./days
 import ./parts { VerdictIcon, tone_of }
 
-pub view OtherDays(course_id: Str, own_date: Date, outlook: List<OtherDay>) {
+// Each day leads to `link`, with its date. `hint` tells what can be done there.
+pub view OtherDays(link: Href, hint: Str, own_date: Date, outlook: List<OtherDay>) {
   live span = if (outlook.first(), outlook.last()) is (some(first), some(last)) {
     ", {days.span(first.date, last.date)}"
   } else {
@@ -15,14 +16,14 @@ pub view OtherDays(course_id: Str, own_date: Date, outlook: List<OtherDay>) {
   <section class="screen-only">
     <h2>"On another day"</h2>
     <p class="muted">
-      "How the same checkpoints would fare{@span}. Pick a day to see its routes, and to move the course there."
+      "How the same checkpoints would fare{@span}. {hint}"
     </p>
     <div class="days">
       for day in outlook {
         words = "{days.with_weekday(day.date)}: {day.verdict.label}"
         <a
           class="badge {tone_of(day.verdict)}"
-          href="/courses/{course_id}/edit?date={day.date}"
+          href="{link}?date={day.date}"
           aria-label={words}
           aria-current={if day.date == own_date { "date" }}
           data-tip={words}
