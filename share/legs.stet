@@ -195,6 +195,29 @@ pub fn awaited_owners(legs: [Leg]) -> List<Text> {
   without_repeats(legs.flat_map(leg => leg.awaited_owners))
 }
 
+// Picks owners whose yes together would open every waiting leg. It starts with all whom the legs
+// wait for, and drops each one that the rest can do without.
+pub fn needed_owners(land: Land, legs: [Leg]) -> List<Text> {
+  waiting = legs.filter(leg => leg.verdict == :waiting)
+  awaited = awaited_owners(waiting)
+  var needed = copy awaited
+  for owner_id in awaited {
+    others = needed.filter(id => id != owner_id)
+    if opens_all(land, waiting, others) { needed = others }
+  }
+
+  needed
+}
+
+// A leg needs no search if these owners would open the route that it has.
+fn opens_all(land: Land, waiting: [Leg], owner_ids: [Text]) -> Bool {
+  passable = open_if_agreed(land, owner_ids)
+  waiting.all(leg => {
+    leg.route.all(square => passable[square])
+      or shortest_route(passable, leg.from, leg.to) is not none
+  })
+}
+
 fn without_repeats(ids: [Text]) -> List<Text> { Set.of(ids).keys() }
 
 pub fn verdict(legs: [Leg]) -> Verdict {

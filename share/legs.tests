@@ -62,3 +62,36 @@ test "a waiting leg needs a yes from each of its owners, and from nobody else" (
     expect shortest_route(open_if_agreed(land, others), from, to) is none
   }
 }
+
+test "legs that each wait for another owner may need only one of them" {
+  land = sketch([".a.", "bbb"])
+  planned = plan(land, ["A1", "C1", "A2"].map(at))
+  expect awaited_owners(planned) == ["a", "b"] and needed_owners(land, planned) == ["b"]
+  expect needed_owners(land, []).is_empty()
+}
+
+test "a blocked leg needs nobody, and the waiting one beside it still does" {
+  land = sketch([".a.b#."])
+  expect needed_owners(land, plan(land, ["A1", "C1", "F1"].map(at))) == ["a"]
+}
+
+// Opens the land of these owners, as their yes would.
+fn after_yes(land: Land, owner_ids: [Text]) -> Land {
+  land.map(patch => {
+    says_yes = patch.status == :unanswered and owner_ids.any(id => patch.owner_id == id)
+    if says_yes { Patch { ..patch, status: :open } } else { patch }
+  })
+}
+
+test "a yes from all who are needed leaves no leg waiting, and one from fewer does" (
+  marks: [u8; 120],
+  squares: [Square; 5],
+) {
+  land: Land = marks.map(mark => patch_for("...#abcdefgh"[mark % 12]))
+  needed = needed_owners(land, plan(land, squares))
+  expect plan(after_yes(land, needed), squares).all(leg => leg.verdict != :waiting)
+  for owner_id in needed {
+    others = needed.filter(id => id != owner_id)
+    expect plan(after_yes(land, others), squares).any(leg => leg.verdict == :waiting)
+  }
+}

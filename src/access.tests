@@ -137,7 +137,7 @@ fn set_up_users(name: Str) -> Customer {
     staff: [copy admin, copy clerk],  // They may see every user's data.
     staff_only: [
       "/_calls/people/*", "/_calls/estates/*", "/_calls/courses/*", "/_calls/reports/*",
-      "/_calls/reminders/*", "/_calls/events/*", "/_calls/event_reports/*",
+      "/_calls/reminders/*", "/_calls/chasing/*", "/_calls/events/*", "/_calls/event_reports/*",
     ],
     refused: [(signed_out, "/_calls/account/me"), (clerk, only_for_admins)],
     leavers: [(leaver, admin.new_call(Server.people.set_disabled(leaver_id, true)))],

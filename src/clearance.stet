@@ -35,14 +35,20 @@ pub fn judge(db: State, checkpoints: Checkpoints, day: Date) -> Clearance {
 
 pub data JudgedCourse { key id: Text, name: Text, clearance: Clearance }
 
-pub data EventClearance { verdict: Verdict, courses: List<JudgedCourse> }
+// A yes from all of `needed_ids` would open every waiting leg, and none of them can be spared.
+pub data EventClearance { verdict: Verdict, courses: List<JudgedCourse>, needed_ids: List<Text> }
 
 pub fn judge_event(db: State, event_id: Str, day: Date) -> EventClearance {
   courses = db.courses_in(event_id).map(((id, course)) => {
     JudgedCourse { id, name: course.name, clearance: judge(db, course.checkpoints, day) }
   })
 
-  EventClearance { verdict: legs.worst(courses.map(course => course.clearance.verdict)), courses }
+  all_legs = courses.flat_map(course => course.clearance.legs)
+  EventClearance {
+    verdict: legs.worst(courses.map(course => course.clearance.verdict)),
+    courses,
+    needed_ids: legs.needed_owners(permissions.land_on(db, day), all_legs),
+  }
 }
 
 // Just the verdict, which is much quicker to find.

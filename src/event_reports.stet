@@ -5,22 +5,23 @@ import server/backend { Now, Staff }
 import ../share/legs { Verdict }
 import ./access
 import ./calendar
-import ./clearance { JudgedCourse }
+import ./clearance { EventClearance }
+import ./estates
 import ./events { Event }
-import ./reports { OtherDay }
+import ./reports { OtherDay, Reply }
 import ./state { State }
 
-pub data EventReport { event: Event, is_past: Bool, verdict: Verdict, courses: List<JudgedCourse> }
+pub data EventReport { event: Event, is_past: Bool, clearance: EventClearance, replies: List<Reply> }
 
 export query of_event(planner: Staff, db: State, now: Now, id: Text) -> EventReport {
   saved = access.event(db, planner, id)
   then = db.as_of(saved.date, calendar.today(now))
-  judged = clearance.judge_event(then, id, saved.date)
+  (map, land) = (estates.all(then, planner), access.all_land(then, planner, saved.date))
   EventReport {
     event: Event(db, id, saved),
     is_past: saved.date < calendar.today(now),
-    verdict: judged.verdict,
-    courses: judged.courses,
+    clearance: clearance.judge_event(then, id, saved.date),
+    replies: reports.replies_of(then, planner, map.owners, land, saved.date, now),
   }
 }
 

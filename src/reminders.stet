@@ -25,26 +25,29 @@ data Asking { course_id: Text, owner_id: Text }
 Asking is backend.Change {
   fn save(self, planner: Staff, edit db: State, edit tx: Tx) {
     day = access.coming_course(db, planner, @course_id, tx.now).date
-    access.check_has_account(tx, @owner_id)
-    if not is_silent(db, @owner_id, day) {
-      fail calls.invalid("They have nothing left to answer for that day.")
-    }
+    check_may_ask(db, tx, @owner_id, day)
+    ask(edit db, edit tx, @owner_id, day)
+  }
+}
 
-    if not db.may_remind(@owner_id, day, tx.now) {
-      fail calls.invalid("They were asked about that day less than 24 hours ago.")
-    }
+pub fn check_may_ask(db: State, tx: Tx, owner_id: Str, day: Date) {
+  access.check_has_account(tx, owner_id)
+  if not is_silent(db, owner_id, day) {
+    fail calls.invalid("They have nothing left to answer for that day.")
+  }
 
-    db.reminders.put((@owner_id, day), tx.now)
-    Reminders {}.add(edit tx, @owner_id, Reminder {
-      course_id: @course_id,
-      owner_id: @owner_id,
-      day,
-    })
+  if not db.may_remind(owner_id, day, tx.now) {
+    fail calls.invalid("They were asked about that day less than 24 hours ago.")
+  }
+}
 
-    // Their invitation may have expired or been lost, and they can't answer without one.
-    if tx.members.get(@owner_id)?.invited == true {
-      password_reset.queue_code(edit tx, @owner_id, database)
-    }
+pub fn ask(edit db: State, edit tx: Tx, owner_id: Str, day: Date) {
+  db.reminders.put((owner_id, day), tx.now)
+  Reminders {}.add(edit tx, owner_id, Reminder { owner_id, day })
+
+  // Their invitation may have expired or been lost, and they can't answer without one.
+  if tx.members.get(owner_id)?.invited == true {
+    password_reset.queue_code(edit tx, owner_id, database)
   }
 }
 
@@ -57,7 +60,7 @@ fn is_silent(db: State, owner_id: Str, day: Date) -> Bool {
 
 // It's about the day, even if the course is moved or deleted before it's sent. Only one that an
 // earlier release queued has no `day`, and goes by its course's.
-data Reminder { course_id: Text, owner_id: Text, day: Date? = none }
+data Reminder { course_id: Text = "", owner_id: Text, day: Date? = none }
 
 Reminder is Json { is_saved = true }
 

@@ -69,8 +69,7 @@ export query of_course(planner: Staff, db: State, now: Now, id: Text) -> Report 
   course = access.course(db, planner, id)
   then = db.as_of(course.date, calendar.today(now))
   (map, land) = (estates.all(then, planner), access.all_land(then, planner, course.date))
-  said = access.answers_from(then, planner, course.date).filter(it => it.answer.is_for(course.date))
-  replies = map.owners.map(owner => reply_of(then, said, owner, land, course.date, now))
+  replies = replies_of(then, planner, map.owners, land, course.date, now)
   Report {
     course: Course { id, details: Details(course) },
     event: link_to_event(db, course),
@@ -86,6 +85,20 @@ export query of_course(planner: Staff, db: State, now: Now, id: Text) -> Report 
 fn link_to_event(db: State, course: state.Course) -> EventLink? {
   id = try course.event_id
   EventLink { id, name: try db.events.get(id)?.name }
+}
+
+pub fn replies_of(
+  db: State,
+  planner: Staff,
+  owners: [Owner],
+  land: Land,
+  day: Date,
+  now: Moment,
+) -> List<Reply> {
+  proved require every square: Square { permissions.is_patch_of(db, square, day, land[square]) }
+
+  said = access.answers_from(db, planner, day).filter(it => it.answer.is_for(day))
+  owners.map(owner => reply_of(db, said, owner, land, day, now))
 }
 
 fn reply_of(

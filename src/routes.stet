@@ -4,6 +4,7 @@ import server/http
 import ./account
 import ./account_mail
 import ./answers
+import ./chasing
 import ./courses
 import ./estates
 import ./event_reports
@@ -27,6 +28,7 @@ pub fn config() -> http.Config {
 pub fn add(edit router: backend.Router) {
   account.add_routes(edit router)
   answers.add_routes(edit router)
+  chasing.add_routes(edit router)
   courses.add_routes(edit router)
   estates.add_routes(edit router)
   event_reports.add_routes(edit router)

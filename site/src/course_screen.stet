@@ -5,6 +5,7 @@ import router
 import widgets/dialog
 import ../../share/legs
 import ../../src/courses { Course }
+import ../../src/reminders
 import ../../src/reports { Report }
 import ./days
 import ./layout { Shell }
@@ -53,7 +54,11 @@ view CourseScreen(id: Text) at "/courses/{id}" in Shell {
           singled_out={edit @singled_out}
         />
       </div>
-      <SilentOwners report={@report}/>
+      <SilentOwners
+        replies={@report.replies}
+        needed_ids={legs.awaited_owners(@report.clearance.legs)}
+        on.ask={await Server.reminders.send(id, value)}
+      />
     </div>
   </div>
   if not @report.is_past {

@@ -1,18 +1,20 @@
-// One event: whether it may be run, and how each of its courses stands.
+// One event: whether it may be run, how each of its courses stands, and whom to ask.
 import calls
 import icons { Icon }
 import router
 import time { Date }
 import widgets/dialog
-import ../../share/legs
+import ../../src/chasing { Outcome }
 import ../../src/clearance { JudgedCourse }
 import ../../src/event_reports { EventReport }
 import ../../src/events { Event }
 import ./days
 import ./event_forms { AddCourse, EditDialog, MoveDialog }
 import ./layout { Shell }
+import ./leg_list { names_of }
 import ./other_days { OtherDays }
 import ./parts { VerdictBadge, VerdictIcon, tone_of }
+import ./replies { SilentOwners }
 
 // `date` suggests a day to move the event to.
 view EventScreen(id: Text, edit date: Date? = none) at "/events/{id}" in Shell {
@@ -31,6 +33,7 @@ view EventScreen(id: Text, edit date: Date? = none) at "/events/{id}" in Shell {
   <Summary report={@report}/>
   <div class="beside-map">
     <CourseList report={@report}/>
+    <Owners report={@report} key={@shown.date}/>
   </div>
   if not @report.is_past {
     <OtherDays
@@ -70,17 +73,23 @@ view Actions(shown: Event, on.move) {
 }
 
 view Summary(report: EventReport) {
-  live cleared = report.courses.count(course => course.clearance.verdict == :cleared)
-  live runnable = "{@cleared} of {report.courses.size.with_noun("course", "courses")} can be run."
+  live owners = report.replies.map(reply => reply.owner)
+  live cleared = report.clearance.courses.count(course => course.clearance.verdict == :cleared)
+  live runnable = "{@cleared} of {report.clearance.courses.size.with_noun("course", "courses")} can be run."
 
   if report.is_past {
     <p class="alert">"This event's day has passed. It's shown with that day's map and answers."</p>
   }
-  <div class="alert summary {tone_of(report.verdict)}" role="status">
-    <VerdictIcon verdict={report.verdict}/>
-    match report.verdict {
+  <div class="alert summary {tone_of(report.clearance.verdict)}" role="status">
+    <VerdictIcon verdict={report.clearance.verdict}/>
+    match report.clearance.verdict {
       :cleared => <p><strong>"Cleared."</strong>" Every course can be run."</p>
-      :waiting => <p><strong>"Not cleared yet."</strong>" {@runnable} It's waiting for answers."</p>
+      :waiting => {
+        <p>
+          <strong>"Not cleared yet."</strong>
+          " {@runnable} It needs a yes from {names_of(report.clearance.needed_ids, @owners)}."
+        </p>
+      }
       :blocked => {
         <p><strong>"Blocked."</strong>" {@runnable} Change a course, or try another day."</p>
       }
@@ -92,7 +101,7 @@ view CourseList(report: EventReport) {
   live decision = calls.deciding_on(report.event)
 
   fn take_out(course: JudgedCourse) {
-    if report.courses.size > 1 {
+    if report.clearance.courses.size > 1 {
       await Server.events.take_out(@decision.seen, course.id)
       return
     }
@@ -114,7 +123,7 @@ view CourseList(report: EventReport) {
     <div>
       <h2>"Courses"</h2>
       <ul class="list event-courses">
-        for course in report.courses {
+        for course in report.clearance.courses {
           <CourseRow course={course}>
             if not report.is_past {
               <button
@@ -151,4 +160,30 @@ view CourseRow(course: JudgedCourse, children: view()) {
     <VerdictBadge verdict={course.clearance.verdict}/>
     children()
   </li>
+}
+
+view Owners(report: EventReport) {
+  live id = report.event.id
+  var outcomes: List<Outcome> = []
+
+  <div class="stack panel">
+    <SilentOwners
+      replies={report.replies}
+      needed_ids={report.clearance.needed_ids}
+      on.ask={await Server.chasing.ask(@id, value)}
+    />
+    if not report.is_past and not report.clearance.needed_ids.is_empty() {
+      <button class="primary screen-only" on.click={@outcomes = await Server.chasing.ask_needed(@id)}>
+        <Icon name={icons.mail}/>"Ask everyone who's Needed"
+      </button>
+    }
+    <div class="stack tight outcomes" role="status">
+      for outcome in @outcomes {
+        match outcome.refusal {
+          none => <p class="alert success">"{outcome.name} was asked."</p>
+          some(why) => <p class="alert warning">"{outcome.name} wasn't asked. {why}"</p>
+        }
+      }
+    </div>
+  </div>
 }

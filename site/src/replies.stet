@@ -1,17 +1,15 @@
-// Who has answered for a course's day, and who hasn't.
+// Who has answered for a day, and who hasn't.
 import icons { Icon }
 import widgets/relative_time { RelativeTime }
 import ../../share/grid
-import ../../share/legs
-import ../../src/reminders
-import ../../src/reports { Reply, Report }
+import ../../src/reports { Reply }
 import ./parts { ChoiceBadge }
 
-pub view SilentOwners(report: Report) {
-  live awaited = legs.awaited_owners(report.clearance.legs)
-  live silent = report.replies
+// `on.ask` hears the id of the owner to ask.
+pub view SilentOwners(replies: List<Reply>, needed_ids: List<Text>, on.ask: Text) {
+  live silent = replies
     .filter(reply => reply.unanswered > 0)
-    .sorted_by(reply => not @awaited.has(reply.owner.id))
+    .sorted_by(reply => not needed_ids.has(reply.owner.id))
 
   <div>
     <h2>"Haven't answered"</h2>
@@ -20,15 +18,15 @@ pub view SilentOwners(report: Report) {
       for reply in @silent key reply.owner.id {
         <SilentOwner
           reply={reply}
-          is_needed={@awaited.has(reply.owner.id)}
-          course_id={report.course.id}
+          is_needed={needed_ids.has(reply.owner.id)}
+          on.ask={await on.ask(reply.owner.id)}
         />
       }
     </ul>
   </div>
 }
 
-view SilentOwner(reply: Reply, is_needed: Bool, course_id: Str) {
+view SilentOwner(reply: Reply, is_needed: Bool, on.ask) {
   <li tabindex="-1">
     <div>
       <p class="row">
@@ -43,7 +41,7 @@ view SilentOwner(reply: Reply, is_needed: Bool, course_id: Str) {
       <button
         class="small screen-only"
         aria-label="Ask {reply.owner.name} by email"
-        on.click={await Server.reminders.send(course_id, reply.owner.id)}
+        on.click={await on.ask()}
       >
         <Icon name={icons.mail}/>"Ask"
       </button>
