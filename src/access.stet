@@ -255,3 +255,11 @@ pub fn coming_event(db: State, planner: Staff, id: Str, now: Moment) -> Event {
 
   saved
 }
+
+// All that a landowner is told of an event.
+pub data EventNotice { name: Text, answer_by: Date? }
+
+// These go with the day's announcements, so only pass them on to someone who has land.
+pub fn event_notices(db: State, day: Date) -> List<EventNotice> {
+  db.events_on(day).map(saved => EventNotice { name: saved.name, answer_by: saved.answer_by?.day })
+}

@@ -10,6 +10,7 @@ import ./people { id_of, invited }
 import ./village { Village, answering, area, assign, course_on, holdings }
 import ./courses
 import ./estates
+import ./events
 
 // This fails if a landowner can see or change what's another's, or use what's only for planners. It
 // finds each export by itself.
@@ -84,6 +85,20 @@ test "an owner can't tell where a course goes beyond their own land" with scenar
     relay = courses.Details { ..course_on(10, "Relay"), checkpoints: area("D1", "E1") }
     _ = pia.send(Server.courses.add(relay))
     try_writing(outsiders)
+  })
+}
+
+test "an owner can't tell which of a day's courses are in an event" with scenarios {
+  set_time_limit(5m)
+  two_worlds.run(play, worlds => {
+    Village { pia, eero, .. } = Village()
+    ids = ["Short", "Long"].map(name => pia.send(Server.courses.add(course_on(10, name))))
+    _ = worlds.secretly_either(
+      owner: pia,
+      outsiders: [eero, joined("mal"), anonymous()],
+      () => pia.post_call(Server.events.add("Spring meet", ids)),
+      () => pia.post_call(Server.events.add("Spring meet", [copy ids[1]])),
+    )
   })
 }
 

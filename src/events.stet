@@ -6,9 +6,9 @@ import ../share/event { CourseIds, EventName, max_courses }
 import ./access
 import ./calendar
 import ./courses
-import ./state { State }
+import ./state { AnswerBy, State }
 
-pub data Details { name: EventName }
+pub data Details { name: EventName, answer_by: Date? = none }
 
 pub data Event { id: Text, details: Details, date: Date, course_ids: List<Text> }
 
@@ -21,7 +21,9 @@ pub fn Event.new(db: State, id: Str, saved: state.Event) -> Event {
   }
 }
 
-fn Details.new(saved: state.Event) -> Details { Details { name: saved.name } }
+fn Details.new(saved: state.Event) -> Details {
+  Details { name: saved.name, answer_by: saved.answer_by?.day }
+}
 
 export query one(planner: Staff, db: State, id: Text) -> Event {
   Event(db, id, access.event(db, planner, id))
@@ -81,19 +83,49 @@ export mutation change(
 ) -> Details {
   saved = access.coming_event(db, planner, id, tx.now)
   details = edited.over(Details(saved))
-  db.events.put(id, state.Event { ..saved, name: details.name })
+
+  // A day that's left as it was may have come by now.
+  var answer_by = saved.answer_by
+  if details.answer_by != saved.answer_by?.day {
+    if details.answer_by is some(day) { check_answer_by(day, saved.date, tx.now) }
+    answer_by = details.answer_by.map(day => AnswerBy { day })
+  }
+
+  db.events.put(id, state.Event { name: details.name, date: saved.date, answer_by })
   details
 }
 
-// Answers stay with their days, so the courses are judged afresh.
-export mutation move(planner: Staff, edit db: State, edit tx: Tx, seen: Seen<Event>, date: Date) {
+fn check_answer_by(day: Date, event_day: Date, now: Moment) {
+  if not (calendar.today(now) < day < event_day) {
+    fail calls.invalid("Pick a day that's after today and before the event.", field: "answer_by")
+  }
+}
+
+// Answers stay with their days, so the courses are judged afresh. Returns whether the answer-by day
+// was dropped.
+export mutation move(
+  planner: Staff,
+  edit db: State,
+  edit tx: Tx,
+  seen: Seen<Event>,
+  date: Date,
+) -> Bool {
   saved = unchanged_event(db, planner, seen, tx.now)
+  if date == saved.date { return false }
   courses.check_date(date, tx.now)
   for (course_id, course) in db.courses_in(seen.value.id) {
     db.courses.put(course_id, state.Course { ..course, date })
   }
 
-  db.events.put(seen.value.id, state.Event { ..saved, date })
+  answer_by = shifted_answer_by(saved, date, calendar.today(tx.now))
+  db.events.put(seen.value.id, state.Event { name: saved.name, date, answer_by })
+  saved.answer_by is not none and answer_by is none
+}
+
+fn shifted_answer_by(saved: state.Event, date: Date, today: Date) -> AnswerBy? {
+  shift = date.day_number() - saved.date.day_number()
+  day = try (try saved.answer_by).day.plus_days(shift)
+  if day > today { AnswerBy { day } } else { none }
 }
 
 export mutation take_out(

@@ -2,8 +2,9 @@ import tasks
 import server/scenarios { TestClient, wait }
 import ./account { signed_in }
 import ./courses
+import ./event_reports
 import ./main { play }
-import ./village { Village, add_course, march, seen_event, with_an_event }
+import ./village { Village, add_course, march, seen_event, set_answer_by, with_an_event }
 
 with scenarios
 
@@ -142,5 +143,57 @@ test "an event can be changed on its own day, and not after it" {
     ] {
       expect pia.send(change) fails e and e.message.contains("has passed")
     }
+  })
+}
+
+fn answer_by(planner: TestClient, id: Str) -> Date? {
+  planner.send(Server.events.one(id)).details.answer_by
+}
+
+test "an answer-by day is after today and before the event, and stays through a renaming" {
+  play(() => {
+    (Village { pia, .. }, meet) = with_an_event()
+    for day in [1, 10, 11] {
+      expect set_answer_by(pia, meet.id, march(day)) fails e and e.field == "answer_by"
+    }
+
+    for day in [some(march(9)), none, some(march(2))] {
+      set_answer_by(pia, meet.id, day)
+      expect answer_by(pia, meet.id) == day
+    }
+
+    wait(48h)
+    was = pia.send(Server.events.one(meet.id)).details
+    _ = pia.send(Server.events.change(meet.id, Edit.of(was, Details { ..was, name: "Relay" })))
+    expect not pia.send(Server.events.move(seen_event(pia, meet.id), march(10)))
+    expect answer_by(pia, meet.id) == march(2)
+  })
+}
+
+test "a move shifts the answer-by day, and drops one that would be today or earlier" {
+  play(() => {
+    (Village { pia, .. }, meet) = with_an_event()
+    set_answer_by(pia, meet.id, march(5))
+    for (to, shifted) in [(17, 12), (7, 2)] {
+      expect not pia.send(Server.events.move(seen_event(pia, meet.id), march(to)))
+      expect answer_by(pia, meet.id) == march(shifted)
+    }
+
+    expect pia.send(Server.events.move(seen_event(pia, meet.id), march(each(6, 1))))
+    expect not pia.send(Server.events.move(seen_event(pia, meet.id), march(20)))
+    expect answer_by(pia, meet.id) is none
+  })
+}
+
+test "an event can be moved to the calendar's last day and back" {
+  play(() => {
+    (Village { pia, .. }, meet) = with_an_event()
+    set_answer_by(pia, meet.id, march(9))
+    last_day = Date.of(9999, 12, 31) else panic("that's a date")
+    _ = pia.send(Server.events.move(seen_event(pia, meet.id), last_day))
+    expect answer_by(pia, meet.id) == Date.of(9999, 12, 30)
+    expect pia.send(Server.event_reports.other_days(meet.id)).size == 8
+    set_answer_by(pia, meet.id, march(2))
+    expect pia.send(Server.events.move(seen_event(pia, meet.id), march(10)))
   })
 }

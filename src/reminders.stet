@@ -5,7 +5,7 @@ import time { Date }
 import server/backend { After, Staff, Tx }
 import server/jobs
 import server/password_reset
-import ./access
+import ./access { EventNotice }
 import ./account
 import ./account_mail
 import ./calendar
@@ -85,15 +85,21 @@ fn deliver(db: State, reminder: Reminder) {
 
   names = courses.map(((_, it)) => Text(it.name)).join(" and ")
   day = calendar.written(date)
+  events = access.event_notices(db, date).map(notice => "{describe(notice)}\n\n").join("")
   link: Href = "{mail_settings.site_url()}/requests"
   text = """
     Hello {account.name_of(db, owner_id)},
 
     Our orienteering club is planning {names} for {day}. May runners cross your land that day?
 
-    Please open or close it here: {link}
+    {events}Please open or close it here: {link}
 
     Until you answer, we'll treat your land as closed.
     """
   letters.send(owner_id, "May we run on your land on {day}?", text)
+}
+
+fn describe(notice: EventNotice) -> Text {
+  day = notice.answer_by else return "It's the day of {notice.name}."
+  "It's the day of {notice.name}. Please answer by {calendar.written(day)}."
 }

@@ -3,13 +3,18 @@
 import time { Date }
 import server/backend { Now, User }
 import ../share/land { Status }
-import ./access { Announcement }
+import ./access { Announcement, EventNotice }
 import ./calendar
 import ./state { State }
 import ../share/grid
 
 // `statuses` has one for each of the owner's squares, and none for every other.
-pub data Request { key date: Date, courses: List<Announcement>, statuses: List<Status?> }
+pub data Request {
+  key date: Date,
+  courses: List<Announcement>,
+  events: List<EventNotice>,
+  statuses: List<Status?>,
+}
 
 // Gives the soonest first.
 export query mine(user: User, db: State, now: Now) -> List<Request> {
@@ -50,6 +55,7 @@ export query mine(user: User, db: State, now: Now) -> List<Request> {
   by_date.map((date, courses) => Request {
     date,
     courses,
+    events: access.event_notices(db, date),
     statuses: access.own_statuses(db, user, date),
   })
 }

@@ -1,10 +1,12 @@
 import test_tabs { css }
-import server/scenarios { becomes_true, wait }
+import server/scenarios { becomes_true, checkpoint, wait }
 import ../share/grid { at }
 import ./account { joined }
 import ./courses
+import ./events
 import ./main { play }
-import ./village { Village, answering, area, course_on, open_all }
+import ./reminders
+import ./village { Village, answering, area, course_on, march, open_all }
 
 with scenarios, test_tabs
 
@@ -108,5 +110,24 @@ test "an owner isn't told that a course is waiting for them when it's waiting fo
     Village { pia, sari, .. } = Village()
     _ = pia.send(Server.courses.add(course_on(10)))
     expect not sari.send(Server.requests.mine())[0].courses[0].needs_answer
+  })
+}
+
+test "an owner's request and mail give each of the day's events, with its answer-by day" {
+  play(() => {
+    (Village { pia, sari, sari_id, .. }, meet) = village.with_an_event()
+    village.set_answer_by(pia, meet.id, march(5))
+    for (name, day) in [("Family day", 10), ("Night cup", 11)] {
+      _ = pia.send(Server.events.add(name, [pia.send(Server.courses.add(course_on(day)))]))
+    }
+
+    expect sari.open_tab("/requests").texts(css(".request:first-child .event-notice"))
+      == ["Spring meet · Please answer by Fri, Mar 5, 2027", "Family day"]
+    since = checkpoint()
+    pia.send(Server.reminders.send(meet.long, sari_id))
+    wait(20s)
+    [letter] = village.mail_to("sari", since) else panic("Sari should get one mail")
+    expect letter.contains("It's the day of Spring meet. Please answer by 5.3.2027.")
+    expect letter.contains("It's the day of Family day.") and not letter.contains("Night cup")
   })
 }

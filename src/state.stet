@@ -64,8 +64,11 @@ pub CourseIndexes is store.Indexes<Text, Course> {
   }
 }
 
+pub data AnswerBy { day: Date }
+
 // Its courses are those that have its id.
-pub data Event { name: EventName, date: Date }
+pub data Event { name: EventName, date: Date, answer_by: AnswerBy? = none }
+  where answer_by is none or (answer_by is some(it) and it.day < date)
 
 pub data EventIndexes { date: store.Index<Int> }
 
@@ -464,6 +467,10 @@ pub fn State.courses_from(self, day: Date) -> List<(Text, Course)> {
   claim every i in 1..result.size { result[i - 1].1.date <= result[i].1.date }
 
   @courses.all_by(it => it.date).from(day.day_number()).to_list()
+}
+
+pub fn State.events_on(self, day: Date) -> List<Event> {
+  @events.all_with_key(it => it.date, day.day_number()).values()
 }
 
 // The event's courses with their ids, in the order that they were entered.

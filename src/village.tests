@@ -6,7 +6,7 @@
 //     3  Sari  Sari  Sari  Sari  Sari
 //
 // So the short way from A1 to E1 is through Eero's land, and the long way is through Sari's.
-import calls { ExportCall, Seen }
+import calls { Edit, ExportCall, Seen }
 import time { Date }
 import server/scenarios { Checkpoint, TestClient, last_as_reply }
 import ../share/grid { Square, Squares, at }
@@ -112,6 +112,11 @@ pub fn with_an_event() -> (Village, Meet) {
 
 pub fn seen_event(planner: TestClient, id: Str) -> Seen<events.Event> {
   Seen.of(planner.send(Server.events.one(id)))
+}
+
+pub fn set_answer_by(planner: TestClient, id: Str, day: Date?) {
+  was = planner.send(Server.events.one(id)).details
+  _ = planner.send(Server.events.change(id, Edit.of(was, events.Details { ..was, answer_by: day })))
 }
 
 // The text of each mail that they've been sent.

@@ -6,6 +6,7 @@ import text_search
 import time { Date }
 import widgets/combobox { Option }
 import widgets/dialog
+import widgets/toasts
 import ../../src/events { Event }
 import ./days
 import ./layout { Field, Shell }
@@ -65,6 +66,8 @@ pub view EditDialog(shown: Event, on.close) {
     >
       <h2>"Edit the event"</h2>
       <Field label="Name" value={edit @draft.name} required autocomplete="off"/>
+      <Field label="Answer by" type="date" value={edit @draft.answer_by}/>
+      <p class="muted">"Optional. Owners see this day and the event's name in their requests."</p>
       <footer>
         <button type="button" on.click={on.close()}>"Cancel"</button>
         <button class="primary">"Save event"</button>
@@ -77,7 +80,15 @@ pub view MoveDialog(shown: Event, suggested: Date, on.close) {
   live decision = calls.deciding_on(shown)
 
   fn move(date: Date) {
-    await Server.events.move(@decision.seen, date)
+    is_answer_by_dropped = await Server.events.move(@decision.seen, date)
+    if is_answer_by_dropped {
+      toasts.show(
+        "The answer-by day was dropped, since it would have been today or earlier.",
+        kind: :warning,
+        duration: 0s,
+      )
+    }
+
     await on.close()
   }
 

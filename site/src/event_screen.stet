@@ -26,7 +26,10 @@ view EventScreen(id: Text, edit date: Date? = none) at "/events/{id}" in Shell {
   <header>
     <hgroup>
       <h1>{@shown.details.name}</h1>
-      <p>{days.with_weekday(@shown.date)}</p>
+      <p>
+        {days.with_weekday(@shown.date)}
+        if @shown.details.answer_by is some(day) { " · Answer by {days.with_weekday(day)}" }
+      </p>
     </hgroup>
     if not @report.is_past { <Actions shown={@shown} on.move={@date = @shown.date}/> }
   </header>

@@ -58,6 +58,12 @@ view RequestCard(request: Request, terrain: List<Terrain>) {
     <div class="stack">
       <div class="stack tight">
         <h2>{days.with_weekday(request.date)}</h2>
+        for index, notice in request.events key index {
+          <p class="event-notice">
+            <strong>{notice.name}</strong>
+            if notice.answer_by is some(day) { " · Please answer by {days.with_weekday(day)}" }
+          </p>
+        }
         <p class="row tally">
           <Tally count={squares_with(request, :open).size} words="open" class="success"/>
           <Tally count={squares_with(request, :closed).size} words="closed" class="danger"/>
