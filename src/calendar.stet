@@ -1,6 +1,7 @@
 // The club's days begin at midnight in Finland, wherever the server and the browser are.
 import time { Date }
 import tzdata
+import zone
 
 const finland = tzdata.load("Europe/Helsinki") else panic("tzdata has every zone")
 
@@ -11,6 +12,13 @@ pub fn yesterday(now: Moment) -> Date {
   claim every day: Date { (day <= result) == (day < today(now)) }
 
   today(now).plus_days(-1) else panic("the clock is at the calendar's first day")
+}
+
+pub fn nine_in_the_morning(day: Date) -> Moment {
+  nine = time.TimeOfDay { hour: 9, minute: 0, second: 0, ms: 0 }
+  match finland.to_moment(zone.LocalTime { date: day, time: nine }) {
+    :unique(moment) | :ambiguous(moment, _) | :skipped(_, moment) => moment
+  }
 }
 
 // As it's written in Finland, such as 10.3.2027.

@@ -1,12 +1,18 @@
-// Asking the owners whom an event needs.
+// Asking the owners whom an event needs, at a planner's press or on its answer-by day, and telling
+// the planners if that didn't clear it.
+import json { Json }
 import time { Date }
 import server/backend { After, Staff, Tx }
+import server/jobs
 import ./access
 import ./account
 import ./account_mail
+import ./calendar
 import ./clearance
+import ./letters
+import ./mail_settings
 import ./reminders
-import ./state { State }
+import ./state { AnswerBy, database, Event, State }
 
 // Checking the mail settings needs a port, so each `save` is the transaction.
 export mutation ask(_: Staff, id: Text, owner_id: Text) -> After<AskingOne, ()> {
@@ -55,4 +61,85 @@ fn ask_all_needed(edit db: State, edit tx: Tx, event_id: Str, day: Date) -> List
 fn refusal_to_ask(db: State, tx: Tx, owner_id: Str, day: Date) -> Text? {
   reminders.check_may_ask(db, tx, owner_id, day) catch refusal { return refusal.message }
   none
+}
+
+// ## The answer-by day
+
+// Runs until the server stops. As with a press, nobody is marked as asked if no mail could go.
+pub fn run_when_due() {
+  account_mail.check_can_send() catch _ { return }
+  jobs.when_due(database, db => db.events.times(it => it.chase), chase)
+}
+
+fn chase(edit db: State, edit tx: Tx, id: Str) {
+  saved = db.events.get(id) else panic("a row that's due is there")
+  answer_by = saved.answer_by else panic("only an answer-by day makes a row due")
+
+  // The server may have been down until that day had ended.
+  is_in_time = answer_by.due_day() == calendar.today(tx.now)
+  if answer_by.next == :ask_owners {
+    if is_in_time { _ = ask_all_needed(edit db, edit tx, id, saved.date) }
+    db.events.put(id, Event { ..saved, answer_by: AnswerBy { ..answer_by, next: :tell_planners } })
+  } else {
+    if is_in_time and clearance.event_verdict(db, id, saved.date) != :cleared {
+      tell_planners(edit tx, id, answer_by.day)
+    }
+
+    db.events.put(id, Event { ..saved, answer_by: AnswerBy { ..answer_by, next: :done } })
+  }
+}
+
+data Overdue { planner_id: Text, event_id: Text, answer_by: Date }
+
+Overdue is Json { is_saved = true }
+
+data Overdues {}
+
+Overdues is jobs.Queue {
+  name = "overdue_events"
+  Value = Overdue
+}
+
+fn tell_planners(edit tx: Tx, event_id: Str, answer_by: Date) {
+  for member in tx.members.list().items {
+    if access.may_be_warned(member) {
+      Overdues {}.add(edit tx, member.id, Overdue { planner_id: member.id, event_id, answer_by })
+    }
+  }
+}
+
+// Runs until the server stops.
+pub fn send_queued() {
+  Overdues {}.run_calls(database, :one_peer, job => deliver(database.state(), job.value))
+}
+
+// The mail may have been held up, so it goes by their role and the event as those are now.
+fn deliver(db: State, overdue: Overdue) {
+  member = database.members().get(overdue.planner_id) else return
+  saved = db.events.get(overdue.event_id) else return
+  is_wanted = access.may_be_warned(member)
+    and saved.answer_by?.day == overdue.answer_by
+    and saved.date >= calendar.today(Clock.now())
+  if not is_wanted { return }
+  judged = clearance.judge_event(db, overdue.event_id, saved.date)
+  if judged.verdict == :cleared { return }
+
+  courses = judged.courses
+    .filter(course => course.clearance.verdict != :cleared)
+    .map(course => "- {course.name}: {course.clearance.verdict.name}")
+  names = judged.needed_ids.map(id => account.name_of(db, id)).sorted()
+  needed = if names.is_empty() { "nobody, since no leg is waiting" } else { names.join(", ") }
+  day = calendar.written(saved.date)
+  link: Href = "{mail_settings.site_url()}/events/{overdue.event_id}"
+  text = """
+    {saved.name} on {day} isn't cleared, and its answers were due by {calendar.written(overdue.answer_by)}.
+
+    These courses aren't cleared:
+    {courses.join("\n")}
+
+    Needed: {needed}.
+
+    {link}
+    """
+  letters.send(overdue.planner_id, "The event on {day} isn't cleared", text)
 }

@@ -20,7 +20,7 @@ const one_press = "Ask everyone who's Needed"
 fn silent(tab: BrowserTab) -> List<Text> { tab.texts(css(".silent li p")) }
 
 // Who has been mailed since then, once for each mail.
-fn mailed(since: Checkpoint) -> List<Text> {
+pub fn mailed(since: Checkpoint) -> List<Text> {
   wait(20s)
   names: List<Text> = ["admin", "aino", "eero", "pia", "sari"]
   names.flat_map(name => mail_to(name, since).map(_ => copy name))

@@ -41,6 +41,8 @@ pub fn add(edit router: backend.Router) {
   backend.add_sign_out(edit router, database)
   router.background(() => account_mail.send_codes(database))
   router.background(() => account_mail.send_links(database))
+  router.background(() => chasing.run_when_due())
+  router.background(() => chasing.send_queued())
   router.background(() => losses.send_queued())
   router.background(() => reminders.send_queued())
   router.background(() => warnings.send_queued())

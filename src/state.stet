@@ -64,16 +64,37 @@ pub CourseIndexes is store.Indexes<Text, Course> {
   }
 }
 
-pub data AnswerBy { day: Date }
+// What the app has left to do about an answer-by day (chasing.stet), in order.
+pub type Chase = ask_owners | tell_planners | done
+
+pub data AnswerBy { day: Date, next: Chase = :ask_owners }
+
+// The day on which `next` is to be done.
+pub fn AnswerBy.due_day(self) -> Date? {
+  match @next {
+    :ask_owners => @day
+    :tell_planners => @day.plus_days(1)
+    :done => none
+  }
+}
 
 // Its courses are those that have its id.
 pub data Event { name: EventName, date: Date, answer_by: AnswerBy? = none }
   where answer_by is none or (answer_by is some(it) and it.day < date)
 
-pub data EventIndexes { date: store.Index<Int> }
+// All that planners decide about it, which leaves out how far the app has got with its chase.
+fn as_planned(event: Event?) -> (EventName, Date, Date?)? {
+  Event { name, date, answer_by } = try event
+  (name, date, answer_by?.day)
+}
+
+pub data EventIndexes { date: store.Index<Int>, chase: store.Due }
 
 pub EventIndexes is store.Indexes<Text, Event> {
-  fn add_keys(edit self, _id: Text, event: Event) { @date.add(event.date.day_number()) }
+  fn add_keys(edit self, _id: Text, event: Event) {
+    @date.add(event.date.day_number())
+    @chase.add(event.answer_by?.due_day().map(calendar.nine_in_the_morning))
+  }
 }
 
 pub type State {
@@ -224,15 +245,28 @@ pub State is saved_state.Stored {
     kept_coming = tx.keeps_rule("the courses of a day that has passed aren't changed", are_coming)
     proved require kept_coming
 
-    are_same_events = events.all_changes(before.events, (_, _, _) => false)
+    are_same_events =
+      events.all_changes(before.events, (_, was, now) => as_planned(was) == as_planned(now))
     kept_events = tx.keeps_rule("only a planner changes an event", is_planner or are_same_events)
     proved require kept_events
 
-    are_coming_events = events.all_old_rows(before.events, event => event.date > yesterday)
-      and events.all_new_values(before.events, event => event.date, date => date > yesterday)
+    are_coming_events = events.all_changes(before.events, (_, was, now) => {
+      is_past = (was is some(old_row) and old_row.date <= yesterday)
+        or (now is some(new_row) and new_row.date <= yesterday)
+      not is_past or as_planned(was) == as_planned(now)
+    })
+
     kept_past_events =
       tx.keeps_rule("the events of a day that has passed aren't changed", are_coming_events)
     proved require kept_past_events
+
+    go_forward = events.all_changes(before.events, (_, old_row, new_row) => {
+      (some(was), some(now)) = (old_row?.answer_by, new_row?.answer_by) else return true
+      now.day != was.day or Int(now.next) >= Int(was.next)
+    })
+
+    kept_forward = tx.keeps_rule("the chase for an answer-by day never starts over", go_forward)
+    proved require kept_forward
 
     is_patient = reminders.all_old_rows(before.reminders, asked_at => asked_at + 24h <= tx.now)
     kept_patient =

@@ -18,7 +18,11 @@ fn sample_state() -> State {
   sample.endings.put("begun", ending_on(7))
   sample.courses.put("over", course_on(today - 1))
   sample.courses.put("coming", course_on(today))
-  for (id, day) in [("held", today - 1), ("meet", 20)] { add_event(edit sample, id, day, 2) }
+  for (id, day) in [("held", today - 1), ("meet", 20)] {
+    add_event(edit sample, id, day, 2)
+    set_chase(edit sample, id, 5, :tell_planners)
+  }
+
   sample.reminders.put(("aino", march(20)), march(today).start_of_day() - 24h)
   sample.reminders.put(("eero", march(20)), march(today).start_of_day() - 23h)
   sample
@@ -159,6 +163,21 @@ test "only a planner changes an event" {
 test "the events of a day that has passed aren't changed" {
   renamed = Event { name: "Relay", date: march(today - 1) }
   expect not is_allowed("pia", db => db.events.put("held", renamed))
+}
+
+fn set_chase(edit db: State, id: Str, day: Int, next: Chase) {
+  _ = db.events.update(id, event => { event.answer_by = AnswerBy { day: march(day), next } })
+}
+
+test "the app may get on with a chase, even a past event's, but not change its day" {
+  id = each("meet", "held")
+  expect is_allowed("", db => set_chase(edit db, id, 5, :done))
+  expect not is_allowed("", db => set_chase(edit db, id, 6, :done))
+}
+
+test "the chase for an answer-by day never starts over" {
+  expect is_allowed("pia", db => set_chase(edit db, "meet", 15, :ask_owners))
+  expect not is_allowed("pia", db => set_chase(edit db, "meet", 5, :ask_owners))
 }
 
 test "all of an event's courses are on its day" {

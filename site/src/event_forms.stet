@@ -67,7 +67,9 @@ pub view EditDialog(shown: Event, on.close) {
       <h2>"Edit the event"</h2>
       <Field label="Name" value={edit @draft.name} required autocomplete="off"/>
       <Field label="Answer by" type="date" value={edit @draft.answer_by}/>
-      <p class="muted">"Optional. Owners see this day and the event's name in their requests."</p>
+      <p class="muted">
+        "Optional. Owners see this day. At 9:00 on it, whoever is Needed is asked by email. If the event isn't cleared by 9:00 the next day, the planners are told."
+      </p>
       <footer>
         <button type="button" on.click={on.close()}>"Cancel"</button>
         <button class="primary">"Save event"</button>

@@ -1,0 +1,205 @@
+// What the app does by itself on an event's answer-by day, and on the next.
+import calls { Edit }
+import test_tabs { css }
+import server/scenarios { checkpoint, kill, set_peer, start, wait }
+import ./account { signed_in }
+import ./calendar
+import ./chasing { mailed }
+import ./event_reports
+import ./events
+import ./main { play }
+import ./people
+import ./village {
+  Meet, Village, answering, area, mail_to, march, open_all, seen_event, set_answer_by,
+}
+
+with scenarios, test_tabs
+
+// Waits for that time in Finland, which is two hours ahead of UTC until March 28.
+fn wait_until(day: Int, time: Duration) {
+  wait(march(day).start_of_day() + time - 2h - Clock.now())
+}
+
+fn restart() {
+  kill()
+  start([])
+}
+
+fn due_on_the_5th() -> (Village, Meet) {
+  (people, meet) = village.with_an_event()
+  set_answer_by(people.pia, meet.id, march(5))
+  (people, meet)
+}
+
+test "whoever is Needed is asked at 9:00 on the day, and the planners are told at 9:00 on the next" {
+  play(() => {
+    (Village { pia, sari, .. }, meet) = village.with_an_event()
+    (tab, since) = (pia.open_tab("/events/{meet.id}"), checkpoint())
+    tab.click("Edit")
+    for day in ["2027-03-01", "2027-03-10", "2027-03-05"] {
+      tab.type("Answer by", day)
+      tab.click("Save event")
+      expect tab.screen().contains("after today and before the event") == (day != "2027-03-05")
+    }
+
+    expect tab.is_visible("Wed, Mar 10, 2027 · Answer by Fri, Mar 5, 2027")
+    tab.close()
+    requests = sari.open_tab("/requests")
+    expect requests.is_visible("Spring meet · Please answer by Fri, Mar 5, 2027")
+    requests.close()
+
+    wait_until(5, 8h + 59m)
+    expect mailed(since).is_empty()
+    wait_until(5, 9h)
+    expect mailed(since) == ["sari"] and mail_to("sari", since)[0].contains("answer by 5.3.2027")
+    wait_until(5, 10h)
+    restart()
+    wait_until(6, 8h + 59m)
+    expect mailed(since) == ["sari"]
+
+    wait_until(6, 9h)
+    expect mailed(since) == ["admin", "pia", "sari"]
+    letter = mail_to("pia", since)[0]
+    for part in ["Spring meet", "- Short: waiting", "- Long: waiting", "Needed: Sari."] {
+      expect letter.contains(part)
+    }
+
+    expect letter.contains("https://app.example/events/{meet.id}")
+    wait_until(6, 10h)
+    restart()
+    wait_until(8, 12h)
+    open_all(sari, 10, 10)
+    expect pia.send(Server.event_reports.of_event(meet.id)).clearance.verdict == :cleared
+    expect mailed(since) == ["admin", "pia", "sari"]
+  })
+}
+
+test "an owner who was just asked is passed over, and nobody is told of an event that's cleared" {
+  play(() => {
+    (Village { pia, sari, sari_id, .. }, meet) = due_on_the_5th()
+    since = checkpoint()
+    wait_until(4, 20h)
+    pia.send(Server.chasing.ask(meet.id, sari_id))
+    expect mailed(since) == ["sari"]
+    wait_until(5, 21h)
+    open_all(sari, 10, 10)
+    wait_until(7, 12h)
+    expect mailed(since) == ["sari"]
+  })
+}
+
+test "the chase follows a move, makes up for an outage, and ends when its day is dropped" {
+  play(() => {
+    (Village { pia, .. }, meet) = due_on_the_5th()
+    since = checkpoint()
+    _ = pia.send(Server.events.move(seen_event(pia, meet.id), march(17)))
+    expect pia.send(Server.events.one(meet.id)).details.answer_by == march(12)
+    wait_until(12, 8h)
+    kill()
+    wait_until(12, 15h)
+    expect mailed(since).is_empty()
+    start([])
+    expect mailed(since) == ["sari"] and mail_to("sari", since)[0].contains("answer by 12.3.2027")
+
+    wait_until(12, 16h)
+    tab = pia.open_tab("/events/{meet.id}")
+    tab.click("Sun, Mar 14, 2027: Waiting")
+    tab.click("Move event")
+    expect tab.has_text(css(".toast"), "The answer-by day was dropped")
+    expect tab.is_visible("Sun, Mar 14, 2027")
+    tab.close()
+    wait_until(15, 12h)
+    expect mailed(since) == ["sari"]
+  })
+}
+
+test "what falls due while the server is down is left out once its day has ended" {
+  play(() => {
+    _ = due_on_the_5th()
+    (day, time, expected) = each<(Int, Duration, List<Text>)>(
+      (5, 23h + 55m, ["admin", "pia", "sari"]),
+      (6, 5m, ["admin", "pia"]),
+      (6, 23h + 55m, ["admin", "pia"]),
+      (7, 5m, []),
+      (12, 12h, []),
+    )
+
+    since = checkpoint()
+    wait_until(5, 8h)
+    kill()
+    wait_until(day, time)
+    start([])
+    wait_until(13, 12h)
+    expect mailed(since) == expected
+  })
+}
+
+test "a renaming doesn't repeat the chase, and a new answer-by day gets one of its own" {
+  play(() => {
+    (Village { pia, .. }, meet) = due_on_the_5th()
+    since = checkpoint()
+    wait_until(6, 12h)
+    was = pia.send(Server.events.one(meet.id)).details
+    _ = pia.send(Server.events.change(meet.id, Edit.of(was, events.Details { ..was, name: "Cup" })))
+    _ = pia.send(Server.events.move(seen_event(pia, meet.id), march(10)))
+    expect mailed(since) == ["admin", "pia", "sari"]
+
+    set_answer_by(pia, meet.id, march(9))
+    wait_until(11, 12h)
+    expect mailed(since) == ["admin", "admin", "pia", "pia", "sari", "sari"]
+  })
+}
+
+test "nothing more happens for an answer-by day that's changed or dropped" {
+  play(() => {
+    (Village { pia, .. }, meet) = due_on_the_5th()
+    wait_until(5, each(8h, 10h))
+    since = checkpoint()
+    set_answer_by(pia, meet.id, each(none, some(march(9))))
+    wait_until(9, 8h)
+    expect mailed(since).is_empty()
+  })
+}
+
+test "the planners are told of a blocked event, and only of the courses that aren't cleared" {
+  play(() => {
+    (Village { eero, sari, .. }, _) = due_on_the_5th()
+    open_all(eero, 10, 10)
+    sari.send(answering(:hunting, area("A3", "E3"), 10, 10))
+    since = checkpoint()
+    wait_until(6, 10h)
+    expect mailed(since) == ["admin", "pia"]
+    letter = mail_to("pia", since)[0]
+    expect letter.contains("- Long: blocked") and letter.contains("Needed: nobody")
+    expect not letter.contains("Short")
+  })
+}
+
+type Meanwhile = nothing | cleared | dropped | deleted | demoted
+
+test "the planners' mail isn't sent if it's held up until it's no longer wanted" {
+  play(() => {
+    (Village { pia, sari, pia_id, .. }, meet) = due_on_the_5th()
+    wait_until(6, 8h)
+    set_peer("smtp", :down)
+    wait_until(6, 9h + 1m)
+    meanwhile = each(Meanwhile.all)
+    match meanwhile {
+      :nothing => {}
+      :cleared => open_all(sari, 10, 10)
+      :dropped => set_answer_by(pia, meet.id, none)
+      :deleted => pia.send(Server.events.delete(seen_event(pia, meet.id)))
+      :demoted => signed_in("admin").send(Server.people.set_role(pia_id, :landowner))
+    }
+
+    since = checkpoint()
+    set_peer("smtp", :ok)
+    wait(15m)
+    expect mail_to("pia", since).size == if meanwhile == :nothing { 1 } else { 0 }
+  })
+}
+
+test "9:00 follows the clocks when they go forward" {
+  expect calendar.nine_in_the_morning(march(27)) == march(27).start_of_day() + 7h
+  expect calendar.nine_in_the_morning(march(28)) == march(28).start_of_day() + 6h
+}
