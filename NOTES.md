@@ -108,5 +108,6 @@
 - The app asks whoever is Needed at 9:00 in Finland on the answer-by day. At 9:00 the next day it mails
   each planner and admin, unless the event is cleared. If the server is down then, or has no mail
   settings, each happens once it's back, unless its day has ended.
+- If a Needed owner's 24 hours run out within the minute of 9:00, the app waits for that before it asks.
 - The planners' mail tells how the event stands when it goes. If it's held up until the event is
   cleared, deleted or past, or has another answer-by day or none, it isn't sent.

@@ -7,7 +7,8 @@ import ../share/grid { at }
 import ./account { joined, signed_in }
 import ./main { play }
 import ./people { id_of, invited }
-import ./village { Village, answering, area, assign, course_on, holdings }
+import ./village { Village, answering, area, assign, course_on, holdings, seen_event }
+import ./chasing
 import ./courses
 import ./estates
 import ./events
@@ -22,10 +23,14 @@ test "each route keeps users apart" with scenarios {
   ])
 }
 
-// A course is the club's, and every owner is told of it, so the two users share one.
+// A course and its event are the club's, and every owner is told of them, so the two users share
+// one. Olli is there to be asked.
 fn play_with_a_course(scene: fn()) {
   play(() => {
-    _ = signed_in("admin").send(Server.courses.add(course_on(20)))
+    admin = signed_in("admin")
+    id = admin.send(Server.events.add("Club day", [admin.send(Server.courses.add(course_on(20)))]))
+    village.set_answer_by(admin, id, village.march(2))
+    assign(admin, [at("L10")], invited("Olli").1)
     scene()
   })
 }
@@ -144,6 +149,7 @@ fn set_up_users(name: Str) -> Customer {
   expect signed_out.post("/_calls/sign_out", "").status() == 204
   ((clerk, _), (leaver, leaver_id)) =
     (invited("clerk-{name}", :planner), invited("left-{name}", :planner))
+  run_an_event(admin, if name == access_test.names[0] { 21 } else { 25 })
   estate = if name == access_test.names[0] { area("A1", "B1") } else { area("A2", "B2") }
   assign(admin, estate, id_of(admin, name))
   user.send(answering(:hunting, estate, 10, 12, note: "{name} is after elk"))
@@ -156,5 +162,21 @@ fn set_up_users(name: Str) -> Customer {
     ],
     refused: [(signed_out, "/_calls/account/me"), (clerk, only_for_admins)],
     leavers: [(leaver, admin.new_call(Server.people.set_disabled(leaver_id, true)))],
+  }
+}
+
+// The search can't make these requests work by itself. The event goes again, since both users would
+// be told of it.
+fn run_an_event(planner: TestClient, day: Int) {
+  ids = List.filled_by(3, _ => planner.send(Server.courses.add(course_on(day))))
+  id = planner.send(Server.events.add("Spring meet", ids[..2]))
+  planner.send(Server.events.add_course(id, ids[2]))
+  planner.send(Server.chasing.ask(id, id_of(planner, "Olli")))
+  _ = planner.send(Server.events.move(seen_event(planner, id), village.march(day + 1)))
+  planner.send(Server.events.take_out(seen_event(planner, id), ids[1]))
+  planner.send(Server.events.delete(seen_event(planner, id)))
+  _ = planner.send(Server.courses.change(ids[0], Edit.of(course_on(day + 1), course_on(day))))
+  for course_id in ids {
+    planner.send(Server.courses.delete(Seen.of(planner.send(Server.courses.one(course_id)))))
   }
 }

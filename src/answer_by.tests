@@ -88,6 +88,20 @@ test "an owner who was just asked is passed over, and nobody is told of an event
   })
 }
 
+test "an owner whose 24 hours run out while the clock shows 9:00 is still asked" {
+  play(() => {
+    (Village { pia, sari_id, .. }, meet) = due_on_the_5th()
+    seconds = each(30s, 90s)
+    wait_until(4, 9h + seconds)
+    pia.send(Server.chasing.ask(meet.id, sari_id))
+    wait_until(5, 9h)
+    since = checkpoint()
+    expect mailed(since).is_empty()
+    wait(5m)
+    expect mailed(since).size == if seconds == 30s { 1 } else { 0 }
+  })
+}
+
 test "the chase follows a move, makes up for an outage, and ends when its day is dropped" {
   play(() => {
     (Village { pia, .. }, meet) = due_on_the_5th()

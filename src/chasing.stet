@@ -12,7 +12,7 @@ import ./clearance
 import ./letters
 import ./mail_settings
 import ./reminders
-import ./state { AnswerBy, database, Event, State }
+import ./state { AnswerBy, Chase, database, Event, State }
 
 // Checking the mail settings needs a port, so each `save` is the transaction.
 export mutation ask(_: Staff, id: Text, owner_id: Text) -> After<AskingOne, ()> {
@@ -77,16 +77,29 @@ fn chase(edit db: State, edit tx: Tx, id: Str) {
 
   // The server may have been down until that day had ended.
   is_in_time = answer_by.due_day() == calendar.today(tx.now)
-  if answer_by.next == :ask_owners {
-    if is_in_time { _ = ask_all_needed(edit db, edit tx, id, saved.date) }
-    db.events.put(id, Event { ..saved, answer_by: AnswerBy { ..answer_by, next: :tell_planners } })
-  } else {
-    if is_in_time and clearance.event_verdict(db, id, saved.date) != :cleared {
-      tell_planners(edit tx, id, answer_by.day)
+  if is_in_time and answer_by.next == :ask_owners {
+    if end_of_short_wait(db, id, saved.date, tx.now) is some(not_before) {
+      db.events.put(id, Event { ..saved, answer_by: AnswerBy { ..answer_by, not_before } })
+      return
     }
 
-    db.events.put(id, Event { ..saved, answer_by: AnswerBy { ..answer_by, next: :done } })
+    _ = ask_all_needed(edit db, edit tx, id, saved.date)
+  } else if is_in_time and clearance.event_verdict(db, id, saved.date) != :cleared {
+    tell_planners(edit tx, id, answer_by.day)
   }
+
+  next: Chase = if answer_by.next == :ask_owners { :tell_planners } else { :done }
+  db.events.put(id, Event { ..saved, answer_by: AnswerBy { day: answer_by.day, next } })
+}
+
+// If the app also asked yesterday, that was a moment after 9:00, and chance would decide whether 24
+// hours have passed. So it waits for anyone who can be asked while the clock still shows 9:00.
+fn end_of_short_wait(db: State, event_id: Str, day: Date, now: Moment) -> Moment? {
+  limit = calendar.nine_in_the_morning(calendar.today(now)) + 1m
+  clearance.judge_event(db, event_id, day).needed_ids
+    .filter_map(owner_id => (try db.reminders.get((owner_id, day))) + 24h)
+    .filter(moment => now < moment < limit)
+    .max()
 }
 
 data Overdue { planner_id: Text, event_id: Text, answer_by: Date }

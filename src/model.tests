@@ -2,11 +2,13 @@
 // planner and each owner are told after every step. The model shares no logic with the server.
 import server/scenarios { TestClient, kill, start, wait }
 import ../share/answer { Answer, Choice }
-import ../share/grid { Square, Squares }
+import ../share/grid { Square, Squares, at }
 import ../share/land { Status }
 import ../share/legs { Verdict }
 import ./answers
 import ./courses
+import ./event_reports
+import ./events
 import ./main { play }
 import ./reports
 import ./village { Village, area, assign, course_on, march }
@@ -73,21 +75,36 @@ fn Model.status(self, square: Square) -> Status {
   if said.all(answer => answer.choice == :open) { :open } else { :closed }
 }
 
-// Every leg connects just if all the checkpoints can be reached from the start.
-fn Model.can_run_over(self, allowed: [Status]) -> Bool {
-  checkpoints = course_on(course_day).checkpoints
-  usable = area("A1", "E3").filter(square => allowed.has(@status(square)))
-  var reached = usable.filter(square => square == checkpoints[0])
+// Whether the two squares would be connected after a yes from each of these.
+fn Model.connects(self, from: Square, to: Square, agreeing: [Person]) -> Bool {
+  usable = area("A1", "E3").filter(square => {
+    @status(square) == :open
+      or (@status(square) == :unanswered and agreeing.any(who => @owners.get(square) == who))
+  })
+
+  var reached = usable.filter(square => square == from)
   for _ in usable {
     reached = usable.filter(square => reached.any(other => (square - other).abs() is 0 | 1 | 12))
   }
 
-  checkpoints.all(square => reached.has(square))
+  reached.has(to)
 }
 
-fn Model.verdict(self) -> Verdict {
-  if @can_run_over([:open]) { return :cleared }
-  if @can_run_over([:open, :unanswered]) { :waiting } else { :blocked }
+// The event has the course that most scenes have, whose legs these are, and Long.
+const sprint_legs: List<(Square, Square)> = [(at("A2"), at("A1")), (at("A1"), at("E1"))]
+const long_legs: List<(Square, Square)> = [(at("A1"), at("A3")), (at("A3"), at("E1"))]
+
+fn Model.verdict_of(self, legs: [(Square, Square)]) -> Verdict {
+  if legs.all(((from, to)) => @connects(from, to, [])) { return :cleared }
+  if legs.all(((from, to)) => @connects(from, to, Person.all)) { :waiting } else { :blocked }
+}
+
+fn Model.verdict(self) -> Verdict { @verdict_of(sprint_legs) }
+
+fn Model.would_open_waiting_legs(self, agreeing: [Person]) -> Bool {
+  (sprint_legs + long_legs).all(
+    ((from, to)) => @connects(from, to, agreeing) or not @connects(from, to, Person.all)
+  )
 }
 
 // The positions in `given` of their answers that aren't over, the earliest first.
@@ -174,9 +191,33 @@ fn compare_course(model: Model, people: Village, course_id: Str) {
   }
 }
 
+// `model` is as for `compare_course`.
+fn compare_event(model: Model, people: Village, event_id: Str) {
+  report = people.pia.send(Server.event_reports.of_event(event_id))
+  verdict = model.verdict_of(sprint_legs + long_legs)
+  expect report.clearance.verdict == verdict
+  expect report.clearance.courses.map(course => course.clearance.verdict)
+    == [model.verdict(), model.verdict_of(long_legs)]
+  list = if model.today <= course_day {
+    Server.event_reports.coming()
+  } else {
+    Server.event_reports.past()
+  }
+
+  expect people.pia.send(list).map(listed => listed.verdict) == [verdict]
+
+  needed = Person.all.filter(who => report.clearance.needed_ids.has(account_of(people, who).1))
+  expect needed.size == report.clearance.needed_ids.size and model.would_open_waiting_legs(needed)
+  expect needed.all(who => not model.would_open_waiting_legs(needed.filter(it => it != who)))
+  silent = Person.all.filter(who => model.land_of(who).any(it => model.status(it) == :unanswered))
+  expect report.replies.filter(reply => reply.unanswered > 0).map(reply => reply.owner.id)
+    == silent.map(who => account_of(people, who).1)
+}
+
 fn compare_today(model: Model, people: Village) {
   listed = people.pia.send(Server.courses.coming()).map(course => course.verdict)
-  expect if model.today <= course_day { listed == [model.verdict()] } else { listed.is_empty() }
+  verdicts = [model.verdict(), model.verdict_of(long_legs)]
+  expect if model.today <= course_day { listed == verdicts } else { listed.is_empty() }
 
   for who in Person.all {
     own = account_of(people, who).0.send(Server.answers.my_land())
@@ -195,6 +236,8 @@ fn play_season(steps: [Step]) {
   play(() => {
     people = Village()
     course_id = people.pia.send(Server.courses.add(course_on(course_day)))
+    long_id = village.add_course(people.pia, "Long", course_day, ["A1", "A3", "E1"])
+    event_id = people.pia.send(Server.events.add("Spring meet", [copy course_id, long_id]))
     var model = Model { owners: Map.of(area("A1", "E2"), square => (square, Person.aino)) }
     for square in area("C1", "C2") { model.owners[square] = :eero }
     for square in area("A3", "E3") { model.owners[square] = :sari }
@@ -210,6 +253,7 @@ fn play_season(steps: [Step]) {
       if model.today <= course_day { on_its_day = model }
       then = Model { ..model, owners: on_its_day.owners, lakes: on_its_day.lakes }
       compare_course(then, people, course_id)
+      compare_event(then, people, event_id)
       compare_today(model, people)
     }
   })

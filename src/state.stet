@@ -67,7 +67,8 @@ pub CourseIndexes is store.Indexes<Text, Course> {
 // What the app has left to do about an answer-by day (chasing.stet), in order.
 pub type Chase = ask_owners | tell_planners | done
 
-pub data AnswerBy { day: Date, next: Chase = :ask_owners }
+// `not_before` holds the asking back for a moment after 9:00.
+pub data AnswerBy { day: Date, next: Chase = :ask_owners, not_before: Moment? = none }
 
 // The day on which `next` is to be done.
 pub fn AnswerBy.due_day(self) -> Date? {
@@ -93,7 +94,8 @@ pub data EventIndexes { date: store.Index<Int>, chase: store.Due }
 pub EventIndexes is store.Indexes<Text, Event> {
   fn add_keys(edit self, _id: Text, event: Event) {
     @date.add(event.date.day_number())
-    @chase.add(event.answer_by?.due_day().map(calendar.nine_in_the_morning))
+    answer_by = event.answer_by else return
+    @chase.add(answer_by.not_before else answer_by.due_day().map(calendar.nine_in_the_morning))
   }
 }
 
