@@ -24,13 +24,15 @@ test "each route keeps users apart" with scenarios {
 }
 
 // A course and its event are the club's, and every owner is told of them, so the two users share
-// one. Olli is there to be asked.
+// one. Olli and the spare courses give the search someone to ask, and something to add.
 fn play_with_a_course(scene: fn()) {
   play(() => {
     admin = signed_in("admin")
     id = admin.send(Server.events.add("Club day", [admin.send(Server.courses.add(course_on(20)))]))
     village.set_answer_by(admin, id, village.march(2))
     assign(admin, [at("L10")], invited("Olli").1)
+    run_an_event(admin)
+    for _ in 0..3 { _ = admin.send(Server.courses.add(course_on(20))) }
     scene()
   })
 }
@@ -149,7 +151,6 @@ fn set_up_users(name: Str) -> Customer {
   expect signed_out.post("/_calls/sign_out", "").status() == 204
   ((clerk, _), (leaver, leaver_id)) =
     (invited("clerk-{name}", :planner), invited("left-{name}", :planner))
-  run_an_event(admin, if name == access_test.names[0] { 21 } else { 25 })
   estate = if name == access_test.names[0] { area("A1", "B1") } else { area("A2", "B2") }
   assign(admin, estate, id_of(admin, name))
   user.send(answering(:hunting, estate, 10, 12, note: "{name} is after elk"))
@@ -165,18 +166,13 @@ fn set_up_users(name: Str) -> Customer {
   }
 }
 
-// The search can't make these requests work by itself. The event goes again, since both users would
-// be told of it.
-fn run_an_event(planner: TestClient, day: Int) {
-  ids = List.filled_by(3, _ => planner.send(Server.courses.add(course_on(day))))
+// The search seldom makes these requests work by itself.
+fn run_an_event(planner: TestClient) {
+  ids = List.filled_by(3, _ => planner.send(Server.courses.add(course_on(21))))
   id = planner.send(Server.events.add("Spring meet", ids[..2]))
   planner.send(Server.events.add_course(id, ids[2]))
   planner.send(Server.chasing.ask(id, id_of(planner, "Olli")))
-  _ = planner.send(Server.events.move(seen_event(planner, id), village.march(day + 1)))
+  _ = planner.send(Server.events.move(seen_event(planner, id), village.march(22)))
   planner.send(Server.events.take_out(seen_event(planner, id), ids[1]))
   planner.send(Server.events.delete(seen_event(planner, id)))
-  _ = planner.send(Server.courses.change(ids[0], Edit.of(course_on(day + 1), course_on(day))))
-  for course_id in ids {
-    planner.send(Server.courses.delete(Seen.of(planner.send(Server.courses.one(course_id)))))
-  }
 }
