@@ -3,7 +3,7 @@
 
 Each of 12 owners has one column of the map. There are 1,200 answers, and 60 courses that each cross
 the whole map on every one of their 29 legs. One owner sends as many more as the server will take,
-and later loses their land and gets it back.
+and later loses their land and gets it back. Then 20 more such courses make an event.
 """
 import datetime
 import http.cookiejar
@@ -134,6 +134,29 @@ def play(admin, log):
     hand_over(admin, squares, last_id, first_id)
     assert verdicts_of(admin) == ["waiting", "waiting", "blocked"] * (COURSES // 3)
     wait_for(lambda: "Closed for crops" in log.read_text())
+    run_an_event(admin, log, first_id)
+
+
+def run_an_event(admin, log, first_id):
+    """The first owner is silent on every day by now, and the middle one on day 1."""
+    details = {"name": "Class", "date": day(1), "checkpoints": [0, SQUARES - 1] * 15}
+    course_ids = [admin.call("courses/add", details=details) for _ in range(20)]
+    event_id = admin.call("events/add", name="Big meet", course_ids=course_ids)
+
+    started = time.monotonic()
+    report = admin.call("event_reports/of_event", id=event_id)
+    outlook = {it["date"]: it["verdict"] for it in admin.call("event_reports/other_days", id=event_id)}
+    print(f"Judged an event of 20 courses on 21 days in {time.monotonic() - started:.2f} s.")
+    assert report["clearance"]["verdict"] == "waiting"
+    assert [outlook[day(number)] for number in range(3)] == ["waiting", "waiting", "blocked"]
+
+    outcomes = admin.call("chasing/ask_needed", id=event_id)
+    assert [it["name"] for it in outcomes if not it.get("refusal")] == ["Owner 0", "Owner 6"]
+    wait_for(lambda: log.read_text().count("Big meet") == 2)
+
+    admin.call("events/move", seen=report["event"], date=day(3))
+    assert admin.call("event_reports/of_event", id=event_id)["clearance"]["needed_ids"] == [first_id]
+    assert {admin.call("courses/one", id=it)["details"]["date"] for it in course_ids} == {day(3)}
 
 
 def main():
