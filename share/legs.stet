@@ -198,24 +198,80 @@ pub fn awaited_owners(legs: [Leg]) -> List<Text> {
 // Picks owners whose yes together would open every waiting leg. It starts with all whom the legs
 // wait for, and drops each one that the rest can do without.
 pub fn needed_owners(land: Land, legs: [Leg]) -> List<Text> {
-  waiting = legs.filter(leg => leg.verdict == :waiting)
-  awaited = awaited_owners(waiting)
+  proved require every leg in legs { waits_rightly(land, leg) }
+  claim would_open_all(land, legs, result)
+  claim every id in result { cannot_spare(land, legs, result, id) }
+
+  awaited = awaited_owners(legs)
   var needed = copy awaited
-  for owner_id in awaited {
-    others = needed.filter(id => id != owner_id)
-    if opens_all(land, waiting, others) { needed = others }
+  for done, owner_id in awaited {
+    invariant would_open_all(land, legs, needed)
+    invariant every id in needed { awaited.has(id) }
+
+    // An owner who couldn't be spared still can't once others have been.
+    invariant every i in 0..done {
+      cannot_spare(land, legs, needed, awaited[i]) or not needed.has(awaited[i])
+    }
+
+    if without(land, legs, needed, owner_id) is some(others) { needed = others }
   }
 
   needed
 }
 
-// A leg needs no search if these owners would open the route that it has.
-fn opens_all(land: Land, waiting: [Leg], owner_ids: [Text]) -> Bool {
-  passable = open_if_agreed(land, owner_ids)
-  waiting.all(leg => {
-    leg.route.all(square => passable[square])
-      or shortest_route(passable, leg.from, leg.to) is not none
-  })
+// The other owners, if they would open every waiting leg without this one.
+fn without(land: Land, legs: [Leg], owner_ids: [Text], owner_id: Str) -> List<Text>? {
+  proved require every leg in legs { waits_rightly(land, leg) }
+  claim match result {
+    some(others) => would_open_all(land, legs, others)
+      and every id: Text { others.has(id) == (owner_ids.has(id) and id != owner_id) }
+    none => cannot_spare(land, legs, owner_ids, owner_id)
+  }
+
+  others = owner_ids.filter(id => id != owner_id)
+  for done, leg in legs {
+    invariant every i in 0..done {
+      if legs[i].verdict == :waiting { would_open(land, legs[i], others) }
+    }
+
+    if leg.verdict == :waiting and not opens(land, leg, others) { return none }
+  }
+
+  others
+}
+
+// There's no need to search if they would open the route that the leg has.
+fn opens(land: Land, leg: Leg, owner_ids: [Text]) -> Bool {
+  proved require waits_rightly(land, leg) and leg.verdict == :waiting
+  claim result == would_open(land, leg, owner_ids)
+
+  leg.awaited_owners.all(id => owner_ids.has(id))
+    or shortest_route(open_if_agreed(land, owner_ids), leg.from, leg.to) is not none
+}
+
+// Whether a yes from each of these owners would give the leg a permitted route.
+pub spec fn would_open(land: Land, leg: Leg, owner_ids: [Text]) -> Bool {
+  any route: List<Square> {
+    is_route(hopeful_squares(land), route, leg.from, leg.to) and every id: Text {
+      if waits_for(land, route, id) { owner_ids.has(id) }
+    }
+  }
+}
+
+pub spec fn would_open_all(land: Land, legs: [Leg], owner_ids: [Text]) -> Bool {
+  every leg in legs {
+    if leg.verdict == :waiting { would_open(land, leg, owner_ids) }
+  }
+}
+
+pub spec fn cannot_spare(land: Land, legs: [Leg], owner_ids: [Text], owner_id: Str) -> Bool {
+  every fewer: List<Text> {
+    if leaves_out(fewer, owner_ids, owner_id) { not would_open_all(land, legs, fewer) }
+  }
+}
+
+pub spec fn leaves_out(fewer: [Text], owner_ids: [Text], owner_id: Str) -> Bool {
+  every id in fewer { owner_ids.has(id) and id != owner_id }
 }
 
 fn without_repeats(ids: [Text]) -> List<Text> { Set.of(ids).keys() }
@@ -230,12 +286,33 @@ pub fn verdict(legs: [Leg]) -> Verdict {
 
 // The verdict that `plan` leads to, without the work of finding whom each leg waits for.
 pub fn verdict_on(land: Land, checkpoints: [Square]) -> Verdict {
+  claim (result == :cleared) == are_connected(open_squares(land), checkpoints)
+  claim if result != :cleared {
+    (result == :waiting) == are_connected(hopeful_squares(land), checkpoints)
+  }
+
   if connects_all(open_squares(land), checkpoints) { return :cleared }
   if connects_all(hopeful_squares(land), checkpoints) { :waiting } else { :blocked }
 }
 
+pub spec fn is_connected(passable: Passable, from: Square, to: Square) -> Bool {
+  opaque
+
+  any route: List<Square> { is_route(passable, route, from, to) }
+}
+
+spec fn are_connected(passable: Passable, checkpoints: [Square]) -> Bool {
+  every i in 0..checkpoints.size - 1 { is_connected(passable, checkpoints[i], checkpoints[i + 1]) }
+}
+
 fn connects_all(passable: Passable, checkpoints: [Square]) -> Bool {
+  claim result == are_connected(passable, checkpoints)
+
   for i in 0..checkpoints.size - 1 {
+    invariant every done in 0..i {
+      is_connected(passable, checkpoints[done], checkpoints[done + 1])
+    }
+
     if shortest_route(passable, checkpoints[i], checkpoints[i + 1]) is none { return false }
   }
 
@@ -243,6 +320,9 @@ fn connects_all(passable: Passable, checkpoints: [Square]) -> Bool {
 }
 
 pub fn worst(verdicts: [Verdict]) -> Verdict {
+  claim (result == :cleared) == every it in verdicts { it == :cleared }
+  claim (result == :blocked) == any it in verdicts { it == :blocked }
+
   if verdicts.has(:blocked) { return :blocked }
   if verdicts.has(:waiting) { :waiting } else { :cleared }
 }

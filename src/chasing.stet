@@ -48,14 +48,34 @@ AskingNeeded is backend.Change {
 }
 
 fn ask_all_needed(edit db: State, edit tx: Tx, event_id: Str, day: Date) -> List<Outcome> {
+  // It accounts for just those who are Needed, and nobody else is marked as asked.
+  claim if succeeds {
+    result.map(outcome => outcome.owner_id)
+        == clearance.judge_event(old db, event_id, day).needed_ids
+      and marks_only(result, old db, db, day, tx.now)
+  }
+
+  needed_ids = clearance.judge_event(db, event_id, day).needed_ids
   var outcomes = List<Outcome>()
-  for owner_id in clearance.judge_event(db, event_id, day).needed_ids {
+  for done, owner_id in needed_ids {
+    invariant outcomes.map(outcome => outcome.owner_id) == needed_ids[..done]
+    invariant marks_only(outcomes, old db, db, day, tx.now)
+
     refusal = refusal_to_ask(db, tx, owner_id, day)
     if refusal is none { reminders.ask(edit db, edit tx, owner_id, day) }
     outcomes.push(Outcome { owner_id, name: account.name_of(db, owner_id), refusal })
   }
 
   outcomes
+}
+
+spec fn marks_only(outcomes: [Outcome], was: State, db: State, day: Date, now: Moment) -> Bool {
+  identical(db, State { ..was, reminders: db.reminders }) and every key: (Text, Date) {
+    db.reminders.row(key) == was.reminders.row(key)
+      or (was.may_remind(key.0, key.1, now)
+        and db.reminders.row(key) == now
+        and any outcome in outcomes { key == (outcome.owner_id, day) and outcome.refusal is none })
+  }
 }
 
 fn refusal_to_ask(db: State, tx: Tx, owner_id: Str, day: Date) -> Text? {

@@ -152,7 +152,10 @@ export mutation delete(planner: Staff, edit db: State, edit tx: Tx, seen: Seen<C
   saved = access.coming_course(db, planner, id, tx.now)
   seen.check_unchanged(Course { id, details: Details(saved) })
   db.courses.remove(id)
-  if saved.event_id is some(event_id) { db.remove_event_if_empty(event_id) }
+  if saved.event_id is some(event_id) {
+    _ = access.coming_event(db, planner, event_id, tx.now)
+    db.remove_event_if_empty(event_id)
+  }
 }
 
 pub fn check_date(date: Date, now: Moment) {

@@ -81,6 +81,13 @@ export mutation change(
   id: Text,
   edited: Edit<Details>,
 ) -> Details {
+  // An answer-by day that's left as it was keeps its place in the chase.
+  claim if succeeds and (old db).events.row(id) is some(was) and db.events.row(id) is some(now) {
+    now.answer_by == was.answer_by
+      or (now.answer_by?.day != was.answer_by?.day
+        and if now.answer_by is some(it) { calendar.today(tx.now) < it.day < now.date })
+  }
+
   saved = access.coming_event(db, planner, id, tx.now)
   details = edited.over(Details(saved))
 
@@ -110,12 +117,23 @@ export mutation move(
   seen: Seen<Event>,
   date: Date,
 ) -> Bool {
+  // All its courses move, and nothing else about them, or about any other course, changes.
+  claim if succeeds and (old db).are_events_whole() {
+    db.events.row(seen.value.id)?.date == date and every id: Text {
+      db.courses.row(id) == (old db).courses.row(id).map(was => {
+        if was.event_id == seen.value.id { state.Course { ..was, date } } else { was }
+      })
+    }
+  }
+
+  claim if succeeds {
+    identical(db, State { ..old db, courses: db.courses, events: db.events })
+  }
+
   saved = unchanged_event(db, planner, seen, tx.now)
   if date == saved.date { return false }
   courses.check_date(date, tx.now)
-  for (course_id, course) in db.courses_in(seen.value.id) {
-    db.courses.put(course_id, state.Course { ..course, date })
-  }
+  place_courses(edit db, seen.value.id, date, seen.value.id, tx.now)
 
   answer_by = shifted_answer_by(saved, date, calendar.today(tx.now))
   db.events.put(seen.value.id, state.Event { name: saved.name, date, answer_by })
@@ -123,6 +141,15 @@ export mutation move(
 }
 
 fn shifted_answer_by(saved: state.Event, date: Date, today: Date) -> AnswerBy? {
+  // It's as many days before the event as it was, unless that would be today or earlier.
+  claim match saved.answer_by {
+    none => result is none
+    some(was) => {
+      number = date.day_number() - (saved.date.day_number() - was.day.day_number())
+      result?.day.day_number() == if number > today.day_number() { some(number) } else { none }
+    }
+  }
+
   shift = date.day_number() - saved.date.day_number()
   day = try (try saved.answer_by).day.plus_days(shift)
   if day > today { AnswerBy { day } } else { none }
@@ -144,12 +171,54 @@ export mutation take_out(
 
 // Its courses stay, each on its own.
 export mutation delete(planner: Staff, edit db: State, edit tx: Tx, seen: Seen<Event>) {
-  _ = unchanged_event(db, planner, seen, tx.now)
-  for (course_id, course) in db.courses_in(seen.value.id) {
-    db.courses.put(course_id, state.Course { ..course, event_id: none })
+  claim if succeeds and (old db).are_events_whole() {
+    db.events.row(seen.value.id) is none and every id: Text {
+      db.courses.row(id) == (old db).courses.row(id).map(was => {
+        if was.event_id == seen.value.id { state.Course { ..was, event_id: none } } else { was }
+      })
+    }
   }
 
+  saved = unchanged_event(db, planner, seen, tx.now)
+  place_courses(edit db, seen.value.id, saved.date, none, tx.now)
   db.events.remove(seen.value.id)
+}
+
+// Puts each of the event's courses on this day, and in this event or in none.
+fn place_courses(edit db: State, id: Str, date: Date, event_id: Text?, now: Moment) {
+  claim identical(db, State { ..old db, courses: db.courses })
+  claim every course_id: Text {
+    was = (old db).courses.row(course_id)
+    if was is some(course) and course.event_id == id {
+      course.date > calendar.yesterday(now)
+        and identical(db.courses.row(course_id), some(state.Course { ..course, date, event_id }))
+    } else {
+      identical(db.courses.row(course_id), was)
+    }
+  }
+
+  its_courses = db.courses_in(id)
+  if its_courses.any(((_, course)) => course.date <= calendar.yesterday(now)) {
+    panic("a coming event's courses are on its day")
+  }
+
+  for done, (course_id, course) in its_courses {
+    invariant identical(db, State { ..old db, courses: db.courses })
+    invariant every i in 0..done {
+      identical(
+        db.courses.row(its_courses[i].0),
+        some(state.Course { ..its_courses[i].1, date, event_id }),
+      )
+    }
+
+    invariant every other: Text {
+      if (old db).courses.row(other)?.event_id != id {
+        identical(db.courses.row(other), (old db).courses.row(other))
+      }
+    }
+
+    db.courses.put(course_id, state.Course { ..course, date, event_id })
+  }
 }
 
 fn unchanged_event(db: State, planner: Staff, seen: Seen<Event>, now: Moment) -> state.Event {

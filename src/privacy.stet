@@ -50,6 +50,16 @@ pub spec fn have_like_courses(a: State, b: State, user: User, today: Date) -> Bo
   }
 }
 
+// The two may differ in which courses are in an event, and in how far its chase has got.
+pub spec fn have_like_events(a: State, b: State) -> Bool {
+  every day: Date {
+    (in_a, in_b) = (a.events_on(day), b.events_on(day))
+    in_a.size == in_b.size and every i in 0..in_a.size {
+      in_a[i].name == in_b[i].name and in_a[i].answer_by?.day == in_b[i].answer_by?.day
+    }
+  }
+}
+
 pub fn me_agrees(a: State, b: State, user: User) -> Bool {
   proved require have_same_own_land(a, b, user.id) and a.names.row(user.id) == b.names.row(user.id)
   claim succeeds and result
@@ -108,6 +118,7 @@ pub fn my_statuses_agrees(a: State, b: State, user: User, day: Date) -> Bool {
 pub fn requests_agree(a: State, b: State, user: User, now: Now) -> Bool {
   proved require have_same_own_land(a, b, user.id)
     and have_like_courses(a, b, user, calendar.today(now))
+    and have_like_events(a, b)
   claim succeeds and result
 
   // The same announcements make the same days, and each day then has the same statuses.
@@ -120,6 +131,7 @@ pub fn requests_agree(a: State, b: State, user: User, now: Now) -> Bool {
     in_a[i].date == in_b[i].date and in_a[i].courses == in_b[i].courses
   }
 
+  prove every i in 0..in_a.size { in_a[i].events == in_b[i].events }
   prove every i in 0..in_a.size { in_a[i].statuses == in_b[i].statuses } by {
     statuses_agree(a, b, user.id, in_a[i].date, in_a[i].statuses, in_b[i].statuses)
   }

@@ -274,22 +274,39 @@ pub State is saved_state.Stored {
     kept_patient =
       tx.keeps_rule("an owner is asked about a day at most once in 24 hours", is_patient)
     proved require kept_patient
+
+    // The invariants would refuse a change that broke this, and no mutation or job ever tries to.
+    if not tx.skips_proof {
+      proved require if before.are_events_whole() { after.are_events_whole() }
+    }
   }
 
   // These are true of all the rows, and a new release also tests them as it starts.
   fn invariants(before: State, after: State, edit checks: saved_state.Checks) {
     State { courses, events, .. } = after
 
-    // Either a course or its event could be moved alone.
-    are_on_its_day = courses.all_changes(before.courses, (_, _, new_row) => {
-      course = new_row else return true
-      events.get(course.event_id else return true)?.date == course.date
+    // This takes two rules, since either a course or its event could be moved alone.
+    is_on_its_day = courses.all_new_values(
+      before.courses,
+      course => (course.event_id, course.date),
+      ((event_id, date)) => if event_id is some(id) { events.get(id)?.date == date } else { true },
+    )
+
+    checks.guard_rule("a course that's in an event is on its day", is_on_its_day)
+
+    are_on_its_day = events.all_changes(before.events, (id, _, event) => {
+      after.courses_in(id).all(((_, course)) => event?.date == course.date)
     })
-      and events.all_changes(before.events, (id, _, event) => {
-        after.courses_in(id).all(((_, course)) => event?.date == course.date)
-      })
 
     checks.guard_rule("all of an event's courses are on its day", are_on_its_day)
+
+    // Those two guards are enough, so a release doesn't start on rows that aren't whole.
+    proved require if before.are_events_whole()
+        and checks.have_passed()
+        and is_on_its_day
+        and are_on_its_day {
+      after.are_events_whole()
+    }
 
     are_right_sizes = events.all_changes(before.events, (id, _, _) => after.has_right_size(id))
       and courses.all_changes(before.courses, (_, old_row, new_row) => {
@@ -299,6 +316,17 @@ pub State is saved_state.Stored {
     checks.guard_rule("an event has 1 to 20 courses", are_right_sizes)
   }
 }
+
+// Each course that has an event's id is on that event's day.
+pub spec fn State.are_events_whole(self) -> Bool {
+  every id: Text {
+    if @courses.row(id) is some(course) and course.event_id is some(event_id) {
+      @events.row(event_id)?.date == course.date
+    }
+  }
+}
+
+pub proof fn new_state_has_whole_events() { claim State {}.are_events_whole() }
 
 spec fn have_same_maps_through(before: State, after: State, last_day: Date) -> Bool {
   every day: Date {
@@ -511,6 +539,18 @@ pub fn State.events_on(self, day: Date) -> List<Event> {
 
 // The event's courses with their ids, in the order that they were entered.
 pub fn State.courses_in(self, event_id: Str) -> List<(Text, Course)> {
+  claim every row in result {
+    identical(@courses.row(row.0), some(row.1)) and row.1.event_id == event_id
+  }
+
+  claim every id: Text {
+    if @courses.row(id)?.event_id == event_id {
+      any row in result { row.0 == id }
+    }
+  }
+
+  claim result.strictly_sorted((a, b) => a.0 < b.0)
+
   @courses.all_with_key(it => it.event, event_id).to_list()
 }
 

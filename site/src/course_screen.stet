@@ -28,14 +28,19 @@ view CourseScreen(id: Text) at "/courses/{id}" in Shell {
     <hgroup>
       <h1>{@details.name}</h1>
       <p>"{days.with_weekday(@details.date)} · Planned by {@report.planner_name}"</p>
-      if @report.event is some(link) { <p>"Part of " <a href="/events/{link.id}">{link.name}</a></p> }
+      if @report.event is some(link) {
+        <p>"Part of " <a href="/events/{link.id}">{link.name}</a></p>
+      }
     </hgroup>
     <Actions course={@report.course} is_past={@report.is_past}/>
   </header>
   <Summary report={@report}/>
   <div class="beside-map">
     <div class="stack map-column">
-      <LandMap tiles={tiles.by_status(@report.estates, @report.land)} checkpoints={@details.checkpoints}>
+      <LandMap
+        tiles={tiles.by_status(@report.estates, @report.land)}
+        checkpoints={@details.checkpoints}
+      >
         <Overprint
           checkpoints={@details.checkpoints}
           legs={@report.clearance.legs}

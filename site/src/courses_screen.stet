@@ -68,7 +68,9 @@ view CoursesScreen(edit period: Period = :coming) at "/courses" in Shell {
 view Past(courses: List<PastCourse>) {
   live events = Server.event_reports.past()
 
-  <EventsAbove events={@events else []} label="Past events"><PastTable courses={courses}/></EventsAbove>
+  <EventsAbove events={@events else []} label="Past events">
+    <PastTable courses={courses}/>
+  </EventsAbove>
 }
 
 // `children` has the table of courses.

@@ -30,6 +30,8 @@ view NewEvent() at "/events/new" in Shell {
       <p>"Gather courses that share a day, to check, move and ask for them together."</p>
     </hgroup>
   </header>
+
+  // allow(unchecked-edit): This only adds an event, and shows nothing that it replaces.
   <form class="short-form" on.submit={router.push("/events/{await Server.events.add(form)}")}>
     <Field label="Name" name="name" required autocomplete="off"/>
     <div class="stack tight">
@@ -95,6 +97,7 @@ pub view MoveDialog(shown: Event, suggested: Date, on.close) {
   }
 
   <dialog.Dialog aria-label="Move the event" on.close={on.close()}>
+    // allow(unchecked-edit): The date is only a suggestion, and the server checks what they saw.
     <form data-never-store="" on.submit={await move(form)}>
       <h2>"Move {shown.details.name}"</h2>
       <p class="muted">

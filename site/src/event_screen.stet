@@ -45,7 +45,9 @@ view EventScreen(id: Text, edit date: Date? = none) at "/events/{id}" in Shell {
       own_date={@shown.date}
       outlook={@outlook}
     />
-    if @date is some(day) { <MoveDialog shown={@shown} suggested={day} on.close={@date = none}/> }
+    if @date is some(day) {
+      <MoveDialog shown={@shown} suggested={day} on.close={@date = none}/>
+    }
   }
 }
 
@@ -72,13 +74,16 @@ view Actions(shown: Event, on.move) {
     <button on.click={on.move()}><Icon name={icons.calendar_days}/>"Move"</button>
     <button on.click={@is_editing = true}><Icon name={icons.pencil}/>"Edit"</button>
   </div>
-  if @is_editing { <EditDialog shown={shown} on.close={@is_editing = false}/> }
+  if @is_editing {
+    <EditDialog shown={shown} on.close={@is_editing = false}/>
+  }
 }
 
 view Summary(report: EventReport) {
   live owners = report.replies.map(reply => reply.owner)
   live cleared = report.clearance.courses.count(course => course.clearance.verdict == :cleared)
-  live runnable = "{@cleared} of {report.clearance.courses.size.with_noun("course", "courses")} can be run."
+  live runnable =
+    "{@cleared} of {report.clearance.courses.size.with_noun("course", "courses")} can be run."
 
   if report.is_past {
     <p class="alert">"This event's day has passed. It's shown with that day's map and answers."</p>
@@ -176,7 +181,10 @@ view Owners(report: EventReport) {
       on.ask={await Server.chasing.ask(@id, value)}
     />
     if not report.is_past and not report.clearance.needed_ids.is_empty() {
-      <button class="primary screen-only" on.click={@outcomes = await Server.chasing.ask_needed(@id)}>
+      <button
+        class="primary screen-only"
+        on.click={@outcomes = await Server.chasing.ask_needed(@id)}
+      >
         <Icon name={icons.mail}/>"Ask everyone who's Needed"
       </button>
     }

@@ -15,9 +15,7 @@ pub view OtherDays(link: Href, hint: Str, own_date: Date, outlook: List<OtherDay
 
   <section class="screen-only">
     <h2>"On another day"</h2>
-    <p class="muted">
-      "How the same checkpoints would fare{@span}. {hint}"
-    </p>
+    <p class="muted">"How the same checkpoints would fare{@span}. {hint}"</p>
     <div class="days">
       for day in outlook {
         words = "{days.with_weekday(day.date)}: {day.verdict.label}"
