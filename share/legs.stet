@@ -201,10 +201,14 @@ pub fn needed_owners(land: Land, legs: [Leg]) -> List<Text> {
   proved require every leg in legs { waits_rightly(land, leg) }
   claim would_open_all(land, legs, result)
   claim every id in result { cannot_spare(land, legs, result, id) }
+  claim every id in result {
+    any leg in legs { leg.awaited_owners.has(id) }
+  }
 
   awaited = awaited_owners(legs)
   var needed = copy awaited
   for done, owner_id in awaited {
+    // Those who are left are always enough.
     invariant would_open_all(land, legs, needed)
     invariant every id in needed { awaited.has(id) }
 
@@ -229,11 +233,7 @@ fn without(land: Land, legs: [Leg], owner_ids: [Text], owner_id: Str) -> List<Te
   }
 
   others = owner_ids.filter(id => id != owner_id)
-  for done, leg in legs {
-    invariant every i in 0..done {
-      if legs[i].verdict == :waiting { would_open(land, legs[i], others) }
-    }
-
+  for leg in legs {
     if leg.verdict == :waiting and not opens(land, leg, others) { return none }
   }
 
@@ -309,10 +309,6 @@ fn connects_all(passable: Passable, checkpoints: [Square]) -> Bool {
   claim result == are_connected(passable, checkpoints)
 
   for i in 0..checkpoints.size - 1 {
-    invariant every done in 0..i {
-      is_connected(passable, checkpoints[done], checkpoints[done + 1])
-    }
-
     if shortest_route(passable, checkpoints[i], checkpoints[i + 1]) is none { return false }
   }
 

@@ -203,7 +203,6 @@ fn place_courses(edit db: State, id: Str, date: Date, event_id: Text?, now: Mome
   }
 
   for done, (course_id, course) in its_courses {
-    invariant identical(db, State { ..old db, courses: db.courses })
     invariant every i in 0..done {
       identical(
         db.courses.row(its_courses[i].0),
