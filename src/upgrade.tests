@@ -1,4 +1,4 @@
-// Starts the server on a row that the first release could have saved.
+// Starts the server on rows that earlier releases could have saved.
 import time { Date }
 import server/private_rows { Private }
 import server/rules
@@ -9,6 +9,8 @@ import ../share/answer { Choice }
 import ../share/grid { Square, at }
 import ../share/land { Plot }
 import ./account { signed_in }
+import ./event_reports
+import ./events
 import ./main
 import ./reports
 import ./village { march }
@@ -21,10 +23,19 @@ data OldAnswer {
   note: Text,
 }
 
+data OldCourse {
+  planner_id: Text,
+  name: Text,
+  date: Date,
+  checkpoints: List<Square>,
+  message: Text,
+}
+
 type OldState {
   names: store.Table<Text, Text> = store.Table(),
   plots: store.Table<Square, Plot> = store.Table(),
   answers: store.Table<Text, Private<OldAnswer>> = store.Table(),
+  courses: store.Table<Text, OldCourse> = store.Table(),
 }
 
 OldState is store.Tables
@@ -50,6 +61,13 @@ fn save_repeats() {
       db.names.put("sari", "Sari")
       for square in squares { db.plots.put(square, Plot { owner_id: "sari" }) }
       db.answers.put("first", Private("sari", answer))
+      db.courses.put("old", OldCourse {
+        planner_id: "sari",
+        name: "Sprint",
+        date: march(10),
+        checkpoints: [at("A3"), at("B3")],
+        message: "",
+      })
     })
   }
 }
@@ -74,5 +92,16 @@ test "an answer that was saved with repeats is read without them" with scenarios
         note: "Rye",
       },
     ]
+  })
+}
+
+test "a course from before there were events is in none, and can be put in one" with scenarios {
+  settings: [Str] = ["ADMIN_EMAIL=admin@example.com", "ADMIN_PASSWORD=a-password"]
+  scenarios.run(save_repeats_and_upgrade, settings: settings, () => {
+    admin = signed_in("admin")
+    expect admin.send(Server.event_reports.coming()).is_empty()
+    expect admin.send(Server.reports.of_course("old")).event is none
+    _ = admin.send(Server.events.add("Spring meet", ["old"]))
+    expect admin.send(Server.event_reports.coming()).map(it => it.verdict) == [:blocked]
   })
 }
