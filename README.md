@@ -2,6 +2,8 @@
 
 A web app for an orienteering club and the landowners around it. Planners say who owns each square of a 12 by 10 map, and enter courses. Owners open their land for certain days, or close it for crops or hunting. For each course, the app draws a shortest permitted route for every leg, marks the legs that can't be run, lists the owners who haven't answered, and shows which nearby days would work. Planners can ask an owner by email, and are emailed when an answer or the map changes a cleared course's routes. An owner is emailed when they lose land, and a past course keeps the map of its day.
 
+A day's courses can be gathered into an event, which is checked and moved as one. It marks the owners who are Needed, and one press asks them all. Give it an answer-by day, and the app asks them itself at 9:00 on that day, and tells the planners the next morning if it still isn't cleared.
+
 ## Starting it
 It's written in Stet. Its tests and `stet run --watch` need Node 22.15 or later, and one script needs Python 3.
 
@@ -31,49 +33,63 @@ The proofs are about the server, and stop at what a query returns or a mutation 
 - That page counts an owner as not having answered just if some square of theirs has no answer for the day.
 - A new course is accepted just if its day hasn't passed. It's saved as it was entered, and so is an edit that's accepted.
 
+**Events** (src/clearance.stet, src/event_reports.stet, src/events.stet, src/chasing.stet)
+- An event is cleared just if every one of its courses is, and blocked just if one of them is. That's the verdict on its page, in both lists of events and for each other day. A past event goes by the map that's kept for its day.
+- Its page has just its own courses, each judged as on the course's page, and counts an owner as not having answered in the same way.
+- A yes from all who are Needed would open every waiting leg of the event, and a yes from only some of them wouldn't.
+- A move that's accepted puts all the event's courses on the new day. It changes nothing else about them, and no other course or answer. Deleting an event leaves its courses as they were, in no event.
+- An answer-by day that a planner sets is after today and before the event's day.
+- The function behind the one press and the app's own asking has an outcome for just those who are Needed, and records nobody else as asked. That the rest are in fact asked is only tested.
+
 **What a landowner can find out** (src/privacy.stet, src/access.stet)
 - Their account, their land, their answers and the refusal of an answer are the same, given where their own permissions have ended, whoever owns the rest of the map, whatever anyone else has answered, and wherever the courses go.
-- Their requests depend on those things in just two ways: which of their own squares a course would cross, and whether it's waiting for them. Those can hint at a checkpoint, or at who has or hasn't opened the land next door on that day. They tell nothing of a neighbor's notes, reasons or other days, and a request names nobody but its courses' planners. That the order of one day's courses gives nothing away is only tested.
+- Their requests depend on those things in just two ways: which of their own squares a course would cross, and whether it's waiting for them. Those can hint at a checkpoint, or at who has or hasn't opened the land next door on that day. They tell nothing of a neighbor's notes, reasons or other days, and a request names nobody but its courses' planners. Of events, they depend only on each day's names and answer-by days. That the order of one day's courses gives nothing away is only tested.
 - Someone who has land gets a request for each coming course's day, which names that course. Someone who has none is told of no course.
 - This covers the six exports that privacy.stet calls, and not how long they take.
 
 **What no mutation can do** (src/state.stet). Each of these is also checked at every change.
 - Only a square's owner can open or close it, and only whoever gave an answer can take it back.
-- Only a planner changes the map, a course or someone else's name, and nobody gives a square to their own account. That doesn't stop a planner who has a second one.
-- The courses of a day that has passed aren't changed, and nor is its map, what an owner said about it, or where a permission had ended by then. That these add up to an unchanged verdict and routes is only tested.
+- Only a planner changes the map, a course, an event or someone else's name, and nobody gives a square to their own account. That doesn't stop a planner who has a second one.
+- The courses and events of a day that has passed aren't changed, and nor is its map, what an owner said about it, or where a permission had ended by then. That these add up to an unchanged verdict and routes is only tested.
+- No course is on another day than its event. That's checked of all the saved rows when a new release starts, too.
+- While an event keeps its answer-by day, the record of what the app has done about that day never goes back.
 - A permission that has ended on a square stays ended there.
 - The record that an owner was asked about a day can't be renewed within 24 hours.
 
 ## What's checked as the server runs
 A request is refused unless it fits its types, which are in share/. So an answer names each square only once, and a course has 2 to 30 checkpoints.
 
-Every change is also checked against the limit of 1,000 answers that aren't over for each owner. Counting them is only tested. That a new answer's id has no endings saved under it is checked on every call.
+Every change is also checked against the limit of 1,000 answers that aren't over for each owner. Counting them is only tested. Every change is checked to leave each event with 1 to 20 courses, and its answer-by day before its own. That a new answer's id has no endings saved under it is checked on every call.
 
 ## What's only tested
 - Today's date in Finland.
 - That the planners' queries refuse a landowner, and all else that concerns accounts, invitations and email addresses. The compiler does check that only seven functions look inside a saved answer.
 - That a change to the map or an edit of a course is accepted, changing the terrain, and deleting a course.
 - That the closures which a planner confirms are the ones that they were shown, and that they're shown no others.
+- Making an event, renaming it, adding and taking out courses, that it goes with its last one, and that a move is accepted. The sum that shifts an answer-by day is proved, but not that a move saves it.
+- Which events are listed, which other days an event shows, and that owners are told of their day's events.
+- When the app asks and tells by itself, and that it does each once, through restarts and outages.
 - The routes and verdicts in the course editor.
 - The lists of answers and of past courses, where an answer is shown as no longer counting, the order of what's listed, the names in the list of courses, and just how many squares an owner has left to answer.
 - The emails, including who is told of lost land and what it says, and that each reminder has a record. It's proved that a course which stops being cleared counts as changed, but not that the planners are then mailed, or that a route which moves counts too.
 - Everything that the page draws, including its picking out the owners who haven't answered.
 - Stale screens, people acting at once, lost replies, unsaved drafts, restarts and reading the first release's answers.
 
-src/model.tests plays generated seasons against a plain model of the rules, and test/season.py plays a crowded one against the built server. src/access.tests compares all that a neighbor is sent, by any route, with a secret and without it.
+src/model.tests plays generated seasons against a plain model of the rules, src/chase_model.tests does the same for an event's days and mail, and test/season.py plays a crowded season against the built server. src/access.tests compares all that a neighbor is sent, by any route, with a secret and without it.
 
 ## Finding your way
 NOTES.md has the rules and the open questions. Start reading at src/state.stet, which has the data, and src/access.stet, which says who may see and do what. The screens are in site/src/. share/ has the route finder, which the course editor runs in the browser too.
 
-The page uses Stet's look, data tables, sortable list, dialogs, menus, tabs, toasts and tooltips. It leaves out:
+The page uses Stet's look, data tables, sortable list, multi-select, dialogs, menus, tabs, toasts and tooltips. It leaves out:
 - extra/zoomable, since the whole map fits a phone, and a drag on it selects squares.
-- The combobox, since a club has few enough owners for a plain select.
+- The combobox for picking an owner or one more course, since there are few enough for a plain select.
+- A data table for an event's own courses, which are a short list with nothing to sort or filter.
 - list_keys, since the map's arrow keys move in two dimensions.
 
 ## Putting it online
 Stet's pages are experimental, and `stet doc KNOWN.pages` lists their known bugs.
 
-Back up before you upgrade, since an earlier release may not read the data afterward.
+Back up before you upgrade, since an earlier release may not read the data afterward. The last one doesn't once a course or an event has been saved. Data from before events opens with none.
 
 Earlier releases kept no past maps. So a course whose day ended before this upgrade keeps the map as the upgrade finds it, which may not be the one that it was run on. Every course opens with the verdict that it had, so a permission still counts if its square went away and came back before the upgrade.
 
