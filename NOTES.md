@@ -1,9 +1,8 @@
 # Notes
 
 ## Open questions
-- **Should the app ask again later if it passes someone over at 9:00?** Today it doesn't. An owner who
-  was asked at 20:00 the evening before gets no mail on the answer-by day, even after 20:00. Nor does
-  one who only becomes Needed later that day.
+- **Should an owner who has 1,000 answers be able to split one?** Today they can't. Taking back a day
+  from its middle would make 1,001, so it's refused until they've taken another answer back.
 
 ## Rules that must always hold
 
@@ -24,7 +23,9 @@
 - Only a planner changes the map, and nobody gives a square to themselves.
 - A square has at most one owner, and a lake has none.
 - Only a square's owner can open or close it. Not even an admin can.
-- Only the owner who gave an answer can take it back.
+- Only the owner who gave an answer can take it back, whole or by a day.
+- Taking back one day of a closure never opens land that has no permission for that day.
+- Taking back a day happens whole or not at all, so the days on either side are never left uncovered.
 - Silence counts as closed. No ground is public, so a square with no owner is closed too.
 - A square is open only by a permission that its owner has given since they last got it. When it
   leaves them, their permissions for it end for good, from that day on. One that an earlier release
@@ -62,7 +63,15 @@
 - An answer is for squares and days, and not for one course. It covers every course on those days.
 - An answer that names a square twice is refused. One that was saved so is read without its repeats.
 - An answer can't be edited. Taking it back ends it from today, even on a course's own day.
-- To reopen closed land, its owner has to take the closure back. A newer permission isn't enough.
+- Any one of an answer's days can be taken back, if it's today or later. That leaves an answer for the
+  days before and one for the days after, if there are any, with the same squares, choice and note.
+  One that's over isn't listed, as when the day was today.
+- Those parts keep the squares that have changed hands, and count just where the whole answer did.
+- Taking back a day is refused if it would add an answer beyond the 1,000, and never for that reason
+  if it's the answer's first day, its last, or today.
+- Taking an answer back, whole or by a day, is refused if it has lost days since the screen showed it.
+- To reopen closed land, its owner has to take back the closure, or that day of it. A newer permission
+  isn't enough.
 - An answer still stands for its other squares when one changes hands. If that one comes back, its
   owner's closures count again. My land and Answers name the squares where an answer no longer counts.
 - A permission that has ended everywhere is still listed, and counts toward the 1,000, until it's over
@@ -90,9 +99,10 @@
 - An owner's requests have every coming course, however far off, the soonest first.
 - Any planner may change any course. A past one can only be copied. It's shown on the map as it stood
   when its day ended, with people's present names. Its copy, and My land on any day, use today's map.
+- The page of a past course or event gives its verdict, and no advice to change it or try another day.
 - Owners see a course as soon as it's saved, but are emailed only when a planner or the app asks them.
-  That mail names all the day's courses and events, as they are when it goes. If it's held up until
-  there are no courses, it isn't sent.
+  That mail names all the day's courses, as in "Short, Long and Kids", and its events, as they are when
+  it goes. If it's held up until there are no courses, it isn't sent.
 - Every planner and admin is emailed when an answer or a change to the map moves or blocks a cleared
   course's routes, even if a shorter way has only opened. Each change of route is one warning,
   however many come in a row. Nobody is emailed when a course is edited.
@@ -108,6 +118,8 @@
 - The app asks whoever is Needed at 9:00 in Finland on the answer-by day. At 9:00 the next day it mails
   each planner and admin, unless the event is cleared. If the server is down then, or has no mail
   settings, each happens once it's back, unless its day has ended.
+- The app doesn't come back to an owner whom it passed over at 9:00, or who only becomes Needed later.
+  The planners' mail covers that.
 - If a Needed owner's 24 hours run out within the minute of 9:00, the app waits for that before it asks.
 - The planners' mail tells how the event stands when it goes. If it's held up until the event is
   cleared, deleted or past, or has another answer-by day or none, it isn't sent.
