@@ -1,6 +1,6 @@
 import calls { Edit }
 import test_tabs { BrowserTab, css }
-import server/scenarios { becomes_true, checkpoint, kill, start, wait }
+import server/scenarios { TestClient, becomes_true, checkpoint, kill, start, wait }
 import ./courses
 import ./events
 import ./main { play }
@@ -180,4 +180,30 @@ test "a past event is still cleared after its land is given away, and can't be c
       expect pia.send(change) fails e and e.message.contains("has passed")
     }
   })
+}
+
+test "a blocked event and its course advise a change through their own day, and not after it" {
+  play(() => {
+    (Village { pia, sari, .. }, meet) = with_an_event()
+    pia.send(Server.events.add_course(meet.id, add_course(pia, "Kids", 10, ["A1", "C1"])))
+    sari.send(answering(:hunting, area("A3", "E3"), 10, 10))
+    pages: List<Text> = ["/events/{meet.id}", "/courses/{meet.long}"]
+    wait(216h)
+    expect pages.flat_map(page => summary_at(pia, page)) == [
+      "Blocked. 0 of 3 courses can be run. Change a course, or try another day.",
+      "Blocked. 0 of 2 legs can be run. Move a checkpoint, or try another day.",
+    ]
+
+    wait(48h)
+    expect pages.flat_map(page => summary_at(pia, page))
+      == ["Blocked. 0 of 3 courses can be run.", "Blocked. 0 of 2 legs can be run."]
+    expect pages.all(page => not pia.open_tab(page).screen().contains("another day"))
+  })
+}
+
+fn summary_at(planner: TestClient, page: Str) -> List<Text> {
+  tab = planner.open_tab(page)
+  summary = tab.texts(css(".summary"))
+  tab.close()
+  summary
 }

@@ -124,7 +124,11 @@ view Summary(report: Report) {
         </p>
       }
       :blocked => {
-        <p><strong>"Blocked."</strong>" {@runnable} Move a checkpoint, or try another day."</p>
+        <p>
+          <strong>"Blocked."</strong>
+          " {@runnable}"
+          if not report.is_past { " Move a checkpoint, or try another day." }
+        </p>
       }
     }
   </div>

@@ -99,7 +99,11 @@ view Summary(report: EventReport) {
         </p>
       }
       :blocked => {
-        <p><strong>"Blocked."</strong>" {@runnable} Change a course, or try another day."</p>
+        <p>
+          <strong>"Blocked."</strong>
+          " {@runnable}"
+          if not report.is_past { " Change a course, or try another day." }
+        </p>
       }
     }
   </div>
