@@ -83,7 +83,7 @@ fn deliver(db: State, reminder: Reminder) {
   courses = db.courses_from(calendar.today(Clock.now())).filter(((_, it)) => it.date == date)
   if courses.is_empty() or not is_silent(db, owner_id, date) { return }
 
-  names = courses.map(((_, it)) => Text(it.name)).join(" and ")
+  names = listed(courses.map(((_, it)) => Text(it.name)))
   day = calendar.written(date)
   events = access.event_notices(db, date).map(notice => "{describe(notice)}\n\n").join("")
   link: Href = "{mail_settings.site_url()}/requests"
@@ -97,6 +97,12 @@ fn deliver(db: State, reminder: Reminder) {
     Until you answer, we'll treat your land as closed.
     """
   letters.send(owner_id, "May we run on your land on {day}?", text)
+}
+
+// As in "Short, Long and Kids".
+fn listed(names: [Text]) -> Text {
+  if names.size <= 2 { return names.join(" and ") }
+  "{names[..names.size - 1].join(", ")} and {names[names.size - 1]}"
 }
 
 fn describe(notice: EventNotice) -> Text {
