@@ -77,3 +77,21 @@ pub fn Answer.through(self, day: Date) -> Answer? {
   if day < @first_day { return none }
   if @last_day <= day { self } else { Answer { ..self, last_day: day } }
 }
+
+// The part of the answer that's about the days before `day`, if there is one.
+pub fn Answer.part_before(self, day: Date) -> Answer? { @through(try day.plus_days(-1)) }
+
+// The part of the answer that's about the days after `day`, if there is one.
+pub fn Answer.part_after(self, day: Date) -> Answer? {
+  if @last_day <= day { return none }
+  Answer { ..self, first_day: max(@first_day, try day.plus_days(1)) }
+}
+
+// Whether this says the same as `whole`, about some or all of its days.
+pub fn Answer.is_part_of(self, whole: Answer) -> Bool {
+  @choice == whole.choice
+    and @squares == whole.squares
+    and @note == whole.note
+    and whole.first_day <= @first_day
+    and @last_day <= whole.last_day
+}

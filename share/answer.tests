@@ -15,3 +15,12 @@ test "a closure overrules a permission only if they share both a day and a squar
   expect not answer(:crops, [2, 3], 21, 25).overrules(permission)
   expect not answer(:crops, [3], 10, 20).overrules(permission)
 }
+
+test "an answer is split around a day, even at the calendar's end" {
+  last = (Date.of(9999, 12, 31) else panic("that's a date")).day_number()
+  whole = answer(:crops, [2, 1], last - 2, last)
+  expect whole.part_before(whole.first_day) is none
+  expect whole.part_after(whole.first_day) == answer(:crops, [2, 1], last - 1, last)
+  expect whole.part_before(whole.last_day) == answer(:crops, [2, 1], last - 2, last - 1)
+  expect whole.part_after(whole.last_day) is none
+}

@@ -1,5 +1,5 @@
 // Owners open and close their land.
-import calls
+import calls { Seen }
 import time { Date }
 import server/backend { Now, Tx, User }
 import server/private_rows { Private }
@@ -73,16 +73,25 @@ export mutation give(
     fail calls.invalid("The last day can't be before the first.", field: "last_day")
   }
 
+  check_has_room(db, tx)
+  answer = Answer { choice, squares, first_day, last_day, note }
+  spec given = answer
+  id = add(edit db, edit tx, answer)
+  proof takes_effect(db, old db, id, tx.user_id, given)
+}
+
+fn check_has_room(db: State, tx: Tx) {
   if not access.has_room(db, tx.user_id, calendar.yesterday(tx.now)) {
     fail calls.invalid("You have too many answers for the days ahead. Take one back first.")
   }
+}
 
-  answer = Answer { choice, squares, first_day, last_day, note }
-  spec given = answer
+// Returns its id.
+fn add(edit db: State, edit tx: Tx, take answer: Answer) -> Text {
   id = tx.new_id()
   if db.endings.has(id) { panic("a new id has never been used") }
   db.answers.insert(id, Private(tx.user_id, answer))
-  proof takes_effect(db, old db, id, tx.user_id, given)
+  id
 }
 
 // What the answer said about the days that have passed stays on record. An answer is never edited
@@ -107,10 +116,47 @@ export mutation take_back(_: User, edit db: State, edit tx: Tx, id: Text) {
     }
   }
 
+  cut_back(edit db, tx, id, access.own_answer(db, tx, id).through(calendar.yesterday(tx.now)))
+}
+
+// The days before keep the answer's id, since they may have passed. Those after get a new one.
+// allow(mass-assignment): `seen` is only compared.
+export mutation take_back_day(
+  _: User,
+  edit db: State,
+  edit tx: Tx,
+  id: Text,
+  seen: Seen<Answer>,
+  day: Date,
+) {
+  whole = access.own_answer(db, tx, id)
+  seen.check_unchanged(whole, message: "That answer has changed. Look again first.")
   yesterday = calendar.yesterday(tx.now)
-  past = access.own_answer(db, tx, id).through(yesterday)
-  if past is some(answer) {
+  if day <= yesterday {
+    fail calls.invalid("That day has already passed.", field: "day")
+  }
+
+  if not whole.is_for(day) {
+    fail calls.invalid("That isn't one of this answer's days.", field: "day")
+  }
+
+  earlier = whole.part_before(day)
+  if whole.part_after(day) is some(later) {
+    if earlier is some(part) and part.last_day > yesterday { check_has_room(db, tx) }
+    later_id = add(edit db, edit tx, later)
+
+    // Otherwise the later part would reopen squares that have changed hands.
+    if db.endings.get(id) is some(endings) { db.endings.put(later_id, endings) }
+  }
+
+  cut_back(edit db, tx, id, earlier)
+}
+
+// Leaves just the first days of the user's answer, which are `left`, or else nothing of it.
+fn cut_back(edit db: State, tx: Tx, id: Str, left: Answer?) {
+  if left is some(answer) {
     // These steps show that the rule about the past is kept.
+    spec yesterday = calendar.yesterday(tx.now)
     prove identical(state.contents(Private(tx.user_id, answer)), answer)
     prove db.answers.row(id) is some(row)
       and state.contents(row).through(yesterday) == answer.through(yesterday)

@@ -4,16 +4,12 @@ import ../share/grid { at }
 import ./account { joined, signed_in }
 import ./estates
 import ./main { play }
-import ./village { Village, answering, area, assign, holdings, march }
+import ./village { Village, answering, area, assign, holdings, march, own_answers, taking_back_day }
 
 with scenarios
 
-fn status(owner: TestClient, square: Str, day: Int) -> Status? {
+pub fn status(owner: TestClient, square: Str, day: Int) -> Status? {
   owner.send(Server.answers.my_statuses(march(day)))[at(square)]
-}
-
-fn own_answers(owner: TestClient) -> List<OwnAnswer> {
-  owner.send(Server.answers.my_land()).answers
 }
 
 test "a permission opens just its squares, from its first day through its last" {
@@ -163,6 +159,16 @@ test "an owner can have 1,000 answers that aren't over, and no more" {
     wait(14h)
     eero.send(closing)
     expect eero.send(closing) fails e and e.kind is :invalid
+
+    // A day can still be taken back, unless that would leave two parts that aren't over.
+    [first, second, third, ..] = own_answers(eero) else panic("he has 1,000")
+    expect eero.send(taking_back_day(first, 3)) fails e
+      and e.message.contains("Take one back first.")
+    eero.send(taking_back_day(first, 31))
+    eero.send(taking_back_day(second, 2))
+    eero.send(taking_back_day(own_answers(eero).last() else panic("he has 1,000"), 10))
+    eero.send(taking_back_day(third, 3))
+    expect own_answers(eero).size == 1000
   })
 }
 

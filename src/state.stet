@@ -203,9 +203,12 @@ pub State is saved_state.Stored {
     proved require kept_own_answer
 
     // Cutting an answer back to the past opens and closes nothing, so a former owner may do that.
-    is_own_land = answers.all_changes(before.answers, (_, _, new_row) => {
+    // Nor does keeping a part of one.
+    is_own_land = answers.all_changes(before.answers, (id, _, new_row) => {
       row = new_row else return true
-      contents(row).last_day <= yesterday or before.owns_all(tx.user_id, contents(row).squares)
+      contents(row).last_day <= yesterday
+        or before.owns_all(tx.user_id, contents(row).squares)
+        or is_kept_part(before, after, id)
     })
 
     kept_own_land = tx.keeps_rule("only a square's owner can open or close it", is_own_land)
@@ -219,21 +222,23 @@ pub State is saved_state.Stored {
     proved require kept_past
 
     // An ending only goes with its answer, which can't be removed if it covers a day that has
-    // passed.
+    // passed. A part that's split off an answer starts out with that one's endings.
     today = calendar.today(tx.now)
     stay_ended = endings.all_changes(before.endings, (id, _, _) => {
-      not answers.has(id) or only_end_today(before.endings_of(id), after.endings_of(id), today)
+      not answers.has(id)
+        or only_end_today(before.endings_of(id), after.endings_of(id), today)
+        or (not before.answers.has(id) and is_kept_part(before, after, id))
     })
 
     kept_ended = tx.keeps_rule("a permission ends from today on, and for good", stay_ended)
     proved require kept_ended
 
-    // Someone who has more, from before there was a limit, can still take theirs back.
+    // Someone who has more, from before there was a limit, can still take theirs back, or a day
+    // of one, if that doesn't add to them.
     is_within_limit = answers.all_changes(before.answers, (_, _, new_row) => {
       row = new_row else return true
       contents(row).last_day <= yesterday
-        or after.answers_by(row.owner).count(((_, it)) => contents(it).last_day > yesterday)
-          <= max_current_answers
+        or is_within_answer_limit(before, after, row.owner, yesterday)
     })
 
     tx.guard_rule("an owner has a limited number of answers that aren't over", is_within_limit)
@@ -334,6 +339,24 @@ spec fn have_same_maps_through(before: State, after: State, last_day: Date) -> B
       now == was
     }
   }
+}
+
+// Whether the answer with this id is part of one that its owner had, and has ended where that had.
+fn is_kept_part(before: State, after: State, id: Str) -> Bool {
+  part = after.answers.get(id) else return false
+  before.answers_by(part.owner).any(((whole_id, whole)) => {
+    contents(part).is_part_of(contents(whole))
+      and after.endings_of(id) == before.endings_of(whole_id)
+  })
+}
+
+fn is_within_answer_limit(before: State, after: State, owner_id: Str, yesterday: Date) -> Bool {
+  count = after.count_answers_after(owner_id, yesterday)
+  count <= max_current_answers or count <= before.count_answers_after(owner_id, yesterday)
+}
+
+fn State.count_answers_after(self, owner_id: Str, day: Date) -> Int {
+  @answers_by(owner_id).count(((_, it)) => contents(it).last_day > day)
 }
 
 fn only_end_today(was: Endings, now: Endings, today: Date) -> Bool {

@@ -104,6 +104,18 @@ test "only a square's owner can open or close it" {
   expect not is_allowed(user_id, db => db.answers.put("new", answer))
 }
 
+test "a former owner may keep a part of an answer, but say nothing new in it" {
+  expect is_allowed("eero", db => db.answers.put("sold", answer_by("eero", :crops, [0], 5, 11)))
+  expect is_allowed("eero", db => db.answers.put("new", answer_by("eero", :crops, [0], 13, 15)))
+  other = each(
+    answer_by("eero", :crops, [0], 13, 16),
+    answer_by("eero", :open, [0], 13, 15),  // This is part of Aino's answer, and not of his.
+    answer_by("eero", :crops, [0, 2], 13, 15),
+  )
+
+  expect not is_allowed("eero", db => db.answers.put("new", other))
+}
+
 test "a former owner may take back an answer, but not change it" {
   expect is_allowed("eero", db => db.answers.put("sold", answer_by("eero", :crops, [0], 5, 9)))
   expect not is_allowed("eero", db => db.answers.put("sold", answer_by("eero", :crops, [0], 5, 20)))
@@ -127,6 +139,17 @@ test "a permission ends from today on, and for good" {
   expect not is_allowed(each("aino", "pia"), db => db.endings.remove("begun"))
 }
 
+fn add_part(edit db: State, last: Int, ended_on: Int) {
+  db.answers.put("new", answer_by("aino", :open, [0], 13, last))
+  db.endings.put("new", ending_on(ended_on))
+}
+
+test "only a part of a permission starts out with endings, and they're that one's" {
+  expect is_allowed("aino", db => add_part(edit db, 15, 7))
+  expect not is_allowed("aino", db => add_part(edit db, 15, each(6, 14)))
+  expect not is_allowed("aino", db => add_part(edit db, 16, 7))
+}
+
 // Aino has two already.
 fn add_answers(edit db: State, count: Int) {
   for index in 0..count {
@@ -137,6 +160,16 @@ fn add_answers(edit db: State, count: Int) {
 test "an owner has a limited number of answers that aren't over" {
   expect is_allowed("aino", db => add_answers(edit db, 998))
   expect not is_allowed("aino", db => add_answers(edit db, 999))
+}
+
+test "someone who was over that limit before it came may shorten an answer, but not add one" {
+  var before = sample_state()
+  add_answers(edit before, 1005)
+  var after = copy before, tx = saved_state.fake_tx("aino", march(today).start_of_day(), 0)
+  id = each("coming", "new")
+  after.answers.put(id, answer_by("aino", :crops, [0], 20, 24))
+  saved_state.run_rules(before, after, edit tx)
+  expect (tx.broken_rule is none) == (id == "coming")
 }
 
 test "only a planner changes a course" {

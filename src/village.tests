@@ -11,7 +11,7 @@ import time { Date }
 import server/scenarios { Checkpoint, TestClient, last_as_reply }
 import ../share/grid { Square, Squares, at }
 import ../share/answer { Choice }
-import ./answers
+import ./answers { OwnAnswer }
 import ./courses { Details }
 import ./estates { Holding }
 import ./events
@@ -76,6 +76,14 @@ pub fn answering(
 
 pub fn open_all(owner: TestClient, first: Int, last: Int) {
   owner.send(answering(:open, owner.send(Server.answers.my_land()).squares, first, last))
+}
+
+pub fn own_answers(owner: TestClient) -> List<OwnAnswer> {
+  owner.send(Server.answers.my_land()).answers
+}
+
+pub fn taking_back_day(own: OwnAnswer, day: Int) -> ExportCall<()> {
+  Server.answers.take_back_day(own.id, Seen.of(own.answer), march(day))
 }
 
 // Its first leg stays on Aino's land, and its second has to cross Eero's or Sari's.
