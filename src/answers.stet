@@ -1,5 +1,5 @@
 // Owners open and close their land.
-import calls { Seen }
+import calls
 import time { Date }
 import server/backend { Now, Tx, User }
 import server/private_rows { Private }
@@ -94,10 +94,16 @@ fn add(edit db: State, edit tx: Tx, take answer: Answer) -> Text {
   id
 }
 
-// What the answer said about the days that have passed stays on record. An answer is never edited
-// in any other way, so its id is enough to say what the owner saw.
-export mutation take_back(_: User, edit db: State, edit tx: Tx, id: Text) {
-  claim succeeds == ((old db).answers.row(id)?.owner == tx.user_id)
+// What the answer said about the days that have passed stays on record. Only a page from the last
+// release leaves out `seen_last_day`.
+export mutation take_back(
+  _: User,
+  edit db: State,
+  edit tx: Tx,
+  id: Text,
+  seen_last_day: Date? = none,
+) {
+  claim succeeds == is_own_as_seen(old db, tx.user_id, id, seen_last_day)
   claim if succeeds { differs_only_in_answer(db, old db, id) }
 
   // The answer covers no day from today on, whoever may come to own its squares.
@@ -116,21 +122,20 @@ export mutation take_back(_: User, edit db: State, edit tx: Tx, id: Text) {
     }
   }
 
-  cut_back(edit db, tx, id, access.own_answer(db, tx, id).through(calendar.yesterday(tx.now)))
+  whole = unchanged_answer(db, tx, id, seen_last_day)
+  cut_back(edit db, tx, id, whole.through(calendar.yesterday(tx.now)))
 }
 
 // The days before keep the answer's id, since they may have passed. Those after get a new one.
-// allow(mass-assignment): `seen` is only compared.
 export mutation take_back_day(
   _: User,
   edit db: State,
   edit tx: Tx,
   id: Text,
-  seen: Seen<Answer>,
+  seen_last_day: Date,
   day: Date,
 ) {
-  whole = access.own_answer(db, tx, id)
-  seen.check_unchanged(whole, message: "That answer has changed. Look again first.")
+  whole = unchanged_answer(db, tx, id, seen_last_day)
   yesterday = calendar.yesterday(tx.now)
   if day <= yesterday {
     fail calls.invalid("That day has already passed.", field: "day")
@@ -152,6 +157,17 @@ export mutation take_back_day(
   cut_back(edit db, tx, id, earlier)
 }
 
+// An answer can only be cut short, so its id and its last day say what the owner saw. If it has been
+// split since then, its id leads to just the first part, and the rest would be left standing.
+fn unchanged_answer(db: State, tx: Tx, id: Str, seen_last_day: Date?) -> Answer {
+  saved = access.own_answer(db, tx, id)
+  if seen_last_day is some(seen) and seen != saved.last_day {
+    fail calls.invalid("Some of that answer has been taken back already. Look again first.")
+  }
+
+  saved
+}
+
 // Leaves just the first days of the user's answer, which are `left`, or else nothing of it.
 fn cut_back(edit db: State, tx: Tx, id: Str, left: Answer?) {
   if left is some(answer) {
@@ -168,6 +184,12 @@ fn cut_back(edit db: State, tx: Tx, id: Str, left: Answer?) {
 }
 
 // ## What the claims say
+
+spec fn is_own_as_seen(db: State, user_id: Str, id: Str, seen_last_day: Date?) -> Bool {
+  db.answers.row(id) is some(row)
+    and row.owner == user_id
+    and (seen_last_day is none or seen_last_day == state.contents(row).last_day)
+}
 
 spec fn differs_only_in_answer(db: State, was: State, id: Str) -> Bool {
   db.answers.differs_only_at(was.answers, id)

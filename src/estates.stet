@@ -66,7 +66,7 @@ export query land_on(planner: Staff, db: State, day: Date?) -> Land? {
 }
 
 // What a planner has to confirm before giving these squares to this owner, or else to nobody or a
-// lake. An answer is never edited, so a mutation only needs their ids to know what was shown.
+// lake. An answer can only lose days, so a mutation only needs their ids to know what was shown.
 export query closures_at_stake(
   planner: Staff,
   db: State,

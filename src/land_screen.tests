@@ -4,7 +4,9 @@ import ../share/grid { at }
 import ./account { joined, signed_in }
 import ./estates
 import ./main { play }
-import ./village { Village, answering, area, assign, holdings, open_all }
+import ./village {
+  Village, answering, area, assign, holdings, open_all, own_answers, taking_back_day,
+}
 import ./answers
 
 with scenarios, test_tabs
@@ -168,5 +170,20 @@ test "an answer is for the day that's showing, unless another was typed since th
         }
       }
     }
+  })
+}
+
+test "a permission that was split while its owner was confirming isn't half taken back" {
+  play(() => {
+    eero = Village().eero
+    open_all(eero, 1, 31)
+    tab = eero.open_tab("/land")
+    tab.click("Take back: Open, Mar 1 – Mar 31, 2027")
+    eero.send(taking_back_day(own_answers(eero)[0], 10))
+    wait(each(0s, 20s))
+    tab.click("Take it back")
+    expect tab.is_visible("Some of that answer has been taken back already. Look again first.")
+    wait(20s)
+    expect own_answers(eero).size == 2 and tab.count(css(".answers li")) == 2
   })
 }

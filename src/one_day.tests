@@ -13,6 +13,7 @@ import ./village {
   taking_back_day, with_an_event,
 }
 import ./courses
+import ./estates
 
 with scenarios
 
@@ -110,7 +111,8 @@ test "only its owner can take back a day of an answer, only one of its own days,
     }
 
     sari.send(taking_back_day(whole, 11))
-    expect sari.send(taking_back_day(whole, 11)) fails e and e.message.contains("has changed")
+    expect sari.send(taking_back_day(whole, 11)) fails e
+      and e.message.contains("taken back already")
     expect spans(sari) == [(10, 10), (12, 12)]
   })
 }
@@ -150,5 +152,17 @@ test "the parts count just where the whole did, on squares that have changed han
       expect status(eero, "C1", other) == if choice == :open { :unanswered } else { :closed }
       expect status(eero, "C2", other) == if choice == :open { :open } else { :closed }
     }
+  })
+}
+
+test "a planner who confirmed a closure before it was split has to be shown its parts" {
+  play(() => {
+    Village { pia, eero, sari_id, .. } = Village()
+    eero.send(answering(:hunting, [at("C1")], 1, 31))
+    shown_ids = village.closure_ids(pia, [at("C1")], sari_id)
+    eero.send(taking_back_day(own_answers(eero)[0], 10))
+    expect pia.send(
+      Server.estates.assign(village.holdings(pia, [at("C1")]), sari_id, shown_ids)
+    ) fails e and e.message.contains("a closure that you haven't been shown")
   })
 }

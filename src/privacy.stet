@@ -204,12 +204,13 @@ pub fn take_back_agrees(
   user: User,
   edit tx: Tx,
   id: Text,
+  seen_last_day: Date?,
 ) -> ProofOnly<Bool> fails nothing {
   proved require have_same_own_land(a, b, tx.user_id)
   claim result
 
-  first = refusal(() => answers.take_back(user, edit a, edit tx, id))
-  second = refusal(() => answers.take_back(user, edit b, edit tx, id))
+  first = refusal(() => answers.take_back(user, edit a, edit tx, id, seen_last_day))
+  second = refusal(() => answers.take_back(user, edit b, edit tx, id, seen_last_day))
   proof_only(identical(first, second))
 }
 

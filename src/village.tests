@@ -83,7 +83,7 @@ pub fn own_answers(owner: TestClient) -> List<OwnAnswer> {
 }
 
 pub fn taking_back_day(own: OwnAnswer, day: Int) -> ExportCall<()> {
-  Server.answers.take_back_day(own.id, Seen.of(own.answer), march(day))
+  Server.answers.take_back_day(own.id, own.answer.last_day, march(day))
 }
 
 // Its first leg stays on Aino's land, and its second has to cross Eero's or Sari's.

@@ -88,6 +88,7 @@ view AnswerRow(own: OwnAnswer, land: OwnLand, on.show) {
   live lost = @answer.squares.filter(square => not land.squares.has(square))
 
   fn take_back() {
+    seen_last_day = @answer.last_day  // It may change while the question is on the screen.
     detail = if @answer.choice == :open {
       "From today on, this land is closed unless another of your permissions covers it."
     } else {
@@ -99,7 +100,7 @@ view AnswerRow(own: OwnAnswer, land: OwnLand, on.show) {
       detail: detail,
       accept: "Take it back",
     ) {
-      await Server.answers.take_back(own.id)
+      await Server.answers.take_back(own.id, seen_last_day)
     }
   }
 
