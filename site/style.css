@@ -24,6 +24,7 @@ td.note { max-width: 24rem; white-space: normal; overflow-wrap: anywhere }
 /* A question about the map has a line for each closure. */
 dialog p { max-height: 50dvh; overflow-y: auto; white-space: pre-line }
 .answers small.warning { white-space: normal }
+.taking-back { display: grid; flex: none; justify-items: end }
 .short-form { max-width: 28rem }
 
 .tight { --gap: .5rem }

@@ -1,5 +1,5 @@
 import test_tabs { BrowserTab, css }
-import server/scenarios { wait }
+import server/scenarios { kill, start, wait }
 import ../share/grid { at }
 import ./account { joined, signed_in }
 import ./estates
@@ -8,6 +8,7 @@ import ./village {
   Village, answering, area, assign, holdings, open_all, own_answers, taking_back_day,
 }
 import ./answers
+import ./event_reports
 
 with scenarios, test_tabs
 
@@ -185,5 +186,93 @@ test "a permission that was split while its owner was confirming isn't half take
     expect tab.is_visible("Some of that answer has been taken back already. Look again first.")
     wait(20s)
     expect own_answers(eero).size == 2 and tab.count(css(".answers li")) == 2
+  })
+}
+
+fn take_back_day(tab: BrowserTab, day: Str) {
+  tab.type("Day to take back", day)
+  tab.click("Take that day back")
+}
+
+test "an owner spares the club one day of the hunting season, and opens it from her request" {
+  set_time_limit(5m)
+  play(() => {
+    (Village { pia, sari, .. }, meet) = village.with_an_event()
+    sari.send(answering(:hunting, area("A3", "E3"), 1, 31, note: "Moose"))
+    expect pia.send(Server.event_reports.coming())[0].verdict == :blocked
+    tab = sari.open_tab("/land?day=2027-03-10")
+    tab.click("Take back a day: Closed for hunting, Mar 1 – Mar 31, 2027")
+    take_back_day(tab, "2027-03-10")
+    expect tab.count(css("dialog")) == 0 and tab.count(css(".square.unanswered")) == 5
+
+    planner = pia.open_tab("/events/{meet.id}")
+    expect planner.has_text(css(".summary"), "Not cleared yet.")
+    expect planner.texts(css(".silent li p")) == ["Sari Needed", "Eero"]
+    expect ["Tue, Mar 9, 2027: Blocked", "Thu, Mar 11, 2027: Blocked"].all(
+      words => planner.is_visible(words)
+    )
+
+    tab.visit("/requests")
+    tab.click("Open my land on Wed, Mar 10, 2027")
+    if each(false, true) {
+      kill()
+      start([])
+    }
+
+    planner.reload()
+    expect planner.is_visible("Cleared. Every course can be run.")
+    planner.visit("/answers")
+    expect planner.texts(css("tbody tr")).filter(row => row.starts_with("Sari Closed")) == [
+      "Sari Closed for hunting Mar 1 – Mar 9, 2027 5 squares Moose",
+      "Sari Closed for hunting Mar 11 – Mar 31, 2027 5 squares Moose",
+    ]
+
+    tab.visit("/land")
+    expect tab.texts(css(".answers li > div")) == [
+      "Mar 1 – Mar 9, 2027 Closed for hunting 5 squares “Moose”",
+      "Wed, Mar 10, 2027 Open 5 squares",
+      "Mar 11 – Mar 31, 2027 Closed for hunting 5 squares “Moose”",
+    ]
+  })
+}
+
+test "an owner is told why a day can't be taken back, even on a screen that's out of date" {
+  play(() => {
+    sari = Village().sari
+    sari.send(answering(:closed, area("A3", "E3"), 10, 12))
+    tab = sari.open_tab("/land")
+    tab.click("Take back a day: Closed, Mar 10 – Mar 12, 2027")
+    take_back_day(tab, "2027-02-28")
+    expect tab.has_text(css("dialog"), "That day has already passed.")
+    take_back_day(tab, "2027-03-13")
+    expect tab.has_text(css("dialog"), "That isn't one of this answer's days.")
+
+    day = each(10, 11)
+    sari.send(taking_back_day(own_answers(sari)[0], day))
+    take_back_day(tab, "2027-03-{day}")
+    wait(20s)
+    expect tab.has_text(css("dialog"), "taken back already.")
+    tab.click("Cancel")
+    left: List<Text> = if day == 10 {
+      ["Mar 11 – Mar 12, 2027"]
+    } else {
+      ["Wed, Mar 10, 2027", "Fri, Mar 12, 2027"]
+    }
+
+    expect tab.texts(css(".answers strong")) == left
+  })
+}
+
+test "a day is taken back once, whatever the network does" {
+  play(() => {
+    eero = Village().eero
+    open_all(eero, 1, 31)
+    tab = eero.open_tab("/land")
+    tab.click("Take back a day: Open, Mar 1 – Mar 31, 2027")
+    tab.set_network(each(:lost_request(1), :lost_reply(1), :repeat(5s)))
+    take_back_day(tab, "2027-03-10")
+    wait(45s)
+    expect tab.count(css("dialog")) == 0
+    expect tab.texts(css(".answers strong")) == ["Mar 1 – Mar 9, 2027", "Mar 11 – Mar 31, 2027"]
   })
 }

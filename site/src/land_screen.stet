@@ -2,11 +2,12 @@
 import calls
 import time { Date }
 import widgets/dialog
+import widgets/toasts
 import ../../share/grid { Square }
 import ../../src/answers { OwnAnswer, OwnLand }
 import ./answer_form { AnswerForm }
 import ./days
-import ./layout { Shell }
+import ./layout { Field, Shell }
 import ./map { LandMap }
 import ./parts { ChoiceBadge, NoLandYet, StatusKey }
 import ./selection
@@ -32,6 +33,7 @@ view LandScreen(day: Date? = none) at "/land" in Shell {
 view OwnEstate(land: OwnLand, first_shown: Date) {
   var day = first_shown
   var picked: List<Square> = []
+  var splitting: OwnAnswer? = none
   live selected = @picked.filter(square => land.squares.has(square))
   live latest = Server.answers.my_statuses(@day)
   live statuses = calls.keep_previous(@latest)
@@ -74,15 +76,17 @@ view OwnEstate(land: OwnLand, first_shown: Date) {
               on.show={
                 (@day, @picked) = (max(own.answer.first_day, land.today), own.answer.squares)
               }
+              on.split={@splitting = own}
             />
           }
         </ul>
       </div>
     </div>
   </div>
+  if @splitting is some(own) { <OneDayDialog own={own} on.close={@splitting = none}/> }
 }
 
-view AnswerRow(own: OwnAnswer, land: OwnLand, on.show) {
+view AnswerRow(own: OwnAnswer, land: OwnLand, on.show, on.split) {
   live answer = own.answer
   live span = days.span(@answer.first_day, @answer.last_day)
   live lost = @answer.squares.filter(square => not land.squares.has(square))
@@ -126,12 +130,52 @@ view AnswerRow(own: OwnAnswer, land: OwnLand, on.show) {
         </small>
       }
     </div>
-    <button
-      class="ghost small"
-      aria-label="Take back: {@answer.choice.label}, {@span}"
-      on.click={await take_back()}
-    >
-      "Take back"
-    </button>
+    <span class="taking-back">
+      <button
+        class="ghost small"
+        aria-label="Take back: {@answer.choice.label}, {@span}"
+        on.click={await take_back()}
+      >
+        "Take back"
+      </button>
+      <button
+        class="ghost small"
+        aria-label="Take back a day: {@answer.choice.label}, {@span}"
+        on.click={on.split()}
+      >
+        "Take back a day"
+      </button>
+    </span>
   </li>
+}
+
+// `own` is the answer as it was when this opened, so the server refuses if it has changed since.
+view OneDayDialog(own: OwnAnswer, on.close) {
+  live answer = own.answer
+
+  fn take_back(day: Date) {
+    await Server.answers.take_back_day(own.id, @answer.last_day, day)
+    toasts.show("Took back {days.with_weekday(day)}.", kind: :success)
+    await on.close()
+  }
+
+  <dialog.Dialog aria-label="Take back a day" on.close={on.close()}>
+    <form data-never-store="" on.submit={await take_back(form)}>
+      <h2>"Take back a day of {days.span(@answer.first_day, @answer.last_day)}"</h2>
+      <p class="row"><ChoiceBadge choice={@answer.choice}/>{grid.names(@answer.squares)}</p>
+      <p class="muted">
+        if @answer.choice == :open {
+          "On that day, this land is closed unless another of your permissions covers it."
+        } else {
+          "On that day, any permission that you've given for this land can count again. Without one, it stays closed."
+        }
+        " The other days stay as they are."
+      </p>
+      <Field label="Day to take back" name="day" type="date" required/>
+      <footer>
+        <button type="button" on.click={on.close()}>"Cancel"</button>
+        <button class="primary">"Take that day back"</button>
+      </footer>
+    </form>
+  </dialog.Dialog>
 }
