@@ -154,6 +154,7 @@ fn set_up_users(name: Str) -> Customer {
   estate = if name == access_test.names[0] { area("A1", "B1") } else { area("A2", "B2") }
   assign(admin, estate, id_of(admin, name))
   user.send(answering(:hunting, estate, 10, 12, note: "{name} is after elk"))
+  user.send(village.taking_back_day(village.own_answers(user)[0], 11))
   Customer {
     people: [user],
     staff: [copy admin, copy clerk],  // They may see every user's data.

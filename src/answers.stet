@@ -157,8 +157,8 @@ export mutation take_back_day(
   cut_back(edit db, tx, id, earlier)
 }
 
-// An answer can only be cut short, so its id and its last day say what the owner saw. If it has been
-// split since then, its id leads to just the first part, and the rest would be left standing.
+// An answer can only be cut short, so its id and its last day say what the owner saw. If it has
+// been split since then, its id leads to just the first part, and the rest would be left standing.
 fn unchanged_answer(db: State, tx: Tx, id: Str, seen_last_day: Date?) -> Answer {
   saved = access.own_answer(db, tx, id)
   if seen_last_day is some(seen) and seen != saved.last_day {

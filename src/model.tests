@@ -21,6 +21,7 @@ type Few = Int where 0 <= it <= 3
 type Step =
   | answer(who: Person, choice: Choice, column: Column?, days_ahead: Few, more_days: Few)
   | take_back(who: Person, index: Few)
+  | take_back_day(who: Person, index: Few, days_ahead: Few)
   | hand_over(column: Column, row: Row, to: Person?)
   | lend(column: Column, row: Row, to: Person?)
   | flood(column: Column, row: Row)
@@ -142,6 +143,30 @@ fn take_step(edit model: Model, people: Village, step: Step) {
         model.given[position].answer.last_day = march(model.today - 1)
       } else {
         model.given.remove(position)
+      }
+    }
+    :take_back_day(who, index, days_ahead) => {
+      current = model.current(who)
+      if current.is_empty() { return }
+      (position, day) = (current[index % current.size], model.today + days_ahead)
+      (owner, _) = account_of(people, who)
+      call = village.taking_back_day(village.own_answers(owner)[index % current.size], day)
+      whole = copy model.given[position]
+      if day < whole.answer.first_day.day or day > whole.answer.last_day.day {
+        expect owner.send(call) fails e and e.field == "day"
+        return
+      }
+
+      owner.send(call)
+      if whole.answer.first_day.day < day {
+        model.given[position].answer.last_day = march(day - 1)
+      } else {
+        model.given.remove(position)
+      }
+
+      if day < whole.answer.last_day.day {
+        answer = Answer { ..whole.answer, first_day: march(day + 1) }
+        model.given.push(Given { ..whole, answer })
       }
     }
     :hand_over(column, row, to) => {
@@ -271,4 +296,12 @@ test "what's done after a course's day doesn't change it" (early: FewSteps, late
     with scenarios {
   set_time_limit(5m)
   play_season([Step.next_day, :next_day] + early + [Step.next_day] + late)
+}
+
+// Random steps would seldom split a permission that has ended on a square.
+test "a split answer counts where the whole did" (column: Column, row: Row, late: FewSteps)
+    with scenarios {
+  set_time_limit(5m)
+  splits = [Person.aino, :eero].map(who => Step.take_back_day(who, 0, 0))
+  play_season([Step.lend(column, row, :sari), :next_day] + splits + late)
 }

@@ -1,4 +1,5 @@
 // Taking back one day of an answer.
+import tasks
 import server/scenarios { TestClient, checkpoint, wait }
 import ../share/answer { Choice }
 import ../share/grid { at }
@@ -164,5 +165,38 @@ test "a planner who confirmed a closure before it was split has to be shown its 
     expect pia.send(
       Server.estates.assign(village.holdings(pia, [at("C1")]), sari_id, shown_ids)
     ) fails e and e.message.contains("a closure that you haven't been shown")
+  })
+}
+
+test "whatever fails, a day is taken back whole or not at all" {
+  set_time_limit(5m)
+  play(() => {
+    sari = Village().sari
+    sari.send(answering(:hunting, area("A3", "E3"), 1, 31))
+    call = taking_back_day(own_answers(sari)[0], 10)
+    reply = simulate(() => sari.post_call(call))
+    left = spans(sari)
+    expect left == [(1, 9), (11, 31)] or (left == [(1, 31)] and reply.end is not :status(200))
+  })
+}
+
+test "of two screens that take back from one answer at once, only one is let through" {
+  play(() => {
+    sari = Village().sari
+    sari.send(answering(:hunting, area("A3", "E3"), 1, 31))
+    whole = own_answers(sari)[0]
+    is_whole = each(false, true)
+    other_call = if is_whole {
+      Server.answers.take_back(whole.id, whole.answer.last_day)
+    } else {
+      taking_back_day(whole, 20)
+    }
+
+    other_leaves: List<(Int, Int)> = if is_whole { [] } else { [(1, 19), (21, 31)] }
+    requests = [sari.new_call(taking_back_day(whole, 10)), sari.new_call(other_call)]
+    replies = simulate(only: [], () => tasks.map_index(2, i => requests[i].send()))
+    is_first = replies[0].status() == 200
+    expect is_first != (replies[1].status() == 200)
+    expect if is_first { spans(sari) == [(1, 9), (11, 31)] } else { spans(sari) == other_leaves }
   })
 }

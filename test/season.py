@@ -3,7 +3,8 @@
 
 Each of 12 owners has one column of the map. There are 1,200 answers, and 60 courses that each cross
 the whole map on every one of their 29 legs. One owner sends as many more as the server will take,
-and later loses their land and gets it back. Then 20 more such courses make an event.
+and later loses their land, splits an answer and gets the land back. Then 20 more such courses make
+an event.
 """
 import datetime
 import http.cookiejar
@@ -89,6 +90,28 @@ def flood(owner, squares):
     raise AssertionError("one owner can pile up answers without end")
 
 
+def split_at_the_limit(owner):
+    """They have 1,000 answers, of which the newest are for all the days. They end up with as many."""
+    def take_back_day(own, number):
+        owner.call("answers/take_back_day", id=own["id"], seen_last_day=day(DAYS), day=day(number))
+
+    whole, spare = sorted(owner.call("answers/my_land")["answers"], key=lambda it: it["id"])[-2:]
+    try:
+        take_back_day(whole, 10)
+        raise AssertionError("splitting gets round the limit")
+    except urllib.error.HTTPError as refusal:
+        assert b"Take one back first." in refusal.read()
+
+    owner.call("answers/take_back", id=spare["id"], seen_last_day=day(DAYS))
+    started = time.monotonic()
+    take_back_day(whole, 10)
+    print(f"Split one of 999 answers in {time.monotonic() - started:.2f} s.")
+    left = sorted(owner.call("answers/my_land")["answers"], key=lambda it: it["id"])
+    assert len(left) == 1000
+    spans = [(it["answer"]["first_day"], it["answer"]["last_day"]) for it in left[-2:]]
+    assert spans == [(day(0), day(9)), (day(11), day(DAYS))], spans
+
+
 def hand_over(admin, squares, from_id, to_id):
     closures = admin.call("estates/closures_at_stake", squares=squares, owner_id=to_id)
     holdings = [{"square": square, "owner_id": from_id} for square in squares]
@@ -110,6 +133,7 @@ def play(admin, log):
         answer_every_day(owner, column, squares)
         if column == 0:
             assert flood(owner, squares) == 1000 - DAYS
+            first_owner = owner
 
     for number in range(COURSES):
         details = {"name": f"Course {number}", "date": day(number), "checkpoints": [0, SQUARES - 1] * 15}
@@ -125,6 +149,7 @@ def play(admin, log):
     first_id, last_id = admin.call("estates/map")["plots"][0]["owner_id"], owner.call("account/me")["id"]
     first_column = list(range(0, SQUARES, COLUMNS))
     hand_over(admin, first_column, first_id, last_id)
+    split_at_the_limit(first_owner)
     hand_over(admin, first_column, last_id, first_id)
     assert verdicts_of(admin) == ["waiting", "waiting", "blocked"] * (COURSES // 3)
 
