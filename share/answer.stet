@@ -79,10 +79,24 @@ pub fn Answer.through(self, day: Date) -> Answer? {
 }
 
 // The part of the answer that's about the days before `day`, if there is one.
-pub fn Answer.part_before(self, day: Date) -> Answer? { @through(try day.plus_days(-1)) }
+pub fn Answer.part_before(self, day: Date) -> Answer? {
+  claim (result is none) == (day <= @first_day)
+  claim if result is some(part) {
+    identical(part, Answer { ..self, last_day: part.last_day })
+      and part.last_day.day_number() == min(@last_day.day_number(), day.day_number() - 1)
+  }
+
+  @through(try day.plus_days(-1))
+}
 
 // The part of the answer that's about the days after `day`, if there is one.
 pub fn Answer.part_after(self, day: Date) -> Answer? {
+  claim (result is none) == (day >= @last_day)
+  claim if result is some(part) {
+    identical(part, Answer { ..self, first_day: part.first_day })
+      and part.first_day.day_number() == max(@first_day.day_number(), day.day_number() + 1)
+  }
+
   if @last_day <= day { return none }
   Answer { ..self, first_day: max(@first_day, try day.plus_days(1)) }
 }

@@ -88,6 +88,10 @@ fn check_has_room(db: State, tx: Tx) {
 
 // Returns its id.
 fn add(edit db: State, edit tx: Tx, take answer: Answer) -> Text {
+  claim has_added(db, old db, result, (old tx).user_id, old answer)
+  claim tx.user_id == (old tx).user_id and tx.now == (old tx).now
+
+  prove identical(state.contents(Private(tx.user_id, answer)), answer)
   id = tx.new_id()
   if db.endings.has(id) { panic("a new id has never been used") }
   db.answers.insert(id, Private(tx.user_id, answer))
@@ -123,7 +127,12 @@ export mutation take_back(
   }
 
   whole = unchanged_answer(db, tx, id, seen_last_day)
-  cut_back(edit db, tx, id, whole.through(calendar.yesterday(tx.now)))
+  yesterday = calendar.yesterday(tx.now)
+  past = whole.through(yesterday)
+
+  // This step shows that the rule about the past is kept.
+  prove if past is some(part) { part.through(yesterday) == whole.through(yesterday) }
+  cut_back(edit db, tx, id, past)
 }
 
 // The days before keep the answer's id, since they may have passed. Those after get a new one.
@@ -135,6 +144,43 @@ export mutation take_back_day(
   seen_last_day: Date,
   day: Date,
 ) {
+  // It's accepted just for a coming day of the user's own answer, if there's room for the parts.
+  claim succeeds
+    == (is_own_as_seen(old db, tx.user_id, id, seen_last_day)
+      and (old db).answers.row(id) is some(row)
+      and may_lose_day(old db, tx.user_id, state.contents(row), day, calendar.yesterday(tx.now)))
+
+  // The answer gives way to its parts, and nothing else changes.
+  claim if succeeds {
+    any later_id: Text? { has_split(db, old db, id, later_id, day) }
+  }
+
+  // The days on either side are never left uncovered, and nothing comes to count on them either.
+  claim if succeeds { keeps_other_days(db, old db, day) }
+
+  // What each answer said about the days that have passed stays on record.
+  claim if succeeds {
+    every each_id: Text {
+      state.agree_through(
+        (old db).answers.row(each_id),
+        db.answers.row(each_id),
+        calendar.yesterday(tx.now),
+      )
+    }
+  }
+
+  // On that day, just the other answers count.
+  claim if succeeds { leaves_only_others(db, old db, id, day) }
+
+  // It never opens land that had no permission, on that day or any other.
+  claim if succeeds {
+    every square: Square {
+      every date: Date {
+        if is_open(db, square, date) { owner_has_said(old db, square, date, true) }
+      }
+    }
+  }
+
   whole = unchanged_answer(db, tx, id, seen_last_day)
   yesterday = calendar.yesterday(tx.now)
   if day <= yesterday {
@@ -145,21 +191,39 @@ export mutation take_back_day(
     fail calls.invalid("That isn't one of this answer's days.", field: "day")
   }
 
-  earlier = whole.part_before(day)
-  if whole.part_after(day) is some(later) {
-    if earlier is some(part) and part.last_day > yesterday { check_has_room(db, tx) }
-    later_id = add(edit db, edit tx, later)
-
-    // Otherwise the later part would reopen squares that have changed hands.
-    if db.endings.get(id) is some(endings) { db.endings.put(later_id, endings) }
+  (earlier, later) = (whole.part_before(day), whole.part_after(day))
+  if earlier is some(part) and part.last_day > yesterday and later is not none {
+    check_has_room(db, tx)
   }
 
+  // These steps show that the rule about the past is kept.
+  prove if later is some(part) { part.through(yesterday) is none }
+  prove match earlier {
+    none => whole.through(yesterday) is none
+    some(part) => part.through(yesterday) == whole.through(yesterday)
+  }
+
+  later_id = add_part(edit db, edit tx, id, later)
   cut_back(edit db, tx, id, earlier)
+  proof split_changes_one_day(db, old db, id, later_id, day)
+}
+
+// Saves a part of the answer that has `whole_id`, if there is one, and returns the part's id.
+fn add_part(edit db: State, edit tx: Tx, whole_id: Str, part: Answer?) -> Text? {
+  id = add(edit db, edit tx, try part)
+
+  // Otherwise it would reopen squares that have changed hands.
+  if db.endings.get(whole_id) is some(endings) { db.endings.put(id, endings) }
+  id
 }
 
 // An answer can only be cut short, so its id and its last day say what the owner saw. If it has
 // been split since then, its id leads to just the first part, and the rest would be left standing.
 fn unchanged_answer(db: State, tx: Tx, id: Str, seen_last_day: Date?) -> Answer {
+  claim if succeeds {
+    db.answers.row(id) is some(row) and identical(result, state.contents(row))
+  }
+
   saved = access.own_answer(db, tx, id)
   if seen_last_day is some(seen) and seen != saved.last_day {
     fail calls.invalid("Some of that answer has been taken back already. Look again first.")
@@ -170,12 +234,17 @@ fn unchanged_answer(db: State, tx: Tx, id: Str, seen_last_day: Date?) -> Answer 
 
 // Leaves just the first days of the user's answer, which are `left`, or else nothing of it.
 fn cut_back(edit db: State, tx: Tx, id: Str, left: Answer?) {
+  claim differs_only_in_answer(db, old db, id)
+  claim match left {
+    none => db.answers.row(id) is none
+    some(answer) => db.answers.row(id) is some(row)
+      and row.owner == tx.user_id
+      and identical(state.contents(row), answer)
+      and identical(db.endings, (old db).endings)
+  }
+
   if left is some(answer) {
-    // These steps show that the rule about the past is kept.
-    spec yesterday = calendar.yesterday(tx.now)
     prove identical(state.contents(Private(tx.user_id, answer)), answer)
-    prove db.answers.row(id) is some(row)
-      and state.contents(row).through(yesterday) == answer.through(yesterday)
     db.answers.put(id, Private(tx.user_id, answer))
   } else {
     db.answers.remove(id)
@@ -189,6 +258,78 @@ spec fn is_own_as_seen(db: State, user_id: Str, id: Str, seen_last_day: Date?) -
   db.answers.row(id) is some(row)
     and row.owner == user_id
     and (seen_last_day is none or seen_last_day == state.contents(row).last_day)
+}
+
+// Only a day that has coming days of the answer on both sides adds to their answers.
+spec fn may_lose_day(db: State, user_id: Str, answer: Answer, day: Date, yesterday: Date) -> Bool {
+  adds_one =
+    answer.first_day < day < answer.last_day and day.day_number() > yesterday.day_number() + 1
+  day > yesterday
+    and answer.first_day <= day <= answer.last_day
+    and (not adds_one or access.has_room(db, user_id, yesterday))
+}
+
+// `later_id` is none if the day was the answer's last.
+spec fn has_split(db: State, was: State, id: Str, later_id: Text?, day: Date) -> Bool {
+  whole = was.answers.row(id) else return false
+  Answer { first_day, last_day, .. } = state.contents(whole)
+  has_earlier_part = if day == first_day {
+    db.answers.row(id) is none
+  } else {
+    is_part(db, id, was, id, first_day.day_number(), day.day_number() - 1)
+  }
+
+  has_later_part = match later_id {
+    none => day == last_day
+    some(new_id) => was.answers.row(new_id) is none
+      and is_part(db, new_id, was, id, day.day_number() + 1, last_day.day_number())
+  }
+
+  first_day <= day <= last_day
+    and has_earlier_part
+    and has_later_part
+    and identical(db, State { ..was, answers: db.answers, endings: db.endings })
+    and every other: Text {
+      if other != id and later_id != other {
+        identical(db.answers.row(other), was.answers.row(other))
+          and identical(db.endings.row(other), was.endings.row(other))
+      }
+    }
+}
+
+// It's for the days from number `first` through `last`, and is otherwise just like the whole.
+spec fn is_part(db: State, id: Str, was: State, whole_id: Str, first: Int, last: Int) -> Bool {
+  (some(row), some(whole)) = (db.answers.row(id), was.answers.row(whole_id)) else return false
+  part = state.contents(row)
+  row.owner == whole.owner
+    and part.choice == state.contents(whole).choice
+    and part.squares == state.contents(whole).squares
+    and part.note == state.contents(whole).note
+    and part.first_day.day_number() == first
+    and part.last_day.day_number() == last
+    and identical(db.endings.row(id), was.endings.row(whole_id))
+}
+
+spec fn keeps_other_days(db: State, was: State, day: Date) -> Bool {
+  every square: Square {
+    every other_day: Date {
+      every is_permission: Bool {
+        if other_day != day {
+          owner_has_said(db, square, other_day, is_permission)
+            == owner_has_said(was, square, other_day, is_permission)
+        }
+      }
+    }
+  }
+}
+
+spec fn leaves_only_others(db: State, was: State, id: Str, day: Date) -> Bool {
+  every square: Square {
+    every is_permission: Bool {
+      owner_has_said(db, square, day, is_permission)
+        == any other: Text { other != id and says(was, other, square, day, is_permission) }
+    }
+  }
 }
 
 spec fn differs_only_in_answer(db: State, was: State, id: Str) -> Bool {
@@ -228,5 +369,40 @@ proof fn takes_effect(db: State, was: State, id: Str, owner_id: Str, answer: Ans
   // Every other answer says what it did, so the closures that count are the old ones and this.
   prove every other: Text {
     if other != id { identical(db.answers.row(other), was.answers.row(other)) }
+  }
+}
+
+proof fn split_changes_one_day(db: State, was: State, id: Str, later_id: Text?, day: Date) {
+  require has_split(db, was, id, later_id, day)
+  claim keeps_other_days(db, was, day)
+  claim leaves_only_others(db, was, id, day)
+
+  // The parts' days are given by their numbers, which are in the same order.
+  prove every a: Date {
+    every b: Date { (a <= b) == (a.day_number() <= b.day_number()) }
+  }
+
+  // On any other day, the parts say between them what the whole did.
+  prove every square: Square {
+    every date: Date {
+      every is_permission: Bool {
+        (says(db, id, square, date, is_permission)
+            or (later_id is some(new_id) and says(db, new_id, square, date, is_permission)))
+          == (date != day and says(was, id, square, date, is_permission))
+      }
+    }
+  }
+
+  prove every other: Text {
+    every square: Square {
+      every date: Date {
+        every is_permission: Bool {
+          if other != id and later_id != other {
+            says(db, other, square, date, is_permission)
+              == says(was, other, square, date, is_permission)
+          }
+        }
+      }
+    }
   }
 }

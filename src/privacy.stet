@@ -214,6 +214,27 @@ pub fn take_back_agrees(
   proof_only(identical(first, second))
 }
 
+pub fn take_back_day_agrees(
+  edit a: State,
+  edit b: State,
+  user: User,
+  edit tx: Tx,
+  id: Text,
+  seen_last_day: Date,
+  day: Date,
+) -> ProofOnly<Bool> fails nothing {
+  proved require have_same_own_land(a, b, tx.user_id)
+  claim result
+
+  // They have the same answers, and so the same room for a second part.
+  proof same_members_sorted(a.answers_by(tx.user_id), b.answers_by(tx.user_id), (x, y) => x.0 < y.0)
+  yesterday = calendar.yesterday(tx.now)
+  prove access.has_room(a, tx.user_id, yesterday) == access.has_room(b, tx.user_id, yesterday)
+  first = refusal(() => answers.take_back_day(user, edit a, edit tx, id, seen_last_day, day))
+  second = refusal(() => answers.take_back_day(user, edit b, edit tx, id, seen_last_day, day))
+  proof_only(identical(first, second))
+}
+
 fn refusal<E>(call: fn() fails E) -> E? {
   call() catch failure { return some(failure) }
   none

@@ -381,7 +381,7 @@ pub fn contents(row: Private<Answer>) -> read Answer {
   row.read(private_rows.read_as(row.owner)) else panic("that's its own owner")
 }
 
-fn agree_through(old_row: Private<Answer>?, new_row: Private<Answer>?, last_day: Date) -> Bool {
+pub fn agree_through(old_row: Private<Answer>?, new_row: Private<Answer>?, last_day: Date) -> Bool {
   claim if result {
     every day: Date {
       if day <= last_day { said_about(old_row, day) == said_about(new_row, day) }
