@@ -67,8 +67,8 @@
   days before and one for the days after, if there are any, with the same squares, choice and note.
   One that's over isn't listed, as when the day was today.
 - Those parts keep the squares that have changed hands, and count just where the whole answer did.
-- Taking back a day is refused if it would add an answer beyond the 1,000, and never for that reason
-  if it's the answer's first day, its last, or today.
+- An owner who has 1,000 answers can only take back an answer's first day, its last, or today, since
+  any other day would add one.
 - Taking an answer back, whole or by a day, is refused if it has lost days since the screen showed it.
 - To reopen closed land, its owner has to take back the closure, or that day of it. A newer permission
   isn't enough.

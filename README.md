@@ -1,6 +1,6 @@
 # Landowners' Course Permissions
 
-A web app for an orienteering club and the landowners around it. Planners say who owns each square of a 12 by 10 map, and enter courses. Owners open their land for certain days, or close it for crops or hunting. For each course, the app draws a shortest permitted route for every leg, marks the legs that can't be run, lists the owners who haven't answered, and shows which nearby days would work. Planners can ask an owner by email, and are emailed when an answer or the map changes a cleared course's routes. An owner is emailed when they lose land, and a past course keeps the map of its day.
+A web app for an orienteering club and the landowners around it. Planners say who owns each square of a 12 by 10 map, and enter courses. Owners open their land for certain days, or close it for crops or hunting, and can take an answer back whole or one day at a time. For each course, the app draws a shortest permitted route for every leg, marks the legs that can't be run, lists the owners who haven't answered, and shows which nearby days would work. Planners can ask an owner by email, and are emailed when an answer or the map changes a cleared course's routes. An owner is emailed when they lose land, and a past course keeps the map of its day.
 
 A day's courses can be gathered into an event, which is checked and moved as one. It marks the owners who are Needed, and one press asks them all. Give it an answer-by day, and the app asks them itself at 9:00 on that day, and tells the planners the next morning if it still isn't cleared.
 
@@ -20,7 +20,10 @@ The proofs are about the server, and stop at what a query returns or a mutation 
 **Land** (src/permissions.stet, src/answers.stet, src/estates.stet, src/handovers.stet, src/people.stet)
 - A square is open on a day just if its present owner has a saved permission for it that hasn't ended there, and no saved closure. One that isn't open is rightly called closed, unanswered or unowned.
 - An answer is accepted just if it's for the user's own squares, none of its days has passed, and they have room for it, as they always do with fewer than 1,000 answers. It's saved as it was entered, and changes no other. After a closure, none of its squares is open on its days.
-- An owner who can sign in can always take back their own answer, and it then covers no day from today on.
+- An owner who can sign in can always take back their own answer, unless it has lost days since their screen showed it. It then covers no day from today on.
+- They can take back one day of it just if that's one of its days and hasn't passed, and their screen was up to date. If it would leave two parts that aren't over, they also need room for one more answer.
+- The answer then gives way to a part for the days before and one for the days after, where there are any. Each has the same squares, choice and note, and has ended wherever the whole had. No other answer changes.
+- So on every other day, each square is as permitted and as closed as it was. On that day just the other answers count, and no square is open that had no permission.
 - When a planner has assigned squares, all but the lakes have the new owner, and no other square has changed hands.
 - When a square changes hands, by any mutation, all its permissions end, so it isn't open on any day from today on. No permission ends on any other square.
 - A change of owner or terrain stops no closure from counting, today or later, unless the call named that closure as confirmed.
@@ -42,13 +45,13 @@ The proofs are about the server, and stop at what a query returns or a mutation 
 - The function behind the one press and the app's own asking has an outcome for just those who are Needed, and records nobody else as asked. That the rest are in fact asked is only tested.
 
 **What a landowner can find out** (src/privacy.stet, src/access.stet)
-- Their account, their land, their answers and the refusal of an answer are the same, given where their own permissions have ended, whoever owns the rest of the map, whatever anyone else has answered, and wherever the courses go.
+- Their account, their land, their answers and the refusal of an answer or of taking one back are the same, given where their own permissions have ended, whoever owns the rest of the map, whatever anyone else has answered, and wherever the courses go.
 - Their requests depend on those things in just two ways: which of their own squares a course would cross, and whether it's waiting for them. Those can hint at a checkpoint, or at who has or hasn't opened the land next door on that day. They tell nothing of a neighbor's notes, reasons or other days, and a request names nobody but its courses' planners. Of events, they depend only on each day's names and answer-by days. That the order of one day's courses gives nothing away is only tested.
 - Someone who has land gets a request for each coming course's day, which names that course. Someone who has none is told of no course.
-- This covers the six exports that privacy.stet calls, and not how long they take.
+- This covers the seven exports that privacy.stet calls, and not how long they take.
 
 **What no mutation can do** (src/state.stet). Each of these is also checked at every change.
-- Only a square's owner can open or close it, and only whoever gave an answer can take it back.
+- Only a square's owner can open or close it, and only whoever gave an answer can take it back. Someone who has lost a square can at most keep a part of what they'd said about it.
 - Only a planner changes the map, a course, an event or someone else's name, and nobody gives a square to their own account. That doesn't stop a planner who has a second one.
 - The courses and events of a day that has passed aren't changed, and nor is its map, what an owner said about it, or where a permission had ended by then. That these add up to an unchanged verdict and routes is only tested.
 - No course is on another day than its event. That's checked of all the saved rows when a new release starts, too.
@@ -59,7 +62,7 @@ The proofs are about the server, and stop at what a query returns or a mutation 
 ## What's checked as the server runs
 A request is refused unless it fits its types, which are in share/. So an answer names each square only once, and a course has 2 to 30 checkpoints.
 
-Every change is also checked against the limit of 1,000 answers that aren't over for each owner. Counting them is only tested. Every change is checked to leave each event with 1 to 20 courses, and its answer-by day before its own. That a new answer's id has no endings saved under it is checked on every call.
+Every change is also checked against the limit of 1,000 answers that aren't over for each owner, or however many they had if that's more. Counting them is only tested. Every change is checked to leave each event with 1 to 20 courses, and its answer-by day before its own. That a new answer's id has no endings saved under it is checked on every call.
 
 ## What's only tested
 - Today's date in Finland.
@@ -73,7 +76,7 @@ Every change is also checked against the limit of 1,000 answers that aren't over
 - The lists of answers and of past courses, where an answer is shown as no longer counting, the order of what's listed, the names in the list of courses, and just how many squares an owner has left to answer.
 - The emails, including who is told of lost land and what it says, and that each reminder has a record. It's proved that a course which stops being cleared counts as changed, but not that the planners are then mailed, or that a route which moves counts too.
 - Everything that the page draws, including its picking out the owners who haven't answered.
-- Stale screens, people acting at once, lost replies, unsaved drafts, restarts and reading the first release's answers.
+- Stale screens, people acting at once, lost replies, unsaved drafts, restarts, a crash while a day is being taken back, and reading the first release's answers.
 
 src/model.tests plays generated seasons against a plain model of the rules, src/chase_model.tests does the same for an event's days and mail, and test/season.py plays a crowded season against the built server. src/access.tests compares all that a neighbor is sent, by any route, with a secret and without it.
 
