@@ -15,24 +15,25 @@ Sign in at http://127.0.0.1:8081, invite some landowners, give them squares on t
     stet test --thorough --scripts
 
 ## What's proved
-The proofs are about the server, and stop at what a query returns or a mutation saves. They take Stet's word for its store and its sign-in, and say nothing of a call that panics, which saves nothing.
+The proofs are about the server, and stop at what a query returns or a mutation saves. They take Stet's word for its store and its sign-in, and say nothing of a call that panics, which saves nothing. Below, "just if" means if and only if. An answer is a permission or a closure.
 
 **Land** (src/permissions.stet, src/answers.stet, src/estates.stet, src/handovers.stet, src/people.stet)
-- A square is open on a day just if its present owner has a saved permission for it that hasn't ended there, and no saved closure. One that isn't open is rightly called closed, unanswered or unowned.
-- An answer is accepted just if it's for the user's own squares, none of its days has passed, and they have room for it, as they always do with fewer than 1,000 answers. It's saved as it was entered, and changes no other. After a closure, none of its squares is open on its days.
+- A square is open on a day just if its present owner has a permission for it and no closure. A permission that has ended on that square doesn't count. A square that isn't open is rightly called closed, unanswered or unowned.
+- An answer is accepted just if it's for the user's own squares, none of its days has passed, and they have room for it. It's saved as it was entered, and changes no other. After a closure, none of its squares is open on its days.
+- An owner has room until they have 1,000 answers that aren't over. It's proved that they have room with fewer than 1,000 in all. That old answers stop counting toward the limit is only tested.
 - An owner who can sign in can always take back their own answer, unless it has lost days since their screen showed it. It then covers no day from today on.
 - They can take back one day of it just if that's one of its days and hasn't passed, and their screen was up to date. If it would leave two parts that aren't over, they also need room for one more answer.
-- The answer then gives way to a part for the days before and one for the days after, where there are any. Each has the same squares, choice and note, and has ended wherever the whole had. No other answer changes.
-- So on every other day, each square is as permitted and as closed as it was. On that day just the other answers count, and no square is open that had no permission.
+- The answer then gives way to a part for the days before and one for the days after, where there are any. Each has the same squares, choice and note, and a permission that had ended on a square doesn't come back in them. No other answer changes.
+- On every other day, each square keeps its permissions and closures. On that day just the other answers count, so taking a day out of a closure never opens land that has no permission.
 - When a planner has assigned squares, all but the lakes have the new owner, and no other square has changed hands.
-- When a square changes hands, by any mutation, all its permissions end, so it isn't open on any day from today on. No permission ends on any other square.
+- When a square changes hands, by any mutation, all its permissions end, so it isn't open on any day from today on until its new owner opens it. No permission ends on any other square.
 - A change of owner or terrain stops no closure from counting, today or later, unless the call named that closure as confirmed.
 - Nobody who has land is disabled, and no land is assigned to someone who is. That says nothing of an account that an earlier release disabled.
 
 **What a planner is sent** (src/clearance.stet, src/courses.stet, src/reports.stet)
 - A course is cleared just if each leg connects its checkpoints through open squares that share a side. It's blocked just if some leg wouldn't connect even if every silent owner said yes, and otherwise it's waiting.
 - That's the verdict on a course's page, in the list of courses and for each other day, always for the saved course's checkpoints and the day that's named. A past course's page goes by the map that's kept for its day. The list has just the courses of today and later, and the other days include each coming one within a week of the course's.
-- On a course's page, each square has its status for that day, and a leg that has a permitted route gets a shortest one. A waiting leg waits for just the owners who haven't answered for its route. share/legs.stet picks that route so that none of them could be spared.
+- On a course's page, each square has its status for that day, and a leg that has a permitted route gets a shortest one. A waiting leg waits for just the owners who haven't answered for its route. The route finder picks that route so that none of them could be spared.
 - That page counts an owner as not having answered just if some square of theirs has no answer for the day.
 - A new course is accepted just if its day hasn't passed. It's saved as it was entered, and so is an edit that's accepted.
 
@@ -41,14 +42,15 @@ The proofs are about the server, and stop at what a query returns or a mutation 
 - Its page has just its own courses, each judged as on the course's page, and counts an owner as not having answered in the same way.
 - A yes from all who are Needed would open every waiting leg of the event, and a yes from only some of them wouldn't.
 - A move that's accepted puts all the event's courses on the new day. It changes nothing else about them, and no other course or answer. Deleting an event leaves its courses as they were, in no event.
-- An answer-by day that a planner sets is after today and before the event's day.
-- The function behind the one press and the app's own asking has an outcome for just those who are Needed, and records nobody else as asked. That the rest are in fact asked is only tested.
+- An answer-by day that a planner sets is after today and before the event's day. That it's saved as they entered it is only tested.
+- Asking everyone who's Needed considers each of them, and records nobody else as asked. That the button and the 9:00 job do this for the right event and day, and that anyone is in fact asked, is only tested.
 
 **What a landowner can find out** (src/privacy.stet, src/access.stet)
-- Their account, their land, their answers and the refusal of an answer or of taking one back are the same, given where their own permissions have ended, whoever owns the rest of the map, whatever anyone else has answered, and wherever the courses go.
-- Their requests depend on those things in just two ways: which of their own squares a course would cross, and whether it's waiting for them. Those can hint at a checkpoint, or at who has or hasn't opened the land next door on that day. They tell nothing of a neighbor's notes, reasons or other days, and a request names nobody but its courses' planners. Of events, they depend only on each day's names and answer-by days. That the order of one day's courses gives nothing away is only tested.
+- Their account and My land tell them nothing of who owns the rest of the map, what anyone else has answered, or where the courses go. Nor does a refusal when they give an answer or take one back. They can see that a square of their own has changed hands and come back.
+- Their requests say just two things about a course's route: which of their own squares it would cross, and whether it's waiting for them. Those can hint at a checkpoint, or at whether other land is open that day, next door or further off. They tell nothing of anyone's notes, reasons or other days.
+- A request names nobody but its courses' planners, and gives only an event's name and answer-by day. That the order of one day's courses gives nothing away is only tested.
 - Someone who has land gets a request for each coming course's day, which names that course. Someone who has none is told of no course.
-- This covers the seven exports that privacy.stet calls, and not how long they take.
+- This covers the seven calls behind those screens, which privacy.stet lists. It doesn't cover mail, signing in, or how long a call takes.
 
 **What no mutation can do** (src/state.stet). Each of these is also checked at every change.
 - Only a square's owner can open or close it, and only whoever gave an answer can take it back. Someone who has lost a square can at most keep a part of what they'd said about it.
@@ -56,7 +58,7 @@ The proofs are about the server, and stop at what a query returns or a mutation 
 - The courses and events of a day that has passed aren't changed, and nor is its map, what an owner said about it, or where a permission had ended by then. That these add up to an unchanged verdict and routes is only tested.
 - No course is on another day than its event. That's checked of all the saved rows when a new release starts, too.
 - While an event keeps its answer-by day, the record of what the app has done about that day never goes back.
-- A permission that has ended on a square stays ended there.
+- A saved permission that has ended on a square stays ended there. That this carries over when it's split is proved under Land, and isn't checked at every change.
 - The record that an owner was asked about a day can't be renewed within 24 hours.
 
 ## What's checked as the server runs
@@ -74,7 +76,7 @@ Every change is also checked against the limit of 1,000 answers that aren't over
 - When the app asks and tells by itself, and that it does each once, through restarts and outages.
 - The routes and verdicts in the course editor.
 - The lists of answers and of past courses, where an answer is shown as no longer counting, the order of what's listed, the names in the list of courses, and just how many squares an owner has left to answer.
-- The emails, including who is told of lost land and what it says, and that each reminder has a record. It's proved that a course which stops being cleared counts as changed, but not that the planners are then mailed, or that a route which moves counts too.
+- The emails, including who is told of lost land and what it says, and that each reminder has a record. It's proved that a course which stops being cleared counts as changed, but not that the planners are then mailed, or that a route which moves counts too. A warning or an Ask can be lost if the relay refuses it, or is down for three days (REVIEWS.md).
 - Everything that the page draws, including its picking out the owners who haven't answered.
 - Stale screens, people acting at once, lost replies, unsaved drafts, restarts, a crash while a day is being taken back, and reading the first release's answers.
 
