@@ -28,3 +28,33 @@ I saw each of these. They look deliberate, or are small, but could hurt someone.
 - **Should an owner be able to read their whole note?** My land cuts it off after about 40 characters, and no other screen of theirs has it.
 
 A planner can still give a closed square to a second account and open it, and its owner is mailed. An earlier ticket accepted that.
+
+## 8 January 2027, a second review, at 8ac7902
+Two bugs, both in the page. Each can get an answer saved that isn't the one its owner meant. I found none in the server. The code hasn't changed since the review above, so its bug and its questions still stand.
+
+### What I tried
+- **The built page in Chromium, by real mouse, key and touch events:** drags, double clicks, half-typed dates, and forms after a reload, Back or a closed tab.
+- **People:** two planners editing one course or event, three people on one browser, a planner demoted with a screen open, repeated invitations, and addresses with ä, + or an apostrophe.
+- **Time:** forms left open over midnight, browsers in Honolulu and Kiritimati, and an event moved between its Ask and the planners' mail.
+- **Upgrades** from the data of four earlier builds (52030ea, c639a20, d9c51b8 and 8ae276f). Each kept its answers, verdicts, sessions, an open invitation and a held-up Ask.
+- **Faults:** a kill while the relay hangs lost no mail. A second server on one folder, a flipped bit and a missing file each stop the start. With the file cut in half, it starts from what's left, and says so in the log.
+- **Size:** five years of weekly events ahead, with 780 courses and 7,800 answers. The slowest call, a closure for all five years, took 5.4 s.
+
+### Bugs
+**1. After a reload, a half-entered answer comes back with another First day, and is saved for that one.**
+- **Input:** on 8 January, Sari's land is open for a month, and a course across it on 18 January is cleared. In My land she sets Showing to 18 January, so First day says that too. She picks Closed for hunting, and types the note "Moose". The page is reloaded before she has picked squares. She presses All my land, and Save my answer.
+- **Right answer:** the form comes back for 18 January. Or else it comes back empty, as it does if she had picked squares first. A form that looks as she left it mustn't be for other days.
+- **What it did:** the choice and the note came back, but Showing and First day had gone to 8 January, with no warning. The closure was saved for 8 January, and the course on her hunting day stayed cleared. Only the date fields, the toast and her list give the day. If she closes the tab and opens My land again, the day changes in the same way, and the page says "What you had typed here has been put back."
+- **It also opens land:** Open, with Showing on 27 February and Last day 1 March, came back with its Last day. It was saved for 8 January to 1 March, which is 53 days in place of 3, and cleared a course on 13 January.
+- A day that's typed into First day itself does come back, and Back keeps Showing.
+
+**2. A drag down the map usually stops short if the mouse rests on the way.**
+- **Input:** Eero owns G3 to H8 and has opened it, and a course from G8 to H8 is cleared. In My land, in a window of 1280 by 1000, he presses on G3, drags to H4, and rests for 0.6 s, so that its tooltip shows. He drags on to H8 in 10 to 29 even moves, and lets go. He closes the selection for hunting on the course's day.
+- **Right answer:** all 12 squares are selected, and the course is blocked. README.md says that a drag selects squares, and the button was held down over the map all the way.
+- **What it did:** of 20 such drags, 14 selected 4 squares, 3 selected 6, 1 selected 8, and 2 selected all 12. With no rest, all 20 were right. The closure was saved for G3, H3, G4 and H4, and the course stayed cleared. The short selection is drawn and named before he saves, so he may notice.
+- The planners' Map does the same: G3 to G8, with a rest on G5, selected G3 to G5. No upward drag went wrong.
+
+### For the owner to decide
+- **Should inviting an address again rename its invitee without asking?** Pia invites Matti at a farm's shared address, and gives him four squares. Before he accepts, she invites Liisa at the same address. That succeeds, Matti is gone from the map, and his squares are Liisa's.
+- **Should a finger be able to drag across squares?** With Chromium's touch emulation, at a phone's size, a drag selects nothing on the Map or in My land, though the Map says "Pick squares or drag across them". Taps work, so a planner has to tap each square.
+- **Should planners be told to ask again after an upgrade from c639a20 or earlier?** A permission whose square had gone to a neighbor and come back still cleared its courses afterward. README.md and NOTES.md say so, but no screen marks it.
