@@ -1,22 +1,28 @@
 // What the answer form holds when its owner comes back to it.
 import test_tabs { BrowserTab, css }
 import server/scenarios { TestClient, wait }
+import ../share/grid { at }
 import ./event_reports
 import ./main { play }
-import ./village { Village, march, open_all, own_answers }
+import ./village { Village, answering, march, open_all, own_answers }
 
 with scenarios, test_tabs
 
-type Way = reload | new_tab
+type Way = reload | new_tab | back | link
 
-fn leave_and_return(owner: TestClient, edit tab: BrowserTab, way: Way) {
-  wait(2s)
+fn leave_and_return(owner: TestClient, edit tab: BrowserTab, way: Way, away: Duration = 2s) {
+  match way {
+    :reload => {}
+    :new_tab => tab.close()
+    :back | :link => tab.click(css("nav a", text: "Requests"))
+  }
+
+  wait(away)
   match way {
     :reload => tab.reload()
-    :new_tab => {
-      tab.close()
-      tab = owner.open_tab("/land")
-    }
+    :new_tab => tab = owner.open_tab("/land")
+    :back => tab.back()
+    :link => tab.click(css("nav a", text: "My land"))
   }
 }
 
@@ -68,5 +74,41 @@ test "a permission that was begun before a reload opens no earlier day" {
     expect own_answers(sari).map(it => (it.answer.first_day, it.answer.last_day))
       == [(march(20), march(22))]
     expect pia.send(Server.event_reports.coming())[0].verdict == :waiting
+  })
+}
+
+// Each way for the form to get its days.
+type Dating = today | request | showing | old_answer | typed | typed_as_shown
+
+fn form_with_days(owner: TestClient, dating: Dating) -> BrowserTab {
+  owner.send(answering(:open, [at("C1")], 25, 25))
+  tab = owner.open_tab(if dating == :request { "/land?day=2027-03-15" } else { "/land" })
+  match dating {
+    :today | :request => {}
+    :showing => tab.type("Showing", "2027-03-10")
+    :old_answer => tab.click("C1")
+    :typed => {
+      tab.type("First day", "2027-03-20")
+      tab.type("Last day, if later", "2027-03-22")
+    }
+    :typed_as_shown => {
+      for field in ["Showing", "First day"] { tab.type(field, "2027-03-10") }
+      tab.type("Showing", "2027-03-11")
+    }
+  }
+
+  tab
+}
+
+test "however an owner comes back to the form, it's for the days that they left, or it's empty" {
+  set_time_limit(5m)
+  play(() => {
+    eero = Village().eero
+    var tab = form_with_days(eero, each(Dating.all))
+    tab.click(css("input[value=hunting]"))
+    tab.type("Note to the planners", "Moose")
+    left = days_in(tab)
+    leave_and_return(eero, edit tab, each(Way.all), away: each(2s, 14h))  // That's past midnight.
+    expect days_in(tab) == left or is_empty(tab)
   })
 }
