@@ -35,6 +35,7 @@
 - A change to the map stops a closure that isn't over from counting only once the planner has been
   shown its owner, squares and days, and has confirmed.
 - A closure beats any permission that overlaps it, whichever came first.
+- An answer is never saved for days that its owner didn't leave in the form.
 - What an owner said about a day that has passed is never changed.
 - An owner has at most 1,000 answers that aren't over, so that nobody can stall the server.
 - An owner is asked about one day at most once in 24 hours, whether by a planner or by the app.
@@ -82,6 +83,8 @@
 - Taking squares from an owner always needs confirming, whether they go to another, to nobody or to a
   lake.
 - In My land, First day follows Showing, unless the owner has typed in it since they last saved.
+- A half-entered answer isn't put back after a reload, a closed tab or Back. The form is wholly empty,
+  and a notice quotes what was typed.
 - The buttons on a request answer only for the squares that have no answer yet.
 - A leg is *waiting* if a yes from owners who haven't answered would open it, and *blocked* if not
   even that would. A course is as bad as its worst leg.

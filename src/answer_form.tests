@@ -11,6 +11,7 @@ with scenarios, test_tabs
 type Way = reload | new_tab | back | link
 
 fn leave_and_return(owner: TestClient, edit tab: BrowserTab, way: Way, away: Duration = 2s) {
+  wait(2s)  // The page stores what's typed a moment later.
   match way {
     :reload => {}
     :new_tab => tab.close()
@@ -110,5 +111,15 @@ test "however an owner comes back to the form, it's for the days that they left,
     left = days_in(tab)
     leave_and_return(eero, edit tab, each(Way.all), away: each(2s, 14h))  // That's past midnight.
     expect days_in(tab) == left or is_empty(tab)
+  })
+}
+
+test "a note that isn't put back is quoted, so that its owner can copy it" {
+  play(() => {
+    eero = Village().eero
+    var tab = form_with_days(eero, :showing)
+    tab.type("Note to the planners", "Moose")
+    leave_and_return(eero, edit tab, each(Way.reload, Way.new_tab, Way.back))
+    expect is_empty(tab) and tab.has_text(css("#notices"), "Moose")
   })
 }

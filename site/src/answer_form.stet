@@ -20,6 +20,11 @@ pub view AnswerForm(
   live fields = land.squares.filter(square => land.terrain[square] == :field)
   live forest = land.squares.filter(square => land.terrain[square] == :forest)
 
+  // After a reload or Back, the page would put back what was entered, but not a First day that was
+  // only suggested. With a new key at each visit, it leaves the form empty and quotes the text.
+  // `autocomplete` keeps the browser from filling it in instead.
+  var opened_at = Clock.now()
+
   fn save(choice: Choice, first_day: Date, last_day: Date?, note: Note) {
     squares =
       Squares.of(selected) else fail calls.invalid("Pick some of your squares on the map first.")
@@ -32,6 +37,8 @@ pub view AnswerForm(
   // allow(unchecked-edit): This only adds an answer, and its date is just a suggestion.
   <form
     class="card"
+    key={@opened_at.ms()}
+    autocomplete="off"
     on.submit={
       await save(form)
       form.reset()
