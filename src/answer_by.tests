@@ -10,15 +10,10 @@ import ./events
 import ./main { play }
 import ./people
 import ./village {
-  Meet, Village, answering, area, mail_to, march, open_all, seen_event, set_answer_by,
+  Meet, Village, answering, area, mail_to, march, open_all, seen_event, set_answer_by, wait_until,
 }
 
 with scenarios, test_tabs
-
-// Waits for that time in Finland, which is two hours ahead of UTC until March 28.
-fn wait_until(day: Int, time: Duration) {
-  wait(march(day).start_of_day() + time - 2h - Clock.now())
-}
 
 fn restart() {
   kill()

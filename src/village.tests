@@ -8,7 +8,7 @@
 // So the short way from A1 to E1 is through Eero's land, and the long way is through Sari's.
 import calls { Edit, ExportCall, Seen }
 import time { Date }
-import server/scenarios { Checkpoint, TestClient, last_as_reply }
+import server/scenarios { Checkpoint, TestClient, last_as_reply, wait }
 import ../share/grid { Square, Squares, at }
 import ../share/answer { Choice }
 import ./answers { OwnAnswer }
@@ -63,6 +63,11 @@ pub fn closure_ids(planner: TestClient, squares: Squares, owner_id: Text?) -> Li
 
 // Scenes start on Monday, March 1, 2027, at 11:00 in Finland.
 pub fn march(day: Int) -> Date { Date.of(2027, 3, day) else panic("March has no such day") }
+
+// Waits for that time in Finland, which is two hours ahead of UTC until March 28.
+pub fn wait_until(day: Int, time: Duration) {
+  wait(march(day).start_of_day() + time - 2h - Clock.now())
+}
 
 pub fn answering(
   choice: Choice,

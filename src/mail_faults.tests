@@ -1,0 +1,84 @@
+// The club's mail gets through once the relay works again, for as long as it's wanted.
+import server/scenarios { Behavior, checkpoint, kill, set_peer, set_peer_behavior, start, wait }
+import ./chasing { mailed }
+import ./main { play }
+import ./village {
+  Meet, Village, mail_to, march, open_all, own_answers, set_answer_by, taking_back_day, wait_until,
+}
+
+with scenarios
+
+// 552 is for a full mailbox.
+fn refuse(name: Str, code: Int = 552) {
+  set_peer_behavior("smtp", Behavior { response: :status(code), path: "{name}@example.com" })
+}
+
+// Sari takes back the cleared event's day, so the planners are warned, and Pia asks her.
+fn warn_and_ask(people: Village, meet: Meet) {
+  open_all(people.sari, 1, 31)
+  people.sari.send(taking_back_day(own_answers(people.sari)[0], 10))
+  people.pia.send(Server.chasing.ask(meet.id, people.sari_id))
+}
+
+test "a warning and an Ask come after two seconds of full mailboxes" {
+  play(() => {
+    ((people, meet), since) = (village.with_an_event(), checkpoint())
+    for name in ["pia", "sari"] { refuse(name) }
+    warn_and_ask(people, meet)
+    wait(2s)
+    expect mail_to("pia", since).is_empty() and mail_to("sari", since).is_empty()
+    set_peer("smtp", :ok)
+    wait(1h)
+    expect mailed(since) == ["admin", "pia", "sari"]
+    expect ["Short on", "Long on"].all(name => mail_to("pia", since)[0].contains(name))
+  })
+}
+
+test "a warning and an Ask come after an outage of 80 hours, with a restart in it" {
+  play(() => {
+    ((people, meet), since) = (village.with_an_event(), checkpoint())
+    set_peer("smtp", :down)
+    warn_and_ask(people, meet)
+    wait(4h)
+    kill()
+    start([])
+    wait(76h)
+    set_peer("smtp", :ok)
+    wait(1h)
+    expect mailed(since) == ["admin", "pia", "sari"]
+  })
+}
+
+test "an address that's always refused is tried until the event's day ends, and no longer" {
+  play(() => {
+    ((people, meet), since) = (village.with_an_event(), checkpoint())
+    refuse("sari")
+    warn_and_ask(people, meet)
+    expect mailed(since) == ["admin", "pia"]
+    day = each(10, 11)
+    wait_until(day, if day == 10 { 23h } else { 0s })
+    set_peer("smtp", :ok)
+    wait(1h)
+    expect mail_to("sari", since).size == if day == 10 { 1 } else { 0 }
+  })
+}
+
+test "the app's Ask and the planners' mail come after five days, unless Sari has answered" {
+  play(() => {
+    ((Village { pia, sari, .. }, meet), since) = (village.with_an_event(), checkpoint())
+    set_answer_by(pia, meet.id, march(2))
+    set_peer("smtp", :down)
+    wait_until(6, 12h)
+    has_answered = each(false, true)
+    if has_answered { open_all(sari, 10, 10) }
+    wait_until(7, 11h)
+    set_peer("smtp", :ok)
+    wait(1h)
+    if has_answered {
+      expect mailed(since).is_empty()
+    } else {
+      expect mailed(since) == ["admin", "pia", "sari"]
+      expect mail_to("pia", since)[0].contains("Spring meet on 10.3.2027 isn't cleared")
+    }
+  })
+}
