@@ -1,9 +1,13 @@
 // The club's mail gets through once the relay works again, for as long as it's wanted.
-import server/scenarios { Behavior, checkpoint, kill, set_peer, set_peer_behavior, start, wait }
+import server/scenarios {
+  Behavior, PeerResponse, checkpoint, kill, set_peer, set_peer_behavior, start, wait,
+}
 import ./chasing { mailed }
 import ./main { play }
+import ./reminders
 import ./village {
-  Meet, Village, mail_to, march, open_all, own_answers, set_answer_by, taking_back_day, wait_until,
+  Meet, Village, area, assign, mail_to, march, open_all, own_answers, set_answer_by,
+  taking_back_day, wait_until,
 }
 
 with scenarios
@@ -79,6 +83,36 @@ test "the app's Ask and the planners' mail come after five days, unless Sari has
     } else {
       expect mailed(since) == ["admin", "pia", "sari"]
       expect mail_to("pia", since)[0].contains("Spring meet on 10.3.2027 isn't cleared")
+    }
+  })
+}
+
+test "each kind of mail goes just once when mail works again, whatever was wrong and how long" {
+  set_time_limit(5m)
+  play(() => {
+    ((people, meet), since) = (village.with_an_event(), checkpoint())
+    set_peer("smtp", each<PeerResponse>(:down, :drop, :status(450), :status(530), :status(550)))
+
+    // That's an Ask for Sari, lost land for Eero, and a warning and an overdue event for planners.
+    set_answer_by(people.pia, meet.id, march(2))
+    warn_and_ask(people, meet)
+    assign(people.pia, area("C1", "C2"), none)
+    wait_until(each(3, 10), 10h)
+    expect mailed(since).is_empty()
+    set_peer("smtp", :ok)
+    wait(1h)
+    expect mailed(since) == ["admin", "admin", "eero", "pia", "pia", "sari"]
+  })
+}
+
+test "an address that's refused holds up nobody else's mail, whatever the relay says of it" {
+  play(() => {
+    Village { pia, eero_id, sari_id, .. } = Village()
+    refuse("eero", code: each(421, 450, 530, 550, 552, 554))
+    for day in 10..20 {
+      (id, since) = (village.add_course(pia, "Sprint", day, ["A1", "E1"]), checkpoint())
+      for owner_id in [copy eero_id, copy sari_id] { pia.send(Server.reminders.send(id, owner_id)) }
+      expect mailed(since) == ["sari"]
     }
   })
 }
