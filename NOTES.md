@@ -59,6 +59,11 @@
 - An answer-by day is before its event's day. The app asks once on it, and tells the planners once on
   the next, through restarts too. It does neither for a day that was changed or dropped.
 
+### Mail
+- A warning, an Ask or the planners' mail that's still wanted goes once mail works again, however long
+  the relay was down and whatever it answered.
+- An address that's refused holds up nobody else's mail.
+
 ## Other rules that people will notice
 - A day begins at midnight in Finland, and an answer covers both its first day and its last.
 - An answer is for squares and days, and not for one course. It covers every course on those days.
@@ -109,6 +114,8 @@
 - Every planner and admin is emailed when an answer or a change to the map moves or blocks a cleared
   course's routes, even if a shorter way has only opened. Each change of route is one warning,
   however many come in a row. Nobody is emailed when a course is edited.
+- A warning that's held up until all its courses are past or deleted isn't sent, and nor is an Ask whose
+  day has passed. Until then, a mail that fails is tried again about every ten minutes.
 - An invitation lasts a week. Asking someone who hasn't accepted also mails them a new one, which
   ends the last. Their name and role stay as they are, even if that role is above the asker's.
 - An invitation can't be withdrawn while its invitee has land, and a disabled account gets no new land.

@@ -143,7 +143,7 @@ fn tell_planners(edit tx: Tx, event_id: Str, answer_by: Date) {
 
 // Runs until the server stops.
 pub fn send_queued() {
-  Overdues {}.run_calls(database, :one_peer, job => deliver(database.state(), job.value))
+  letters.send_queued(Overdues {}, job => deliver(database.state(), job.value))
 }
 
 // The mail may have been held up, so it goes by their role and the event as those are now.

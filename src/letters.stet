@@ -6,6 +6,18 @@ import server/mail
 import ./mail_settings
 import ./state { database }
 
+// Runs a queue of mail until the server stops. It never gives up, so `deliver` has to return
+// without sending once a mail isn't wanted. Each job's owner is its recipient, and each of those is
+// paced apart, since a refusal of one address can look like a fault of the whole relay.
+pub fn send_queued<Q: jobs.Queue>(
+  queue: Q,
+  deliver: concurrent fn(jobs.Job<Q.Value>) fails error.Error,
+) {
+  // They do all share one relay, so it gets no more at once than a single peer would.
+  options = jobs.Options { give_up: :not_ever, max_concurrent: 8 }
+  queue.run_calls(database, :peer_per_owner, deliver, options: options)
+}
+
 // Call this from a job, which is tried again if it fails. Nothing is sent to someone who has left.
 pub fn send(member_id: Str, subject: Str, text: Str) {
   if database.members().get(member_id)?.disabled == false {

@@ -8,7 +8,7 @@ import ./account
 import ./calendar
 import ./handovers { Closure }
 import ./letters
-import ./state { database, State }
+import ./state { State }
 
 // It tells of one change, so it's written then, and says the same however long it's held up.
 data Notice { owner_id: Text, text: Text }
@@ -65,12 +65,10 @@ fn describe(closure: Closure) -> Text {
   "- {closure.choice.label} {days}: {grid.all_names(closure.squares)}"
 }
 
-// Runs until the server stops. Nothing else would tell the owner, so it never gives up on a mail.
-pub fn send_queued() {
-  options = jobs.Options { give_up: :not_ever }
-  Notices {}.run_calls(database, :one_peer, deliver, options: options)
-}
+// Runs until the server stops.
+pub fn send_queued() { letters.send_queued(Notices {}, deliver) }
 
+// Nothing else would tell the owner, so this mail is always wanted.
 fn deliver(job: jobs.Job<Notice>) {
   subject = "Your land on the club's map has changed"
   letters.send_even_if_disabled(

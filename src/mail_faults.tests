@@ -91,7 +91,10 @@ test "each kind of mail goes just once when mail works again, whatever was wrong
   set_time_limit(5m)
   play(() => {
     ((people, meet), since) = (village.with_an_event(), checkpoint())
-    set_peer("smtp", each<PeerResponse>(:down, :drop, :status(450), :status(530), :status(550)))
+    set_peer(
+      "smtp",
+      each<PeerResponse>(:down, :status(421), :status(450), :status(530), :status(550)),
+    )
 
     // That's an Ask for Sari, lost land for Eero, and a warning and an overdue event for planners.
     set_answer_by(people.pia, meet.id, march(2))
@@ -114,5 +117,18 @@ test "an address that's refused holds up nobody else's mail, whatever the relay 
       for owner_id in [copy eero_id, copy sari_id] { pia.send(Server.reminders.send(id, owner_id)) }
       expect mailed(since) == ["sari"]
     }
+  })
+}
+
+test "no mail about a day is sent once that day has passed" {
+  play(() => {
+    ((people, meet), since) = (village.with_an_event(), checkpoint())
+    set_peer("smtp", :down)
+    set_answer_by(people.pia, meet.id, march(2))
+    warn_and_ask(people, meet)
+    wait_until(11, 0s)
+    set_peer("smtp", :ok)
+    wait(1h)
+    expect mailed(since).is_empty()
   })
 }

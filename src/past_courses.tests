@@ -69,15 +69,16 @@ test "a past course still names an owner whose invitation has been withdrawn" {
 test "a warning that's held up past a course's day agrees with its page" {
   play(() => {
     Village { pia, aino, eero, .. } = Village()
-    _ = pia.send(Server.courses.add(village.course_on(1)))
-    for owner in [aino, copy eero] { open_all(owner, 1, 1) }
+    for day in [1, 2] { _ = pia.send(Server.courses.add(village.course_on(day))) }
+    for owner in [aino, copy eero] { open_all(owner, 1, 2) }
     set_peer("smtp", :down)
-    eero.send(answering(:hunting, [at("C1")], 1, 1))
+    eero.send(answering(:hunting, [at("C1")], 1, 2))
     wait(14h)
     assign(pia, [at("E1")], none)
     since = checkpoint()
     set_peer("smtp", :ok)
     wait(15m)
-    expect mail_to("pia", since).map(it => it.contains("is still cleared")) == [true]
+    about_the_past = mail_to("pia", since).filter(it => it.contains("on 1.3.2027"))
+    expect about_the_past.map(it => it.contains("on 1.3.2027 is still cleared")) == [true]
   })
 }

@@ -73,7 +73,7 @@ Reminders is jobs.Queue {
 
 // Runs until the server stops.
 pub fn send_queued() {
-  Reminders {}.run_calls(database, :one_peer, job => deliver(database.state(), job.value))
+  letters.send_queued(Reminders {}, job => deliver(database.state(), job.value))
 }
 
 // The mail may have been held up, so this checks that it's still wanted.

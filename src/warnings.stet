@@ -55,15 +55,19 @@ fn has_lost_a_route(before: State, after: State, course: Course) -> Bool {
 
 // Runs until the server stops.
 pub fn send_queued() {
-  Warnings {}.run_calls(database, :one_peer, job => deliver(database.state(), job.value))
+  letters.send_queued(Warnings {}, job => deliver(database.state(), job.value))
 }
 
 // The mail may have been held up, so it goes by their role and each course as those are now.
 fn deliver(db: State, warning: Warning) {
   member = database.members().get(warning.planner_id) else return
   if not access.may_be_warned(member) { return }
+  today = calendar.today(Clock.now())
+  if not warning.course_ids.any(id => db.courses.get(id) is some(it) and it.date >= today) {
+    return
+  }
+
   news = warning.course_ids.filter_map(id => describe(db, id, try db.courses.get(id)))
-  if news.is_empty() { return }
   text = "The routes of a cleared course have changed.\n\n{news.join("\n\n")}\n"
   letters.send(warning.planner_id, "A cleared course has changed", text)
 }
