@@ -116,6 +116,7 @@
   however many come in a row. Nobody is emailed when a course is edited.
 - A warning that's held up until all its courses are past or deleted isn't sent, and nor is an Ask whose
   day has passed. Until then, a mail that fails is tried again about every ten minutes.
+- If an owner is asked about a day again while the first Ask is held up, only the later one is sent.
 - An invitation lasts a week. Asking someone who hasn't accepted also mails them a new one, which
   ends the last. Their name and role stay as they are, even if that role is above the asker's.
 - An invitation can't be withdrawn while its invitee has land, and a disabled account gets no new land.

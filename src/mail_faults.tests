@@ -132,3 +132,20 @@ test "no mail about a day is sent once that day has passed" {
     expect mailed(since).is_empty()
   })
 }
+
+test "an owner who was asked on each day of an outage gets one Ask for each course's day" {
+  play(() => {
+    ((Village { pia, sari_id, .. }, meet), since) = (village.with_an_event(), checkpoint())
+    set_peer("smtp", :down)
+    pia.send(Server.reminders.send(village.add_course(pia, "Sprint", 11, ["A1", "E1"]), sari_id))
+    for _ in 0..5 {
+      pia.send(Server.chasing.ask(meet.id, sari_id))
+      wait(24h)
+    }
+
+    set_peer("smtp", :ok)
+    wait(1h)
+    expect mailed(since) == ["sari", "sari"]
+    expect mail_to("sari", since).count(letter => letter.contains("for 10.3.2027")) == 1
+  })
+}

@@ -73,13 +73,16 @@ Reminders is jobs.Queue {
 
 // Runs until the server stops.
 pub fn send_queued() {
-  letters.send_queued(Reminders {}, job => deliver(database.state(), job.value))
+  letters.send_queued(Reminders {}, job => deliver(database.state(), job.value, job.added_at))
 }
 
 // The mail may have been held up, so this checks that it's still wanted.
-fn deliver(db: State, reminder: Reminder) {
+fn deliver(db: State, reminder: Reminder, queued_at: Moment) {
   owner_id = reminder.owner_id
   date = reminder.day else db.courses.get(reminder.course_id)?.date else return
+
+  // A later Ask has its own mail, which says the same. Asks are always at least 24 hours apart.
+  if db.reminders.get((owner_id, date)) is some(asked_at) and asked_at >= queued_at + 24h { return }
   courses = db.courses_from(calendar.today(Clock.now())).filter(((_, it)) => it.date == date)
   if courses.is_empty() or not is_silent(db, owner_id, date) { return }
 
