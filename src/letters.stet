@@ -3,6 +3,7 @@ import error
 import smtp
 import server/jobs
 import server/mail
+import server/rules
 import ./mail_settings
 import ./state { database }
 
@@ -13,7 +14,10 @@ pub fn send_queued<Q: jobs.Queue>(
   queue: Q,
   deliver: concurrent fn(jobs.Job<Q.Value>) fails error.Error,
 ) {
-  // They do all share one relay, so it gets no more at once than a single peer would.
+  // Earlier releases did give up, and some of that mail may still be wanted.
+  database.change(rules.no_caller(), (_, tx) => queue.retry_all_now(edit tx))
+
+  // The recipients share one relay, so it gets no more at once than a single peer would.
   options = jobs.Options { give_up: :not_ever, max_concurrent: 8 }
   queue.run_calls(database, :peer_per_owner, deliver, options: options)
 }

@@ -1,6 +1,8 @@
 import calls { Edit, Seen }
+import error
 import tasks
 import test_tabs { css }
+import server/saved_state
 import server/scenarios {
   Checkpoint, TestClient, anonymous, checkpoint, kill, set_peer, start, wait,
 }
@@ -8,7 +10,7 @@ import ../share/grid { at }
 import ./account { signed_in }
 import ./course_screen { open_course }
 import ./courses
-import ./main { play }
+import ./main { play, play_with }
 import ./village { Village, course_on, mail_to, march, open_all }
 import ./people
 import ./reports
@@ -16,6 +18,7 @@ import ./reset
 import ./roles { Role }
 import ./events
 import ./chasing
+import ./state
 
 with scenarios
 
@@ -76,6 +79,35 @@ test "an owner is still asked about a day if one of its courses goes while the m
     set_peer("smtp", :ok)
     wait(1m)
     expect mail_to("eero", since).count(letter => letter.contains("Long for 10.3.2027")) == 1
+  })
+}
+
+// Gives up on each Ask that's waiting, as earlier releases did.
+fn give_up_on_asks() {
+  with saved_state.Store = database.open(state.store_options) {
+    _ = tasks.within(2s, () => {
+      Reminders {}.run_calls(database, :exact, _ => fail jobs.give_up(error.other("refused")))
+    })
+  }
+}
+
+fn give_up_and_upgrade() -> u8 {
+  give_up_on_asks() catch _ { return 1 }
+  main.main()
+}
+
+test "an Ask that an earlier release gave up on is sent after the upgrade" {
+  play_with(give_up_and_upgrade, () => {
+    (Village { pia, eero_id, .. }, course_id) = village.with_a_course()
+    set_peer("smtp", :down)
+    pia.send(Server.reminders.send(course_id, eero_id))
+    kill()
+    wait(1m)
+    since = checkpoint()
+    set_peer("smtp", :ok)
+    start([])
+    wait(1m)
+    expect since.was_logged("gave up on") and mail_to("eero", since).size == 1
   })
 }
 
