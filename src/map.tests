@@ -1,0 +1,68 @@
+// Dragging across the map. These need its layout, so they run in Chromium.
+import test_tabs { BrowserTab, css }
+import server/scenarios { TestClient, wait }
+import ./main { play }
+import ./village { Village, area, assign }
+
+with scenarios, test_tabs
+
+type Point = (F64, F64)
+
+fn open_wide(person: TestClient, address: Str) -> BrowserTab {
+  tab = person.open_tab(address)
+  tab.resize(1280, 1000)
+  tab
+}
+
+// In the window's pixels.
+fn middle_of(tab: BrowserTab, target: Str) -> Point {
+  box = tab.bounding_box(target)
+  (box.x + box.width / 2.0, box.y + box.height / 2.0)
+}
+
+fn square(tab: BrowserTab, name: Str) -> Point {
+  middle_of(tab, css(".square[aria-label^='{name},']"))
+}
+
+fn move_mouse(tab: BrowserTab, from: Point, to: Point, moves: Int) {
+  map = tab.bounding_box(css(".squares"))
+  for move in 1..=moves {
+    share = F64(move) / F64(moves)
+    (x, y) = (from.0 + (to.0 - from.0) * share, from.1 + (to.1 - from.1) * share)
+    tab.point_at(css(".squares"), x - map.x, y - map.y)
+  }
+}
+
+// Presses on one square, and drags to another, where the mouse rests for a second.
+fn drag_and_rest(tab: BrowserTab, from: Str, to: Str) {
+  move_mouse(tab, square(tab, from), square(tab, from), 1)
+  tab.pointer_down()
+  move_mouse(tab, square(tab, from), square(tab, to), 5)
+  wait(1s)
+}
+
+fn selected_count(tab: BrowserTab) -> Int { tab.count(css(".square[aria-pressed=true]")) }
+
+test "an owner's drag goes on after a rest" {
+  set_time_limit(2m)
+  play(() => {
+    Village { pia, eero, eero_id, .. } = Village()
+    assign(pia, area("G3", "H8"), eero_id)
+    tab = open_wide(eero, "/land")
+    drag_and_rest(tab, "G3", "H4")
+    move_mouse(tab, square(tab, "H4"), square(tab, "H8"), each(20, 27))
+    tab.pointer_up()
+    expect selected_count(tab) == 12 and tab.is_visible("Selected: 12 squares")
+  })
+}
+
+test "a planner's drag goes on after a rest" {
+  set_time_limit(2m)
+  play(() => {
+    tab = open_wide(Village().pia, "/map")
+    drag_and_rest(tab, "G3", "G5")
+    move_mouse(tab, square(tab, "G5"), square(tab, "G8"), 20)
+    tab.pointer_up()
+    expect selected_count(tab) == 6 and tab.is_visible("6 squares selected")
+  })
+}
