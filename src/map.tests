@@ -1,6 +1,7 @@
 // Dragging across the map. These need its layout, so they run in Chromium.
-import test_tabs { BrowserTab, css }
+import test_tabs { BrowserTab, css, role }
 import server/scenarios { TestClient, wait }
+import ../share/grid { at }
 import ./main { play }
 import ./village { Village, area, assign }
 
@@ -64,5 +65,44 @@ test "a planner's drag goes on after a rest" {
     move_mouse(tab, square(tab, "G5"), square(tab, "G8"), 20)
     tab.pointer_up()
     expect selected_count(tab) == 6 and tab.is_visible("6 squares selected")
+  })
+}
+
+// Each thing that the page can draw over the map.
+type Cover = tooltip | toast | notice
+
+test "a drag selects up to the square under the mouse, whatever is drawn over that" {
+  set_time_limit(2m)
+  play(() => {
+    Village { pia, eero, eero_id, .. } = Village()
+    assign(pia, area("A1", "L10"), eero_id)
+    (tab, cover) = (eero.open_tab("/land"), each(Cover.all))
+    tab.resize(800, 800)  // The map then reaches the window's foot.
+    match cover {
+      :tooltip => {}
+      :toast => for target in ["All my land", css("input[value=open]"), "Save my answer"] {
+        tab.click(target)
+      }
+      :notice => {
+        tab.type("Note to the planners", "Moose")
+        tab.reload()
+      }
+    }
+
+    tab.focus("Showing")
+    drag_and_rest(tab, "B2", "C3")
+    end = middle_of(tab, match cover {
+      :tooltip => role(:tooltip)
+      :toast => css(".toast")
+      :notice => css("#notices")
+    })
+
+    last = tab.bounding_boxes(css(".square")).find_where(box => {
+      box.x <= end.0 < box.x + box.width and box.y <= end.1 < box.y + box.height
+    }) else panic("that's over the map")
+
+    move_mouse(tab, square(tab, "C3"), end, 10)
+    tab.pointer_up()
+    expect selected_count(tab) == grid.rectangle(at("B2"), last).size
   })
 }
