@@ -98,6 +98,7 @@
   to spare. Another set might do as well, and the course as a whole might need fewer.
 - An event's Needed are picked from those owners, for all its waiting legs together, including those of
   a blocked course. So a course's page and an owner's request may wait for someone who isn't Needed.
+- A drag goes on under a tooltip, a toast or a notice. It ends when the mouse is let go or leaves the map.
 - A map names an owner in each top left corner of their land. If a checkpoint is there, the name moves
   to the nearest square of that piece of land that has none, if there is one.
 - Forest and field cost the same to cross. Marking a square as a lake removes its owner.

@@ -1,4 +1,4 @@
-// Dragging across the map. These need its layout, so they run in Chromium.
+// Picking squares on the map. A drag needs its layout, so those tests run in Chromium.
 import test_tabs { BrowserTab, css, role }
 import server/scenarios { TestClient, wait }
 import ../share/grid { at }
@@ -104,5 +104,28 @@ test "a drag selects up to the square under the mouse, whatever is drawn over th
     move_mouse(tab, square(tab, "C3"), end, 10)
     tab.pointer_up()
     expect selected_count(tab) == grid.rectangle(at("B2"), last).size
+  })
+}
+
+test "a drag ends where it leaves the map, and the rest of the page then takes the mouse again" {
+  set_time_limit(2m)
+  play(() => {
+    tab = open_wide(Village().pia, "/map")
+    drag_and_rest(tab, "K5", "L6")
+    from = square(tab, "L6")
+    move_mouse(tab, from, (from.0 + 60.0, from.1), 5)
+    tab.pointer_up()
+    expect selected_count(tab) == 4
+    tab.click("Clear")
+    tab.click("A1, forest, Aino")
+    expect selected_count(tab) == 1
+  })
+}
+
+test "a finger picks squares by tapping them" {
+  play(() => {
+    tab = Village().eero.open_tab("/land")
+    for name in ["C1", "C2"] { tab.tap("{name}, forest, no answer") }
+    expect tab.is_visible("Selected: C1, C2")
   })
 }

@@ -19,6 +19,10 @@
   container-type: inline-size;
 }
 
+/* A drag ends when the mouse leaves the squares, so a tooltip or a toast over them mustn't catch it. */
+html:has(.sweeping) :global(:not(.squares, .square)) { pointer-events: none }
+.sweeping { pointer-events: auto }
+
 .square {
   --left: inset 1px 0 #0000000f;
   --top: inset 0 1px #0000000f;

@@ -47,6 +47,7 @@ pub view LandMap(
     </div>
     <div
       class="squares"
+      class.sweeping={@sweep is not none}
       role="group"
       aria-label="Squares"
       on.keydown={move_focus(event)}
