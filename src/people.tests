@@ -1,10 +1,12 @@
-import test_tabs { open_tab }
-import server/scenarios { TestClient, anonymous, checkpoint }
+import test_tabs { css }
+import server/scenarios { TestClient, anonymous, checkpoint, wait }
 import ./account { mailed_code, signed_in }
+import ./estates
 import ./main { play }
 import ./people
 import ./reset
 import ./roles { Role }
+import ./village { area, assign, mail_to }
 
 // Returns someone whom the admin has invited, and their account's id.
 pub fn invited(name: Str, role: Role = :landowner) -> (TestClient, Text) {
@@ -60,5 +62,51 @@ test "an admin can disable another, even the first, but not themselves" with sce
     ann.send(Server.people.set_disabled(id_of(ann, "admin"), true))
     expect first.send(Server.people.list()) fails e and e.kind is :signed_out
     expect ann.send(Server.people.set_disabled(ann_id, true)) fails e and e.kind is :forbidden
+  })
+}
+
+fn invite_at_farm(planner: TestClient, name: Str) {
+  planner.send(Server.people.invite(name, "farm@example.com", :landowner))
+}
+
+fn names_on_map(planner: TestClient) -> List<(Text, Int)> {
+  planner.send(Server.estates.map()).owners.map(owner => (copy owner.name, owner.square_count))
+}
+
+test "an invitee who has land can be invited again, but not under another name"
+    with scenarios, test_tabs {
+  play(() => {
+    ((pia, _), invited_at) = (invited("Pia", :planner), checkpoint())
+    invite_at_farm(pia, "Matti")
+    var code = mailed_code("farm", invited_at)
+    assign(pia, area("G3", "H4"), id_of(pia, "farm"))
+
+    (tab, since) = (pia.open_tab("/people"), checkpoint())
+    tab.click("Invite someone")
+    tab.type("Their name", "Liisa")
+    tab.type("Their email", "farm@example.com")
+    tab.click("Invite")
+    wait(1m)
+    expect names_on_map(pia) == [("Matti", 4)] and mail_to("farm", since).is_empty()
+    expect tab.has_text(css("dialog"), "That address belongs to Matti")
+
+    if each(false, true) {
+      invite_at_farm(pia, "Matti")
+      new_code = mailed_code("farm", since)
+      expect new_code != code
+      code = new_code
+    }
+
+    anonymous().send(Server.reset.set_password(code, "a-password"))
+    expect signed_in("farm").send(Server.account.me()).name == "Matti"
+  })
+}
+
+test "an invitee who has no land can be invited under another name" with scenarios {
+  play(() => {
+    (pia, _) = invited("Pia", :planner)
+    for name in ["Mati", "Matti"] { invite_at_farm(pia, name) }
+    invitees = pia.send(Server.people.list()).filter(person => person.is_invited)
+    expect invitees.map(person => copy person.name) == ["Matti"]
   })
 }
