@@ -180,6 +180,14 @@ pub State is saved_state.Stored {
     kept = tx.keeps_rule("only a planner can set someone else's name", only_own_name or is_planner)
     proved require kept
 
+    // A name is all that the map says of who an owner is.
+    owners_keep_names = names.all_changes(before.names, (member_id, old_name, new_name) => {
+      old_name is none or new_name == old_name or before.squares_of(member_id).is_empty()
+    })
+
+    kept_names = tx.keeps_rule("whoever has land keeps their name", owners_keep_names)
+    proved require kept_names
+
     is_same_map = plots.all_changes(before.plots, (_, _, _) => false)
     kept_map = tx.keeps_rule("only a planner changes the map", is_planner or is_same_map)
     proved require kept_map

@@ -5,10 +5,11 @@ import ./village { march }
 
 const today = 10
 
-// Aino owns square 0, and Eero owns square 1. Aino has one answer that has begun, and one that
-// hasn't.
+// Aino owns square 0, Eero owns square 1, and Olli has no land. Aino has one answer that has begun,
+// and one that hasn't.
 fn sample_state() -> State {
   var sample = State {}
+  for (id, name) in [("eero", "Eero"), ("olli", "Olli")] { sample.names.put(id, name) }
   sample.plots.put(0, Plot { owner_id: "aino" })
   sample.plots.put(1, Plot { owner_id: "eero" })
   sample.past_maps.put(march(5).day_number(), State {}.map_on(march(5)))
@@ -71,6 +72,12 @@ fn is_allowed(user_id: Str, make_edit: fn(edit State)) -> Bool {
 test "only a planner can set someone else's name" {
   expect is_allowed(each("aino", "pia"), db => db.names.put("aino", "Aino"))
   expect not is_allowed("eero", db => db.names.put("aino", "Aino"))
+}
+
+test "whoever has land keeps their name" {
+  expect is_allowed("pia", db => db.names.put(each("olli", "eero"), "Eero"))
+  expect not is_allowed(each("eero", "pia", "admin"), db => db.names.put("eero", "Liisa"))
+  expect not is_allowed("pia", db => db.names.remove("eero"))
 }
 
 test "only a planner changes the map" {
