@@ -21,6 +21,7 @@
 
 ### Land
 - Only a planner changes the map, and nobody gives a square to themselves.
+- Whoever has land keeps their name, so inviting someone never changes whose name is on today's map.
 - A square has at most one owner, and a lake has none.
 - Only a square's owner can open or close it. Not even an admin can.
 - Only the owner who gave an answer can take it back, whole or by a day.
@@ -120,6 +121,9 @@
 - If an owner is asked about a day again while the first Ask is held up, only the later one is sent.
 - An invitation lasts a week. Asking someone who hasn't accepted also mails them a new one, which
   ends the last. Their name and role stay as they are, even if that role is above the asker's.
+- Inviting an invitee's address again sends a new link, and gives them the new name. If they have land,
+  another name is refused, and nothing is changed or mailed. A name that differs only in case, or in
+  the spaces around it, counts as the same, and they keep the spelling that they had.
 - An invitation can't be withdrawn while its invitee has land, and a disabled account gets no new land.
 - An event goes when its last course is deleted or taken out. A copy of a course is in no event.
 - A course that's in an event can be edited, but its date can't, even if it's the only one.

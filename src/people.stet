@@ -6,6 +6,7 @@
 // read what's private to them. People choose their own passwords, by a link that's mailed to them.
 import calls
 import fields
+import unicode
 import server/backend { After, Staff, Tx }
 import server/members
 import server/password_reset
@@ -71,7 +72,16 @@ Invitation is backend.Change {
     if @role is not :landowner { roles.check_at_least(staff.role, :admin) }
     member = password_reset.invite(edit tx, @email, members.as_staff(staff), database)
     members.set_role(edit tx, member.id, @role.rank(), members.as_staff(staff), database)
-    db.names.put(member.id, @name)
+    if db.names.get(member.id) is some(owner) and not db.squares_of(member.id).is_empty() {
+      if unicode.name_key(@name) != unicode.name_key(owner) {
+        fail calls.invalid(
+          "That address belongs to {owner}, who has land on the map. Use another for someone else.",
+          field: "email",
+        )
+      }
+    } else {
+      db.names.put(member.id, @name)
+    }
   }
 }
 

@@ -110,3 +110,16 @@ test "an invitee who has no land can be invited under another name" with scenari
     expect invitees.map(person => copy person.name) == ["Matti"]
   })
 }
+
+test "an invitee's name and address are recognized in any case, and the map keeps its spelling"
+    with scenarios {
+  play(() => {
+    (pia, _) = invited("Pia", :planner)
+    invite_at_farm(pia, "Matti")
+    assign(pia, area("G3", "H4"), id_of(pia, "farm"))
+    invite_at_farm(pia, "matti ")
+    expect pia.send(Server.people.invite("Liisa", "Farm@Example.com", :landowner)) fails e
+      and e.message.contains("belongs to Matti")
+    expect names_on_map(pia) == [("Matti", 4)]
+  })
+}
