@@ -1,5 +1,6 @@
 // Taking back one day of an answer.
 import tasks
+import test_tabs
 import server/scenarios { TestClient, checkpoint, wait }
 import ../share/answer { Choice }
 import ../share/grid { at }
@@ -198,5 +199,26 @@ test "of two screens that take back from one answer at once, only one is let thr
     is_first = replies[0].status() == 200
     expect is_first != (replies[1].status() == 200)
     expect if is_first { spans(sari) == [(1, 9), (11, 31)] } else { spans(sari) == other_leaves }
+  })
+}
+
+test "a tab from before a day could be taken back is told to reload, and takes back nothing"
+    with test_tabs {
+  play(() => {
+    eero = Village().eero
+    open_all(eero, 1, 31)
+    whole = own_answers(eero)[0]
+    eero.send(taking_back_day(whole, 10))
+    reply = eero.post("/_calls/answers/take_back", "\{\"id\": \"{whole.id}\"\}")
+    expect spans(eero) == [(1, 9), (11, 31)]
+    expect reply.status() == 400 and reply.text_at("message").contains("Reload")
+
+    tab = eero.open_tab("/land")
+    for span in ["Mar 1 – Mar 9", "Mar 11 – Mar 31"] {
+      tab.click("Take back: Open, {span}, 2027")
+      tab.click("Take it back")
+    }
+
+    expect spans(eero).is_empty()
   })
 }
