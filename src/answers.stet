@@ -257,7 +257,7 @@ fn cut_back(edit db: State, tx: Tx, id: Str, left: Answer?) {
 spec fn is_own_as_seen(db: State, user_id: Str, id: Str, seen_last_day: Date?) -> Bool {
   db.answers.row(id) is some(row)
     and row.owner == user_id
-    and (seen_last_day is none or seen_last_day == state.contents(row).last_day)
+    and seen_last_day == state.contents(row).last_day
 }
 
 // Only a day that has coming days of the answer on both sides adds to their answers.
