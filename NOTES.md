@@ -77,6 +77,7 @@
 - An owner who has 1,000 answers can only take back an answer's first day, its last, or today, since
   any other day would add one.
 - Taking an answer back, whole or by a day, is refused if it has lost days since the screen showed it.
+  A tab from before a day could be taken back can take back nothing, and is told to reload.
 - To reopen closed land, its owner has to take back the closure, or that day of it. A newer permission
   isn't enough.
 - An answer still stands for its other squares when one changes hands. If that one comes back, its

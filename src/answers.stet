@@ -98,8 +98,8 @@ fn add(edit db: State, edit tx: Tx, take answer: Answer) -> Text {
   id
 }
 
-// What the answer said about the days that have passed stays on record. Only a page from the last
-// release leaves out `seen_last_day`.
+// What the answer said about the days that have passed stays on record. Only a page from before a
+// day could be taken back leaves out `seen_last_day`.
 export mutation take_back(
   _: User,
   edit db: State,
@@ -126,7 +126,9 @@ export mutation take_back(
     }
   }
 
-  whole = unchanged_answer(db, tx, id, seen_last_day)
+  seen =
+    seen_last_day else fail calls.invalid("This page is out of date. Reload it, and try again.")
+  whole = unchanged_answer(db, tx, id, seen)
   yesterday = calendar.yesterday(tx.now)
   past = whole.through(yesterday)
 
@@ -219,13 +221,13 @@ fn add_part(edit db: State, edit tx: Tx, whole_id: Str, part: Answer?) -> Text? 
 
 // An answer can only be cut short, so its id and its last day say what the owner saw. If it has
 // been split since then, its id leads to just the first part, and the rest would be left standing.
-fn unchanged_answer(db: State, tx: Tx, id: Str, seen_last_day: Date?) -> Answer {
+fn unchanged_answer(db: State, tx: Tx, id: Str, seen_last_day: Date) -> Answer {
   claim if succeeds {
     db.answers.row(id) is some(row) and identical(result, state.contents(row))
   }
 
   saved = access.own_answer(db, tx, id)
-  if seen_last_day is some(seen) and seen != saved.last_day {
+  if seen_last_day != saved.last_day {
     fail calls.invalid("Some of that answer has been taken back already. Look again first.")
   }
 

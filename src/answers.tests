@@ -37,13 +37,13 @@ test "nobody but its owner can open or close a square, or take back their answer
   play(() => {
     Village { pia, aino, eero, .. } = Village()
     eero.send(answering(:hunting, [at("C1")], 10, 12))
-    id = own_answers(eero)[0].id
+    own = own_answers(eero)[0]
     for other in [copy aino, pia, signed_in("admin"), joined("mal")] {
       for choice in Choice.all {
         expect other.send(answering(choice, [at("C1")], 20, 20)) fails e and e.kind is :forbidden
       }
 
-      expect other.send(Server.answers.take_back(id)) fails e and e.kind is :not_found
+      expect other.send(village.taking_back(own)) fails e and e.kind is :not_found
     }
 
     expect aino.send(answering(:open, area("A1", "C1"), 20, 20)) fails e
@@ -124,7 +124,7 @@ test "an answer that's taken back stops counting from today" {
     eero.send(answering(:open, [at("C1")], 1, 20))
     eero.send(answering(:open, [at("C2")], 2, 20))
     wait(14h)
-    for own in own_answers(eero) { eero.send(Server.answers.take_back(own.id)) }
+    for own in own_answers(eero) { eero.send(village.taking_back(own)) }
     expect status(eero, "C1", 1) == :open
     expect status(eero, "C1", 2) == :unanswered and status(eero, "C2", 2) == :unanswered
     expect own_answers(eero).is_empty()
@@ -154,7 +154,7 @@ test "an owner can have 1,000 answers that aren't over, and no more" {
     aino.send(answering(:hunting, [at("A1")], 10, 10))
 
     // Taking one back makes room, and so does one that's over.
-    eero.send(Server.answers.take_back(own_answers(eero)[1].id))
+    eero.send(village.taking_back(own_answers(eero)[1]))
     eero.send(closing)
     wait(14h)
     eero.send(closing)

@@ -138,7 +138,7 @@ fn take_step(edit model: Model, people: Village, step: Step) {
     :take_back(who, index) => {
       position = model.current(who).get(index) else return
       (owner, _) = account_of(people, who)
-      owner.send(Server.answers.take_back(owner.send(Server.answers.my_land()).answers[index].id))
+      owner.send(village.taking_back(village.own_answers(owner)[index]))
       if model.given[position].answer.first_day < march(model.today) {
         model.given[position].answer.last_day = march(model.today - 1)
       } else {

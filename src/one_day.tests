@@ -80,7 +80,7 @@ test "planners are warned only about that day's courses, and each part goes by i
     pia.send(Server.chasing.ask(meet.id, sari_id))
     expect mailed(asked_since) == ["sari"]
 
-    sari.send(Server.answers.take_back(own_answers(sari)[1].id))
+    sari.send(village.taking_back(own_answers(sari)[1]))
     expect spans(sari) == [(1, 9)]
   })
 }
@@ -187,11 +187,7 @@ test "of two screens that take back from one answer at once, only one is let thr
     sari.send(answering(:hunting, area("A3", "E3"), 1, 31))
     whole = own_answers(sari)[0]
     is_whole = each(false, true)
-    other_call = if is_whole {
-      Server.answers.take_back(whole.id, whole.answer.last_day)
-    } else {
-      taking_back_day(whole, 20)
-    }
+    other_call = if is_whole { village.taking_back(whole) } else { taking_back_day(whole, 20) }
 
     other_leaves: List<(Int, Int)> = if is_whole { [] } else { [(1, 19), (21, 31)] }
     requests = [sari.new_call(taking_back_day(whole, 10)), sari.new_call(other_call)]

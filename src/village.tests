@@ -87,6 +87,10 @@ pub fn own_answers(owner: TestClient) -> List<OwnAnswer> {
   owner.send(Server.answers.my_land()).answers
 }
 
+pub fn taking_back(own: OwnAnswer) -> ExportCall<()> {
+  Server.answers.take_back(own.id, own.answer.last_day)
+}
+
 pub fn taking_back_day(own: OwnAnswer, day: Int) -> ExportCall<()> {
   Server.answers.take_back_day(own.id, own.answer.last_day, march(day))
 }

@@ -4,7 +4,6 @@ import ../share/answer { Answer }
 import ../share/grid { Square, at }
 import ../share/land { Plot }
 import ./account { signed_in }
-import ./answers
 import ./courses
 import ./main { play }
 import ./village { Village, answering, area, assign, course_on, mail_to, march, open_all }
@@ -41,7 +40,7 @@ test "they hear when a permission is taken back or the map changes, even if the 
     Village { pia, eero, .. } = village_with_a_cleared_course()
     since = checkpoint()
     if each(true, false) {
-      eero.send(Server.answers.take_back(eero.send(Server.answers.my_land()).answers[0].id))
+      eero.send(village.taking_back(village.own_answers(eero)[0]))
     } else {
       assign(pia, [at("E1")], none)
     }
