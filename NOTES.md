@@ -1,8 +1,7 @@
 # Notes
 
 ## Open questions
-- **Should an owner who has 1,000 answers be able to split one?** Today they can't. Taking back a day
-  from its middle would make 1,001, so it's refused until they've taken another answer back.
+None.
 
 ## Rules that must always hold
 
@@ -30,7 +29,8 @@
 - Silence counts as closed. No ground is public, so a square with no owner is closed too.
 - A square is open only by a permission that its owner has given since they last got it. When it
   leaves them, their permissions for it end for good, from that day on. One that an earlier release
-  had let count again still does, since nothing was saved that would tell it apart.
+  had let count again still does, since nothing was saved that would tell it apart, and no screen
+  marks it.
 - Whoever loses squares, to another owner, to nobody or to a lake, gets one mail for that change,
   unless they haven't accepted their invitation. It never names the new owner.
 - A change to the map stops a closure that isn't over from counting only once the planner has been
@@ -69,13 +69,13 @@
 - A day begins at midnight in Finland, and an answer covers both its first day and its last.
 - An answer is for squares and days, and not for one course. It covers every course on those days.
 - An answer that names a square twice is refused. One that was saved so is read without its repeats.
-- An answer can't be edited. Taking it back ends it from today, even on a course's own day.
+- An answer can't be edited. Taking it back ends it from today, even after today's course has been run.
 - Any one of an answer's days can be taken back, if it's today or later. That leaves an answer for the
   days before and one for the days after, if there are any, with the same squares, choice and note.
   One that's over isn't listed, as when the day was today.
 - Those parts keep the squares that have changed hands, and count just where the whole answer did.
 - An owner who has 1,000 answers can only take back an answer's first day, its last, or today, since
-  any other day would add one.
+  any other day would add one. They can't add a closure either, until they've taken an answer back.
 - Taking an answer back, whole or by a day, is refused if it has lost days since the screen showed it.
   A tab from before a day could be taken back can take back nothing, and is told to reload.
 - To reopen closed land, its owner has to take back the closure, or that day of it. A newer permission

@@ -4,6 +4,8 @@ A web app for an orienteering club and the landowners around it. Planners say wh
 
 A day's courses can be gathered into an event, which is checked and moved as one. It marks the owners who are Needed, and one press asks them all. Give it an answer-by day, and the app asks them itself at 9:00 on that day, and tells the planners the next morning if it still isn't cleared.
 
+To pick squares on the map, click them or drag across them with a mouse. A finger picks squares by tapping, and can't drag across them.
+
 ## Starting it
 It's written in Stet. Its tests and `stet run --watch` need Node 22.15 or later, and one script needs Python 3.
 
@@ -21,7 +23,7 @@ The proofs are about the server, and stop at what a query returns or a mutation 
 - A square is open on a day just if its present owner has a permission for it and no closure. A permission that has ended on that square doesn't count. A square that isn't open is rightly called closed, unanswered or unowned.
 - An answer is accepted just if it's for the user's own squares, none of its days has passed, and they have room for it. It's saved as it was entered, and changes no other. After a closure, none of its squares is open on its days.
 - An owner has room until they have 1,000 answers that aren't over. It's proved that they have room with fewer than 1,000 in all. That old answers stop counting toward the limit is only tested.
-- An owner who can sign in can always take back their own answer, unless it has lost days since their screen showed it. It then covers no day from today on.
+- An owner who can sign in can take back their own answer just if their screen says which last day it showed, and that's still the answer's last day. It then covers no day from today on.
 - They can take back one day of it just if that's one of its days and hasn't passed, and their screen was up to date. If it would leave two parts that aren't over, they also need room for one more answer.
 - The answer then gives way to a part for the days before and one for the days after, where there are any. Each has the same squares, choice and note, and a permission that had ended on a square doesn't come back in them. No other answer changes.
 - On every other day, each square keeps its permissions and closures. On that day just the other answers count, so taking a day out of a closure never opens land that has no permission.
@@ -55,6 +57,7 @@ The proofs are about the server, and stop at what a query returns or a mutation 
 **What no mutation can do** (src/state.stet). Each of these is also checked at every change.
 - Only a square's owner can open or close it, and only whoever gave an answer can take it back. Someone who has lost a square can at most keep a part of what they'd said about it.
 - Only a planner changes the map, a course, an event or someone else's name, and nobody gives a square to their own account. That doesn't stop a planner who has a second one.
+- The name of someone who has land isn't changed or removed, by an invitation or anything else.
 - The courses and events of a day that has passed aren't changed, and nor is its map, what an owner said about it, or where a permission had ended by then. That these add up to an unchanged verdict and routes is only tested.
 - No course is on another day than its event. That's checked of all the saved rows when a new release starts, too.
 - While an event keeps its answer-by day, the record of what the app has done about that day never goes back.
@@ -76,8 +79,9 @@ Every change is also checked against the limit of 1,000 answers that aren't over
 - When the app asks and tells by itself, and that it does each once, through restarts and outages.
 - The routes and verdicts in the course editor.
 - The lists of answers and of past courses, where an answer is shown as no longer counting, the order of what's listed, the names in the list of courses, and just how many squares an owner has left to answer.
-- The emails, including who is told of lost land and what it says, and that each reminder has a record. It's proved that a course which stops being cleared counts as changed, but not that the planners are then mailed, or that a route which moves counts too. A warning or an Ask can be lost if the relay refuses it, or is down for three days (REVIEWS.md).
-- Everything that the page draws, including its picking out the owners who haven't answered.
+- The emails, including who is told of lost land and what it says, and that each reminder has a record. It's proved that a course which stops being cleared counts as changed, but not that the planners are then mailed, or that a route which moves counts too.
+- That a mail which is still wanted goes once the relay works again, and that a refused address holds up nobody else's.
+- Everything that the page draws, including its picking out the owners who haven't answered, which squares a drag selects, and that an answer's form never comes back for other days.
 - Stale screens, people acting at once, lost replies, unsaved drafts, restarts, a crash while a day is being taken back, and reading the first release's answers.
 
 src/model.tests plays generated seasons against a plain model of the rules, src/chase_model.tests does the same for an event's days and mail, and test/season.py plays a crowded season against the built server. src/access.tests compares all that a neighbor is sent, by any route, with a secret and without it.
@@ -91,10 +95,21 @@ The page uses Stet's look, data tables, sortable list, multi-select, dialogs, me
 - A data table for an event's own courses, which are a short list with nothing to sort or filter.
 - list_keys, since the map's arrow keys move in two dimensions.
 
+## When mail fails
+A warning, an Ask and the planners' mail are tried until they go, until the days that they're about have passed, or until they're no longer wanted (NOTES.md). The mail about lost land is tried until it goes. A mail can arrive more than once if the relay takes it and then hangs up without saying so.
+
+Invitations and password mails can be lost, and only the server's log says so:
+- Each is given up at once if the relay refuses the address or the message, even just for a full mailbox.
+- An invitation or a link to reset a password is given up once it has failed for three days, and a code to join after an hour.
+
+That includes the new invitation that goes with an Ask to someone who hasn't accepted. To send another, invite them again under the same name. Anyone can ask for a new link or code.
+
 ## Putting it online
 Stet's pages are experimental, and `stet doc KNOWN.pages` lists their known bugs.
 
 Back up before you upgrade, since an earlier release may not read the data afterward. The last one doesn't once a course or an event has been saved. Data from before events opens with none.
+
+Earlier releases gave up on warnings, Asks and the planners' mail. Any that they gave up on in the last 30 days is sent after the upgrade, if it's still wanted.
 
 Earlier releases kept no past maps. So a course whose day ended before this upgrade keeps the map as the upgrade finds it, which may not be the one that it was run on. Every course opens with the verdict that it had, so a permission still counts if its square went away and came back before the upgrade.
 
