@@ -20,8 +20,8 @@
 }
 
 /* A drag ends when the mouse leaves the squares, so a tooltip or a toast over them mustn't catch it. */
-html:has(.sweeping) :global(:not(.squares, .square)) { pointer-events: none }
-.sweeping { pointer-events: auto }
+html.sweeping :global(:not(.squares, .square)) { pointer-events: none }
+html.sweeping .squares { pointer-events: auto }
 
 .square {
   --left: inset 1px 0 #0000000f;

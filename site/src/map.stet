@@ -1,4 +1,5 @@
 // The map, which every screen draws in the same way.
+import browser
 import ../../share/grid { Square }
 import ./tiles { Tile, has_boundary, labeled_squares }
 
@@ -27,6 +28,16 @@ pub view LandMap(
   // The Tab key stops at just this square, and the arrows move it.
   var current: Square = 0
 
+  // For map.css, which then keeps the rest of the page out of the drag's way.
+  task mark_page {
+    run while @sweep is not none
+
+    classes = document.document_element.class_list
+    classes.add("sweeping")
+    on_exit(() => classes.remove("sweeping"))
+    await until false
+  }
+
   fn finish_sweep() {
     if not @swept.is_empty() { on.sweep(@swept) }
     @sweep = none
@@ -47,7 +58,6 @@ pub view LandMap(
     </div>
     <div
       class="squares"
-      class.sweeping={@sweep is not none}
       role="group"
       aria-label="Squares"
       on.keydown={move_focus(event)}
