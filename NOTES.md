@@ -91,7 +91,7 @@ None.
   lake.
 - In My land, First day follows Showing, unless the owner has typed in it since they last saved.
 - A half-entered answer isn't put back after a reload, a closed tab or Back. The form is wholly empty,
-  and a notice quotes what was typed.
+  and a notice usually quotes its note.
 - The buttons on a request answer only for the squares that have no answer yet.
 - A leg is *waiting* if a yes from owners who haven't answered would open it, and *blocked* if not
   even that would. A course is as bad as its worst leg.
