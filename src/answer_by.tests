@@ -4,21 +4,17 @@ import test_tabs { css }
 import server/scenarios { checkpoint, kill, set_peer, start, wait }
 import ./account { signed_in }
 import ./calendar
-import ./chasing { mailed }
+import ./chasing
 import ./event_reports
 import ./events
-import ./main { play }
+import ./mailbox { mail_to, wait_for_mail }
+import ./main { play, restart }
 import ./people
 import ./village {
-  Meet, Village, answering, area, mail_to, march, open_all, seen_event, set_answer_by, wait_until,
+  Meet, Village, answering, area, march, open_all, seen_event, set_answer_by, wait_until,
 }
 
 with scenarios, test_tabs
-
-fn restart() {
-  kill()
-  start([])
-}
 
 fn due_on_the_5th() -> (Village, Meet) {
   (people, meet) = village.with_an_event()
@@ -44,16 +40,17 @@ test "whoever is Needed is asked at 9:00 on the day, and the planners are told a
     requests.close()
 
     wait_until(5, 8h + 59m)
-    expect mailed(since).is_empty()
+    expect wait_for_mail(since).is_empty()
     wait_until(5, 9h)
-    expect mailed(since) == ["sari"] and mail_to("sari", since)[0].contains("answer by 5.3.2027")
+    expect wait_for_mail(since) == ["sari"]
+      and mail_to("sari", since)[0].contains("answer by 5.3.2027")
     wait_until(5, 10h)
     restart()
     wait_until(6, 8h + 59m)
-    expect mailed(since) == ["sari"]
+    expect wait_for_mail(since) == ["sari"]
 
     wait_until(6, 9h)
-    expect mailed(since) == ["admin", "pia", "sari"]
+    expect wait_for_mail(since) == ["admin", "pia", "sari"]
     letter = mail_to("pia", since)[0]
     for part in ["Spring meet", "- Short: waiting", "- Long: waiting", "Needed: Sari."] {
       expect letter.contains(part)
@@ -65,7 +62,7 @@ test "whoever is Needed is asked at 9:00 on the day, and the planners are told a
     wait_until(8, 12h)
     open_all(sari, 10, 10)
     expect pia.send(Server.event_reports.of_event(meet.id)).clearance.verdict == :cleared
-    expect mailed(since) == ["admin", "pia", "sari"]
+    expect wait_for_mail(since) == ["admin", "pia", "sari"]
   })
 }
 
@@ -75,11 +72,11 @@ test "an owner who was just asked is passed over, and nobody is told of an event
     since = checkpoint()
     wait_until(4, 20h)
     pia.send(Server.chasing.ask(meet.id, sari_id))
-    expect mailed(since) == ["sari"]
+    expect wait_for_mail(since) == ["sari"]
     wait_until(5, 21h)
     open_all(sari, 10, 10)
     wait_until(7, 12h)
-    expect mailed(since) == ["sari"]
+    expect wait_for_mail(since) == ["sari"]
   })
 }
 
@@ -91,9 +88,9 @@ test "an owner whose 24 hours run out while the clock shows 9:00 is still asked"
     pia.send(Server.chasing.ask(meet.id, sari_id))
     wait_until(5, 9h)
     since = checkpoint()
-    expect mailed(since).is_empty()
+    expect wait_for_mail(since).is_empty()
     wait(5m)
-    expect mailed(since).size == if seconds == 30s { 1 } else { 0 }
+    expect wait_for_mail(since).size == if seconds == 30s { 1 } else { 0 }
   })
 }
 
@@ -106,9 +103,10 @@ test "the chase follows a move, makes up for an outage, and ends when its day is
     wait_until(12, 8h)
     kill()
     wait_until(12, 15h)
-    expect mailed(since).is_empty()
+    expect wait_for_mail(since).is_empty()
     start([])
-    expect mailed(since) == ["sari"] and mail_to("sari", since)[0].contains("answer by 12.3.2027")
+    expect wait_for_mail(since) == ["sari"]
+      and mail_to("sari", since)[0].contains("answer by 12.3.2027")
 
     wait_until(12, 16h)
     tab = pia.open_tab("/events/{meet.id}")
@@ -118,7 +116,7 @@ test "the chase follows a move, makes up for an outage, and ends when its day is
     expect tab.is_visible("Sun, Mar 14, 2027")
     tab.close()
     wait_until(15, 12h)
-    expect mailed(since) == ["sari"]
+    expect wait_for_mail(since) == ["sari"]
   })
 }
 
@@ -139,7 +137,7 @@ test "what falls due while the server is down is left out once its day has ended
     wait_until(day, time)
     start([])
     wait_until(13, 12h)
-    expect mailed(since) == expected
+    expect wait_for_mail(since) == expected
   })
 }
 
@@ -151,11 +149,11 @@ test "a renaming doesn't repeat the chase, and a new answer-by day gets one of i
     was = pia.send(Server.events.one(meet.id)).details
     _ = pia.send(Server.events.change(meet.id, Edit.of(was, events.Details { ..was, name: "Cup" })))
     _ = pia.send(Server.events.move(seen_event(pia, meet.id), march(10)))
-    expect mailed(since) == ["admin", "pia", "sari"]
+    expect wait_for_mail(since) == ["admin", "pia", "sari"]
 
     set_answer_by(pia, meet.id, march(9))
     wait_until(11, 12h)
-    expect mailed(since) == ["admin", "admin", "pia", "pia", "sari", "sari"]
+    expect wait_for_mail(since) == ["admin", "admin", "pia", "pia", "sari", "sari"]
   })
 }
 
@@ -166,7 +164,7 @@ test "nothing more happens for an answer-by day that's changed or dropped" {
     since = checkpoint()
     set_answer_by(pia, meet.id, each(none, some(march(9))))
     wait_until(9, 8h)
-    expect mailed(since).is_empty()
+    expect wait_for_mail(since).is_empty()
   })
 }
 
@@ -177,7 +175,7 @@ test "the planners are told of a blocked event, and only of the courses that are
     sari.send(answering(:hunting, area("A3", "E3"), 10, 10))
     since = checkpoint()
     wait_until(6, 10h)
-    expect mailed(since) == ["admin", "pia"]
+    expect wait_for_mail(since) == ["admin", "pia"]
     letter = mail_to("pia", since)[0]
     expect letter.contains("- Long: blocked") and letter.contains("Needed: nobody")
     expect not letter.contains("Short")

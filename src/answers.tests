@@ -1,16 +1,14 @@
 import tasks
-import server/scenarios { TestClient, kill, start, wait }
+import server/scenarios { TestClient, wait }
 import ../share/grid { at }
 import ./account { joined, signed_in }
 import ./estates
-import ./main { play }
-import ./village { Village, answering, area, assign, holdings, march, own_answers, taking_back_day }
+import ./main { play, restart }
+import ./village {
+  Village, answering, area, assign, holdings, own_answers, status, taking_back_day,
+}
 
 with scenarios
-
-pub fn status(owner: TestClient, square: Str, day: Int) -> Status? {
-  owner.send(Server.answers.my_statuses(march(day)))[at(square)]
-}
 
 test "a permission opens just its squares, from its first day through its last" {
   play(() => {
@@ -136,8 +134,7 @@ test "an answer is saved once, even if it's sent again after the server is kille
     eero = Village().eero
     same_call = eero.with_header("idempotency-key", "first")
     same_call.send(answering(:hunting, [at("C1")], 10, 12))
-    kill()
-    start([])
+    restart()
     same_call.send(answering(:hunting, [at("C1")], 10, 12))
     expect own_answers(eero).size == 1 and status(eero, "C1", 10) == :closed
   })

@@ -5,8 +5,9 @@ import server/scenarios { checkpoint, kill, start, wait }
 import ./chasing
 import ./courses
 import ./events
+import ./mailbox { mail_to }
 import ./main { play }
-import ./village { Meet, Village, mail_to, march, seen_event, set_answer_by }
+import ./village { Meet, Village, march, seen_event, set_answer_by }
 
 type Offset = Int where -1 <= it <= 4
 type Hours = Int where 1 <= it <= 40

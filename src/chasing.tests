@@ -1,16 +1,16 @@
 import calls { Seen }
 import tasks
 import test_tabs { BrowserTab, css }
-import server/scenarios { Checkpoint, TestClient, becomes_true, checkpoint, wait }
+import server/scenarios { TestClient, becomes_true, checkpoint, wait }
 import ../share/grid { at }
 import ./account { signed_in }
 import ./courses
 import ./event_reports
 import ./events
+import ./mailbox { mail_to, wait_for_mail }
 import ./main { play }
-import ./people
 import ./village {
-  Village, add_course, assign, mail_to, march, open_all, seen_event, with_an_event,
+  Village, add_course, assign, invite_olli, march, open_all, seen_event, with_an_event,
 }
 
 with scenarios, test_tabs
@@ -18,13 +18,6 @@ with scenarios, test_tabs
 const one_press = "Ask everyone who's Needed"
 
 fn silent(tab: BrowserTab) -> List<Text> { tab.texts(css(".silent li p")) }
-
-// Who has been mailed since then, once for each mail.
-pub fn mailed(since: Checkpoint) -> List<Text> {
-  wait(20s)
-  names: List<Text> = ["admin", "aino", "eero", "pia", "sari"]
-  names.flat_map(name => mail_to(name, since).map(_ => copy name))
-}
 
 fn add_kids(planner: TestClient, event_id: Str) {
   planner.send(Server.events.add_course(event_id, add_course(planner, "Kids", 10, ["A1", "C1"])))
@@ -39,7 +32,7 @@ test "an event needs fewer owners than its courses wait for, and one press asks 
     expect tab.is_visible("Not cleared yet. 0 of 2 courses can be run. It needs a yes from Sari.")
     expect silent(tab) == ["Sari Needed", "Eero"]
     tab.click(one_press)
-    expect tab.texts(css(".outcomes p")) == ["Sari was asked."] and mailed(since) == ["sari"]
+    expect tab.texts(css(".outcomes p")) == ["Sari was asked."] and wait_for_mail(since) == ["sari"]
 
     open_all(sari, 10, 10)
     expect becomes_true(15s, () => tab.is_visible("Cleared. Every course can be run."))
@@ -66,18 +59,17 @@ test "one press passes over an owner who was asked less than 24 hours ago, and s
     tab.click(one_press)
     too_soon = "wasn't asked. They were asked about that day less than 24 hours ago."
     expect tab.texts(css(".outcomes p")) == ["Eero {too_soon}", "Sari was asked."]
-    expect mailed(since) == ["sari"]
+    expect wait_for_mail(since) == ["sari"]
     tab.click(one_press)
     expect tab.texts(css(".outcomes p")) == ["Eero {too_soon}", "Sari {too_soon}"]
-    expect mailed(since) == ["sari"]
+    expect wait_for_mail(since) == ["sari"]
   })
 }
 
 test "one press renews the invitation of a Needed owner who hasn't accepted" {
   play(() => {
     (Village { pia, .. }, meet) = with_an_event()
-    pia.send(Server.people.invite("Olli", "olli@example.com", :landowner))
-    assign(pia, [at("A3")], people.id_of(pia, "Olli"))
+    _ = invite_olli(pia, [at("A3")])
     wait(1h)
     since = checkpoint()
     _ = pia.send(Server.chasing.ask_needed(meet.id))
@@ -93,7 +85,7 @@ test "of two planners who press at once, only one asks each owner" {
     (planners, since) = ([pia, signed_in("admin")], checkpoint())
     asking = Server.chasing.ask_needed(meet.id)
     replies = simulate(only: [], () => tasks.map_index(2, i => planners[i].post_call(asking)))
-    expect replies.all(reply => reply.status() == 200) and mailed(since) == ["eero", "sari"]
+    expect replies.all(reply => reply.status() == 200) and wait_for_mail(since) == ["eero", "sari"]
   })
 }
 

@@ -3,10 +3,9 @@ import test_tabs { BrowserTab, css }
 import server/scenarios { wait }
 import ../share/grid { at }
 import ./account
-import ./course_screen { open_course }
 import ./courses
 import ./main { play }
-import ./village { Village, course_on, march, open_all }
+import ./village { Village, course_on, march, open_all, open_course }
 
 with scenarios, test_tabs
 

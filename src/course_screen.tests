@@ -1,16 +1,12 @@
 import test_tabs { BrowserTab, css }
 import time { Date }
-import server/scenarios { TestClient, becomes_true, wait }
+import server/scenarios { becomes_true, wait }
 import ../share/grid { at }
 import ./courses { Details }
 import ./main { play }
-import ./village { Village, answering, area, assign, course_on, open_all }
+import ./village { Village, answering, area, assign, course_on, open_all, open_course }
 
 with scenarios, test_tabs
-
-pub fn open_course(planner: TestClient, details: Details) -> BrowserTab {
-  planner.open_tab("/courses/{planner.send(Server.courses.add(details))}")
-}
 
 fn line_of(tab: BrowserTab, verdict: Str) -> Text? {
   tab.attribute(css(".leg.{verdict}:nth-child(2) .line"), "points")

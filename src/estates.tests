@@ -5,7 +5,7 @@ import ../share/grid { at }
 import ./account { joined, signed_in }
 import ./main { play }
 import ./people
-import ./village { Village, area, holdings }
+import ./village { Village, area, holdings, invite_olli }
 
 with scenarios
 
@@ -137,9 +137,7 @@ test "of giving someone land and disabling them at once, only one is let through
 test "someone who is only invited can have land, and isn't deleted while they do" {
   play(() => {
     admin = signed_in("admin")
-    admin.send(Server.people.invite("Olli", "olli@example.com", :landowner))
-    olli_id = people.id_of(admin, "Olli")
-    village.assign(admin, [at("A1")], olli_id)
+    olli_id = invite_olli(admin, [at("A1")])
     expect admin.send(Server.people.withdraw(olli_id)) fails e
       and e.message.contains("still have land")
     village.assign(admin, [at("A1")], none)

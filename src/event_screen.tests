@@ -1,9 +1,9 @@
 import calls { Edit }
 import test_tabs { BrowserTab, css }
-import server/scenarios { TestClient, becomes_true, checkpoint, kill, start, wait }
+import server/scenarios { TestClient, becomes_true, checkpoint, wait }
 import ./courses
 import ./events
-import ./main { play }
+import ./main { play, restart }
 import ./requests
 import ./village { Village, add_course, answering, area, march, open_all, with_an_event }
 
@@ -123,8 +123,7 @@ test "a blocked event is moved as a whole to a day on which it's cleared, and no
     tab.click("Move event")
     expect tab.count(css("dialog")) == 0 and tab.address() == "/events/{meet.id}"
     if each(false, true) {
-      kill()
-      start([])
+      restart()
       tab.reload()
     }
 

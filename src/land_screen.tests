@@ -1,14 +1,14 @@
 import test_tabs { BrowserTab, css }
-import server/scenarios { kill, start, wait }
+import server/scenarios { wait }
 import ../share/grid { at }
 import ./account { joined, signed_in }
+import ./answers
 import ./estates
-import ./main { play }
+import ./event_reports
+import ./main { play, restart }
 import ./village {
   Village, answering, area, assign, holdings, open_all, own_answers, taking_back_day,
 }
-import ./answers
-import ./event_reports
 
 with scenarios, test_tabs
 
@@ -214,10 +214,7 @@ test "an owner spares the club one day of the hunting season, and opens it from 
 
     tab.visit("/requests")
     tab.click("Open my land on Wed, Mar 10, 2027")
-    if each(false, true) {
-      kill()
-      start([])
-    }
+    if each(false, true) { restart() }
 
     planner.reload()
     expect planner.is_visible("Cleared. Every course can be run.")

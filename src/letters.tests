@@ -1,10 +1,11 @@
 import server/scenarios { checkpoint, set_peer, wait }
 import ./account { signed_in }
 import ./courses
+import ./mailbox { mail_to }
 import ./main { play }
 import ./people
 import ./reminders
-import ./village { Village, answering, area, assign, course_on, mail_to, open_all }
+import ./village { Village, answering, area, assign, course_on, open_all }
 
 type Loss = role | land | account
 

@@ -1,10 +1,11 @@
-import server/scenarios { checkpoint, kill, set_peer, start, wait }
+import server/scenarios { checkpoint, set_peer, wait }
 import ../share/grid { at }
 import ./courses
 import ./estates
-import ./main { play }
+import ./mailbox { mail_to }
+import ./main { play, restart }
 import ./people
-import ./village { Village, answering, area, assign, holdings, mail_to, open_all }
+import ./village { Village, answering, area, assign, holdings, invite_olli, open_all }
 
 with scenarios
 
@@ -45,8 +46,7 @@ test "each owner who loses squares gets one mail, about their own land and closu
 test "nobody is mailed about a change of terrain, or before they've accepted their invitation" {
   play(() => {
     Village { pia, .. } = Village()
-    pia.send(Server.people.invite("Olli", "olli@example.com", :landowner))
-    assign(pia, [at("L10")], people.id_of(pia, "Olli"))
+    _ = invite_olli(pia, [at("L10")])
     wait(1m)
     since = checkpoint()
     assign(pia, [at("L10")], none)
@@ -63,8 +63,7 @@ test "an owner hears of lost land after a long outage, even if they've been disa
     assign(pia, area("A1", "B2") + area("D1", "E2"), none)
     pia.send(Server.people.set_disabled(aino_id, true))
     expect pia.send(Server.courses.coming()).map(it => it.verdict) == [:blocked]
-    kill()
-    start([])
+    restart()
     wait(each(1m, 96h))
 
     since = checkpoint()

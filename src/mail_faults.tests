@@ -1,13 +1,12 @@
 // The club's mail gets through once the relay works again, for as long as it's wanted.
-import server/scenarios {
-  Behavior, PeerResponse, checkpoint, kill, set_peer, set_peer_behavior, start, wait,
-}
-import ./chasing { mailed }
-import ./main { play }
+import server/scenarios { Behavior, PeerResponse, checkpoint, set_peer, set_peer_behavior, wait }
+import ./chasing
+import ./mailbox { mail_to, wait_for_mail }
+import ./main { play, restart }
 import ./reminders
 import ./village {
-  Meet, Village, area, assign, mail_to, march, open_all, own_answers, set_answer_by,
-  taking_back_day, wait_until,
+  Meet, Village, area, assign, march, open_all, own_answers, set_answer_by, taking_back_day,
+  wait_until,
 }
 
 with scenarios
@@ -33,7 +32,7 @@ test "a warning and an Ask come after two seconds of full mailboxes" {
     expect mail_to("pia", since).is_empty() and mail_to("sari", since).is_empty()
     set_peer("smtp", :ok)
     wait(1h)
-    expect mailed(since) == ["admin", "pia", "sari"]
+    expect wait_for_mail(since) == ["admin", "pia", "sari"]
     expect ["Short on", "Long on"].all(name => mail_to("pia", since)[0].contains(name))
   })
 }
@@ -44,12 +43,11 @@ test "a warning and an Ask come after an outage of 80 hours, with a restart in i
     set_peer("smtp", :down)
     warn_and_ask(people, meet)
     wait(4h)
-    kill()
-    start([])
+    restart()
     wait(76h)
     set_peer("smtp", :ok)
     wait(1h)
-    expect mailed(since) == ["admin", "pia", "sari"]
+    expect wait_for_mail(since) == ["admin", "pia", "sari"]
   })
 }
 
@@ -58,7 +56,7 @@ test "an address that's always refused is tried until the event's day ends, and 
     ((people, meet), since) = (village.with_an_event(), checkpoint())
     refuse("sari")
     warn_and_ask(people, meet)
-    expect mailed(since) == ["admin", "pia"]
+    expect wait_for_mail(since) == ["admin", "pia"]
     day = each(10, 11)
     wait_until(day, if day == 10 { 23h } else { 0s })
     set_peer("smtp", :ok)
@@ -79,9 +77,9 @@ test "the app's Ask and the planners' mail come after five days, unless Sari has
     set_peer("smtp", :ok)
     wait(1h)
     if has_answered {
-      expect mailed(since).is_empty()
+      expect wait_for_mail(since).is_empty()
     } else {
-      expect mailed(since) == ["admin", "pia", "sari"]
+      expect wait_for_mail(since) == ["admin", "pia", "sari"]
       expect mail_to("pia", since)[0].contains("Spring meet on 10.3.2027 isn't cleared")
     }
   })
@@ -101,10 +99,10 @@ test "each kind of mail goes just once when mail works again, whatever was wrong
     warn_and_ask(people, meet)
     assign(people.pia, area("C1", "C2"), none)
     wait_until(each(3, 10), 10h)
-    expect mailed(since).is_empty()
+    expect wait_for_mail(since).is_empty()
     set_peer("smtp", :ok)
     wait(1h)
-    expect mailed(since) == ["admin", "admin", "eero", "pia", "pia", "sari"]
+    expect wait_for_mail(since) == ["admin", "admin", "eero", "pia", "pia", "sari"]
   })
 }
 
@@ -115,7 +113,7 @@ test "an address that's refused holds up nobody else's mail, whatever the relay 
     for day in 10..20 {
       (id, since) = (village.add_course(pia, "Sprint", day, ["A1", "E1"]), checkpoint())
       for owner_id in [copy eero_id, copy sari_id] { pia.send(Server.reminders.send(id, owner_id)) }
-      expect mailed(since) == ["sari"]
+      expect wait_for_mail(since) == ["sari"]
     }
   })
 }
@@ -129,7 +127,7 @@ test "no mail about a day is sent once that day has passed" {
     wait_until(11, 0s)
     set_peer("smtp", :ok)
     wait(1h)
-    expect mailed(since).is_empty()
+    expect wait_for_mail(since).is_empty()
   })
 }
 
@@ -145,7 +143,7 @@ test "an owner who was asked on each day of an outage gets one Ask for each cour
 
     set_peer("smtp", :ok)
     wait(1h)
-    expect mailed(since) == ["sari", "sari"]
+    expect wait_for_mail(since) == ["sari", "sari"]
     expect mail_to("sari", since).count(letter => letter.contains("for 10.3.2027")) == 1
   })
 }

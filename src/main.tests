@@ -1,5 +1,5 @@
 // Scenes run the real main on a simulated network, disk and clock.
-import server/scenarios
+import server/scenarios { kill, start }
 import ./account { joined }  // so that stet eval has it
 
 pub fn play(scene: fn()) { play_with(main, scene) }
@@ -15,4 +15,10 @@ pub fn play_with(server: concurrent fn() -> u8, scene: fn()) {
   ]
 
   scenarios.run(server, settings: settings, scene)
+}
+
+// Kills the server, as a crash would, and starts it again at once on the same data.
+pub fn restart() {
+  kill()
+  start([])
 }

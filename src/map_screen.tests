@@ -3,9 +3,10 @@ import test_tabs { BrowserTab, css }
 import server/scenarios { checkpoint, wait }
 import ../share/grid { at }
 import ./estates
+import ./mailbox { mail_to }
 import ./main { play }
 import ./reports
-import ./village { Village, answering, area, holdings, mail_to, open_all }
+import ./village { Village, answering, area, holdings, open_all }
 
 with scenarios, test_tabs
 

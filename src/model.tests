@@ -1,6 +1,6 @@
 // Plays generated seasons on the server and on a plain model of the rules, and compares what a
 // planner and each owner are told after every step. The model shares no logic with the server.
-import server/scenarios { TestClient, kill, start, wait }
+import server/scenarios { TestClient, wait }
 import ../share/answer { Answer, Choice }
 import ../share/grid { Square, Squares, at }
 import ../share/land { Status }
@@ -9,7 +9,7 @@ import ./answers
 import ./courses
 import ./event_reports
 import ./events
-import ./main { play }
+import ./main { play, restart }
 import ./reports
 import ./village { Village, area, assign, course_on, march }
 
@@ -190,10 +190,7 @@ fn take_step(edit model: Model, people: Village, step: Step) {
       wait(24h)
       model.today += 1
     }
-    :crash => {
-      kill()
-      start([])
-    }
+    :crash => restart()
   }
 }
 

@@ -5,17 +5,17 @@ import server/scenarios { TestClient, checkpoint, wait }
 import ../share/answer { Choice }
 import ../share/grid { at }
 import ./account { signed_in }
-import ./answers { status }
-import ./chasing { mailed }
+import ./chasing
+import ./courses
+import ./estates
 import ./event_reports
+import ./mailbox { mail_to, wait_for_mail }
 import ./main { play }
 import ./reports
 import ./village {
-  Meet, Village, add_course, answering, area, assign, mail_to, open_all, own_answers,
+  Meet, Village, add_course, answering, area, assign, open_all, own_answers, status,
   taking_back_day, with_an_event,
 }
-import ./courses
-import ./estates
 
 with scenarios
 
@@ -43,7 +43,8 @@ test "a permission counts on the day that's taken out of a closure, and nobody i
     wait(1m)
     since = checkpoint()
     sari.send(taking_back_day(own_answers(sari)[1], 10))
-    expect standing(pia, meet) == ["cleared", "Short 8", "Long 8"] and mailed(since).is_empty()
+    expect standing(pia, meet) == ["cleared", "Short 8", "Long 8"]
+      and wait_for_mail(since).is_empty()
     expect [9, 10, 11].filter(day => status(sari, "A3", day) == :closed) == [9, 11]
   })
 }
@@ -71,14 +72,14 @@ test "planners are warned only about that day's courses, and each part goes by i
     sari.send(taking_back_day(own_answers(sari)[0], 10))
     expect standing(pia, meet) == ["waiting", "Short waiting", "Long waiting"]
     expect pia.send(Server.reports.of_course(night)).clearance.verdict == :cleared
-    expect mailed(since) == ["admin", "pia"]
+    expect wait_for_mail(since) == ["admin", "pia"]
     letter = mail_to("pia", since)[0]
     expect letter.contains("Short on") and letter.contains("Long on")
     expect not letter.contains("Night")
 
     asked_since = checkpoint()
     pia.send(Server.chasing.ask(meet.id, sari_id))
-    expect mailed(asked_since) == ["sari"]
+    expect wait_for_mail(asked_since) == ["sari"]
 
     sari.send(village.taking_back(own_answers(sari)[1]))
     expect spans(sari) == [(1, 9)]

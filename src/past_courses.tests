@@ -1,12 +1,13 @@
 import test_tabs { css }
-import server/scenarios { checkpoint, kill, set_peer, start, wait }
+import server/scenarios { checkpoint, set_peer, wait }
 import ../share/grid { at }
 import ./courses
 import ./estates
-import ./main { play }
+import ./mailbox { mail_to }
+import ./main { play, restart }
 import ./people
 import ./reports
-import ./village { Village, answering, area, assign, holdings, mail_to, open_all }
+import ./village { Village, answering, area, assign, holdings, invite_olli, open_all }
 
 with scenarios, test_tabs
 
@@ -17,10 +18,7 @@ test "a past course keeps the map of its day, and a copy of it gets today's" {
     wait(264h)
     assign(pia, area("C1", "C2"), sari_id)
     pia.send(Server.estates.set_terrain(holdings(pia, [at("D1")]), :lake))
-    if each(false, true) {
-      kill()
-      start([])
-    }
+    if each(false, true) { restart() }
 
     tab = pia.open_tab("/courses/{id}")
     expect tab.is_visible("Cleared.") and tab.is_visible("4 steps: A1 B1 C1 D1 E1")
@@ -56,9 +54,7 @@ test "each past course has the map that its own day ended with, at midnight in F
 test "a past course still names an owner whose invitation has been withdrawn" {
   play(() => {
     (Village { pia, .. }, id) = village.with_a_course()
-    pia.send(Server.people.invite("Olli", "olli@example.com", :landowner))
-    olli_id = people.id_of(pia, "Olli")
-    assign(pia, [at("C1")], olli_id)
+    olli_id = invite_olli(pia, [at("C1")])
     wait(264h)
     assign(pia, [at("C1")], none)
     pia.send(Server.people.withdraw(olli_id))

@@ -1,12 +1,13 @@
 import test_tabs { css }
 import server/scenarios { TestClient, anonymous, checkpoint, wait }
-import ./account { mailed_code, signed_in }
+import ./account { signed_in }
 import ./estates
+import ./mailbox { mail_to, mailed_code }
 import ./main { play }
 import ./people
 import ./reset
 import ./roles { Role }
-import ./village { area, assign, mail_to }
+import ./village { area, assign }
 
 // Returns someone whom the admin has invited, and their account's id.
 pub fn invited(name: Str, role: Role = :landowner) -> (TestClient, Text) {

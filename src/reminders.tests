@@ -8,17 +8,17 @@ import server/scenarios {
 }
 import ../share/grid { at }
 import ./account { signed_in }
-import ./course_screen { open_course }
+import ./chasing
 import ./courses
-import ./main { play, play_with }
-import ./village { Village, course_on, mail_to, march, open_all }
+import ./events
+import ./mailbox { mail_to }
+import ./main { play, play_with, restart }
 import ./people
 import ./reports
 import ./reset
 import ./roles { Role }
-import ./events
-import ./chasing
 import ./state
+import ./village { Village, course_on, invite_olli, march, open_all, open_course }
 
 with scenarios
 
@@ -49,8 +49,7 @@ test "of two planners who ask at once, only one is let through, even after a res
     planners = [copy pia, signed_in("admin")]
     replies = simulate(only: [], () => tasks.map_index(2, i => planners[i].post_call(asking)))
     expect replies.count(reply => reply.status() == 200) == 1
-    kill()
-    start([])
+    restart()
     expect pia.send(asking) fails e and e.message.contains("less than 24 hours ago")
   })
 }
@@ -147,15 +146,6 @@ test "whatever planners do in an outage, one mail comes for each day that says A
   })
 }
 
-// Returns the id of someone who is invited and given L10, and doesn't accept.
-fn invite_olli(role: Role) -> Text {
-  admin = signed_in("admin")
-  admin.send(Server.people.invite("Olli", "olli@example.com", role))
-  id = people.id_of(admin, "Olli")
-  village.assign(admin, [at("L10")], id)
-  id
-}
-
 // Chooses a password by the one invitation that he has been sent since then.
 fn accept_as_olli(since: Checkpoint) -> TestClient {
   [letter] = mail_to("olli", since).filter(it => it.contains("/reset#"))
@@ -168,7 +158,7 @@ fn accept_as_olli(since: Checkpoint) -> TestClient {
 test "an owner whose invitation has expired gets a new one when they're asked" {
   play(() => {
     (Village { pia, .. }, course_id) = village.with_a_course()
-    asking = Server.reminders.send(course_id, invite_olli(:landowner))
+    asking = Server.reminders.send(course_id, invite_olli(pia, [at("L10")]))
     wait(192h)
     since = checkpoint()
     pia.send(asking)
@@ -187,7 +177,7 @@ test "whoever is asked can then sign in and answer, with the name and the role t
   play(() => {
     (Village { pia, .. }, course_id) = village.with_a_course()
     (invited_at, has_accepted) = (checkpoint(), each(false, true))
-    id = invite_olli(each(Role.all))
+    id = invite_olli(signed_in("admin"), [at("L10")], each(Role.all))
     wait(20s)
     if has_accepted { _ = accept_as_olli(invited_at) }
     wait(each(1h, 192h))

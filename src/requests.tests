@@ -4,6 +4,7 @@ import ../share/grid { at }
 import ./account { joined }
 import ./courses
 import ./events
+import ./mailbox { mail_to }
 import ./main { play }
 import ./reminders
 import ./village { Village, answering, area, course_on, march, open_all }
@@ -126,7 +127,7 @@ test "an owner's request and mail give each of the day's events, with its answer
     since = checkpoint()
     pia.send(Server.reminders.send(meet.long, sari_id))
     wait(20s)
-    [letter] = village.mail_to("sari", since) else panic("Sari should get one mail")
+    [letter] = mail_to("sari", since) else panic("Sari should get one mail")
     expect letter.contains("It's the day of Spring meet. Please answer by 5.3.2027.")
     expect letter.contains("It's the day of Family day.") and not letter.contains("Night cup")
   })

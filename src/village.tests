@@ -7,15 +7,18 @@
 //
 // So the short way from A1 to E1 is through Eero's land, and the long way is through Sari's.
 import calls { Edit, ExportCall, Seen }
+import test_tabs { BrowserTab }
 import time { Date }
-import server/scenarios { Checkpoint, TestClient, last_as_reply, wait }
-import ../share/grid { Square, Squares, at }
+import server/scenarios { TestClient, wait }
 import ../share/answer { Choice }
+import ../share/grid { Square, Squares, at }
+import ../share/land { Status }
 import ./answers { OwnAnswer }
 import ./courses { Details }
 import ./estates { Holding }
 import ./events
-import ./people { invited }
+import ./people { id_of, invited }
+import ./roles { Role }
 
 pub data Village {
   pia: TestClient,
@@ -61,6 +64,14 @@ pub fn closure_ids(planner: TestClient, squares: Squares, owner_id: Text?) -> Li
   planner.send(Server.estates.closures_at_stake(squares, owner_id)).map(it => copy it.id)
 }
 
+// Invites Olli and gives him these squares, though he hasn't accepted. Returns his id.
+pub fn invite_olli(planner: TestClient, squares: Squares, role: Role = :landowner) -> Text {
+  planner.send(Server.people.invite("Olli", "olli@example.com", role))
+  id = id_of(planner, "Olli")
+  assign(planner, squares, id)
+  id
+}
+
 // Scenes start on Monday, March 1, 2027, at 11:00 in Finland.
 pub fn march(day: Int) -> Date { Date.of(2027, 3, day) else panic("March has no such day") }
 
@@ -85,6 +96,11 @@ pub fn open_all(owner: TestClient, first: Int, last: Int) {
 
 pub fn own_answers(owner: TestClient) -> List<OwnAnswer> {
   owner.send(Server.answers.my_land()).answers
+}
+
+// How the owner's own map shows the square on that day of March. It's none if it isn't theirs.
+pub fn status(owner: TestClient, square: Str, day: Int) -> Status? {
+  owner.send(Server.answers.my_statuses(march(day)))[at(square)]
 }
 
 pub fn taking_back(own: OwnAnswer) -> ExportCall<()> {
@@ -113,6 +129,11 @@ pub fn add_course(planner: TestClient, name: Str, day: Int, squares: [Str]) -> T
   planner.send(Server.courses.add(Details { name, date: march(day), checkpoints: squares.map(at) }))
 }
 
+// Enters the course, and opens its page.
+pub fn open_course(planner: TestClient, details: Details) -> BrowserTab {
+  planner.open_tab("/courses/{planner.send(Server.courses.add(details))}")
+}
+
 // The ids of an event and of its two courses.
 pub data Meet { id: Text, short: Text, long: Text }
 
@@ -134,9 +155,4 @@ pub fn seen_event(planner: TestClient, id: Str) -> Seen<events.Event> {
 pub fn set_answer_by(planner: TestClient, id: Str, day: Date?) {
   was = planner.send(Server.events.one(id)).details
   _ = planner.send(Server.events.change(id, Edit.of(was, events.Details { ..was, answer_by: day })))
-}
-
-// The text of each mail that they've been sent.
-pub fn mail_to(name: Str, since: Checkpoint) -> List<Text> {
-  since.outgoing_calls("MAIL {name}@example.com").map(call => last_as_reply([call]).body)
 }

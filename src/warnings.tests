@@ -1,14 +1,15 @@
 import server/private_rows { Private }
-import server/scenarios { checkpoint, kill, set_peer, start, wait }
+import server/scenarios { checkpoint, set_peer, wait }
 import ../share/answer { Answer }
 import ../share/grid { Square, at }
 import ../share/land { Plot }
 import ./account { signed_in }
 import ./courses
-import ./main { play }
-import ./village { Village, answering, area, assign, course_on, mail_to, march, open_all }
-import ./permissions
+import ./mailbox { mail_to }
+import ./main { play, restart }
 import ./people
+import ./permissions
+import ./village { Village, answering, area, assign, course_on, march, open_all }
 
 with scenarios
 
@@ -45,8 +46,7 @@ test "they hear when a permission is taken back or the map changes, even if the 
       assign(pia, [at("E1")], none)
     }
 
-    kill()
-    start([])
+    restart()
     wait(2m)
     expect mail_to("pia", since).any(letter => letter.contains("is no longer cleared"))
   })
