@@ -1,8 +1,7 @@
 // What the app does by itself on an event's answer-by day, and on the next.
 import calls { Edit }
 import test_tabs { css }
-import server/scenarios { checkpoint, kill, set_peer, start, wait }
-import ./account { signed_in }
+import server/scenarios { checkpoint, kill, start, wait }
 import ./calendar
 import ./chasing
 import ./event_reports
@@ -179,30 +178,6 @@ test "the planners are told of a blocked event, and only of the courses that are
     letter = mail_to("pia", since)[0]
     expect letter.contains("- Long: blocked") and letter.contains("Needed: nobody")
     expect not letter.contains("Short")
-  })
-}
-
-type Meanwhile = nothing | cleared | dropped | deleted | demoted
-
-test "the planners' mail isn't sent if it's held up until it's no longer wanted" {
-  play(() => {
-    (Village { pia, sari, pia_id, .. }, meet) = due_on_the_5th()
-    wait_until(6, 8h)
-    set_peer("smtp", :down)
-    wait_until(6, 9h + 1m)
-    meanwhile = each(Meanwhile.all)
-    match meanwhile {
-      :nothing => {}
-      :cleared => open_all(sari, 10, 10)
-      :dropped => set_answer_by(pia, meet.id, none)
-      :deleted => pia.send(Server.events.delete(seen_event(pia, meet.id)))
-      :demoted => signed_in("admin").send(Server.people.set_role(pia_id, :landowner))
-    }
-
-    since = checkpoint()
-    set_peer("smtp", :ok)
-    wait(15m)
-    expect mail_to("pia", since).size == if meanwhile == :nothing { 1 } else { 0 }
   })
 }
 

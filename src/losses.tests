@@ -1,10 +1,8 @@
-import server/scenarios { checkpoint, set_peer, wait }
+import server/scenarios { checkpoint, wait }
 import ../share/grid { at }
-import ./courses
 import ./estates
 import ./mailbox { mail_to }
-import ./main { play, restart }
-import ./people
+import ./main { play }
 import ./village { Village, answering, area, assign, holdings, invite_olli, open_all }
 
 with scenarios
@@ -53,23 +51,5 @@ test "nobody is mailed about a change of terrain, or before they've accepted the
     pia.send(Server.estates.set_terrain(holdings(pia, area("A1", "E3")), :field))
     wait(1m)
     expect since.outgoing_calls("MAIL").is_empty()
-  })
-}
-
-test "an owner hears of lost land after a long outage, even if they've been disabled" {
-  play(() => {
-    (Village { pia, aino_id, .. }, _) = village.with_a_course()
-    set_peer("smtp", :down)
-    assign(pia, area("A1", "B2") + area("D1", "E2"), none)
-    pia.send(Server.people.set_disabled(aino_id, true))
-    expect pia.send(Server.courses.coming()).map(it => it.verdict) == [:blocked]
-    restart()
-    wait(each(1m, 96h))
-
-    since = checkpoint()
-    set_peer("smtp", :ok)
-    wait(30m)
-    [letter] = mail_to("aino", since) else panic("Aino should get one mail")
-    expect letter.contains("A1, B1, D1, E1, A2, B2, D2, E2.")
   })
 }

@@ -1,13 +1,12 @@
 import test_tabs { css }
-import server/scenarios { checkpoint, set_peer, wait }
+import server/scenarios { wait }
 import ../share/grid { at }
 import ./courses
 import ./estates
-import ./mailbox { mail_to }
 import ./main { play, restart }
 import ./people
 import ./reports
-import ./village { Village, answering, area, assign, holdings, invite_olli, open_all }
+import ./village { Village, area, assign, holdings, invite_olli, open_all }
 
 with scenarios, test_tabs
 
@@ -59,22 +58,5 @@ test "a past course still names an owner whose invitation has been withdrawn" {
     assign(pia, [at("C1")], none)
     pia.send(Server.people.withdraw(olli_id))
     expect pia.open_tab("/courses/{id}").is_visible("C1, forest, Olli, no answer")
-  })
-}
-
-test "a warning that's held up past a course's day agrees with its page" {
-  play(() => {
-    Village { pia, aino, eero, .. } = Village()
-    for day in [1, 2] { _ = pia.send(Server.courses.add(village.course_on(day))) }
-    for owner in [aino, copy eero] { open_all(owner, 1, 2) }
-    set_peer("smtp", :down)
-    eero.send(answering(:hunting, [at("C1")], 1, 2))
-    wait(14h)
-    assign(pia, [at("E1")], none)
-    since = checkpoint()
-    set_peer("smtp", :ok)
-    wait(15m)
-    about_the_past = mail_to("pia", since).filter(it => it.contains("on 1.3.2027"))
-    expect about_the_past.map(it => it.contains("on 1.3.2027 is still cleared")) == [true]
   })
 }

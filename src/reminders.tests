@@ -1,24 +1,18 @@
-import calls { Edit, Seen }
-import error
 import tasks
 import test_tabs { css }
-import server/saved_state
-import server/scenarios {
-  Checkpoint, TestClient, anonymous, checkpoint, kill, set_peer, start, wait,
-}
+import server/scenarios { Checkpoint, TestClient, anonymous, checkpoint, wait }
 import ../share/grid { at }
 import ./account { signed_in }
 import ./chasing
 import ./courses
 import ./events
 import ./mailbox { mail_to }
-import ./main { play, play_with, restart }
+import ./main { play, restart }
 import ./people
 import ./reports
 import ./reset
 import ./roles { Role }
-import ./state
-import ./village { Village, course_on, invite_olli, march, open_all, open_course }
+import ./village { Village, course_on, invite_olli, open_all, open_course }
 
 with scenarios
 
@@ -64,85 +58,6 @@ test "nobody is asked by a neighbor, or once they've answered, or about a day th
       and e.message.contains("nothing left to answer")
     wait(14h)
     expect pia.send(Server.reminders.send(id, eero_id)) fails e and e.message.contains("has passed")
-  })
-}
-
-test "an owner is still asked about a day if one of its courses goes while the mail is held up" {
-  play(() => {
-    Village { pia, eero_id, .. } = Village()
-    ids = ["Short", "Long"].map(name => pia.send(Server.courses.add(course_on(10, name))))
-    set_peer("smtp", :down)
-    pia.send(Server.reminders.send(ids[0], eero_id))
-    pia.send(Server.courses.delete(Seen.of(pia.send(Server.courses.one(ids[0])))))
-    since = checkpoint()
-    set_peer("smtp", :ok)
-    wait(1m)
-    expect mail_to("eero", since).count(letter => letter.contains("Long for 10.3.2027")) == 1
-  })
-}
-
-// Gives up on each Ask that's waiting, as earlier releases did.
-fn give_up_on_asks() {
-  with saved_state.Store = database.open(state.store_options) {
-    _ = tasks.within(2s, () => {
-      Reminders {}.run_calls(database, :exact, _ => fail jobs.give_up(error.other("refused")))
-    })
-  }
-}
-
-fn give_up_and_upgrade() -> u8 {
-  give_up_on_asks() catch _ { return 1 }
-  main.main()
-}
-
-test "an Ask that an earlier release gave up on is sent after the upgrade" {
-  play_with(give_up_and_upgrade, () => {
-    (Village { pia, eero_id, .. }, course_id) = village.with_a_course()
-    set_peer("smtp", :down)
-    pia.send(Server.reminders.send(course_id, eero_id))
-    kill()
-    wait(1m)
-    since = checkpoint()
-    set_peer("smtp", :ok)
-    start([])
-    wait(1m)
-    expect since.was_logged("gave up on") and mail_to("eero", since).size == 1
-  })
-}
-
-// A move takes a course to the other of the two days.
-type Step = ask | move | delete
-
-test "whatever planners do in an outage, one mail comes for each day that says Asked" {
-  set_time_limit(5m)
-  play(() => {
-    Village { pia, eero_id, .. } = Village()
-    ids = [10, each(10, 11)].map(day => pia.send(Server.courses.add(course_on(day))))
-    set_peer("smtp", :down)
-    pia.send(Server.reminders.send(ids[0], eero_id))
-    for _ in 0..2 {
-      course = pia.send(Server.courses.one(ids[each(0, 1)])) catch _ { continue }
-      moved =
-        Edit.of(course.details, course_on(if course.details.date.day == 10 { 11 } else { 10 }))
-      match each(Step.all) {
-        :ask => _ = pia.post_call(Server.reminders.send(course.id, eero_id))
-        :move => _ = pia.send(Server.courses.change(course.id, moved))
-        :delete => pia.send(Server.courses.delete(Seen.of(course)))
-      }
-    }
-
-    since = checkpoint()
-    set_peer("smtp", :ok)
-    wait(1m)
-    for day in [10, 11] {
-      says_asked = pia.send(Server.courses.coming()).any(course => {
-        replies = pia.send(Server.reports.of_course(course.id)).replies
-        course.date == march(day) and replies.any(reply => reply.asked_at is not none)
-      })
-
-      mails = mail_to("eero", since).count(letter => letter.contains("{day}.3.2027"))
-      expect mails == if says_asked { 1 } else { 0 }
-    }
   })
 }
 

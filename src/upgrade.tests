@@ -1,9 +1,13 @@
 // Starts the server on rows that earlier releases could have saved.
+import error
+import json { Json }
+import tasks
 import time { Date }
+import server/jobs
 import server/private_rows { Private }
 import server/rules
 import server/saved_state
-import server/scenarios
+import server/scenarios { checkpoint, kill, set_peer, start, wait }
 import server/store
 import ../share/answer { Choice }
 import ../share/grid { Square, at }
@@ -11,9 +15,12 @@ import ../share/land { Plot }
 import ./account { signed_in }
 import ./event_reports
 import ./events
-import ./main
+import ./mailbox { mail_to }
+import ./main { play_with }
+import ./reminders
 import ./reports
-import ./village { march }
+import ./state { database }
+import ./village { Village, march }
 
 data OldAnswer {
   choice: Choice,
@@ -103,5 +110,47 @@ test "a course from before there were events is in none, and can be put in one" 
     expect admin.send(Server.reports.of_course("old")).event is none
     _ = admin.send(Server.events.add("Spring meet", ["old"]))
     expect admin.send(Server.event_reports.coming()).map(it => it.verdict) == [:blocked]
+  })
+}
+
+// ## Queued mail
+
+data OldReminder { course_id: Text = "", owner_id: Text, day: Date? = none }
+
+OldReminder is Json { is_saved = true }
+
+data OldReminders {}
+
+OldReminders is jobs.Queue {
+  name = "reminders"
+  Value = OldReminder
+}
+
+// Gives up on each Ask that's waiting, as earlier releases did.
+fn give_up_on_asks() {
+  with saved_state.Store = database.open(state.store_options) {
+    _ = tasks.within(2s, () => {
+      OldReminders {}.run_calls(database, :exact, _ => fail jobs.give_up(error.other("refused")))
+    })
+  }
+}
+
+fn give_up_and_upgrade() -> u8 {
+  give_up_on_asks() catch _ { return 1 }
+  main.main()
+}
+
+test "an Ask that an earlier release gave up on is sent after the upgrade" with scenarios {
+  play_with(give_up_and_upgrade, () => {
+    (Village { pia, eero_id, .. }, course_id) = village.with_a_course()
+    set_peer("smtp", :down)
+    pia.send(Server.reminders.send(course_id, eero_id))
+    kill()
+    wait(1m)
+    since = checkpoint()
+    set_peer("smtp", :ok)
+    start([])
+    wait(1m)
+    expect since.was_logged("gave up on") and mail_to("eero", since).size == 1
   })
 }

@@ -125,6 +125,15 @@ pub fn with_a_course() -> (Village, Text) {
   (people, id)
 }
 
+// The course from `course_on(10)` is cleared, by way of Eero's land.
+pub fn with_a_cleared_course() -> Village {
+  people = Village()
+  _ = people.pia.send(Server.courses.add(course_on(10)))
+  open_all(people.aino, 10, 10)
+  open_all(people.eero, 10, 10)
+  people
+}
+
 pub fn add_course(planner: TestClient, name: Str, day: Int, squares: [Str]) -> Text {
   planner.send(Server.courses.add(Details { name, date: march(day), checkpoints: squares.map(at) }))
 }

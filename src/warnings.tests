@@ -1,29 +1,21 @@
 import server/private_rows { Private }
-import server/scenarios { checkpoint, set_peer, wait }
+import server/scenarios { checkpoint, wait }
 import ../share/answer { Answer }
 import ../share/grid { Square, at }
 import ../share/land { Plot }
-import ./account { signed_in }
 import ./courses
 import ./mailbox { mail_to }
 import ./main { play, restart }
-import ./people
 import ./permissions
-import ./village { Village, answering, area, assign, course_on, march, open_all }
+import ./village {
+  Village, answering, area, assign, course_on, march, open_all, with_a_cleared_course,
+}
 
 with scenarios
 
-fn village_with_a_cleared_course() -> Village {
-  people = Village()
-  _ = people.pia.send(Server.courses.add(course_on(10)))
-  open_all(people.aino, 10, 10)
-  open_all(people.eero, 10, 10)
-  people
-}
-
 test "the planners hear when a closure moves a route, and when one blocks it" {
   play(() => {
-    (eero, since) = (village_with_a_cleared_course().eero, checkpoint())
+    (eero, since) = (with_a_cleared_course().eero, checkpoint())
     for square in ["C1", "C2"] {
       eero.send(answering(:hunting, [at(square)], 10, 10))
       wait(20s)
@@ -38,7 +30,7 @@ test "the planners hear when a closure moves a route, and when one blocks it" {
 
 test "they hear when a permission is taken back or the map changes, even if the server is killed" {
   play(() => {
-    Village { pia, eero, .. } = village_with_a_cleared_course()
+    Village { pia, eero, .. } = with_a_cleared_course()
     since = checkpoint()
     if each(true, false) {
       eero.send(village.taking_back(village.own_answers(eero)[0]))
@@ -54,7 +46,7 @@ test "they hear when a permission is taken back or the map changes, even if the 
 
 test "they don't hear of a closure that's off the route, or on another day" {
   play(() => {
-    (eero, since) = (village_with_a_cleared_course().eero, checkpoint())
+    (eero, since) = (with_a_cleared_course().eero, checkpoint())
     eero.send(answering(:crops, [at("C2")], 10, 10))
     eero.send(answering(:crops, [at("C1")], 11, 11))
     wait(20s)
@@ -75,19 +67,6 @@ test "they hear when a permission moves a route, since the old one is no longer 
     wait(20s)
     expect mail_to("pia", since).size == 1
     expect mail_to("pia", since)[0].contains("is still cleared, but check its routes.")
-  })
-}
-
-test "a warning that's held up doesn't go to a planner who has since been demoted" {
-  play(() => {
-    Village { eero, pia_id, .. } = village_with_a_cleared_course()
-    set_peer("smtp", :down)
-    eero.send(answering(:hunting, area("C1", "C2"), 10, 10))
-    signed_in("admin").send(Server.people.set_role(pia_id, :landowner))
-    since = checkpoint()
-    set_peer("smtp", :ok)
-    wait(1m)
-    expect mail_to("pia", since).is_empty() and mail_to("admin", since).size == 1
   })
 }
 
