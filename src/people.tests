@@ -1,5 +1,7 @@
+import tasks
 import test_tabs { css }
 import server/scenarios { TestClient, anonymous, checkpoint, wait }
+import ../share/grid { at }
 import ./account { signed_in }
 import ./estates
 import ./mailbox { mail_to, mailed_code }
@@ -7,7 +9,7 @@ import ./main { play }
 import ./people
 import ./reset
 import ./roles { Role }
-import ./village { area, assign }
+import ./village { Village, area, assign, holdings, invite_olli }
 
 // Returns someone whom the admin has invited, and their account's id.
 pub fn invited(name: Str, role: Role = :landowner) -> (TestClient, Text) {
@@ -122,5 +124,45 @@ test "an invitee's name and address are recognized in any case, and the map keep
     expect pia.send(Server.people.invite("Liisa", "Farm@Example.com", :landowner)) fails e
       and e.message.contains("belongs to Matti")
     expect names_on_map(pia) == [("Matti", 4)]
+  })
+}
+
+test "an owner can't be disabled until their land is taken away" with scenarios, test_tabs {
+  play(() => {
+    Village { pia, aino, aino_id, .. } = Village()
+    tab = pia.open_tab("/people")
+    tab.click("Change aino@example.com")
+    tab.click("Disable")
+    expect tab.is_visible("They still have land on the map. Take that away first.")
+    expect aino.send(Server.account.me()).has_land
+
+    assign(pia, area("A1", "B2") + area("D1", "E2"), none)
+    pia.send(Server.people.set_disabled(aino_id, true))
+    expect aino.send(Server.account.me()) fails e and e.kind is :signed_out
+  })
+}
+
+test "of giving someone land and disabling them at once, only one is let through" with scenarios {
+  play(() => {
+    (admin, (_, id)) = (signed_in("admin"), invited("Olli"))
+    requests = [
+      admin.new_call(Server.estates.assign(holdings(admin, [at("A1")]), id)),
+      admin.new_call(Server.people.set_disabled(id, true)),
+    ]
+
+    replies = simulate(only: [], () => tasks.map_index(2, i => requests[i].send()))
+    expect replies.count(reply => reply.status() == 200) == 1
+    expect admin.send(Server.people.list()).all(it => not it.is_disabled or it.square_count == 0)
+  })
+}
+
+test "someone who is only invited can have land, and isn't deleted while they do" with scenarios {
+  play(() => {
+    admin = signed_in("admin")
+    olli_id = invite_olli(admin, [at("A1")])
+    expect admin.send(Server.people.withdraw(olli_id)) fails e
+      and e.message.contains("still have land")
+    assign(admin, [at("A1")], none)
+    admin.send(Server.people.withdraw(olli_id))
   })
 }
