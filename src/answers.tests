@@ -5,7 +5,8 @@ import ./account { joined, signed_in }
 import ./estates
 import ./main { play, restart }
 import ./village {
-  Village, answering, area, assign, holdings, own_answers, status, taking_back_day,
+  Village, answering, area, assign, holdings, open_all, own_answers, status, taking_back_day,
+  wait_until,
 }
 
 with scenarios
@@ -113,6 +114,29 @@ test "an answer can't end before it begins, or begin before today in Finland" {
     eero.send(answering(:open, [at("C1")], 1, 1))
     wait(20m)
     expect eero.send(answering(:open, [at("C1")], 1, 9)) fails e and e.field == "first_day"
+  })
+}
+
+test "a refusal gives the first thing that's wrong with an answer or a day, and names its field" {
+  play(() => {
+    eero = village.with_an_event().0.eero
+    open_all(eero, 5, 20)
+    wait_until(3, 12h)
+    (own, has_passed) = (own_answers(eero)[0], "That day has already passed.")
+    expect eero.send(answering(:open, [at("A1")], 2, 1)) fails e
+      and e.message == "A1 isn't your land, so you can't open or close it."
+    expect eero.send(answering(:open, [at("C1")], 2, 1)) fails e
+      and e.message == has_passed
+      and e.field == "first_day"
+    expect eero.send(answering(:open, [at("C1")], 4, 3)) fails e
+      and e.message == "The last day can't be before the first."
+      and e.field == "last_day"
+    expect eero.send(taking_back_day(own, 2)) fails e
+      and e.message == has_passed
+      and e.field == "day"
+    expect eero.send(taking_back_day(own, 4)) fails e
+      and e.message == "That isn't one of this answer's days."
+      and e.field == "day"
   })
 }
 

@@ -168,6 +168,9 @@ test "a past event is still cleared after its land is given away, and can't be c
     tab.click("Spring meet")
     expect courses_on(tab) == ["Short 8 steps Cleared", "Long 8 steps Cleared"]
     expect tab.is_visible("Cleared.") and tab.count(css("main button, .days")) == 0
+    expect tab.is_visible(
+      "This event's day has passed. It's shown with that day's map and answers."
+    )
 
     seen = village.seen_event(pia, meet.id)
     expect pia.send(Server.events.move(seen, march(20))) fails e
@@ -205,4 +208,24 @@ fn summary_at(planner: TestClient, page: Str) -> List<Text> {
   summary = tab.texts(css(".summary"))
   tab.close()
   summary
+}
+
+test "one course, one leg and one step are each summed up in the singular" {
+  play(() => {
+    (Village { pia, eero, sari, .. }, meet) = with_an_event()
+    tab = pia.open_tab("/events/{meet.id}")
+    tab.click("Take out Long")
+    expect tab.texts(css(".summary"))
+      == ["Not cleared yet. 0 of 1 course can be run. It needs a yes from Eero."]
+    expect courses_on(tab) == ["Short 0 of 1 leg can be run Waiting"]
+    expect summary_at(pia, "/courses/{meet.short}")
+      == ["Not cleared yet. 0 of 1 leg can be run. It's waiting for Eero."]
+
+    eero.send(answering(:closed, area("C1", "C2"), 10, 10))
+    sari.send(answering(:closed, area("C3", "C3"), 10, 10))
+    expect summary_at(pia, "/events/{meet.id}")
+      == ["Blocked. 0 of 1 course can be run. Change a course, or try another day."]
+    expect summary_at(pia, "/courses/{add_course(pia, "Kids", 10, ["A1", "B1"])}")
+      == ["Cleared. Every leg has a permitted route, 1 step in all."]
+  })
 }

@@ -280,6 +280,26 @@ test "a warning that's held up past a course's day agrees with its page" {
   })
 }
 
+test "a warning that's held up leaves out a deleted course, and doesn't go to a new planner" {
+  play(() => {
+    (Village { pia, sari, eero_id, .. }, meet) = village.with_an_event()
+    open_all(sari, 1, 31)
+    set_peer("smtp", :down)
+    sari.send(taking_back_day(own_answers(sari)[0], 10))
+    pia.send(Server.courses.delete(Seen.of(pia.send(Server.courses.one(meet.long)))))
+    signed_in("admin").send(Server.people.set_role(eero_id, :planner))
+    wait(80h)
+
+    since = checkpoint()
+    set_peer("smtp", :ok)
+    wait(59m)
+    expect wait_for_mail(since) == ["admin", "pia"]
+    letter = mail_to("pia", since)[0]
+    expect letter.contains("Short on 10.3.2027 is no longer cleared.")
+    expect not letter.contains("Long")
+  })
+}
+
 // ## The planners' mail about an overdue event
 
 type Meanwhile = nothing | cleared | dropped | deleted | demoted
@@ -304,6 +324,27 @@ test "the planners' mail isn't sent if it's held up until it's no longer wanted"
     set_peer("smtp", :ok)
     wait(15m)
     expect mail_to("pia", since).size == if meanwhile == :nothing { 1 } else { 0 }
+  })
+}
+
+test "the planners' mail that's held up tells who is Needed when it goes, and asks nobody" {
+  play(() => {
+    (Village { pia, sari, .. }, meet) = village.with_an_event()
+    set_answer_by(pia, meet.id, march(2))
+    since = checkpoint()
+    wait_until(3, 8h)
+    set_peer("smtp", :down)
+    wait_until(3, 12h)
+    sari.send(answering(:closed, [at("C3")], 10, 10))
+    wait_until(7, 11h)
+    expect wait_for_mail(since) == ["sari"]
+
+    set_peer("smtp", :ok)
+    wait(59m)
+    expect wait_for_mail(since) == ["admin", "pia", "sari"]
+    for part in ["- Short: waiting", "- Long: waiting", "Needed: Eero, Sari."] {
+      expect mail_to("pia", since)[0].contains(part)
+    }
   })
 }
 

@@ -105,6 +105,23 @@ test "an invitee who has land can be invited again, but not under another name"
   })
 }
 
+test "nobody takes over an invitee's land by creating an account at their address" with scenarios {
+  play(() => {
+    (pia, invited_at) = (Village().pia, checkpoint())
+    invite_at_farm(pia, "Matti")
+    assign(pia, area("G3", "H4"), id_of(pia, "farm"))
+    _ = mailed_code("farm", invited_at)
+
+    since = checkpoint()
+    _ = anonymous().post_call(Server.account.join("Liisa", "farm@example.com", "a-password", none))
+    code = mailed_code("farm", since)
+    expect anonymous()
+        .send(Server.account.join("Liisa", "farm@example.com", "a-password", code)) fails e
+      and e.message.starts_with("You've already been invited.")
+    expect names_on_map(pia) == [("Aino", 8), ("Eero", 2), ("Matti", 4), ("Sari", 5)]
+  })
+}
+
 test "an invitee who has no land can be invited under another name" with scenarios {
   play(() => {
     (pia, _) = invited("Pia", :planner)

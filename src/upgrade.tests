@@ -1,4 +1,5 @@
-// Starts the server on rows that earlier releases could have saved.
+// Starts the server on rows and mail that earlier releases could have saved, and calls it as their
+// pages would. These tests spell out the old forms, so that no renaming in the code reaches them.
 import error
 import json { Json }
 import tasks
@@ -13,14 +14,17 @@ import ../share/answer { Choice }
 import ../share/grid { Square, at }
 import ../share/land { Plot }
 import ./account { signed_in }
+import ./answers
 import ./event_reports
 import ./events
-import ./mailbox { mail_to }
-import ./main { play_with }
+import ./mailbox { mail_to, wait_for_mail }
+import ./main { play, play_with, restart }
 import ./reminders
 import ./reports
 import ./state { database }
 import ./village { Village, march }
+
+// ## Saved rows
 
 data OldAnswer {
   choice: Choice,
@@ -126,6 +130,88 @@ OldReminders is jobs.Queue {
   Value = OldReminder
 }
 
+data OldOverdue { planner_id: Text, event_id: Text, answer_by: Date }
+
+OldOverdue is Json { is_saved = true }
+
+data OldOverdues {}
+
+OldOverdues is jobs.Queue {
+  name = "overdue_events"
+  Value = OldOverdue
+}
+
+data OldNotice { owner_id: Text, text: Text }
+
+OldNotice is Json { is_saved = true }
+
+data OldNotices {}
+
+OldNotices is jobs.Queue {
+  name = "losses"
+  Value = OldNotice
+}
+
+type OldMail = ask_with_no_day | one_of_each
+
+// This does nothing until the scene has its event, so the mail is found at a restart.
+fn queue_old_mail(mail: OldMail) {
+  with saved_state.Store = database.open(state.store_options) {
+    database.change(rules.no_caller(), (db, tx) => {
+      [event_id] = db.events.all().keys() else return
+      ids = Map.of(db.names.all().to_list(), ((id, name)) => (Text(name), copy id))
+      (pia, aino, eero) = (ids["Pia"], ids["Aino"], ids["Eero"])
+      match mail {
+        :ask_with_no_day => {
+          course_id = db.courses_in(event_id)[0].0
+          OldReminders {}.add(edit tx, eero, OldReminder { course_id, owner_id: eero })
+        }
+        :one_of_each => {
+          OldReminders {}.add(edit tx, eero, OldReminder { owner_id: eero, day: march(10) })
+          OldNotices {}.add(edit tx, aino, OldNotice { owner_id: aino, text: "Pia took A1." })
+          overdue = OldOverdue { planner_id: pia, event_id, answer_by: march(5) }
+          OldOverdues {}.add(edit tx, pia, overdue)
+        }
+      }
+    })
+  }
+}
+
+fn queue_and_upgrade(mail: OldMail) -> u8 {
+  queue_old_mail(mail) catch _ { return 1 }
+  main.main()
+}
+
+test "an Ask that names a course and no day is sent about that course's day" with scenarios {
+  play_with(
+    () => queue_and_upgrade(:ask_with_no_day),
+    () => {
+      (_, since) = (village.with_an_event(), checkpoint())
+      restart()
+      expect wait_for_mail(since) == ["eero"]
+      for part in ["is planning Short and Long for 10.3.2027", "It's the day of Spring meet."] {
+        expect mail_to("eero", since)[0].contains(part)
+      }
+    },
+  )
+}
+
+test "an Ask, the planners' mail and a mail about lost land are read from their old queues"
+    with scenarios {
+  play_with(
+    () => queue_and_upgrade(:one_of_each),
+    () => {
+      ((people, meet), since) = (village.with_an_event(), checkpoint())
+      village.set_answer_by(people.pia, meet.id, march(5))
+      restart()
+      expect wait_for_mail(since) == ["aino", "eero", "pia"]
+      expect mail_to("aino", since)[0].contains("Pia took A1.")
+      expect mail_to("eero", since)[0].contains("is planning Short and Long for 10.3.2027")
+      expect mail_to("pia", since)[0].contains("its answers were due by 5.3.2027")
+    },
+  )
+}
+
 // Gives up on each Ask that's waiting, as earlier releases did.
 fn give_up_on_asks() {
   with saved_state.Store = database.open(state.store_options) {
@@ -152,5 +238,24 @@ test "an Ask that an earlier release gave up on is sent after the upgrade" with 
     start([])
     wait(1m)
     expect since.was_logged("gave up on") and mail_to("eero", since).size == 1
+  })
+}
+
+// ## Tabs that are still open
+
+test "an open tab's Asks keep their addresses, and its replies keep their fields" with scenarios {
+  play(() => {
+    (Village { pia, aino, eero_id, sari_id, .. }, meet) = village.with_an_event()
+    for (path, body) in [
+      ("reminders/send", json.fill(`{"course_id": ?, "owner_id": ?}`, meet.short, eero_id)),
+      ("chasing/ask", json.fill(`{"id": ?, "owner_id": ?}`, meet.id, sari_id)),
+      ("chasing/ask_needed", json.fill(`{"id": ?}`, meet.id)),
+    ] {
+      expect pia.post("/_calls/{path}", body).status() == 200
+    }
+
+    expect pia.post_call(Server.reports.of_course(meet.short)).contains(`"may_remind":`)
+    expect pia.post_call(Server.reports.current_answers()).contains(`"lapsed":`)
+    expect aino.post_call(Server.answers.my_land()).contains(`"ended":`)
   })
 }
