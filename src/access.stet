@@ -170,8 +170,8 @@ pub fn coming_course(db: State, planner: Staff, id: Str, now: Moment) -> Course 
   saved
 }
 
-// A warning tells of a course's verdict, which only planners may see.
-pub fn may_be_warned(member: Member) -> Bool { member.role >= Role.planner.rank() }
+// Only planners may be told how a course or an event stands.
+pub fn may_see_verdicts(member: Member) -> Bool { member.role >= Role.planner.rank() }
 
 // All that a landowner is told of a course. `crossed` has only their own squares.
 pub data Announcement {

@@ -8,7 +8,6 @@ import ./event_reports
 import ./events
 import ./mailbox { mail_to, wait_for_mail }
 import ./main { play, restart }
-import ./people
 import ./village {
   Meet, Village, answering, area, march, open_all, seen_event, set_answer_by, wait_until,
 }

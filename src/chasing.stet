@@ -1,6 +1,5 @@
 // Asking the owners whom an event needs, at a planner's press or on its answer-by day, and telling
 // the planners if that didn't clear it.
-import json { Json }
 import time { Date }
 import server/backend { After, Staff, Tx }
 import server/jobs
@@ -9,10 +8,9 @@ import ./account
 import ./account_mail
 import ./calendar
 import ./clearance
-import ./letters
-import ./mail_settings
+import ./overdue
 import ./reminders
-import ./state { AnswerBy, Chase, database, Event, State }
+import ./state { AnswerBy, Chase, Event, State, database }
 
 // Checking the mail settings needs a port, so each `save` is the transaction.
 export mutation ask(_: Staff, id: Text, owner_id: Text) -> After<AskingOne, ()> {
@@ -105,7 +103,7 @@ fn chase(edit db: State, edit tx: Tx, id: Str) {
 
     _ = ask_all_needed(edit db, edit tx, id, saved.date)
   } else if is_in_time and clearance.event_verdict(db, id, saved.date) != :cleared {
-    tell_planners(edit tx, id, answer_by.day)
+    overdue.queue(edit tx, id, answer_by.day)
   }
 
   next: Chase = if answer_by.next == :ask_owners { :tell_planners } else { :done }
@@ -120,59 +118,4 @@ fn end_of_short_wait(db: State, event_id: Str, day: Date, now: Moment) -> Moment
     .filter_map(owner_id => (try db.reminders.get((owner_id, day))) + 24h)
     .filter(moment => now < moment < limit)
     .max()
-}
-
-data Overdue { planner_id: Text, event_id: Text, answer_by: Date }
-
-Overdue is Json { is_saved = true }
-
-data Overdues {}
-
-Overdues is jobs.Queue {
-  name = "overdue_events"
-  Value = Overdue
-}
-
-fn tell_planners(edit tx: Tx, event_id: Str, answer_by: Date) {
-  for member in tx.members.list().items {
-    if access.may_be_warned(member) {
-      Overdues {}.add(edit tx, member.id, Overdue { planner_id: member.id, event_id, answer_by })
-    }
-  }
-}
-
-// Runs until the server stops.
-pub fn send_queued() {
-  letters.send_queued(Overdues {}, job => deliver(database.state(), job.value))
-}
-
-// The mail may have been held up, so it goes by their role and the event as those are now.
-fn deliver(db: State, overdue: Overdue) {
-  member = database.members().get(overdue.planner_id) else return
-  saved = db.events.get(overdue.event_id) else return
-  is_wanted = access.may_be_warned(member)
-    and saved.answer_by?.day == overdue.answer_by
-    and saved.date >= calendar.today(Clock.now())
-  if not is_wanted { return }
-  judged = clearance.judge_event(db, overdue.event_id, saved.date)
-  if judged.verdict == :cleared { return }
-
-  courses = judged.courses
-    .filter(course => course.clearance.verdict != :cleared)
-    .map(course => "- {course.name}: {course.clearance.verdict.name}")
-  names = judged.needed_ids.map(id => account.name_of(db, id)).sorted()
-  needed = if names.is_empty() { "nobody, since no leg is waiting" } else { names.join(", ") }
-  day = calendar.written(saved.date)
-  link: Href = "{mail_settings.site_url()}/events/{overdue.event_id}"
-  text = """
-    {saved.name} on {day} isn't cleared, and its answers were due by {calendar.written(overdue.answer_by)}.
-
-    These courses aren't cleared:
-    {courses.join("\n")}
-
-    Needed: {needed}.
-
-    {link}
-    """
-  letters.send(overdue.planner_id, "The event on {day} isn't cleared", text)
 }

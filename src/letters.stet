@@ -1,9 +1,11 @@
-// Sends the club's own mail to one of its people.
+// Queues and sends the club's own mail to its people.
 import error
 import smtp
 import server/jobs
 import server/mail
 import server/rules
+import server/saved_state { Tx }
+import ./access
 import ./mail_settings
 import ./state { database }
 
@@ -20,6 +22,26 @@ pub fn send_queued<Q: jobs.Queue>(
   // The recipients share one relay, so it gets no more at once than a single peer would.
   options = jobs.Options { give_up: :not_ever, max_concurrent: 8 }
   queue.run_calls(database, :peer_per_owner, deliver, options: options)
+}
+
+// Queues a mail for each planner and admin. `mail_for` is given their id.
+pub fn queue_for_planners<Q: jobs.Queue>(queue: Q, edit tx: Tx, mail_for: fn(Str) -> Q.Value) {
+  for member in tx.members.list().items {
+    if access.may_see_verdicts(member) { queue.add(edit tx, member.id, mail_for(member.id)) }
+  }
+}
+
+// Does what `send_queued` does, but drops a mail that's held up until its recipient is no longer a
+// planner.
+pub fn send_queued_to_planners<Q: jobs.Queue>(
+  queue: Q,
+  recipient_id: concurrent fn(Q.Value) -> Text,
+  deliver: concurrent fn(Q.Value) fails error.Error,
+) {
+  send_queued(queue, job => {
+    member = database.members().get(recipient_id(job.value)) else return
+    if access.may_see_verdicts(member) { deliver(job.value) }
+  })
 }
 
 // Call this from a job, which is tried again if it fails. Nothing is sent to someone who has left.

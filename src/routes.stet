@@ -10,6 +10,7 @@ import ./estates
 import ./event_reports
 import ./events
 import ./losses
+import ./overdue
 import ./people
 import ./reminders
 import ./reports
@@ -42,8 +43,8 @@ pub fn add(edit router: backend.Router) {
   router.background(() => account_mail.send_codes(database))
   router.background(() => account_mail.send_links(database))
   router.background(() => chasing.run_when_due())
-  router.background(() => chasing.send_queued())
   router.background(() => losses.send_queued())
+  router.background(() => overdue.send_queued())
   router.background(() => reminders.send_queued())
   router.background(() => warnings.send_queued())
 }

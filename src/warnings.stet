@@ -3,7 +3,6 @@
 import json { Json }
 import server/jobs
 import server/saved_state { Tx }
-import ./access
 import ./calendar
 import ./clearance
 import ./letters
@@ -32,14 +31,7 @@ pub fn queue(before: State, after: State, edit tx: Tx) {
     .filter(((_, course)) => has_lost_a_route(before, after, course))
     .map(((id, _)) => copy id)
   if course_ids.is_empty() { return }
-  for member in tx.members.list().items {
-    if access.may_be_warned(member) {
-      Warnings {}.add(edit tx, member.id, Warning {
-        planner_id: member.id,
-        course_ids: copy course_ids,
-      })
-    }
-  }
+  letters.queue_for_planners(Warnings {}, edit tx, planner_id => Warning { planner_id, course_ids })
 }
 
 // A route that only got shorter counts too, since from then on nothing would watch the printed one.
@@ -55,13 +47,15 @@ fn has_lost_a_route(before: State, after: State, course: Course) -> Bool {
 
 // Runs until the server stops.
 pub fn send_queued() {
-  letters.send_queued(Warnings {}, job => deliver(database.state(), job.value))
+  letters.send_queued_to_planners(
+    Warnings {},
+    it => it.planner_id,
+    it => deliver(database.state(), it),
+  )
 }
 
-// The mail may have been held up, so it goes by their role and each course as those are now.
+// The mail may have been held up, so it goes by each course as that is now.
 fn deliver(db: State, warning: Warning) {
-  member = database.members().get(warning.planner_id) else return
-  if not access.may_be_warned(member) { return }
   today = calendar.today(Clock.now())
   if not warning.course_ids.any(id => db.courses.get(id) is some(it) and it.date >= today) {
     return
