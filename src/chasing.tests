@@ -1,3 +1,4 @@
+// Who is Needed for an event, and asking them from its page.
 import calls { Seen }
 import tasks
 import test_tabs { BrowserTab, css }

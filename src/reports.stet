@@ -15,7 +15,8 @@ import ./estates { Estates, Owner }
 import ./permissions
 import ./state { State }
 
-// `unanswered` is how many of the owner's squares none of their `answers` covers.
+// `unanswered` is how many of the owner's squares none of their `answers` covers. `may_remind` is
+// whether they can be asked now, and keeps its old name for the tabs that are still open.
 pub data Reply {
   owner: Owner,
   unanswered: Int,
@@ -120,7 +121,7 @@ fn reply_of(
       .filter(it => it.owner_id == owner.id)
       .filter_map(it => Answer { ..it.answer, squares: try Squares.of(it.counting) }),
     asked_at: db.reminders.get((owner.id, day)),
-    may_remind: day >= calendar.today(now) and db.may_remind(owner.id, day, now),
+    may_remind: day >= calendar.today(now) and db.may_ask(owner.id, day, now),
   }
 }
 

@@ -3,7 +3,9 @@ import server/backend
 import server/http
 import ./account
 import ./account_mail
+import ./answer_by
 import ./answers
+import ./ask_mail
 import ./chasing
 import ./courses
 import ./estates
@@ -42,10 +44,10 @@ pub fn add(edit router: backend.Router) {
   backend.add_sign_out(edit router, database)
   router.background(() => account_mail.send_codes(database))
   router.background(() => account_mail.send_links(database))
-  router.background(() => chasing.run_when_due())
+  router.background(() => answer_by.run_when_due())
+  router.background(() => ask_mail.send_queued())
   router.background(() => losses.send_queued())
   router.background(() => overdue.send_queued())
-  router.background(() => reminders.send_queued())
   router.background(() => warnings.send_queued())
 }
 

@@ -64,7 +64,7 @@ pub CourseIndexes is store.Indexes<Text, Course> {
   }
 }
 
-// What the app has left to do about an answer-by day (chasing.stet), in order.
+// What the app has left to do about an answer-by day (answer_by.stet), in order.
 pub type Chase = ask_owners | tell_planners | done
 
 // `not_before` holds the asking back for a moment after 9:00.
@@ -113,7 +113,7 @@ pub type State {
   pub endings: store.Table<Text, Endings> = store.Table(),
   pub courses: store.Table<Text, Course, store.InMemory, CourseIndexes> = store.Table(),
   pub events: store.Table<Text, Event, store.InMemory, EventIndexes> = store.Table(),
-  // When each owner was last asked by email about each day.
+  // When each owner was last sent an Ask about each day. The saved rows need this old name.
   pub reminders: store.Table<(Text, Date), Moment> = store.Table(),
 }
 
@@ -599,7 +599,7 @@ pub fn State.remove_event_if_empty(edit self, event_id: Str) {
   if @course_count(event_id) == 0 { @events.remove(event_id) }
 }
 
-pub fn State.may_remind(self, owner_id: Str, day: Date, now: Moment) -> Bool {
+pub fn State.may_ask(self, owner_id: Str, day: Date, now: Moment) -> Bool {
   asked_at = @reminders.get((owner_id, day)) else return true
   asked_at + 24h <= now
 }

@@ -4,7 +4,8 @@ import icons { Icon }
 import router
 import time { Date }
 import widgets/dialog
-import ../../src/chasing { Outcome }
+import ../../src/asks { Outcome }
+import ../../src/chasing
 import ../../src/clearance { JudgedCourse }
 import ../../src/event_reports { EventReport }
 import ../../src/events { Event }

@@ -1,14 +1,14 @@
+// Asking one owner. An event's Asks are in chasing.tests, and the app's own in answer_by.tests.
 import tasks
 import test_tabs { css }
 import server/scenarios { Checkpoint, TestClient, anonymous, checkpoint, wait }
 import ../share/grid { at }
 import ./account { signed_in }
-import ./chasing
 import ./courses
-import ./events
 import ./mailbox { mail_to }
 import ./main { play, restart }
 import ./people
+import ./reminders
 import ./reports
 import ./reset
 import ./roles { Role }
@@ -103,20 +103,5 @@ test "whoever is asked can then sign in and answer, with the name and the role t
     expect pia.send(Server.people.list()) == everyone
     expect mail_to("olli", since).size == if has_accepted { 1 } else { 2 }
     open_all(if has_accepted { signed_in("Olli") } else { accept_as_olli(since) }, 10, 10)
-  })
-}
-
-test "the mail lists a day's courses as a sentence would" {
-  expect listed(["Short"]) == "Short" and listed(["Short", "Long"]) == "Short and Long"
-  expect listed(["Short", "Long", "Kids", "Open"]) == "Short, Long, Kids and Open"
-  play(() => {
-    (Village { pia, eero_id, .. }, meet) = village.with_an_event()
-    kids = village.add_course(pia, "Kids", 10, ["A1", "C1"])
-    pia.send(Server.events.add_course(meet.id, kids))
-    since = checkpoint()
-    pia.send(Server.chasing.ask(meet.id, eero_id))
-    wait(20s)
-    [letter] = mail_to("eero", since) else panic("Eero should get one mail")
-    expect letter.contains("is planning Short, Long and Kids for 10.3.2027.")
   })
 }
