@@ -5,13 +5,13 @@ import server/scenarios { TestClient, anonymous }
 import server/two_worlds
 import ../share/grid { at }
 import ./account { joined, signed_in }
+import ./chasing
+import ./courses { CourseDetails, ShownCourse }
+import ./estates
+import ./events
 import ./main { play }
 import ./people { id_of, invited }
 import ./village { Village, answering, area, assign, course_on, holdings, seen_event }
-import ./chasing
-import ./courses
-import ./estates
-import ./events
 
 // This fails if a landowner can see or change what's another's, or use what's only for planners. It
 // finds each export by itself.
@@ -82,14 +82,14 @@ test "an owner can't tell where a course goes beyond their own land" with scenar
       owner: pia,
       outsiders: outsiders,
       () => pia.post_call(Server.courses.add(course_on(10))),
-      () => pia.post_call(Server.courses.add(courses.Details {
+      () => pia.post_call(Server.courses.add(CourseDetails {
         ..course_on(10),
         checkpoints: [at("B1"), at("D1")],
       })),
     )
 
     // If a day's courses were in the order of their checkpoints, this would come between those two.
-    relay = courses.Details { ..course_on(10, "Relay"), checkpoints: area("D1", "E1") }
+    relay = CourseDetails { ..course_on(10, "Relay"), checkpoints: area("D1", "E1") }
     _ = pia.send(Server.courses.add(relay))
     try_writing(outsiders)
   })
@@ -131,7 +131,7 @@ fn try_writing(outsiders: [TestClient]) {
       _ = outsider.post_call(answering(:closed, squares, 20, 20))
     }
 
-    course = courses.Course { id: "any", details: course_on(10) }
+    course = ShownCourse { id: "any", details: course_on(10) }
     _ = outsider.post_call(Server.courses.add(course.details))
     _ = outsider.post_call(Server.courses.change(course.id, Edit.of(course.details, course_on(11))))
     _ = outsider.post_call(Server.courses.delete(Seen.of(course)))

@@ -2,7 +2,7 @@ import test_tabs { BrowserTab, css }
 import time { Date }
 import server/scenarios { becomes_true, wait }
 import ../share/grid { at }
-import ./courses { Details }
+import ./courses { CourseDetails }
 import ./main { play }
 import ./village { Village, answering, area, assign, course_on, open_all, open_course }
 
@@ -67,7 +67,7 @@ test "a checkpoint that can't be reached is named, and one that's visited twice 
   play(() => {
     Village { pia, eero, .. } = Village()
     eero.send(answering(:closed, [at("C1")], 10, 10))
-    tab = open_course(pia, Details {
+    tab = open_course(pia, CourseDetails {
       ..course_on(10),
       checkpoints: ["C1", "A1", "B2", "A1", "L9"].map(at),
     })
@@ -109,7 +109,7 @@ test "a planner finds a day on which a blocked course would be cleared, and move
 test "a course on the calendar's last day can be shown" {
   play(() => {
     last_day = Date.of(9999, 12, 31) else panic("that's a date")
-    tab = open_course(Village().pia, Details { ..course_on(10), date: last_day })
+    tab = open_course(Village().pia, CourseDetails { ..course_on(10), date: last_day })
     expect tab.is_visible("Not cleared yet.")
   })
 }
@@ -137,7 +137,7 @@ fn labeled(tab: BrowserTab) -> List<Text> {
 test "an owner's name moves out from under a checkpoint, if their land has room" {
   play(() => {
     checkpoints = ["A1", "B1", "C1", "A3"].map(at)
-    tab = open_course(Village().pia, Details { ..course_on(10), checkpoints })
+    tab = open_course(Village().pia, CourseDetails { ..course_on(10), checkpoints })
     expect labeled(tab) == ["D1", "A2", "C2", "B3"]
     expect tab.texts(css(".estate-name")) == ["Aino", "Aino", "Eero", "Sari"]
 

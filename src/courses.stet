@@ -10,15 +10,21 @@ import ./access
 import ./account
 import ./calendar
 import ./clearance
-import ./state { State }
+import ./state { Course, State }
 
-// `message` is for the landowners.
-pub data Details { name: CourseName, date: Date, checkpoints: Checkpoints, message: Note = "" }
+// What a planner enters. `message` is for the landowners.
+pub data CourseDetails {
+  name: CourseName,
+  date: Date,
+  checkpoints: Checkpoints,
+  message: Note = "",
+}
 
-pub data Course { id: Text, details: Details }
+// A saved Course as a planner's page has it.
+pub data ShownCourse { id: Text, details: CourseDetails }
 
-pub fn Details.new(saved: state.Course) -> Details {
-  Details {
+pub fn CourseDetails.new(saved: Course) -> CourseDetails {
+  CourseDetails {
     name: saved.name,
     date: saved.date,
     checkpoints: saved.checkpoints,
@@ -26,8 +32,8 @@ pub fn Details.new(saved: state.Course) -> Details {
   }
 }
 
-fn Details.saved_for(self, planner_id: Str, event_id: Text?) -> state.Course {
-  state.Course {
+fn CourseDetails.saved_for(self, planner_id: Str, event_id: Text?) -> Course {
+  Course {
     planner_id,
     name: @name,
     date: @date,
@@ -63,7 +69,7 @@ export query coming(planner: Staff, db: State, now: Now) -> List<ComingCourse> {
     .map(((id, course)) => listing(db, id, course))
 }
 
-fn listing(db: State, id: Str, course: state.Course) -> ComingCourse {
+fn listing(db: State, id: Str, course: Course) -> ComingCourse {
   claim result.id == id
   claim if identical(db.courses.row(id), some(course)) { is_listed_rightly(db, result) }
 
@@ -82,7 +88,7 @@ fn listing(db: State, id: Str, course: state.Course) -> ComingCourse {
 spec fn is_listed_rightly(db: State, listed: ComingCourse) -> Bool {
   opaque
 
-  state.Course { name, date, checkpoints, .. } = db.courses.row(listed.id) else return false
+  Course { name, date, checkpoints, .. } = db.courses.row(listed.id) else return false
   listed.name == name
     and listed.date == date
     and clearance.is_verdict(db, checkpoints, date, listed.verdict)
@@ -98,11 +104,11 @@ export query past(planner: Staff, db: State, now: Now) -> List<PastCourse> {
     .map(((id, course)) => PastCourse { id, name: course.name, date: course.date })
 }
 
-export query one(planner: Staff, db: State, id: Text) -> Course {
-  Course { id, details: Details(access.course(db, planner, id)) }
+export query one(planner: Staff, db: State, id: Text) -> ShownCourse {
+  ShownCourse { id, details: CourseDetails(access.course(db, planner, id)) }
 }
 
-export mutation add(_: Staff, edit db: State, edit tx: Tx, details: Details) -> Text {
+export mutation add(_: Staff, edit db: State, edit tx: Tx, details: CourseDetails) -> Text {
   claim succeeds == (details.date > calendar.yesterday(tx.now))
   claim if succeeds {
     (old db).courses.row(result) is none
@@ -121,19 +127,19 @@ export mutation change(
   edit db: State,
   edit tx: Tx,
   id: Text,
-  edited: Edit<Details>,
-) -> Details {
+  edited: Edit<CourseDetails>,
+) -> CourseDetails {
   claim if succeeds {
     (old db).courses.row(id) is some(was)
       and was.date > calendar.yesterday(tx.now)
-      and result == edited.over(Details(was))
+      and result == edited.over(CourseDetails(was))
       and result.date > calendar.yesterday(tx.now)
       and is_saved_as(db, id, result)
       and differs_only_in_course(db, old db, id)
   }
 
   saved = access.coming_course(db, planner, id, tx.now)
-  details = edited.over(Details(saved))
+  details = edited.over(CourseDetails(saved))
   check_date(details.date, tx.now)
   if details.date != saved.date and saved.event_id is some(event_id) {
     event = access.event(db, planner, event_id)
@@ -147,10 +153,10 @@ export mutation change(
   details
 }
 
-export mutation delete(planner: Staff, edit db: State, edit tx: Tx, seen: Seen<Course>) {
+export mutation delete(planner: Staff, edit db: State, edit tx: Tx, seen: Seen<ShownCourse>) {
   id = seen.value.id
   saved = access.coming_course(db, planner, id, tx.now)
-  seen.check_unchanged(Course { id, details: Details(saved) })
+  seen.check_unchanged(ShownCourse { id, details: CourseDetails(saved) })
   db.courses.remove(id)
   if saved.event_id is some(event_id) {
     _ = access.coming_event(db, planner, event_id, tx.now)
@@ -164,7 +170,7 @@ pub fn check_date(date: Date, now: Moment) {
   }
 }
 
-spec fn is_saved_as(db: State, id: Str, entered: Details) -> Bool {
+spec fn is_saved_as(db: State, id: Str, entered: CourseDetails) -> Bool {
   db.courses.row(id) is some(saved)
     and saved.name == entered.name
     and saved.date == entered.date

@@ -7,13 +7,13 @@ import ./access
 import ./calendar
 import ./clearance { EventClearance }
 import ./estates
-import ./events { Event }
+import ./events { ShownEvent }
 import ./permissions
 import ./reports { OtherDay, Reply }
-import ./state { State }
+import ./state { Event, State }
 
 pub data EventReport {
-  event: Event,
+  event: ShownEvent,
   is_past: Bool,
   clearance: EventClearance,
   replies: List<Reply>,
@@ -48,7 +48,7 @@ export query of_event(planner: Staff, db: State, now: Now, id: Text) -> EventRep
   then = db.as_of(saved.date, calendar.today(now))
   (map, land) = (estates.all(then, planner), access.all_land(then, planner, saved.date))
   EventReport {
-    event: Event(db, id, saved),
+    event: ShownEvent(db, id, saved),
     is_past: saved.date < calendar.today(now),
     clearance: clearance.judge_event(then, id, saved.date),
     replies: reports.replies_of(then, planner, map.owners, land, saved.date, now),
@@ -88,7 +88,7 @@ export query past(planner: Staff, db: State, now: Now) -> List<ListedEvent> {
   access.past_events(db, planner, today).map(((id, saved)) => listing(db, id, saved, today))
 }
 
-fn listing(db: State, id: Str, saved: state.Event, today: Date) -> ListedEvent {
+fn listing(db: State, id: Str, saved: Event, today: Date) -> ListedEvent {
   claim if identical(db.events.row(id), some(saved)) { is_listed_rightly(db, result, today) }
 
   ListedEvent {

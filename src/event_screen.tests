@@ -2,7 +2,7 @@ import calls { Edit }
 import test_tabs { BrowserTab, css }
 import server/scenarios { TestClient, becomes_true, checkpoint, wait }
 import ./courses
-import ./events
+import ./events { EventDetails }
 import ./main { play, restart }
 import ./requests
 import ./village { Village, add_course, answering, area, march, open_all, with_an_event }
@@ -175,7 +175,7 @@ test "a past event is still cleared after its land is given away, and can't be c
     seen = village.seen_event(pia, meet.id)
     expect pia.send(Server.events.move(seen, march(20))) fails e
       and e.message.contains("has passed")
-    renamed = Edit.of(seen.value.details, events.Details { name: "Relay" })
+    renamed = Edit.of(seen.value.details, EventDetails { name: "Relay" })
     expect pia.send(Server.events.change(meet.id, renamed)) fails e
       and e.message.contains("has passed")
     for change in [Server.events.take_out(seen, meet.long), Server.events.delete(seen)] {

@@ -6,27 +6,29 @@ import ../share/event { CourseIds, EventName, max_courses }
 import ./access
 import ./calendar
 import ./courses
-import ./state { AnswerBy, State }
+import ./state { AnswerBy, Course, Event, State }
 
-pub data Details { name: EventName, answer_by: Date? = none }
+// What a planner edits.
+pub data EventDetails { name: EventName, answer_by: Date? = none }
 
-pub data Event { id: Text, details: Details, date: Date, course_ids: List<Text> }
+// A saved Event as a planner's page has it.
+pub data ShownEvent { id: Text, details: EventDetails, date: Date, course_ids: List<Text> }
 
-pub fn Event.new(db: State, id: Str, saved: state.Event) -> Event {
-  Event {
+pub fn ShownEvent.new(db: State, id: Str, saved: Event) -> ShownEvent {
+  ShownEvent {
     id,
-    details: Details(saved),
+    details: EventDetails(saved),
     date: saved.date,
     course_ids: db.courses_in(id).map(((course_id, _)) => copy course_id),
   }
 }
 
-fn Details.new(saved: state.Event) -> Details {
-  Details { name: saved.name, answer_by: saved.answer_by?.day }
+fn EventDetails.new(saved: Event) -> EventDetails {
+  EventDetails { name: saved.name, answer_by: saved.answer_by?.day }
 }
 
-export query one(planner: Staff, db: State, id: Text) -> Event {
-  Event(db, id, access.event(db, planner, id))
+export query one(planner: Staff, db: State, id: Text) -> ShownEvent {
+  ShownEvent(db, id, access.event(db, planner, id))
 }
 
 pub data FreeCourse { key id: Text, name: Text, date: Date }
@@ -47,7 +49,7 @@ export mutation add(
 ) -> Text {
   date = access.coming_course(db, planner, course_ids[0], tx.now).date
   id = tx.new_id()
-  db.events.insert(id, state.Event { name, date })
+  db.events.insert(id, Event { name, date })
   for course_id in course_ids { put_in(edit db, planner, id, course_id, tx.now) }
   id
 }
@@ -71,7 +73,7 @@ fn put_in(edit db: State, planner: Staff, id: Str, course_id: Str, now: Moment) 
     fail calls.invalid("An event can have up to {max_courses} courses.")
   }
 
-  db.courses.put(course_id, state.Course { ..course, event_id: id })
+  db.courses.put(course_id, Course { ..course, event_id: id })
 }
 
 export mutation change(
@@ -79,8 +81,8 @@ export mutation change(
   edit db: State,
   edit tx: Tx,
   id: Text,
-  edited: Edit<Details>,
-) -> Details {
+  edited: Edit<EventDetails>,
+) -> EventDetails {
   // An answer-by day that's left as it was keeps its place in the chase.
   claim if succeeds and (old db).events.row(id) is some(was) and db.events.row(id) is some(now) {
     now.answer_by == was.answer_by
@@ -89,7 +91,7 @@ export mutation change(
   }
 
   saved = access.coming_event(db, planner, id, tx.now)
-  details = edited.over(Details(saved))
+  details = edited.over(EventDetails(saved))
 
   // A day that's left as it was may have come by now.
   var answer_by = saved.answer_by
@@ -98,7 +100,7 @@ export mutation change(
     answer_by = details.answer_by.map(day => AnswerBy { day })
   }
 
-  db.events.put(id, state.Event { name: details.name, date: saved.date, answer_by })
+  db.events.put(id, Event { name: details.name, date: saved.date, answer_by })
   details
 }
 
@@ -114,14 +116,14 @@ export mutation move(
   planner: Staff,
   edit db: State,
   edit tx: Tx,
-  seen: Seen<Event>,
+  seen: Seen<ShownEvent>,
   date: Date,
 ) -> Bool {
   // All its courses move, and nothing else about them, or about any other course, changes.
   claim if succeeds and (old db).are_events_whole() {
     db.events.row(seen.value.id)?.date == date and every id: Text {
       db.courses.row(id) == (old db).courses.row(id).map(was => {
-        if was.event_id == seen.value.id { state.Course { ..was, date } } else { was }
+        if was.event_id == seen.value.id { Course { ..was, date } } else { was }
       })
     }
   }
@@ -136,11 +138,11 @@ export mutation move(
   place_courses(edit db, seen.value.id, date, seen.value.id, tx.now)
 
   answer_by = shifted_answer_by(saved, date, calendar.today(tx.now))
-  db.events.put(seen.value.id, state.Event { name: saved.name, date, answer_by })
+  db.events.put(seen.value.id, Event { name: saved.name, date, answer_by })
   saved.answer_by is not none and answer_by is none
 }
 
-fn shifted_answer_by(saved: state.Event, date: Date, today: Date) -> AnswerBy? {
+fn shifted_answer_by(saved: Event, date: Date, today: Date) -> AnswerBy? {
   // It's as many days before the event as it was, unless that would be today or earlier.
   claim match saved.answer_by {
     none => result is none
@@ -159,22 +161,22 @@ export mutation take_out(
   planner: Staff,
   edit db: State,
   edit tx: Tx,
-  seen: Seen<Event>,
+  seen: Seen<ShownEvent>,
   course_id: Text,
 ) {
   _ = unchanged_event(db, planner, seen, tx.now)
   course = access.coming_course(db, planner, course_id, tx.now)
   if course.event_id != seen.value.id { fail calls.invalid("{course.name} isn't in this event.") }
-  db.courses.put(course_id, state.Course { ..course, event_id: none })
+  db.courses.put(course_id, Course { ..course, event_id: none })
   db.remove_event_if_empty(seen.value.id)
 }
 
 // Its courses stay, each on its own.
-export mutation delete(planner: Staff, edit db: State, edit tx: Tx, seen: Seen<Event>) {
+export mutation delete(planner: Staff, edit db: State, edit tx: Tx, seen: Seen<ShownEvent>) {
   claim if succeeds and (old db).are_events_whole() {
     db.events.row(seen.value.id) is none and every id: Text {
       db.courses.row(id) == (old db).courses.row(id).map(was => {
-        if was.event_id == seen.value.id { state.Course { ..was, event_id: none } } else { was }
+        if was.event_id == seen.value.id { Course { ..was, event_id: none } } else { was }
       })
     }
   }
@@ -191,7 +193,7 @@ fn place_courses(edit db: State, id: Str, date: Date, event_id: Text?, now: Mome
     was = (old db).courses.row(course_id)
     if was is some(course) and course.event_id == id {
       course.date > calendar.yesterday(now)
-        and identical(db.courses.row(course_id), some(state.Course { ..course, date, event_id }))
+        and identical(db.courses.row(course_id), some(Course { ..course, date, event_id }))
     } else {
       identical(db.courses.row(course_id), was)
     }
@@ -206,7 +208,7 @@ fn place_courses(edit db: State, id: Str, date: Date, event_id: Text?, now: Mome
     invariant every i in 0..done {
       identical(
         db.courses.row(its_courses[i].0),
-        some(state.Course { ..its_courses[i].1, date, event_id }),
+        some(Course { ..its_courses[i].1, date, event_id }),
       )
     }
 
@@ -216,12 +218,12 @@ fn place_courses(edit db: State, id: Str, date: Date, event_id: Text?, now: Mome
       }
     }
 
-    db.courses.put(course_id, state.Course { ..course, date, event_id })
+    db.courses.put(course_id, Course { ..course, date, event_id })
   }
 }
 
-fn unchanged_event(db: State, planner: Staff, seen: Seen<Event>, now: Moment) -> state.Event {
+fn unchanged_event(db: State, planner: Staff, seen: Seen<ShownEvent>, now: Moment) -> Event {
   saved = access.coming_event(db, planner, seen.value.id, now)
-  seen.check_unchanged(Event(db, seen.value.id, saved))
+  seen.check_unchanged(ShownEvent(db, seen.value.id, saved))
   saved
 }

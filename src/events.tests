@@ -1,7 +1,7 @@
 import tasks
 import server/scenarios { TestClient, wait }
 import ./account { signed_in }
-import ./courses
+import ./courses { CourseDetails }
 import ./event_reports
 import ./main { play }
 import ./village { Village, add_course, march, seen_event, set_answer_by, with_an_event }
@@ -48,10 +48,10 @@ test "a course stays in its event when it's edited, and can't be moved alone" {
   play(() => {
     (Village { pia, .. }, meet) = with_an_event()
     was = pia.send(Server.courses.one(meet.long)).details
-    moved = Edit.of(was, courses.Details { ..was, date: march(17) })
+    moved = Edit.of(was, CourseDetails { ..was, date: march(17) })
     expect pia.send(Server.courses.change(meet.long, moved)) fails e
       and e.message.contains("Move the whole event, or take the course out of it first.")
-    renamed = Edit.of(was, courses.Details { ..was, name: "Longer" })
+    renamed = Edit.of(was, CourseDetails { ..was, name: "Longer" })
     _ = pia.send(Server.courses.change(meet.long, renamed))
     _ = pia.send(Server.courses.add(was))
     expect course_ids(pia, meet.id) == [meet.short, meet.long]
@@ -82,9 +82,9 @@ test "an event isn't changed or deleted from a screen that's out of date" {
   play(() => {
     (Village { pia, .. }, meet) = with_an_event()
     (seen, admin) = (seen_event(pia, meet.id), signed_in("admin"))
-    renamed = Edit.of(seen.value.details, Details { name: "Relay" })
+    renamed = Edit.of(seen.value.details, EventDetails { name: "Relay" })
     expect admin.send(Server.events.change(meet.id, renamed)).name == "Relay"
-    too_late = Edit.of(seen.value.details, Details { name: "Sprint" })
+    too_late = Edit.of(seen.value.details, EventDetails { name: "Sprint" })
     expect pia.send(Server.events.change(meet.id, too_late)) fails e
       and e.code == "changed_elsewhere"
     expect pia.send(Server.events.move(seen, march(17))) fails e and e.code == "changed_elsewhere"
@@ -131,7 +131,7 @@ test "an event can be changed on its own day, and not after it" {
     spare = add_course(pia, "Spare", 10, ["A1", "C1"])
     wait(20m)
     seen = seen_event(pia, meet.id)
-    renamed = Edit.of(seen.value.details, Details { name: "Relay" })
+    renamed = Edit.of(seen.value.details, EventDetails { name: "Relay" })
     expect pia.send(Server.events.change(meet.id, renamed)) fails e
       and e.message.contains("has passed")
     expect pia.send(Server.events.add("Late", [copy spare])) fails e
@@ -164,7 +164,7 @@ test "an answer-by day is after today and before the event, and stays through a 
 
     wait(48h)
     was = pia.send(Server.events.one(meet.id)).details
-    _ = pia.send(Server.events.change(meet.id, Edit.of(was, Details { ..was, name: "Relay" })))
+    _ = pia.send(Server.events.change(meet.id, Edit.of(was, EventDetails { ..was, name: "Relay" })))
     expect not pia.send(Server.events.move(seen_event(pia, meet.id), march(10)))
     expect answer_by(pia, meet.id) == march(2)
   })

@@ -11,15 +11,15 @@ import ./letters
 import ./state { State }
 
 // It tells of one change, so it's written then, and says the same however long it's held up.
-data Notice { owner_id: Text, text: Text }
+data LossMail { owner_id: Text, text: Text }
 
-Notice is Json { is_saved = true }
+LossMail is Json { is_saved = true }
 
-data Notices {}
+data LossMails {}
 
-Notices is jobs.Queue {
+LossMails is jobs.Queue {
   name = "losses"
-  Value = Notice
+  Value = LossMail
 }
 
 // This is part of every change to the map, so no mutation can forget it.
@@ -38,7 +38,7 @@ pub fn queue(before: State, after: State, edit tx: Tx) {
       closures.filter(closure => closure.owner_id == owner_id),
     )
 
-    Notices {}.add(edit tx, owner_id, Notice { owner_id, text })
+    LossMails {}.add(edit tx, owner_id, LossMail { owner_id, text })
   }
 }
 
@@ -66,10 +66,10 @@ fn describe(closure: Closure) -> Text {
 }
 
 // Runs until the server stops.
-pub fn send_queued() { letters.send_queued(Notices {}, deliver) }
+pub fn send_queued() { letters.send_queued(LossMails {}, deliver) }
 
 // Nothing else would tell the owner, so this mail is always wanted.
-fn deliver(job: jobs.Job<Notice>) {
+fn deliver(job: jobs.Job<LossMail>) {
   subject = "Your land on the club's map has changed"
   letters.send_even_if_disabled(
     job.value.owner_id,

@@ -10,10 +10,10 @@ import ./access { Standing }
 import ./account
 import ./calendar
 import ./clearance { Clearance }
-import ./courses { Course, Details }
+import ./courses { ShownCourse, CourseDetails }
 import ./estates { Estates, Owner }
 import ./permissions
-import ./state { State }
+import ./state { Course, State }
 
 // `unanswered` is how many of the owner's squares none of their `answers` covers. `may_remind` is
 // whether they can be asked now, and keeps its old name for the tabs that are still open.
@@ -28,7 +28,7 @@ pub data Reply {
 pub data EventLink { id: Text, name: Text }
 
 pub data Report {
-  course: Course,
+  course: ShownCourse,
   event: EventLink?,
   planner_name: Text,
   is_past: Bool,
@@ -72,7 +72,7 @@ export query of_course(planner: Staff, db: State, now: Now, id: Text) -> Report 
   (map, land) = (estates.all(then, planner), access.all_land(then, planner, course.date))
   replies = replies_of(then, planner, map.owners, land, course.date, now)
   Report {
-    course: Course { id, details: Details(course) },
+    course: ShownCourse { id, details: CourseDetails(course) },
     event: link_to_event(db, course),
     planner_name: account.name_of(db, course.planner_id),
     is_past: course.date < calendar.today(now),
@@ -83,7 +83,7 @@ export query of_course(planner: Staff, db: State, now: Now, id: Text) -> Report 
   }
 }
 
-fn link_to_event(db: State, course: state.Course) -> EventLink? {
+fn link_to_event(db: State, course: Course) -> EventLink? {
   id = try course.event_id
   EventLink { id, name: try db.events.get(id)?.name }
 }

@@ -2,7 +2,7 @@ import test_tabs { css }
 import server/scenarios { becomes_true, checkpoint, wait }
 import ../share/grid { at }
 import ./account { joined }
-import ./courses
+import ./courses { CourseDetails }
 import ./events
 import ./mailbox { mail_to }
 import ./main { play }
@@ -80,7 +80,7 @@ test "someone who has no land isn't told of any course" {
 test "an owner is told of a checkpoint's square even while its legs are blocked" {
   play(() => {
     Village { pia, eero, .. } = Village()
-    _ = pia.send(Server.courses.add(courses.Details {
+    _ = pia.send(Server.courses.add(CourseDetails {
       ..course_on(10),
       checkpoints: [at("C2"), at("L9")],
     }))
@@ -93,7 +93,7 @@ test "a checkpoint on an owner's land looks like any crossed square, until they 
   play(() => {
     Village { pia, eero, .. } = Village()
     _ = pia.send(Server.courses.add(course_on(10)))
-    _ = pia.send(Server.courses.add(courses.Details {
+    _ = pia.send(Server.courses.add(CourseDetails {
       ..course_on(10),
       checkpoints: area("B1", "D1"),
     }))

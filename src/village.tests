@@ -14,9 +14,9 @@ import ../share/answer { Choice }
 import ../share/grid { Square, Squares, at }
 import ../share/land { Status }
 import ./answers { OwnAnswer }
-import ./courses { Details }
+import ./courses { CourseDetails }
 import ./estates { Holding }
-import ./events
+import ./events { EventDetails, ShownEvent }
 import ./people { id_of, invited }
 import ./roles { Role }
 
@@ -112,15 +112,15 @@ pub fn taking_back_day(own: OwnAnswer, day: Int) -> ExportCall<()> {
 }
 
 // Its first leg stays on Aino's land, and its second has to cross Eero's or Sari's.
-pub fn course_on(day: Int, name: Str = "Spring sprint") -> Details {
-  Details { name, date: march(day), checkpoints: [at("A2"), at("A1"), at("E1")] }
+pub fn course_on(day: Int, name: Str = "Spring sprint") -> CourseDetails {
+  CourseDetails { name, date: march(day), checkpoints: [at("A2"), at("A1"), at("E1")] }
 }
 
 // Aino has opened her land for March, and a course with this id runs from A1 to E1 on the 10th.
 pub fn with_a_course() -> (Village, Text) {
   people = Village()
   open_all(people.aino, 1, 31)
-  details = Details { ..course_on(10), checkpoints: [at("A1"), at("E1")] }
+  details = CourseDetails { ..course_on(10), checkpoints: [at("A1"), at("E1")] }
   id = people.pia.send(Server.courses.add(details))
   (people, id)
 }
@@ -135,11 +135,15 @@ pub fn with_a_cleared_course() -> Village {
 }
 
 pub fn add_course(planner: TestClient, name: Str, day: Int, squares: [Str]) -> Text {
-  planner.send(Server.courses.add(Details { name, date: march(day), checkpoints: squares.map(at) }))
+  planner.send(Server.courses.add(CourseDetails {
+    name,
+    date: march(day),
+    checkpoints: squares.map(at),
+  }))
 }
 
 // Enters the course, and opens its page.
-pub fn open_course(planner: TestClient, details: Details) -> BrowserTab {
+pub fn open_course(planner: TestClient, details: CourseDetails) -> BrowserTab {
   planner.open_tab("/courses/{planner.send(Server.courses.add(details))}")
 }
 
@@ -157,11 +161,14 @@ pub fn with_an_event() -> (Village, Meet) {
   (people, Meet { id, short, long })
 }
 
-pub fn seen_event(planner: TestClient, id: Str) -> Seen<events.Event> {
+pub fn seen_event(planner: TestClient, id: Str) -> Seen<ShownEvent> {
   Seen.of(planner.send(Server.events.one(id)))
 }
 
 pub fn set_answer_by(planner: TestClient, id: Str, day: Date?) {
   was = planner.send(Server.events.one(id)).details
-  _ = planner.send(Server.events.change(id, Edit.of(was, events.Details { ..was, answer_by: day })))
+  _ = planner.send(Server.events.change(id, Edit.of(was, EventDetails {
+    ..was,
+    answer_by: day,
+  })))
 }

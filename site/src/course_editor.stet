@@ -4,14 +4,14 @@ import drafts
 import editing { Draft }
 import router
 import time { Date }
-import ../../src/courses { Details }
+import ../../src/courses { CourseDetails }
 import ../../src/estates
 import ./course_fields { CourseFields }
 import ./layout { Shell }
 
 view NewCourse() at "/courses/new" in Shell {
   live estates = await Server.estates.map()
-  var draft = Draft<Details>.blank()
+  var draft = Draft<CourseDetails>.blank()
 
   <title>"New course"</title>
   <Heading title="New course"/>
@@ -24,7 +24,7 @@ view NewCourse() at "/courses/new" in Shell {
 view CopyCourse(id: Text) at "/courses/{id}/copy" in Shell {
   live estates = await Server.estates.map()
   live original = await Server.courses.one(id)
-  var draft = Draft<Details>.blank().preset((edit new) => new.set(@original.details))
+  var draft = Draft<CourseDetails>.blank().preset((edit new) => new.set(@original.details))
 
   <title>"Copy a course"</title>
   <Heading title="Copy {@original.details.name}"/>

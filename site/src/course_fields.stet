@@ -8,7 +8,7 @@ import widgets/toasts
 import ../../share/course { max_checkpoints }
 import ../../share/grid { Square }
 import ../../share/legs
-import ../../src/courses { Details }
+import ../../src/courses { CourseDetails }
 import ../../src/estates { Estates }
 import ./layout { Field }
 import ./leg_list { LegList }
@@ -17,7 +17,7 @@ import ./overprint { CourseKeyItems, Overprint, checkpoint_name }
 import ./parts { StatusKey }
 import ./tiles
 
-pub view CourseFields(edit draft: Draft<Details>, estates: Estates, on.cancel) {
+pub view CourseFields(edit draft: Draft<CourseDetails>, estates: Estates, on.cancel) {
   live checkpoints = @draft.checkpoints.filter_map(part => part.value())
   live latest = Server.estates.land_on(@draft.date.value())
   live kept = calls.keep_previous(@latest)

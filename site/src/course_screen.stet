@@ -4,7 +4,7 @@ import icons { Icon }
 import router
 import widgets/dialog
 import ../../share/legs
-import ../../src/courses { Course }
+import ../../src/courses { ShownCourse }
 import ../../src/reminders
 import ../../src/reports { Report }
 import ./days
@@ -78,7 +78,7 @@ view CourseScreen(id: Text) at "/courses/{id}" in Shell {
   <GivenAnswers replies={@report.replies}/>
 }
 
-view Actions(course: Course, is_past: Bool) {
+view Actions(course: ShownCourse, is_past: Bool) {
   live decision = calls.deciding_on(course)
 
   fn delete() {

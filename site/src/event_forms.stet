@@ -7,7 +7,7 @@ import time { Date }
 import widgets/combobox { Option }
 import widgets/dialog
 import widgets/toasts
-import ../../src/events { Event }
+import ../../src/events { ShownEvent }
 import ./days
 import ./layout { Field, Shell }
 
@@ -54,7 +54,7 @@ view NewEvent() at "/events/new" in Shell {
   </form>
 }
 
-pub view EditDialog(shown: Event, on.close) {
+pub view EditDialog(shown: ShownEvent, on.close) {
   var draft = Draft.of(shown.details)
 
   <dialog.Dialog aria-label="Edit the event" on.close={on.close()}>
@@ -80,7 +80,7 @@ pub view EditDialog(shown: Event, on.close) {
   </dialog.Dialog>
 }
 
-pub view MoveDialog(shown: Event, suggested: Date, on.close) {
+pub view MoveDialog(shown: ShownEvent, suggested: Date, on.close) {
   live decision = calls.deciding_on(shown)
 
   fn move(date: Date) {
@@ -113,7 +113,7 @@ pub view MoveDialog(shown: Event, suggested: Date, on.close) {
 }
 
 // It's only drawn if the event's day has a course that's in no event.
-pub view AddCourse(shown: Event) {
+pub view AddCourse(shown: ShownEvent) {
   live free = Server.events.free_courses()
   live candidates = @free?.filter(course => course.date == shown.date) else []
 

@@ -8,7 +8,7 @@ import ../../src/asks { Outcome }
 import ../../src/chasing
 import ../../src/clearance { JudgedCourse }
 import ../../src/event_reports { EventReport }
-import ../../src/events { Event }
+import ../../src/events { ShownEvent }
 import ./days
 import ./event_forms { AddCourse, EditDialog, MoveDialog }
 import ./layout { Shell }
@@ -52,7 +52,7 @@ view EventScreen(id: Text, edit date: Date? = none) at "/events/{id}" in Shell {
   }
 }
 
-view Actions(shown: Event, on.move) {
+view Actions(shown: ShownEvent, on.move) {
   live decision = calls.deciding_on(shown)
   var is_editing = false
 
