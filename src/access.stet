@@ -89,19 +89,18 @@ pub fn own_answer(db: State, tx: Tx, id: Str) -> Answer {
   fail calls.not_found("You have no such answer. It may have been taken back already.")
 }
 
-// `counting` has the squares where the answer still counts, as of some day.
-pub data Standing { id: Text, owner_id: Text, answer: Answer, counting: List<Square> }
+// An answer, and where it has lapsed by some day (handovers.stet).
+pub data Standing { id: Text, owner_id: Text, answer: Answer, lapsed: List<Square> }
+
+pub fn Standing.squares_left(self) -> List<Square> {
+  @answer.squares.filter(square => not @lapsed.has(square))
+}
 
 // Planners may read anyone's answers. These are all that reach this day, the oldest first.
 pub fn answers_from(db: State, _planner: Staff, day: Date) -> List<Standing> {
   db.answers_from(day).sorted_by(((id, _)) => copy id).map(((id, stored)) => {
-    (answer, endings) = (state.contents(stored), db.endings_of(id))
-    counting = answer.squares.filter(square => {
-      db.plot(square).owner_id == stored.owner
-        and not (answer.choice == :open and state.has_ended(endings, square, day))
-    })
-
-    Standing { id, owner_id: stored.owner, answer, counting }
+    lapsed = handovers.lapsed_squares(db, id, stored, day)
+    Standing { id, owner_id: stored.owner, answer: state.contents(stored), lapsed }
   })
 }
 

@@ -11,7 +11,8 @@ import ./calendar
 import ./permissions { is_open, owner_has_said, says }
 import ./state { State }
 
-// `ended` has the squares that have come back to them since they gave this permission.
+// `ended` has the squares that have come back to them since they gave this permission. It has also
+// lapsed on any that they've lost (handovers.stet), which the page works out.
 pub data OwnAnswer { key id: Text, answer: Answer, ended: List<Square> }
 
 // `answers` has those that aren't over yet, the earliest first.

@@ -1,5 +1,6 @@
 import test_tabs { css }
 import server/scenarios { wait }
+import ../share/answer { Choice }
 import ../share/grid { at }
 import ./main { play }
 import ./reports
@@ -35,5 +36,27 @@ test "planners see where an answer no longer counts, even if that's everywhere" 
       "Eero Open Mar 1 – Mar 31, 2027 C2 No longer counts for C1.",
       "Sari Open Mar 2 – Mar 3, 2027 No longer counts for A3, B3, C3, D3, E3.",
     ]
+  })
+}
+
+test "an answer has lapsed just where its owner is told that it's lost or has ended" {
+  play(() => {
+    Village { pia, sari, eero_id, sari_id, .. } = Village()
+    choice = each(Choice.open, :hunting)
+    sari.send(answering(choice, area("A3", "C3"), 1, 31))
+    assign(pia, area("A3", "B3"), eero_id)
+    assign(pia, [at("B3")], sari_id)
+
+    ended: List<Text> = if choice == :open {
+      ["This permission no longer counts for B3, since that land has changed hands."]
+    } else {
+      []
+    }
+
+    expect sari.open_tab("/land").texts(css(".answers .warning"))
+      == [Text("No longer yours: A3.")] + ended
+    lapsed = if choice == :open { "A3, B3" } else { "A3" }
+    expect pia.open_tab("/answers").texts(css("tbody .warning"))
+      == ["No longer counts for {lapsed}."]
   })
 }

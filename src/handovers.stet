@@ -1,10 +1,27 @@
 // What becomes of the answers for a square when it changes hands.
+//
+// An answer has *lapsed* on a square where it no longer counts. There are two ways for that:
+// - The square is *lost*, which means that it isn't the answer's owner's now. That isn't saved, so
+//   a closure counts again if the square comes back.
+// - The answer is a permission, and has *ended* there, since the square has changed hands. That's
+//   saved in the permission's Endings, and is for good.
+//
+// Planners are just shown where it has lapsed. Its owner is shown the same squares in two lists:
+// those that they've lost, and those that they have again but where it has ended.
 import time { Date }
 import server/private_rows { Private }
 import ../share/answer { Answer, Choice }
 import ../share/grid { Square }
 import ./permissions
 import ./state { Endings, contents, has_ended, State }
+
+pub fn lapsed_squares(db: State, id: Str, stored: Private<Answer>, day: Date) -> List<Square> {
+  (answer, endings) = (contents(stored), db.endings_of(id))
+  answer.squares.filter(square => {
+    is_lost = db.plot(square).owner_id != stored.owner
+    is_lost or (answer.choice == :open and has_ended(endings, square, day))
+  })
+}
 
 // This is part of every change to the map, so no mutation can forget it.
 //

@@ -35,7 +35,7 @@ const course_day = 3
 // `lost` has each square that has left them since they gave it, and the day that it did.
 data Given { who: Person, answer: Answer, lost: List<(Square, Int)> = [] }
 
-fn Given.has_lapsed(self, square: Square, day: Int) -> Bool {
+fn Given.has_ended(self, square: Square, day: Int) -> Bool {
   @answer.choice == :open and @lost.any(((it, lost_on)) => it == square and lost_on <= day)
 }
 
@@ -55,7 +55,7 @@ fn Model.said_for_the_course(self, who: Person) -> List<Answer> {
     .filter(it => it.who == who and it.answer.first_day <= march(course_day) <= it.answer.last_day)
     .filter_map(it => {
       left = it.answer.squares.filter(
-        square => @owners.get(square) == who and not it.has_lapsed(square, course_day)
+        square => @owners.get(square) == who and not it.has_ended(square, course_day)
       )
       Answer { ..it.answer, squares: try Squares.of(left) }
     })
@@ -248,7 +248,7 @@ fn compare_today(model: Model, people: Village) {
       == model.current(who).map(i => copy model.given[i].answer)
     expect own.answers.map(it => copy it.ended) == model.current(who).map(i => {
       model.given[i].answer.squares.filter(
-        square => own.squares.has(square) and model.given[i].has_lapsed(square, model.today)
+        square => own.squares.has(square) and model.given[i].has_ended(square, model.today)
       )
     })
   }

@@ -119,7 +119,7 @@ fn reply_of(
     unanswered: land.count(patch => patch.owner_id == owner.id and patch.status == :unanswered),
     answers: said
       .filter(it => it.owner_id == owner.id)
-      .filter_map(it => Answer { ..it.answer, squares: try Squares.of(it.counting) }),
+      .filter_map(it => Answer { ..it.answer, squares: try Squares.of(it.squares_left()) }),
     asked_at: db.reminders.get((owner.id, day)),
     may_remind: day >= calendar.today(now) and db.may_ask(owner.id, day, now),
   }
@@ -166,7 +166,7 @@ pub fn days_around(date: Date, today: Date) -> List<Date> {
   days.filter_map(day => day)
 }
 
-// It counts for its `squares`, and no longer for the `lapsed` ones.
+// It counts for its `squares`, and no longer for the `lapsed` ones (handovers.stet).
 pub data ListedAnswer {
   key id: Text,
   owner_name: Text,
@@ -188,8 +188,8 @@ export query current_answers(planner: Staff, db: State, now: Now) -> List<Listed
       choice: it.answer.choice,
       first_day: it.answer.first_day,
       last_day: it.answer.last_day,
-      squares: it.counting,
-      lapsed: it.answer.squares.filter(square => not it.counting.has(square)),
+      squares: it.squares_left(),
+      lapsed: it.lapsed,
       note: it.answer.note,
     })
     .sorted_by(listed => listed.owner_name)

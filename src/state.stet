@@ -54,8 +54,8 @@ pub State is store.Tables
 pub type UserName = Text
   where not it.is_blank() and it.char_count() <= 100, "Enter a name of up to 100 characters."
 
-// For each square of a permission's that has changed hands since it was given, the first day on
-// which it no longer counts there.
+// For each square of a permission's that has changed hands since it was given, the day on which it
+// ended there. handovers.stet tells how that makes an answer lapse.
 pub type Endings = Map<Square, Date>
 
 // `planner_id` is whoever entered it, though any planner may change it.

@@ -89,6 +89,8 @@ view OwnEstate(land: OwnLand, first_shown: Date) {
 view AnswerRow(own: OwnAnswer, land: OwnLand, on.show, on.split) {
   live answer = own.answer
   live span = days.span(@answer.first_day, @answer.last_day)
+
+  // The answer has lapsed on these squares, and on `own.ended` (src/handovers.stet).
   live lost = @answer.squares.filter(square => not land.squares.has(square))
 
   fn take_back() {
