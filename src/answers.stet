@@ -66,10 +66,7 @@ export mutation give(
   }
 
   access.check_owns_all(db, tx, squares)
-  if first_day <= calendar.yesterday(tx.now) {
-    fail calls.invalid("That day has already passed.", field: "first_day")
-  }
-
+  calendar.check_not_passed(first_day, tx.now, field: "first_day")
   if last_day < first_day {
     fail calls.invalid("The last day can't be before the first.", field: "last_day")
   }
@@ -185,15 +182,12 @@ export mutation take_back_day(
   }
 
   whole = unchanged_answer(db, tx, id, seen_last_day)
-  yesterday = calendar.yesterday(tx.now)
-  if day <= yesterday {
-    fail calls.invalid("That day has already passed.", field: "day")
-  }
-
+  calendar.check_not_passed(day, tx.now, field: "day")
   if not whole.is_for(day) {
     fail calls.invalid("That isn't one of this answer's days.", field: "day")
   }
 
+  yesterday = calendar.yesterday(tx.now)
   (earlier, later) = (whole.part_before(day), whole.part_after(day))
   if earlier is some(part) and part.last_day > yesterday and later is not none {
     check_has_room(db, tx)

@@ -1,4 +1,5 @@
 // The club's days begin at midnight in Finland, wherever the server and the browser are.
+import calls
 import time { Date }
 import tzdata
 import zone
@@ -12,6 +13,11 @@ pub fn yesterday(now: Moment) -> Date {
   claim every day: Date { (day <= result) == (day < today(now)) }
 
   today(now).plus_days(-1) else panic("the clock is at the calendar's first day")
+}
+
+// Refuses a day that someone has entered, if it has passed. The form shows that at `field`.
+pub fn check_not_passed(day: Date, now: Moment, field: Str) {
+  if day <= yesterday(now) { fail calls.invalid("That day has already passed.", field: field) }
 }
 
 pub fn nine_in_the_morning(day: Date) -> Moment {

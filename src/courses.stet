@@ -116,7 +116,7 @@ export mutation add(_: Staff, edit db: State, edit tx: Tx, details: CourseDetail
       and differs_only_in_course(db, old db, result)
   }
 
-  check_date(details.date, tx.now)
+  calendar.check_not_passed(details.date, tx.now, field: "date")
   id = tx.new_id()
   db.courses.insert(id, details.saved_for(tx.user_id, none))
   id
@@ -140,7 +140,7 @@ export mutation change(
 
   saved = access.coming_course(db, planner, id, tx.now)
   details = edited.over(CourseDetails(saved))
-  check_date(details.date, tx.now)
+  calendar.check_not_passed(details.date, tx.now, field: "date")
   if details.date != saved.date and saved.event_id is some(event_id) {
     event = access.event(db, planner, event_id)
     fail calls.invalid(
@@ -161,12 +161,6 @@ export mutation delete(planner: Staff, edit db: State, edit tx: Tx, seen: Seen<S
   if saved.event_id is some(event_id) {
     _ = access.coming_event(db, planner, event_id, tx.now)
     db.remove_event_if_empty(event_id)
-  }
-}
-
-pub fn check_date(date: Date, now: Moment) {
-  if date <= calendar.yesterday(now) {
-    fail calls.invalid("That day has already passed.", field: "date")
   }
 }
 

@@ -5,7 +5,6 @@ import server/backend { Now, Staff, Tx }
 import ../share/event { CourseIds, EventName, max_courses }
 import ./access
 import ./calendar
-import ./courses
 import ./state { AnswerBy, Course, Event, State }
 
 // What a planner edits.
@@ -134,7 +133,7 @@ export mutation move(
 
   saved = unchanged_event(db, planner, seen, tx.now)
   if date == saved.date { return false }
-  courses.check_date(date, tx.now)
+  calendar.check_not_passed(date, tx.now, field: "date")
   place_courses(edit db, seen.value.id, date, seen.value.id, tx.now)
 
   answer_by = shifted_answer_by(saved, date, calendar.today(tx.now))
