@@ -276,12 +276,20 @@ pub spec fn leaves_out(fewer: [Text], owner_ids: [Text], owner_id: Str) -> Bool 
 
 fn without_repeats(ids: [Text]) -> List<Text> { Set.of(ids).keys() }
 
+// A course is as bad as its worst leg, and an event as its worst course.
+pub fn worst(verdicts: [Verdict]) -> Verdict {
+  claim (result == :cleared) == every it in verdicts { it == :cleared }
+  claim (result == :blocked) == any it in verdicts { it == :blocked }
+
+  if verdicts.has(:blocked) { return :blocked }
+  if verdicts.has(:waiting) { :waiting } else { :cleared }
+}
+
 pub fn verdict(legs: [Leg]) -> Verdict {
   claim (result == :cleared) == every leg in legs { leg.verdict == :cleared }
   claim (result == :blocked) == any leg in legs { leg.verdict == :blocked }
 
-  if legs.any(leg => leg.verdict == :blocked) { return :blocked }
-  if legs.any(leg => leg.verdict == :waiting) { :waiting } else { :cleared }
+  worst(legs.map(leg => leg.verdict))
 }
 
 // The verdict that `plan` leads to, without the work of finding whom each leg waits for.
@@ -313,12 +321,4 @@ fn connects_all(passable: Passable, checkpoints: [Square]) -> Bool {
   }
 
   true
-}
-
-pub fn worst(verdicts: [Verdict]) -> Verdict {
-  claim (result == :cleared) == every it in verdicts { it == :cleared }
-  claim (result == :blocked) == any it in verdicts { it == :blocked }
-
-  if verdicts.has(:blocked) { return :blocked }
-  if verdicts.has(:waiting) { :waiting } else { :cleared }
 }

@@ -9,13 +9,15 @@ import ../../src/reminders
 import ../../src/reports { Report }
 import ./days
 import ./layout { Shell }
-import ./leg_list { LegList, names_of }
+import ./leg_list { LegList }
 import ./map { LandMap }
 import ./other_days { OtherDays }
 import ./overprint { CourseKeyItems, Overprint }
-import ./parts { StatusKey, VerdictIcon, tone_of }
+import ./owners { names_of }
+import ./parts { StatusKey }
 import ./replies { GivenAnswers, SilentOwners }
 import ./tiles
+import ./verdicts { Summary, runnable_legs, step_count }
 
 view CourseScreen(id: Text) at "/courses/{id}" in Shell {
   live report = await Server.reports.of_course(id)
@@ -34,7 +36,7 @@ view CourseScreen(id: Text) at "/courses/{id}" in Shell {
     </hgroup>
     <Actions course={@report.course} is_past={@report.is_past}/>
   </header>
-  <Summary report={@report}/>
+  <CourseSummary report={@report}/>
   <div class="beside-map">
     <div class="stack map-column">
       <LandMap
@@ -101,35 +103,17 @@ view Actions(course: ShownCourse, is_past: Bool) {
   </div>
 }
 
-view Summary(report: Report) {
+view CourseSummary(report: Report) {
   live all_legs = report.clearance.legs
-  live runnable = "{@all_legs.count(leg => leg.verdict == :cleared)} of {@all_legs.size.with_noun("leg", "legs")} can be run."
+  live awaited = names_of(legs.awaited_owners(@all_legs), report.estates.owners)
 
-  if report.is_past {
-    <p class="alert">"This course's day has passed. It's shown with that day's map and answers."</p>
-  }
-  <div class="alert summary {tone_of(report.clearance.verdict)}" role="status">
-    <VerdictIcon verdict={report.clearance.verdict}/>
-    match report.clearance.verdict {
-      :cleared => {
-        <p>
-          <strong>"Cleared."</strong>
-          " Every leg has a permitted route, {@all_legs.sum(leg => leg.steps()).with_noun("step", "steps")} in all."
-        </p>
-      }
-      :waiting => {
-        <p>
-          <strong>"Not cleared yet."</strong>
-          " {@runnable} It's waiting for {names_of(legs.awaited_owners(@all_legs), report.estates.owners)}."
-        </p>
-      }
-      :blocked => {
-        <p>
-          <strong>"Blocked."</strong>
-          " {@runnable}"
-          if not report.is_past { " Move a checkpoint, or try another day." }
-        </p>
-      }
-    }
-  </div>
+  <Summary
+    noun="course"
+    verdict={report.clearance.verdict}
+    is_past={report.is_past}
+    runnable={runnable_legs(@all_legs)}
+    if_cleared="Every leg has a permitted route, {step_count(@all_legs)} in all."
+    if_waiting="It's waiting for {@awaited}."
+    if_blocked="Move a checkpoint, or try another day."
+  />
 }

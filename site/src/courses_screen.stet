@@ -7,7 +7,7 @@ import ../../src/courses { ComingCourse, PastCourse }
 import ../../src/event_reports { ListedEvent }
 import ./days
 import ./layout { Shell }
-import ./parts { VerdictBadge }
+import ./verdicts { VerdictBadge }
 
 table Period | label: Str {
   coming     | "Coming"

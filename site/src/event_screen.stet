@@ -12,10 +12,10 @@ import ../../src/events { ShownEvent }
 import ./days
 import ./event_forms { AddCourse, EditDialog, MoveDialog }
 import ./layout { Shell }
-import ./leg_list { names_of }
 import ./other_days { OtherDays }
-import ./parts { VerdictBadge, VerdictIcon, tone_of }
+import ./owners { names_of }
 import ./replies { SilentOwners }
+import ./verdicts { Summary, VerdictBadge, runnable_count, runnable_legs, step_count }
 
 // `date` suggests a day to move the event to.
 view EventScreen(id: Text, edit date: Date? = none) at "/events/{id}" in Shell {
@@ -34,7 +34,7 @@ view EventScreen(id: Text, edit date: Date? = none) at "/events/{id}" in Shell {
     </hgroup>
     if not @report.is_past { <Actions shown={@shown} on.move={@date = @shown.date}/> }
   </header>
-  <Summary report={@report}/>
+  <EventSummary report={@report}/>
   <div class="beside-map">
     <CourseList report={@report}/>
     <Owners report={@report} key={@shown.date}/>
@@ -80,34 +80,19 @@ view Actions(shown: ShownEvent, on.move) {
   }
 }
 
-view Summary(report: EventReport) {
-  live owners = report.replies.map(reply => reply.owner)
-  live cleared = report.clearance.courses.count(course => course.clearance.verdict == :cleared)
-  live runnable =
-    "{@cleared} of {report.clearance.courses.size.with_noun("course", "courses")} can be run."
+view EventSummary(report: EventReport) {
+  live verdicts = report.clearance.courses.map(course => course.clearance.verdict)
+  live needed = names_of(report.clearance.needed_ids, report.replies.map(reply => reply.owner))
 
-  if report.is_past {
-    <p class="alert">"This event's day has passed. It's shown with that day's map and answers."</p>
-  }
-  <div class="alert summary {tone_of(report.clearance.verdict)}" role="status">
-    <VerdictIcon verdict={report.clearance.verdict}/>
-    match report.clearance.verdict {
-      :cleared => <p><strong>"Cleared."</strong>" Every course can be run."</p>
-      :waiting => {
-        <p>
-          <strong>"Not cleared yet."</strong>
-          " {@runnable} It needs a yes from {names_of(report.clearance.needed_ids, @owners)}."
-        </p>
-      }
-      :blocked => {
-        <p>
-          <strong>"Blocked."</strong>
-          " {@runnable}"
-          if not report.is_past { " Change a course, or try another day." }
-        </p>
-      }
-    }
-  </div>
+  <Summary
+    noun="event"
+    verdict={report.clearance.verdict}
+    is_past={report.is_past}
+    runnable={runnable_count(@verdicts, "course", "courses")}
+    if_cleared="Every course can be run."
+    if_waiting="It needs a yes from {@needed}."
+    if_blocked="Change a course, or try another day."
+  />
 }
 
 view CourseList(report: EventReport) {
@@ -164,9 +149,9 @@ view CourseRow(course: JudgedCourse, children: view()) {
       <a href="/courses/{course.id}">{course.name}</a>
       <small>
         if course.clearance.verdict == :cleared {
-          "{@all_legs.sum(leg => leg.steps()).with_noun("step", "steps")}"
+          "{step_count(@all_legs)}"
         } else {
-          "{@all_legs.count(leg => leg.verdict == :cleared)} of {@all_legs.size.with_noun("leg", "legs")} can be run"
+          "{runnable_legs(@all_legs)}"
         }
       </small>
     </div>

@@ -1,11 +1,11 @@
 // A course's legs in words: each one's route, or why it can't be run.
-import locale
 import ../../share/grid
 import ../../share/land { Land }
 import ../../share/legs { Leg }
 import ../../src/estates { Owner }
 import ./overprint { checkpoint_name }
-import ./parts { VerdictBadge }
+import ./owners { names_of }
+import ./verdicts { VerdictBadge }
 
 pub view LegList(legs: List<Leg>, land: Land, owners: List<Owner>, edit singled_out: Int?) {
   <ol class="list legs">
@@ -44,8 +44,4 @@ fn why_blocked(leg: Leg, land: Land) -> Text {
   }
 
   "Every way through crosses land that's closed or has no owner."
-}
-
-pub fn names_of(owner_ids: [Text], owners: [Owner]) -> Text {
-  locale.list(owners.filter(owner => owner_ids.has(owner.id)).map(owner => owner.name))
 }

@@ -11,8 +11,8 @@ import ../../src/handovers { Closure }
 import ../../src/people { Person }
 import ./days
 import ./layout { Shell }
-import ./leg_list { names_of }
 import ./map { LandMap }
+import ./owners { names_of }
 import ./selection
 import ./tiles
 

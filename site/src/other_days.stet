@@ -3,7 +3,7 @@ import locale
 import time { Date }
 import ../../src/reports { OtherDay }
 import ./days
-import ./parts { VerdictIcon, tone_of }
+import ./verdicts { VerdictIcon, tone_of }
 
 // Each day leads to `link`, with its date. `hint` tells what can be done there.
 pub view OtherDays(link: Href, hint: Str, own_date: Date, outlook: List<OtherDay>) {

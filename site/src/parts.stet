@@ -1,25 +1,6 @@
 // Small pieces that several screens draw.
 import icons { Icon }
 import ../../share/answer { Choice }
-import ../../share/legs { Verdict }
-
-pub table tone_of(verdict: Verdict) -> Literal {
-  :cleared => "success"
-  :waiting => "warning"
-  :blocked => "danger"
-}
-
-pub view VerdictBadge(verdict: Verdict) {
-  <span class="badge {tone_of(verdict)}">{verdict.label}</span>
-}
-
-pub view VerdictIcon(verdict: Verdict) {
-  match verdict {
-    :cleared => <Icon name={icons.circle_check}/>
-    :waiting => <Icon name={icons.hourglass}/>
-    :blocked => <Icon name={icons.ban}/>
-  }
-}
 
 pub view ChoiceBadge(choice: Choice) {
   <span class="badge" class.success={choice == :open} class.danger={choice != :open}>
