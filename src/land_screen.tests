@@ -42,6 +42,14 @@ test "an owner opens their land and closes their fields, and the map shows each 
   })
 }
 
+test "each piece of an owner's land is outlined, and labeled as theirs" {
+  play(() => {
+    tab = Village().aino.open_tab("/land")
+    expect tab.texts(css(".estate-name")) == ["Yours", "Yours"]
+    expect tab.count(css(".boundary-left")) == 6 and tab.count(css(".boundary-top")) == 4
+  })
+}
+
 test "taking back a closure lets the permission under it count" {
   play(() => {
     eero = Village().eero

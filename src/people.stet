@@ -72,17 +72,25 @@ Invitation is backend.Change {
     if @role is not :landowner { roles.check_at_least(staff.role, :admin) }
     member = password_reset.invite(edit tx, @email, members.as_staff(staff), database)
     members.set_role(edit tx, member.id, @role.rank(), members.as_staff(staff), database)
-    if db.names.get(member.id) is some(owner) and not db.squares_of(member.id).is_empty() {
-      if unicode.name_key(@name) != unicode.name_key(owner) {
-        fail calls.invalid(
-          "That address belongs to {owner}, who has land on the map. Use another for someone else.",
-          field: "email",
-        )
-      }
-    } else {
-      db.names.put(member.id, @name)
-    }
+
+    // Only `invite` can tell whose the address is, so the name is checked last. That's safe, since
+    // a refusal undoes the whole transaction. No role is set, no mail goes, and an old link lasts.
+    name_invitee(edit db, member.id, @name)
   }
+}
+
+// Whoever has land keeps their name, or a second invitation would put that land under another.
+fn name_invitee(edit db: State, id: Str, name: UserName) {
+  name_on_map = if db.squares_of(id).is_empty() { none } else { db.names.get(id) }
+  owner = name_on_map else return db.names.put(id, name)
+
+  // The same name isn't saved again, since its case or spaces may differ, and the store would then
+  // refuse that as a change of name.
+  if unicode.name_key(name) == unicode.name_key(owner) { return }
+  fail calls.invalid(
+    "That address belongs to {owner}, who has land on the map. Use another for someone else.",
+    field: "email",
+  )
 }
 
 // Removes someone who hasn't accepted, which ends their link and frees their address.

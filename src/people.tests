@@ -105,6 +105,17 @@ test "an invitee who has land can be invited again, but not under another name"
   })
 }
 
+test "an invitation that's refused for its name gives no role" with scenarios {
+  play(() => {
+    admin = signed_in("admin")
+    _ = invite_olli(admin, [at("A1")])
+    everyone = admin.send(Server.people.list())
+    expect admin.send(Server.people.invite("Liisa", "olli@example.com", :admin)) fails e
+      and e.field == "email"
+    expect admin.send(Server.people.list()) == everyone
+  })
+}
+
 test "nobody takes over an invitee's land by creating an account at their address" with scenarios {
   play(() => {
     (pia, invited_at) = (Village().pia, checkpoint())
