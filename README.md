@@ -1,22 +1,33 @@
 # Landowners' Course Permissions
 
-A web app for an orienteering club and the landowners around it. Planners say who owns each square of a 12 by 10 map, and enter courses. Owners open their land for certain days, or close it for crops or hunting, and can take an answer back whole or one day at a time. For each course, the app draws a shortest permitted route for every leg, marks the legs that can't be run, lists the owners who haven't answered, and shows which nearby days would work. Planners can ask an owner by email, and are emailed when an answer or the map changes a cleared course's routes. An owner is emailed when they lose land, and a past course keeps the map of its day.
+An orienteering club needs permission before its runners cross private ground. This web app gathers those permissions from the landowners, and shows the club's planners which courses can be run.
 
-A day's courses can be gathered into an event, which is checked and moved as one. It marks the owners who are Needed, and one press asks them all. Give it an answer-by day, and the app asks them itself at 9:00 on that day, and tells the planners the next morning if it still isn't cleared.
+Planners say who owns each square of a 12 by 10 map, and enter each course as a date and a list of checkpoints. Owners answer by opening their land for certain days, or closing it for crops or hunting, and they can take an answer back whole or one day at a time. For each course, the app draws a shortest permitted route for every leg, marks the legs that can't be run, lists the owners who haven't answered, and shows which nearby days would work. A past course keeps the map of its day.
 
-To pick squares on the map, click them or drag across them with a mouse. A finger picks squares by tapping, and can't drag across them.
+A planner can press Ask to email an owner about a day. Planners are emailed a warning when an answer or the map changes a cleared course's routes, and an owner is emailed when they lose land.
 
-## Starting it
-It's written in Stet. Its tests and `stet run --watch` need Node 22.15 or later, and one script needs Python 3.
+A day's courses can be gathered into an event, which is checked and moved as one. It marks as Needed the owners whose yes it's waiting for, and one press asks them all. If it has an answer-by day, the app asks them itself at 9:00 on that day, and tells the planners the next morning if the event still isn't cleared.
 
-    ADMIN_EMAIL=you@example.com ADMIN_PASSWORD=a-long-password stet run --watch
+## From an empty club to a cleared course
+The app is written in Stet. Start it from this folder with the command below, and wait until it prints `ready 8080`. It saves in the folder data, and the club is empty if that isn't there yet.
 
-Sign in at http://127.0.0.1:8081, invite some landowners, give them squares on the map, and plan a course. Until mail is set up, it's printed in the terminal, invitation links included. The server also starts with no settings, but then nobody can plan. Admins give out roles, and can demote or disable each other.
+    ADMIN_EMAIL=you@example.com ADMIN_PASSWORD=a-long-password stet run
 
-    stet prove --thorough
-    stet test --thorough --scripts
+1. Open http://127.0.0.1:8080, and sign in as you@example.com with the password a-long-password. You're the club's admin, which makes you a planner too.
+2. In **People**, press **Invite someone**. Enter the name Aino and the address aino@example.com, and press **Invite**. Until mail is set up, it's printed in the terminal, so her link appears there.
+3. On the **Map**, click A1, B1 and C1. Choose Aino as the **Owner**, and press **Assign**. The screen says "Assigned A1, B1, C1 to Aino."
+4. In **Courses**, press **New course**. Name it Sprint, and pick the date a week from today. Click A1 and then C1, and press **Save course**. Its page says "Not cleared yet. 0 of 1 leg can be run. It's waiting for Aino."
+5. Open Aino's link, which begins with `http://127.0.0.1:8080/reset#`, in a private window, so that you stay signed in. Enter the password another-long-password, and press **Set password** and then **Sign in with it**. Sign in as aino@example.com.
+6. Her screen says "1 day needs your answer." Press **Open my land**, and it says "You've answered for every day. Thank you!"
+7. Go back to your own window. Within a few seconds, the course's page says "Cleared. Every leg has a permitted route, 2 steps in all." The route runs through A1, B1 and C1.
+
+With a mouse, you can also drag across squares to pick them. A finger picks squares by tapping, and can't drag across them.
+
+Admins give out roles, and can demote or disable each other. The server also starts with no settings, but then it has no admin, and nobody can plan.
 
 ## What's proved
+When the server says that a course is cleared, it's proved that every leg has a route over squares that their owners have opened for that day, and haven't closed. It's also proved that each of those routes is a shortest one, that only a square's owner can open or close it, and that an owner's screens are sent none of a neighbor's notes. A proof covers every case, while a test only tries some. What the screens draw, the emails, and which day it is in Finland are only tested.
+
 The proofs are about the server, and stop at what a query returns or a mutation saves. They take Stet's word for its store and its sign-in, and say nothing of a call that panics, which saves nothing. Below, "just if" means if and only if. An answer is a permission or a closure.
 
 **Land** (src/permissions.stet, src/answers.stet, src/estates.stet, src/handovers.stet, src/people.stet)
@@ -30,7 +41,7 @@ The proofs are about the server, and stop at what a query returns or a mutation 
 - When a planner has assigned squares, all but the lakes have the new owner, and no other square has changed hands.
 - When a square changes hands, by any mutation, all its permissions end, so it isn't open on any day from today on until its new owner opens it. No permission ends on any other square.
 - A change of owner or terrain stops no closure from counting, today or later, unless the call named that closure as confirmed.
-- Nobody who has land is disabled, and no land is assigned to someone who is. That says nothing of an account that an earlier release disabled.
+- Nobody who has land is disabled, and no land is assigned to someone who is. That says nothing of an account that was disabled before that rule came (see Earlier releases).
 
 **What a planner is sent** (src/clearance.stet, src/courses.stet, src/reports.stet)
 - A course is cleared just if each leg connects its checkpoints through open squares that share a side. It's blocked just if some leg wouldn't connect even if every silent owner said yes, and otherwise it's waiting.
@@ -39,7 +50,7 @@ The proofs are about the server, and stop at what a query returns or a mutation 
 - That page counts an owner as not having answered just if some square of theirs has no answer for the day.
 - A new course is accepted just if its day hasn't passed. It's saved as it was entered, and so is an edit that's accepted.
 
-**Events** (src/clearance.stet, src/event_reports.stet, src/events.stet, src/chasing.stet)
+**Events** (src/clearance.stet, src/event_reports.stet, src/events.stet, src/asks.stet)
 - An event is cleared just if every one of its courses is, and blocked just if one of them is. That's the verdict on its page, in both lists of events and for each other day. A past event goes by the map that's kept for its day.
 - Its page has just its own courses, each judged as on the course's page, and counts an owner as not having answered in the same way.
 - A yes from all who are Needed would open every waiting leg of the event, and a yes from only some of them wouldn't.
@@ -54,7 +65,7 @@ The proofs are about the server, and stop at what a query returns or a mutation 
 - Someone who has land gets a request for each coming course's day, which names that course. Someone who has none is told of no course.
 - This covers the seven calls behind those screens, which privacy.stet lists. It doesn't cover mail, signing in, or how long a call takes.
 
-**What no mutation can do** (src/state.stet). Each of these is also checked at every change.
+**What no mutation can do** (src/state/). Each of these is also checked at every change.
 - Only a square's owner can open or close it, and only whoever gave an answer can take it back. Someone who has lost a square can at most keep a part of what they'd said about it.
 - Only a planner changes the map, a course, an event or someone else's name, and nobody gives a square to their own account. That doesn't stop a planner who has a second one.
 - The name of someone who has land isn't changed or removed, by an invitation or anything else.
@@ -70,33 +81,40 @@ A request is refused unless it fits its types, which are in share/. So an answer
 Every change is also checked against the limit of 1,000 answers that aren't over for each owner, or however many they had if that's more. Counting them is only tested. Every change is checked to leave each event with 1 to 20 courses, and its answer-by day before its own. That a new answer's id has no endings saved under it is checked on every call.
 
 ## What's only tested
-- Today's date in Finland.
-- That the planners' queries refuse a landowner, and all else that concerns accounts, invitations and email addresses. The compiler does check that only seven functions look inside a saved answer.
-- That a change to the map or an edit of a course is accepted, changing the terrain, and deleting a course.
-- That the closures which a planner confirms are the ones that they were shown, and that they're shown no others.
-- Making an event, renaming it, adding and taking out courses, that it goes with its last one, and that a move is accepted. The sum that shifts an answer-by day is proved, but not that a move saves it.
-- Which events are listed, which other days an event shows, and that owners are told of their day's events.
-- When the app asks and tells by itself, and that it does each once, through restarts and outages.
-- The routes and verdicts in the course editor.
-- The lists of answers and of past courses, where an answer is shown as no longer counting, the order of what's listed, the names in the list of courses, and just how many squares an owner has left to answer.
-- The emails, including who is told of lost land and what it says, and that each reminder has a record. It's proved that a course which stops being cleared counts as changed, but not that the planners are then mailed, or that a route which moves counts too.
-- That a mail which is still wanted goes once the relay works again, and that a refused address holds up nobody else's.
-- Everything that the page draws, including its picking out the owners who haven't answered, which squares a drag selects, and that an answer's form never comes back for other days.
-- Stale screens, people acting at once, lost replies, unsaved drafts, restarts, a crash while a day is being taken back, and reading the first release's answers.
+- Working out today's date in Finland is only tested.
+- So is all that concerns accounts, invitations and email addresses, including that the planners' queries refuse a landowner. The compiler does check that only seven functions look inside a saved answer.
+- Only tests show that a change to the map or an edit of a course is accepted, and they alone cover changing the terrain and deleting a course.
+- Only tests show that the closures which a planner confirms are the ones that they were shown, and that they're shown no others.
+- Making an event, renaming it, and adding and taking out its courses are only tested, as is that it goes with its last one and that a move is accepted. The sum that shifts an answer-by day is proved, but not that a move saves it.
+- It's only tested which events are listed, which other days an event shows, and that owners are told of their day's events.
+- It's only tested when the app asks and tells by itself, and that it does each once, through restarts and outages.
+- The routes and verdicts in the course editor are only tested.
+- So are the lists of answers and of past courses, where an answer is shown as no longer counting, the order of what's listed, the names in the list of courses, and just how many squares an owner has left to answer.
+- The emails are only tested, including who is told of lost land and what it says, and that each Ask has a record. It's proved that a course which stops being cleared counts as changed, but not that the planners are then mailed, or that a route which moves counts too.
+- Only tests show that a mail which is still wanted goes once the relay works again, and that a refused address holds up nobody else's.
+- Everything that the page draws is only tested, including its picking out the owners who haven't answered, which squares a drag selects, and that an answer's form never comes back for other days.
+- So are stale screens, people acting at once, lost replies, unsaved drafts, restarts, a crash while a day is being taken back, and reading what earlier releases saved or queued.
 
 src/model.tests plays generated seasons against a plain model of the rules, src/chase_model.tests does the same for an event's days and mail, and test/season.py plays a crowded season against the built server. src/access.tests compares all that a neighbor is sent, by any route, with a secret and without it.
 
-## Finding your way
-NOTES.md has the rules and the open questions. Start reading at src/state.stet, which has the data, and src/access.stet, which says who may see and do what. The screens are in site/src/. share/ has the route finder, which the course editor runs in the browser too.
+## Working on it
+These two commands check all of the above, and a change has to pass both. The tests need Node 22.15 or later, and one script needs Python 3.
 
-The page uses Stet's look, data tables, sortable list, multi-select, dialogs, menus, tabs, toasts and tooltips. It leaves out:
-- extra/zoomable, since the whole map fits a phone, and a drag on it selects squares.
-- The combobox for picking an owner or one more course, since there are few enough for a plain select.
-- A data table for an event's own courses, which are a short list with nothing to sort or filter.
-- list_keys, since the map's arrow keys move in two dimensions.
+    stet prove --thorough
+    stet test --thorough --scripts
+
+`stet run --watch`, which needs Node too, rebuilds the app as you edit it, and serves it at http://127.0.0.1:8081. A mailed link still says 8080, so change that to 8081.
+
+NOTES.md has the rules, and AGENTS.md says where code and tests belong. Start reading at src/state.stet, which has the data, and src/access.stet, which says who may see and do what. The rules that each table keeps are in src/state/, and the screens are in site/src/. share/ has the route finder, which the course editor runs in the browser too.
+
+The page uses Stet's look, data tables, sortable list, multi-select, dialogs, menus, tabs, toasts and tooltips. It leaves out four parts:
+- The map doesn't use extra/zoomable, since all of it fits a phone, and a drag on it selects squares.
+- An owner or one more course isn't picked with the combobox, since there are few enough for a plain select.
+- An event's own courses aren't in a data table, since they're a short list with nothing to sort or filter.
+- The map doesn't use list_keys, since its arrow keys move in two dimensions.
 
 ## When mail fails
-A warning, an Ask and the planners' mail are tried until they go, until the days that they're about have passed, or until they're no longer wanted (NOTES.md). The mail about lost land is tried until it goes. A mail can arrive more than once if the relay takes it and then hangs up without saying so.
+The club's own mail is held up until it goes or is no longer wanted, as NOTES.md sets out. A mail can arrive more than once if the relay takes it and then hangs up without saying so.
 
 Invitations and password mails can be lost, and only the server's log says so:
 - Each is given up at once if the relay refuses the address or the message, even just for a full mailbox.
@@ -105,15 +123,7 @@ Invitations and password mails can be lost, and only the server's log says so:
 That includes the new invitation that goes with an Ask to someone who hasn't accepted. To send another, invite them again under the same name. Anyone can ask for a new link or code.
 
 ## Putting it online
-Stet's pages are experimental, and `stet doc KNOWN.pages` lists their known bugs.
-
-Back up before you upgrade, since an earlier release may not read the data afterward. The last one doesn't once a course or an event has been saved. Data from before events opens with none.
-
-Earlier releases gave up on warnings, Asks and the planners' mail. Any that they gave up on in the last 30 days is sent after the upgrade, if it's still wanted.
-
-Earlier releases kept no past maps. So a course whose day ended before this upgrade keeps the map as the upgrade finds it, which may not be the one that it was run on. Every course opens with the verdict that it had, so a permission still counts if its square went away and came back before the upgrade.
-
-An account that has land can no longer be disabled, but one that already is keeps its land. Its permissions still count, and its owner can't close anything. So after the upgrade, planners should look in People for anyone who is marked Disabled and has squares. Either enable them, or on the Map give those squares to someone else or remove their owner.
+Stet's pages are experimental.
 
 For a hosting service, run `stet release --verify --target x86_64-linux-gnu` and then `stet deploy docker`, which adds a Dockerfile and out/backup. Ship everything in out/, and give it these settings. `stet doc DEPLOY BACKUPS` has the rest.
 - HOST=0.0.0.0 serves other machines, and PORT is 8080 by default. HOSTS lists the names that people call it by, separated by commas, such as notes.example.com or a router's nas.lan or nas.fritz.box. The server refuses any other, apart from an address or a local name such as localhost.
@@ -121,3 +131,27 @@ For a hosting service, run `stet release --verify --target x86_64-linux-gnu` and
 - DATA is the folder that it saves in, which has to be on a disk that lasts. After the first start, set DATA_THERE=1, so that it won't start empty if that disk is missing. Back it up with `out/backup --from FOLDER --to NEW_FOLDER`, and never with cp.
 - ADMIN_EMAIL and ADMIN_PASSWORD add an admin. Use an address that's yours, since its mail can reset the password. If no admin can sign in, a new address adds another.
 - SMTP is the mail relay's HOST:PORT, and SMTP_LOGIN is user:password@HOST if it needs a login. MAIL_FROM is the sender's address, and SITE_URL is where a mail's links lead.
+
+## Earlier releases
+Each release is named here by its last commit.
+
+| Release | What it brought |
+|-|-|
+| 52030ea | This was the first. |
+| 88580cd | An answer that names a square twice is refused. |
+| c639a20 | An owner has at most 1,000 answers that aren't over, and an Ask keeps its day. |
+| d9c51b8 | A past course keeps its map, a permission ends when its land changes hands, and whoever has land can't be disabled. |
+| 8ae276f | Courses can be gathered into events. |
+| b97b0c0 | One day of an answer can be taken back. |
+| 3d9d7d1 | The club's mail is tried for as long as it's wanted. |
+
+Today's code saves and queues just what 3d9d7d1 did, and that release's open tabs go on working. Back up before you upgrade from an older one, since it may not read the data afterward. For example, 52030ea can't, and d9c51b8 can't once a course or an event has been saved.
+
+- **52030ea** could save an answer that names a square twice. It's now read without its repeats.
+- **88580cd and earlier** had no limit on answers, and an owner who is over it keeps them all. An Ask that they queued names a course and no day, so it's sent about that course's day.
+- **c639a20 and earlier** kept no past maps. So a course whose day ended before the upgrade keeps the map as the upgrade finds it, which may not be the one that it was run on.
+- **c639a20 and earlier** ended no permissions. Every course opens with the verdict that it had, so a permission still counts if its square went away and came back before the upgrade. No screen marks it, since nothing was saved that would tell it apart.
+- **c639a20 and earlier** could disable an account that had land, and such an account keeps it. Its permissions still count, and its owner can't close anything. So after the upgrade, planners should look in People for anyone who is marked Disabled and has squares. They should either enable them, or on the Map give those squares to someone else or remove their owner.
+- **d9c51b8 and earlier** had no events, so their data opens with none.
+- **8ae276f and earlier** didn't say which last day an owner saw when they took an answer back. A tab from one of those can take back nothing, and is told to reload.
+- **b97b0c0 and earlier** gave up on warnings, Asks and the planners' mail. Any that they gave up on in the last 30 days is sent after the upgrade, if it's still wanted.

@@ -1,17 +1,12 @@
 import calls { Edit, Seen }
 import test_tabs { BrowserTab, css }
 import server/scenarios { wait }
-import ../share/grid { at }
 import ./account
 import ./courses
 import ./main { play }
-import ./village { Village, course_on, march, open_all, open_course }
+import ./village { Village, course_on, march, open_all, open_course, pick }
 
 with scenarios, test_tabs
-
-fn pick(tab: BrowserTab, squares: [Str]) {
-  for square in squares { tab.click(css("#square-{at(square)}")) }
-}
 
 fn leg_ends(tab: BrowserTab) -> List<Text> { tab.texts(css(".legs .muted")) }
 

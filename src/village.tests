@@ -7,7 +7,7 @@
 //
 // So the short way from A1 to E1 is through Eero's land, and the long way is through Sari's.
 import calls { Edit, ExportCall, Seen }
-import test_tabs { BrowserTab }
+import test_tabs { BrowserTab, css }
 import time { Date }
 import server/scenarios { TestClient, wait }
 import ../share/answer { Choice }
@@ -145,6 +145,11 @@ pub fn add_course(planner: TestClient, name: Str, day: Int, squares: [Str]) -> T
 // Enters the course, and opens its page.
 pub fn open_course(planner: TestClient, details: CourseDetails) -> BrowserTab {
   planner.open_tab("/courses/{planner.send(Server.courses.add(details))}")
+}
+
+// Clicks these squares on the page's map.
+pub fn pick(tab: BrowserTab, squares: [Str]) {
+  for square in squares { tab.click(css("#square-{at(square)}")) }
 }
 
 // The ids of an event and of its two courses.
