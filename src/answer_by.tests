@@ -8,7 +8,9 @@ import ./event_reports
 import ./events { EventDetails }
 import ./mailbox { mail_to, wait_for_mail }
 import ./main { play, restart }
-import ./village { Meet, Village, answering, area, march, open_all, seen_event, set_answer_by, wait_until }
+import ./village {
+  Meet, Village, answering, area, march, open_all, seen_event, set_answer_by, wait_until,
+}
 
 with scenarios, test_tabs
 
@@ -143,10 +145,7 @@ test "a renaming doesn't repeat the chase, and a new answer-by day gets one of i
     since = checkpoint()
     wait_until(6, 12h)
     was = pia.send(Server.events.one(meet.id)).details
-    _ = pia.send(Server.events.change(meet.id, Edit.of(was, EventDetails {
-      ..was,
-      name: "Cup",
-    })))
+    _ = pia.send(Server.events.change(meet.id, Edit.of(was, EventDetails { ..was, name: "Cup" })))
 
     _ = pia.send(Server.events.move(seen_event(pia, meet.id), march(10)))
     expect wait_for_mail(since) == ["admin", "pia", "sari"]

@@ -17,7 +17,9 @@ pub fn yesterday(now: Moment) -> Date {
 
 // Refuses a day that someone has entered, if it has passed. The form shows that at `field`.
 pub fn check_not_passed(day: Date, now: Moment, field: Str) {
-  if day <= yesterday(now) { fail calls.invalid("That day has already passed.", field: field) }
+  if day <= yesterday(now) {
+    fail calls.invalid("That day has already passed.", field: field)
+  }
 }
 
 pub fn nine_in_the_morning(day: Date) -> Moment {

@@ -172,8 +172,5 @@ pub fn seen_event(planner: TestClient, id: Str) -> Seen<ShownEvent> {
 
 pub fn set_answer_by(planner: TestClient, id: Str, day: Date?) {
   was = planner.send(Server.events.one(id)).details
-  _ = planner.send(Server.events.change(id, Edit.of(was, EventDetails {
-    ..was,
-    answer_by: day,
-  })))
+  _ = planner.send(Server.events.change(id, Edit.of(was, EventDetails { ..was, answer_by: day })))
 }

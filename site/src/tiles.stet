@@ -35,8 +35,8 @@ pub fn by_status(estates: Estates, land: Land) -> List<Tile> {
 }
 
 // A landowner isn't sent any Owners, but a map only outlines and labels the squares that have one.
-// So this stands in for them, and has their land labeled "Yours". Nothing reads its id or its count,
-// and its hue isn't drawn, since these squares are colored by status.
+// So this stands in for them, and has their land labeled "Yours". Its id and its count mean
+// nothing, and its hue isn't drawn, since these squares are colored by status.
 const viewer = Owner { id: "", name: "Yours", hue: 0, square_count: 0 }
 
 // Colors an owner's squares by their status, and fades the rest, which have none.
